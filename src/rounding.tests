@@ -1,0 +1,50 @@
+import ./helpers { exact }
+
+type Positive = Int where 1 <= it <= 99_999
+type Exponent = Int where -12 <= it <= 8
+
+fn quoted(value: Str, uncertainty: Str) -> Text {
+  with_uncertainty(exact(value), exact(uncertainty), place_for(exact(uncertainty)))
+}
+
+test "an uncertainty keeps one figure, or two if the first is a 1" {
+  expect quoted("1.23456", "0.0432") == "1.23 ± 0.04"
+  expect quoted("1.23456", "0.0143") == "1.235 ± 0.014"
+  expect quoted("-27.5", "2") == "−28 ± 2"
+}
+
+test "a carry doesn't move one number's place without the other's" {
+  expect quoted("9.996", "0.0996") == "10.00 ± 0.10"
+  expect quoted("9.9996e-6", "3e-8") == "(1.000 ± 0.003) × 10⁻⁵"
+}
+
+test "large and small numbers share a power of ten" {
+  expect quoted("1234", "310") == "(1.2 ± 0.3) × 10³"
+  expect quoted("4", "310") == "(0 ± 3) × 10²"
+  expect quoted("-1.234e-12", "4e-14") == "(−1.23 ± 0.04) × 10⁻¹²"
+}
+
+test "a value that rounds to zero has no sign" { expect quoted("-0.004", "0.05") == "0.00 ± 0.05" }
+
+test "the printed pair has one last place, and reads back to within half of it" (
+  value_digits: i32,
+  value_exponent: Exponent,
+  uncertainty_digits: Positive,
+  uncertainty_exponent: Exponent,
+) {
+  value = "{value_digits}e{value_exponent}"
+  uncertainty = "{uncertainty_digits}e{uncertainty_exponent}"
+  var text = quoted(value, uncertainty).replace("−", "-").replace("⁻", "-").replace("(", "")
+  for digit, raised in "⁰¹²³⁴⁵⁶⁷⁸⁹".char_list() { text = text.replace("{raised}", "{digit}") }
+
+  (pair, power) = text.cut_text(") × 10")
+  (left, some(right)) = pair.cut_text(" ± ") else panic("no ± in {text}")
+  decimals = (left.cut('.').1 else "").size
+  expect (right.cut('.').1 else "").size == decimals
+
+  exponent = (power else "0").to_int() else panic("no exponent in {text}")
+  half_step = exact("5e{exponent - decimals - 1}")
+  expect not half_step.is_less(exact("{left}e{exponent}").sub(exact(value)).abs())
+  expect not half_step.is_less(exact("{right}e{exponent}").sub(exact(uncertainty)).abs())
+  expect right.replace(".", "").to_int() is some(figures) and 2 <= figures <= 20
+}
