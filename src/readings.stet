@@ -1,0 +1,145 @@
+// Reads a student's table, whose rows have an x value, a reading and its uncertainty.
+import csv
+import ./fraction { Fraction }
+
+pub data Reading { x_text: Text, x: Fraction, value: Fraction, uncertainty: Fraction }
+  where uncertainty.sign() > 0
+
+// A column's heading, such as "time (s)".
+pub data Quantity { name: Text, unit: Text? = none }
+
+pub data Table { x: Quantity, y: Quantity, readings: List<Reading> }
+
+pub type TableError = not_text | one_x_value | on_line(Size, Problem)
+
+pub type Problem =
+  | bad_csv(Text)
+  | cell_count(Size)
+  | not_a_number(Text)
+  | no_uncertainty
+  | different_units(Text, Text)
+
+data Row { line: Size, cells: List<Text> }
+
+pub fn TableError.message(self) -> Text {
+  match self {
+    :not_text => "the table isn't UTF-8 text; save it as \"CSV UTF-8\""
+    :one_x_value => "a slope needs readings at two or more different x values"
+    :on_line(line, problem) => "line {line}: {problem.message()}"
+  }
+}
+
+fn Problem.message(self) -> Text {
+  match self {
+    :bad_csv(reason) => reason
+    :cell_count(count) => "expected 3 columns (x, reading, uncertainty), but found {count}"
+    :not_a_number(cell) => "expected a number such as 0.25 or 2.5e-3, but found \"{cell}\""
+    :no_uncertainty => "the uncertainty has to be above zero"
+    :different_units(y, bar) => "the readings are in {y}, but their uncertainties are in {bar}"
+  }
+}
+
+// Splits a heading of the form "time (s)" or "time / s".
+fn Quantity.parse(heading: Str, fallback: Str) -> Quantity {
+  if heading.cut_text(" / ") is (name, some(unit)) { return Quantity { name, unit } }
+  if heading.cut_text(" (") is (name, some(rest))
+      and rest.strip_suffix(")") is some(unit)
+      and not unit.contains(" (") {
+    return Quantity { name, unit }
+  }
+
+  Quantity { name: if heading.is_empty() { fallback } else { heading } }
+}
+
+pub fn Quantity.with_unit(self, amount: Str) -> Text {
+  if @unit is some(unit) { "{amount} {unit}" } else { amount }
+}
+
+pub fn Quantity.heading(self) -> Text {
+  if @unit is some(unit) { "{@name} ({unit})" } else { @name }
+}
+
+pub fn parse(input: [u8]) -> Table {
+  text = without_comments(input.utf8() else fail TableError.not_text)
+  separator = csv.guess_separator(text)
+  var rows = split_rows(text, separator)
+
+  // A first row with any number in it is a reading, so that a typo there isn't taken for headings.
+  var headings: List<Text> = ["", "", ""]
+  var header_line = 0
+  if rows.first() is some(first) and first.cells.all(cell => number(cell, separator) is none) {
+    Row { line, cells } = rows.remove(0)
+    header_line = line
+    headings = cells
+  }
+
+  y = Quantity.parse(headings[1], "y")
+  is_percent = headings[2].contains("%") and not headings[1].contains("%")
+  if not is_percent
+      and y.unit is some(unit)
+      and Quantity.parse(headings[2], "").unit is some(other)
+      and other.trim_prefix("±").trim() != unit {
+    fail TableError.on_line(header_line, :different_units(unit, other))
+  }
+
+  var readings = List<Reading>()
+  for row in rows {
+    readings.push(parse_reading(row.cells, separator, is_percent) catch problem {
+      fail TableError.on_line(row.line, problem)
+    })
+  }
+
+  if readings.all(reading => reading.x.sub(readings[0].x).sign() == 0) {
+    fail TableError.one_x_value
+  }
+
+  Table { x: Quantity.parse(headings[0], "x"), y, readings }
+}
+
+// Blanks each comment in place, so that the other lines keep their numbers.
+fn without_comments(text: Str) -> Text {
+  text.trim_prefix("\u{feff}")
+    .lines()
+    .map(line => if line.trim().starts_with("#") { "" } else { line })
+    .join("\n")
+}
+
+// Returns the rows that aren't blank, each with three cells.
+fn split_rows(text: Str, separator: csv.Separator) -> List<Row> {
+  repaired =
+    csv.repair(text, separator, csv.Leniency { trim_around_quotes: true, allow_lone_cr: true })
+  var reader = csv.reader(repaired, separator), rows = List<Row>()
+  loop {
+    has_row = reader.next() catch e {
+      fail TableError.on_line(e.line, :bad_csv("{e.kind.message()}"))
+    }
+
+    if not has_row { return rows }
+
+    // A spreadsheet pads its rows with empty cells.
+    last = reader.row.find_last_where(cell => not cell.is_blank()) else continue
+    if last != 2 { fail TableError.on_line(reader.line, :cell_count(last + 1)) }
+    rows.push(Row { line: reader.line, cells: reader.row[..3].map(cell => copy cell.trim()) })
+  }
+}
+
+fn parse_reading(cells: [Text], separator: csv.Separator, is_percent: Bool) -> Reading {
+  x = number(cells[0], separator) else fail Problem.not_a_number(cells[0])
+  value = number(cells[1], separator) else fail Problem.not_a_number(cells[1])
+  amount = number(cells[2].trim_prefix("±").trim_suffix("%").trim(), separator)
+    else fail Problem.not_a_number(cells[2])
+  uncertainty = if is_percent or cells[2].ends_with("%") {
+    value.abs().mul(amount).mul(Fraction.of(1, 100))
+  } else {
+    amount
+  }
+
+  if uncertainty.sign() <= 0 { fail Problem.no_uncertainty }
+  Reading { x_text: cells[0], x, value, uncertainty }
+}
+
+// A comma is a decimal mark only between semicolons. Elsewhere, 1,200 could as well mean 1200.
+fn number(cell: Str, separator: csv.Separator) -> Fraction? {
+  signed = cell.replace("−", "-")
+  Fraction.parse(if separator == ';' { signed.replace(",", ".") } else { signed })
+}

@@ -1,0 +1,48 @@
+fn numbers(text: Str) -> List<(F64?, F64?, F64?)> {
+  parse(text).readings.map(r => (r.x.to_float(), r.value.to_float(), r.uncertainty.to_float()))
+}
+
+fn complaint(input: [u8]) -> Text {
+  _ = parse(input) catch e { return e.message() }
+  "none"
+}
+
+test "the same table can be written in several ways" {
+  text = each(
+    "0,2,0.1\n1.5,-4,0.2",
+    "t,c,u\n0, 2, ±0.1\n1.5, −4, ± 0.2\n",
+    "\u{feff}# Ann's \"best\" run; 20 °C\r\nt,c,u,\r\n0,2,5%,\r\n,,,\r\n1.5,-4,5 %,\r\n",
+    "t\tc\tu\n0\t2\t1e-1\n1.5\t-4\t.2",
+    "t;c;u\n0;2;0,1\n1,5;-4;0,2",
+    "0;2;0,1\n1,5;-4;0,2",
+    "t,c (M),error (%)\n0,2,5\n1.5,-4,5",
+    "t,yield (%),error (%)\n0,2,0.1\n1.5,-4,0.2",
+  )
+  expect numbers(text) == [(0.0, 2.0, 0.1), (1.5, -4.0, 0.2)]
+}
+
+test "headings give names and units" {
+  table = parse("time / s,c(HCl) (mol/L),error (± mol/L)\n0,2,1\n1,2,1")
+  expect table.x == Quantity { name: "time", unit: "s" }
+  expect table.y == Quantity { name: "c(HCl)", unit: "mol/L" }
+  expect parse("0,2,1\n1,2,1").y == Quantity { name: "y" }
+}
+
+test "a mistake is reported with its line" {
+  expect complaint("# note\n\n0,1")
+    == "line 3: expected 3 columns (x, reading, uncertainty), but found 2"
+  expect complaint("0,1,1\n1,2,5,0,1").starts_with("line 2: expected 3 columns")
+  expect complaint("O,1,1") == "line 1: expected a number such as 0.25 or 2.5e-3, but found \"O\""
+  expect complaint("0\t1\t1\n1\t1,200\t1").ends_with("found \"1,200\"")
+  expect complaint(each("0,1,0", "0,1,-1", "0,0,5%"))
+    == "line 1: the uncertainty has to be above zero"
+  expect complaint("0,1,1\n1,\"2").starts_with("line 2: ")
+  expect complaint("t,c (M),u (mM)")
+    == "line 1: the readings are in M, but their uncertainties are in mM"
+}
+
+test "a table needs two x values" {
+  expect parse(each("", "t,c,u", "1,2,1", "1,2,1\n1.0,3,1")) fails :one_x_value
+}
+
+test "bytes that aren't text are refused" { expect parse([0xff]) fails :not_text }
