@@ -3,6 +3,7 @@
 // Coordinates are whole numbers of any size. A limiting line always grazes the ends of some bars,
 // so whether it touches them can't be left to floating-point rounding.
 import big { Integer }
+import ./fraction { Fraction }
 
 // A vertical error bar. If an end is none, the bar goes on forever in that direction.
 pub data Bar { x: Integer, bottom: Integer?, top: Integer? }
@@ -78,6 +79,8 @@ pub fn Line.joining(left: Point, right: Point) -> Line {
 
   Line.through(left, right.y.sub(left.y), right.x.sub(left.x))
 }
+
+pub fn Line.slope(self) -> Fraction { Fraction { numerator: @rise, denominator: @run } }
 
 // Returns how far the line passes outside this end of a bar, times `run`. It's positive for a miss.
 fn Line.overshoot(self, point: Point, end: End) -> Integer {
