@@ -83,7 +83,7 @@ pub fn Line.joining(left: Point, right: Point) -> Line {
 pub fn Line.slope(self) -> Fraction { Fraction { numerator: @rise, denominator: @run } }
 
 // Returns how far the line passes outside this end of a bar, times `run`. It's positive for a miss.
-fn Line.overshoot(self, point: Point, end: End) -> Integer {
+pub fn Line.overshoot(self, point: Point, end: End) -> Integer {
   claim result.value() == clearance(self, point.x, point.y) * if end is :top { 1 } else { -1 }
 
   above = @rise.mul(point.x).add(@offset).sub(@run.mul(point.y))
