@@ -18,7 +18,7 @@ pub data Line { rise: Integer, offset: Integer, run: Integer } where run.sign() 
 pub type Limits =
   | lines(least: Line, greatest: Line)  // The lines through every bar with the extreme slopes.
   | conflict(List<Size>)                // The indexes of two or three bars that no line touches.
-  | unlimited                           // Too many ends are open to limit the slope.
+  | unlimited                           // Lines fit, but they can be as steep as you like.
 
 // Positive where the line passes above the point, and negative where it passes below.
 pub spec fn clearance(line: Line, x: Integer, y: Integer) -> Int {
@@ -149,6 +149,11 @@ fn search(bars: [Bar], left_end: End, right_end: End) -> Search {
   require left_end != right_end
 
   var (left, right) = widest_pair(bars, left_end, right_end) else return :unlimited
+  if not is_less(bars[left].x, bars[right].x) {
+    // Nothing bounds the slope, but a line still has to get past the bars that share this x.
+    return if stacked_pair(bars, bars[left].x) is some(pair) { :conflict(pair) } else { :unlimited }
+  }
+
   loop {
     from = bars[left].point(left_end) else panic("the left bar has this end")
     to = bars[right].point(right_end) else panic("the right bar has this end")
@@ -168,8 +173,7 @@ fn search(bars: [Bar], left_end: End, right_end: End) -> Search {
   }
 }
 
-// Returns the leftmost bar that has `left_end`, and the rightmost one after it that has
-// `right_end`.
+// Returns the leftmost bar that has `left_end`, and the rightmost that has `right_end`.
 fn widest_pair(bars: [Bar], left_end: End, right_end: End) -> (Size, Size)? {
   var left: Size? = none, right: Size? = none
   for index, bar in bars {
@@ -179,8 +183,26 @@ fn widest_pair(bars: [Bar], left_end: End, right_end: End) -> (Size, Size)? {
     if is_rightmost and bar.point(right_end) is not none { right = index }
   }
 
-  pair = (try left, try right)
-  if is_less(bars[pair.0].x, bars[pair.1].x) { pair } else { none }
+  (try left, try right)
+}
+
+// Returns two bars at `x` that have a gap between them, if there are any.
+fn stacked_pair(bars: [Bar], x: Integer) -> List<Size>? {
+  var upper: (Size, Integer)? = none, lower: (Size, Integer)? = none
+  for index, bar in bars {
+    if bar.x != x { continue }
+    if bar.bottom is some(y) and (upper.map(best => is_less(best.1, y)) else true) {
+      upper = (index, y)
+    }
+
+    if bar.top is some(y) and (lower.map(best => is_less(y, best.1)) else true) {
+      lower = (index, y)
+    }
+  }
+
+  (high, _) = try upper
+  (low, _) = try lower
+  if is_stacked_above(bars[high], bars[low]) { [high, low] } else { none }
 }
 
 // Narrows down suspects that are known to conflict. By Helly's theorem, two or three are enough.

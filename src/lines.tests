@@ -37,7 +37,8 @@ test "the limits match trying every pair of ends" (samples: List<Sample>) {
     :lines(least, greatest) =>
       expect slope(least) == slopes.min() and slope(greatest) == slopes.max()
     :conflict(named) => expect slopes.is_empty() and Set.of(named).size == named.size
-    :unlimited => expect samples.all(s => s.x == samples[0].x)
+    :unlimited =>
+      expect samples.all(a => samples.all(b => a.x == b.x and a.bottom <= b.bottom + b.length))
   }
 }
 
@@ -58,6 +59,7 @@ test "a bar that's out of line is named with the two that show it" {
 
 test "repeats that disagree are named as a pair" {
   expect limits([bar(0, 0, 9), bar(1, 1, 2), bar(1, 3, 4), bar(2, 0, 9)]) == :conflict([2, 1])
+  expect limits([bar(1, 1, 2), bar(1, 3, 4)]) == :conflict([1, 0])
 }
 
 test "an open bar limits the slope on one side" {

@@ -1,0 +1,157 @@
+// Tries each transformation on a table, and chooses the one to chart.
+import ./best_fit { Weighted }
+import ./fraction { Fraction }
+import ./lines { Bar, Line, is_conflict, slope_at_most, touches_all }
+import ./readings { Table }
+import ./transform { Plot, Transformation, Undefined }
+
+// A curve conflicts with itself nearly everywhere, and naming every group would only bury the news.
+const max_groups = 3
+
+pub data Analysis { table: Table, trials: List<Trial>, charted: Graph, is_requested: Bool }
+
+pub data Trial { transformation: Transformation, outcome: Outcome }
+
+pub type Outcome = graph(Graph) | skipped(Skip)
+
+pub type Skip = undefined(Size) | unlimited
+
+pub data Graph { plot: Plot, best: Line, scatter: Fraction, verdict: Verdict }
+
+pub type Verdict = fits(Limits) | conflicts(Conflicts)
+
+pub data Limits { steepest: Line, shallowest: Line }
+
+// `groups` have no reading in common. Leaving out any one of the `culprits` lets a line through.
+pub data Conflicts { groups: List<List<Size>>, has_more: Bool, culprits: List<Size> }
+
+// The transformation that was asked for can't be charted.
+pub data Unavailable { transformation: Transformation, reason: Skip }
+
+pub fn analyze(table: Table, requested: Transformation?) -> Analysis {
+  var trials = List<Trial>(), charted: Graph? = none
+  for transformation in Transformation.all {
+    outcome = try_transformation(transformation, table)
+    match outcome {
+      :graph(graph) if requested is some(wanted) => if wanted == transformation { charted = graph }
+      :graph(graph) => if charted.map(best => graph.is_straighter_than(best)) else true {
+        charted = graph
+      }
+      :skipped(reason) => if requested == transformation {
+        fail Unavailable { transformation, reason }
+      }
+    }
+
+    trials.push(Trial { transformation, outcome })
+  }
+
+  Analysis {
+    table,
+    trials,
+    charted: charted else panic("plain values can always be charted"),
+    is_requested: requested is not none,
+  }
+}
+
+pub fn Analysis.fitting(self) -> List<Transformation> {
+  @trials.filter_map(trial => {
+    if trial.outcome is :graph(graph) and graph.verdict is :fits(_) {
+      trial.transformation
+    } else {
+      none
+    }
+  })
+}
+
+fn try_transformation(transformation: Transformation, table: Table) -> Outcome {
+  plot = Plot(transformation, table.readings) catch Undefined { index } {
+    return :skipped(:undefined(index))
+  }
+
+  if Graph.of(plot) is some(graph) { :graph(graph) } else { :skipped(:unlimited) }
+}
+
+spec fn is_between(line: Line, a: Line, b: Line) -> Bool {
+  (slope_at_most(a, line) and slope_at_most(line, b))
+    or (slope_at_most(b, line) and slope_at_most(line, a))
+}
+
+// Returns none if the bars don't limit the slope.
+fn Graph.of(plot: Plot) -> Graph? {
+  claim if result is some(graph) { graph.plot.bars == plot.bars }
+  claim if result is some(graph) and graph.verdict is :fits(limits) {
+    touches_all(limits.steepest, plot.bars)
+      and touches_all(limits.shallowest, plot.bars)
+      and touches_all(graph.best, plot.bars)
+  }
+
+  claim if result is some(graph) and graph.verdict is :fits(limits) {
+    every line: Line {
+      if touches_all(line, plot.bars) { is_between(line, limits.shallowest, limits.steepest) }
+    }
+  }
+
+  claim if result is some(graph) and graph.verdict is :conflicts(conflicts) {
+    not conflicts.groups.is_empty()
+      and every group in conflicts.groups { is_conflict(plot.bars, group) }
+  }
+
+  weighted = Weighted(plot.samples)
+  (best, verdict) = match lines.limits(plot.bars) {
+    :lines(least, greatest) =>
+      (weighted.best_line_within(plot.bars), Verdict.fits(Limits.of(least, greatest)))
+    :conflict(group) => (weighted.best_line(), Verdict.conflicts(Conflicts.of(plot.bars, group)))
+    :unlimited => return none
+  }
+
+  Graph { plot, best, scatter: weighted.scatter(best), verdict }
+}
+
+fn Graph.is_straighter_than(self, other: Graph) -> Bool {
+  (rank, other_rank) = (@verdict.rank(), other.verdict.rank())
+  if rank == other_rank { @scatter.is_less(other.scatter) } else { rank < other_rank }
+}
+
+// One wild reading can swamp the scatter, so a graph that only it spoils ranks above the others.
+fn Verdict.rank(self) -> Int {
+  match self {
+    :fits(_) => 0
+    :conflicts(conflicts) => if conflicts.culprits.is_empty() { 2 } else { 1 }
+  }
+}
+
+// Steepness ignores the sign, so the steepest line of a decay is the one with the least slope.
+fn Limits.of(least: Line, greatest: Line) -> Limits {
+  if greatest.slope().abs().is_less(least.slope().abs()) {
+    Limits { steepest: least, shallowest: greatest }
+  } else {
+    Limits { steepest: greatest, shallowest: least }
+  }
+}
+
+// Starts from one conflict, and looks for others among the readings that are left.
+fn Conflicts.of(bars: [Bar], first: [Size]) -> Conflicts {
+  proved require is_conflict(bars, first)
+  claim not result.groups.is_empty() and every group in result.groups { is_conflict(bars, group) }
+
+  culprits = first.filter(index => lines.limits(without(bars, [index])) is not :conflict(_))
+  var groups: List<List<Size>> = [copy first], named = copy first
+  loop {
+    :conflict(group) = lines.limits(without(bars, named))
+      else return Conflicts { groups, has_more: false, culprits }
+    if groups.size == max_groups { return Conflicts { groups, has_more: true, culprits } }
+    named.extend(group)
+    groups.push(group)
+  }
+}
+
+// Opens both ends of the bars that are left out, so that the others keep their indexes.
+fn without(bars: [Bar], left_out: [Size]) -> List<Bar> {
+  List.filled_by(bars.size, index => {
+    if left_out.has(index) {
+      Bar { x: bars[index].x, bottom: none, top: none }
+    } else {
+      bars[index]
+    }
+  })
+}
