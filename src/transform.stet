@@ -60,6 +60,17 @@ pub fn Plot.true_slope(self, slope: Fraction) -> Fraction {
   slope.mul(Fraction { numerator: @x_scale, denominator: @y_scale })
 }
 
+// Returns the least and the greatest x.
+pub fn Plot.x_range(self) -> (Integer, Integer) {
+  var left = @bars[0].x, right = @bars[0].x
+  for bar in @bars {
+    if lines.is_less(bar.x, left) { left = bar.x }
+    if lines.is_less(right, bar.x) { right = bar.x }
+  }
+
+  (left, right)
+}
+
 fn Transformation.accepts(self, value: Fraction) -> Bool {
   match self {
     :plain => true

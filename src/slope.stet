@@ -1,0 +1,59 @@
+// The slope of a graph that fits, in the readings' own units.
+import ./analysis { Graph, Limits }
+import ./fraction { Fraction }
+import ./rounding
+import ./transform { Plot }
+
+// `place` is the one decimal place that both `best` and `uncertainty` are printed to.
+pub data Slope {
+  best: Fraction,
+  steepest: Fraction,
+  shallowest: Fraction,
+  uncertainty: Fraction,
+  place: Int,
+}
+
+pub fn Slope.of(graph: Graph, limits: Limits) -> Slope {
+  plot = graph.plot
+  gap = limits.steepest.slope().sub(limits.shallowest.slope()).abs()
+  uncertainty = if is_only_rounding(plot, gap) {
+    Fraction.of(0)
+  } else {
+    plot.true_slope(gap).half()
+  }
+
+  Slope {
+    best: plot.true_slope(graph.best.slope()),
+    steepest: plot.true_slope(limits.steepest.slope()),
+    shallowest: plot.true_slope(limits.shallowest.slope()),
+    uncertainty,
+    place: rounding.place_for(if uncertainty.sign() > 0 { uncertainty } else { resolution(plot) }),
+  }
+}
+
+// Each end of a bar is at most twice the slack from its true position, so each limiting slope is at
+// most four times the slack from its own. Within that, the two lines are really one.
+fn is_only_rounding(plot: Plot, gap: Fraction) -> Bool {
+  not Fraction.of(8 * plot.transformation.slack).is_less(gap)
+}
+
+// An uncertainty of zero has no last place, so this stands in for it: the slope of the shortest
+// error bar, spread over the whole width of the graph.
+fn resolution(plot: Plot) -> Fraction {
+  var shortest = plot.samples[0].spread
+  for sample in plot.samples { shortest = shortest.min(sample.spread) }
+
+  (left, right) = plot.x_range()
+  plot.true_slope(shortest.div(Fraction.whole(right.sub(left))))
+}
+
+pub fn Slope.with_uncertainty(self) -> Text {
+  rounding.with_uncertainty(@best, @uncertainty, @place)
+}
+
+// The limits get one more digit, so that a student can work out the uncertainty from them.
+pub fn Slope.steepest_text(self) -> Text { rounding.to_place(@steepest, @place - 1) }
+
+pub fn Slope.shallowest_text(self) -> Text { rounding.to_place(@shallowest, @place - 1) }
+
+pub fn Slope.may_be_flat(self) -> Bool { @steepest.sign() * @shallowest.sign() <= 0 }
