@@ -1,0 +1,154 @@
+// The sentences and labels that the report and the chart share.
+import printf
+import ./analysis { Analysis, Conflicts, Graph, Skip, Trial }
+import ./readings { Table }
+import ./slope { Slope }
+import ./transform { Transformation }
+
+pub fn headline(analysis: Analysis) -> Text {
+  charted = analysis.charted.plot.transformation
+  match analysis.fitting() {
+    [] => "No straight line passes through every error bar"
+    [only] if only == charted => "The {only.title} give a straight line"
+    [other] => "The {charted.title} don't give a straight line, but the {other.title} do"
+    several => "Several transformations fit: {listed(several.map(each => copy each.title), "and")}"
+  }
+}
+
+// Returns the sentences that go under the headline.
+pub fn remarks(analysis: Analysis) -> List<Text> {
+  graph = analysis.charted
+  title = graph.plot.transformation.title
+  fit_count = analysis.fitting().size
+  var sentences = List<Text>()
+  if fit_count > 1 { sentences.push("These error bars can't tell them apart.") }
+  if analysis.is_requested {
+    sentences.push("The chart shows the {title}, as you asked.")
+  } else if fit_count != 1 {
+    sentences.push("The chart shows the {title}, which come closest to a line.")
+  }
+
+  match graph.verdict {
+    :conflicts(conflicts) => sentences.append(conflict_sentences(analysis.table, conflicts))
+    :fits(limits) => {
+      slope = Slope.of(graph, limits)
+      if slope.may_be_flat() {
+        sentences.push("A flat line fits too, so the slope may be zero.")
+      }
+
+      if slope.uncertainty.sign() == 0 {
+        sentences.push(
+          "Only one line touches every bar, so the uncertainties are probably too small."
+        )
+      }
+    }
+  }
+
+  sentences
+}
+
+fn conflict_sentences(table: Table, conflicts: Conflicts) -> List<Text> {
+  var sentences = conflicts.groups.map(group => {
+    positions = listed(group.sorted().map(index => table.readings[index].x_text), "and")
+    "No line touches the bars of readings {numbers(group, "and")} ({table.x.name} = {table.x.with_unit(positions)})."
+  })
+
+  if conflicts.has_more { sentences.push("Other readings conflict too.") }
+  if not conflicts.culprits.is_empty() {
+    sentences.push(
+      "Check reading {numbers(conflicts.culprits, "or")}: without it, a line fits the rest."
+    )
+  }
+
+  sentences
+}
+
+// Says in a few words how a transformation did.
+pub fn status(trial: Trial) -> Text {
+  match trial.outcome {
+    :graph(Graph { verdict: :fits(_), .. }) => "a line touches every bar"
+    :graph(Graph { verdict: :conflicts(conflicts), .. }) =>
+      "readings {numbers(conflicts.groups[0], "and")} conflict"
+    :skipped(reason) => "skipped, as {skip_reason(trial.transformation, reason)}"
+  }
+}
+
+pub fn skip_reason(transformation: Transformation, reason: Skip) -> Text {
+  match reason {
+    :undefined(index) => "reading {index + 1} has no {transformation.title.trim_suffix("s")}"
+    :unlimited => "too many bars reach zero"
+  }
+}
+
+pub fn y_heading(table: Table, transformation: Transformation) -> Text {
+  name = table.y.name
+  match (transformation, y_unit(table, transformation)) {
+    (:plain, _) => table.y.heading()
+    (:ln, _) => if table.y.unit is some(unit) {
+      "ln({name} / {grouped(unit)})"
+    } else {
+      "ln({name})"
+    }
+    (:reciprocal, some(unit)) => "1 / {name} ({unit})"
+    (:reciprocal, none) => "1 / {name}"
+  }
+}
+
+pub fn y_unit(table: Table, transformation: Transformation) -> Text? {
+  unit = try table.y.unit
+  match transformation {
+    :plain => unit
+    :ln => none
+    :reciprocal => "{grouped(unit)}⁻¹"
+  }
+}
+
+pub fn slope_line(table: Table, transformation: Transformation, slope: Slope) -> Text {
+  unit = match (y_unit(table, transformation), table.x.unit) {
+    (some(y), some(x)) => " {y} per {x}"
+    (some(y), none) => " {y} per unit of {table.x.name}"
+    (none, some(x)) => " per {x}"
+    (none, none) => ""
+  }
+
+  "slope = {slope.with_uncertainty()}{unit}"
+}
+
+// Returns the findings as plain text.
+pub fn report(analysis: Analysis) -> Text {
+  (table, graph) = (analysis.table, analysis.charted)
+  var lines: List<Text> = ["{headline(analysis)}."] + remarks(analysis) + [""]
+  for trial in analysis.trials {
+    lines.push("  {trial.transformation.title.pad_end(12)}  {status(trial)}")
+  }
+
+  if graph.verdict is :fits(limits) {
+    slope = Slope.of(graph, limits)
+    lines.append([
+      "",
+      "{y_heading(table, graph.plot.transformation)} against {table.x.heading()}",
+      "  {slope_line(table, graph.plot.transformation, slope)}",
+      "  steepest line    {slope.steepest_text()}",
+      "  shallowest line  {slope.shallowest_text()}",
+    ])
+  }
+
+  // Headings come from the file, so they mustn't be able to send commands to a terminal.
+  lines.map(line => "{printf.replace_control_chars(line)}\n").join("")
+}
+
+fn grouped(unit: Str) -> Text {
+  if unit.bytes.all(byte => byte.is_letter()) { unit } else { "({unit})" }
+}
+
+// Readings are numbered from 1, in the order of the table.
+fn numbers(indexes: [Size], conjunction: Str) -> Text {
+  listed(indexes.sorted().map(index => "{index + 1}"), conjunction)
+}
+
+fn listed(items: [Text], conjunction: Str) -> Text {
+  require not items.is_empty()
+
+  last = items.size - 1
+  if last == 0 { items[0] } else { "{items[..last].join(", ")} {conjunction} {items[last]}" }
+}

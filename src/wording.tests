@@ -1,0 +1,54 @@
+import ./helpers { analyzed }
+
+test "the report gives each transformation's verdict, and the slope" {
+  expect report(analyzed(helpers.first_order)) == """
+    The logarithms give a straight line.
+
+      plain values  readings 2, 3 and 4 conflict
+      logarithms    a line touches every bar
+      reciprocals   readings 2, 3 and 4 conflict
+
+    ln(c / M) against t (s)
+      slope = −0.069 ± 0.003 per s
+      steepest line    −0.0725
+      shallowest line  −0.0662
+
+    """
+}
+
+test "several transformations that fit are all named, whichever is charted" {
+  expect headline(analyzed(helpers.short_run, each(none, :plain, :reciprocal)))
+    == "Several transformations fit: plain values, logarithms and reciprocals"
+}
+
+test "a conflict is named by number and position, and no slope is given" {
+  analysis = analyzed(helpers.one_outlier)
+  expect headline(analysis) == "No straight line passes through every error bar"
+  expect remarks(analysis) == [
+    "The chart shows the logarithms, which come closest to a line.",
+    "No line touches the bars of readings 1, 3 and 5 (t = 0, 20 and 40 s).",
+    "Check reading 3: without it, a line fits the rest.",
+  ]
+  expect not report(analysis).contains("slope")
+}
+
+test "asking for the wrong transformation points to the right one" {
+  expect headline(analyzed(helpers.first_order, :plain))
+    == "The plain values don't give a straight line, but the logarithms do"
+}
+
+test "the slope's unit follows the transformation" {
+  text = "t (min),c (mol/L),u\n0,1,0.1\n1,0.5,0.1"
+  expect report(analyzed(text, :plain)).contains("−0.5 ± 0.2 mol/L per min\n")
+  expect report(analyzed(text, :reciprocal)).contains("1.0 ± 0.5 (mol/L)⁻¹ per min\n")
+}
+
+test "a heading can't send commands to the terminal" {
+  expect not report(analyzed("t,\u{1b}[2J,u\n0,1,0.1\n1,2,0.1")).contains("\u{1b}")
+}
+
+test "a skipped transformation says why" {
+  text = report(analyzed("0,1,0.1\n1,-1,0.1\n2,0,0.1"))
+  expect text.contains("logarithms    skipped, as reading 2 has no logarithm\n")
+  expect text.contains("reciprocals   skipped, as reading 3 has no reciprocal\n")
+}
