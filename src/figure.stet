@@ -1,0 +1,83 @@
+// What a panel shows, in the readings' own units and not yet in pixels.
+import big { Integer }
+import ./analysis { Graph }
+import ./fraction { Fraction }
+import ./lines { Line }
+
+// `conflict_number` is the reading's number, if it's one of those that are named as conflicting.
+pub data Mark { x: Fraction, y: Fraction, bottom: Fraction?, top: Fraction?, conflict_number: Int? }
+
+pub type Role = steepest | shallowest | best
+
+// A line, by its heights at the figure's `left` and `right`.
+pub data Stroke { role: Role, from: Fraction, to: Fraction }
+
+pub data Figure { left: Fraction, right: Fraction, marks: List<Mark>, strokes: List<Stroke> }
+
+pub fn Figure.of(graph: Graph) -> Figure {
+  plot = graph.plot
+  var shown = List<(Role, Line)>(), named = List<Size>()
+  match graph.verdict {
+    :fits(limits) => shown = [(:steepest, limits.steepest), (:shallowest, limits.shallowest)]
+    :conflicts(conflicts) => named = conflicts.groups.flat_map(group => group)
+  }
+
+  shown.push((:best, graph.best))
+  (left, right) = plot.x_range()
+  Figure {
+    left: off_grid(left, plot.x_scale),
+    right: off_grid(right, plot.x_scale),
+    marks: List.filled_by(plot.bars.size, index => Mark {
+      x: off_grid(plot.bars[index].x, plot.x_scale),
+      y: off_grid(plot.samples[index].point.y, plot.y_scale),
+      bottom: plot.bars[index].bottom.map(y => off_grid(y, plot.y_scale)),
+      top: plot.bars[index].top.map(y => off_grid(y, plot.y_scale)),
+      conflict_number: if named.has(index) { index + 1 } else { none },
+    }),
+    strokes: shown.map(((role, line)) => Stroke {
+      role,
+      from: height(line, left, plot.y_scale),
+      to: height(line, right, plot.y_scale),
+    }),
+  }
+}
+
+// Returns the heights that a panel has to show.
+//
+// A bar that nearly reaches zero has one enormous arm after a transformation, which would squash
+// everything else. So the range covers the lines and the shorter arms, and then only those longer
+// arms that end nearby.
+pub fn Figure.y_range(self) -> (Fraction, Fraction) {
+  var heights = @strokes.flat_map(stroke => [stroke.from, stroke.to])
+  for mark in @marks {
+    (arm, _) = extremes(mark.ends().map(end => end.sub(mark.y).abs()))
+    heights.append([mark.y.sub(arm), mark.y.add(arm)])
+  }
+
+  (low, high) = extremes(heights)
+  reach = high.sub(low).half()
+  (floor, ceiling) = (low.sub(reach), high.add(reach))
+  nearby =
+    @marks.flat_map(mark => mark.ends()).filter(end => floor.is_less(end) and end.is_less(ceiling))
+  extremes(nearby + [low, high])
+}
+
+fn Mark.ends(self) -> List<Fraction> { [@bottom, @top].filter_map(end => end) }
+
+fn extremes(values: [Fraction]) -> (Fraction, Fraction) {
+  var low = values[0], high = values[0]
+  for value in values {
+    low = low.min(value)
+    high = high.max(value)
+  }
+
+  (low, high)
+}
+
+fn off_grid(units: Integer, scale: Integer) -> Fraction {
+  Fraction { numerator: units, denominator: scale }
+}
+
+fn height(line: Line, x: Integer, y_scale: Integer) -> Fraction {
+  off_grid(line.rise.mul(x).add(line.offset), line.run.mul(y_scale))
+}

@@ -1,0 +1,20 @@
+import ./helpers { analyzed }
+
+test "a figure is in the readings' own units" {
+  figure = Figure.of(analyzed("0.5,1,0.25\n1.5,3,0.25").charted)
+  expect (figure.left.to_float(), figure.right.to_float()) == (0.5, 1.5)
+  expect figure.strokes.map(stroke => (stroke.role, stroke.from.to_float(), stroke.to.to_float()))
+    == [(:steepest, 0.75, 3.25), (:shallowest, 1.25, 2.75), (:best, 1.0, 3.0)]
+}
+
+test "a conflict is marked, and has no limiting lines" {
+  figure = Figure.of(analyzed(helpers.one_outlier).charted)
+  expect figure.marks.filter_map(mark => mark.conflict_number) == [1, 3, 5]
+  expect figure.strokes.map(stroke => stroke.role) == [:best]
+}
+
+test "one enormous arm doesn't squash the rest" {
+  figure = Figure.of(analyzed("0,1,0.01\n1,0.5,0.01\n9,0.1,0.0999", :reciprocal).charted)
+  expect figure.marks[2].top?.to_float() == 10_000.0
+  expect figure.y_range().1.is_less(Fraction.of(20))
+}
