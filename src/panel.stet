@@ -1,0 +1,108 @@
+// Draws a figure inside a frame.
+import markup
+import ./axis { Axis }
+import ./figure { Figure, Mark, Role }
+import ./fraction { Fraction }
+import ./svg { Font, Frame, Ink, Pen }
+
+// The space for the labels of the vertical axis.
+const label_room = 76.0
+
+pub type Panel {
+  pub readonly frame: Frame,
+  pub readonly x: Axis,
+  pub readonly y: Axis,
+  figure: Figure,
+}
+
+pub fn Panel.new(figure: Figure, frame: Frame) -> Panel {
+  (low, high) = figure.y_range()
+  Panel {
+    frame,
+    x: Axis.around(figure.left, figure.right, frame.left, frame.right),
+    y: Axis.around(low, high, frame.bottom, frame.top),
+    figure,
+  }
+}
+
+// The lines differ in their dashes too, for a printer that has only black.
+pub fn pen_for(role: Role) -> Pen {
+  match role {
+    :steepest => Pen { ink: :orange, width: 1.5, dashes: "9 4" }
+    :shallowest => Pen { ink: :blue, width: 1.5, dashes: "3 3" }
+    :best => Pen { ink: :dark, width: 1.5 }
+  }
+}
+
+// Draws the grid, with about `rows` rows, and labels the vertical axis.
+pub fn Panel.grid(self, rows: Int) -> Html {
+  var parts = List<Html>()
+  for tick in @x.ticks(10) {
+    parts.push(svg.line(tick.pixel, @frame.top, tick.pixel, @frame.bottom, Pen { ink: :grid }))
+  }
+
+  font = Font { size: 12.0, ink: :muted, anchor: :end }
+  for tick in @y.ticks(rows) {
+    parts.push(svg.line(@frame.left, tick.pixel, @frame.right, tick.pixel, Pen { ink: :grid }))
+    parts.push(svg.text(@frame.left - 7.0, tick.pixel + 4.0, tick.label, font, label_room))
+  }
+
+  parts.push(svg.outline(@frame, Pen { ink: :frame }))
+  svg.group("grid", parts)
+}
+
+pub fn Panel.x_labels(self) -> Html {
+  ticks = @x.ticks(10)
+  font = Font { size: 12.0, ink: :muted, anchor: :middle }
+  room = @frame.width() / F64(ticks.size + 1)
+  svg.group(
+    "x-labels",
+    ticks.map(tick => svg.text(tick.pixel, @frame.bottom + 18.0, tick.label, font, room)),
+  )
+}
+
+// Draws the lines, and over them the readings, whose dots have the given radius.
+pub fn Panel.contents(self, radius: F64) -> Html {
+  (left, right) = (@x.pixel(@figure.left), @x.pixel(@figure.right))
+  strokes = @figure.strokes.map(stroke => {
+    line = svg.line(left, @y.pixel(stroke.from), right, @y.pixel(stroke.to), pen_for(stroke.role))
+    svg.group(stroke.role.name, [line])
+  })
+
+  Html.join(strokes + @figure.marks.map(mark => @reading(mark, radius)))
+}
+
+fn Panel.reading(self, mark: Mark, radius: F64) -> Html {
+  ink: Ink = if mark.conflict_number is none { :dark } else { :red }
+  pen = Pen { ink, width: 1.2 }
+  (x, cap) = (@x.pixel(mark.x), radius * 2.0)
+  (bottom, top) = (@end_pixel(mark.bottom), @end_pixel(mark.top))
+
+  var parts: List<Html> = [svg.line(x, bottom else @frame.bottom, x, top else @frame.top, pen)]
+  for (end, edge, inward) in [(bottom, @frame.bottom, -cap), (top, @frame.top, cap)] {
+    if end is some(y) {
+      parts.push(svg.line(x - cap, y, x + cap, y, pen))
+    } else {
+      // An arrowhead shows that the bar goes on past the frame.
+      for side in [-cap, cap] {
+        parts.push(svg.line(x, edge, x + side, edge + 1.6 * inward, pen))
+      }
+    }
+  }
+
+  parts.push(svg.dot(x, @y.pixel(mark.y), radius, ink))
+  svg.group("reading", parts)
+}
+
+fn Panel.end_pixel(self, end: Fraction?) -> F64? {
+  value = try end
+  if @y.covers(value) { @y.pixel(value) } else { none }
+}
+
+pub fn Panel.conflict_numbers(self) -> Html {
+  font = Font { ink: :red, is_bold: true }
+  svg.group("conflicts", @figure.marks.filter_map(mark => {
+    number = try mark.conflict_number
+    svg.text(@x.pixel(mark.x) + 9.0, @y.pixel(mark.y) + 4.5, "{number}", font, label_room)
+  }))
+}
