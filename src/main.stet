@@ -1,21 +1,25 @@
-// labgraph [FILE] [--transform plain|ln|reciprocal]
+// labgraph [FILE] [--out CHART.svg] [--transform plain|ln|reciprocal]
 import cli
 import io
 import system
 import ./analysis { Unavailable }
+import ./chart
 import ./readings
 import ./transform { Transformation }
 import ./wording
 
-// Finds which transformation straightens some lab readings, and the steepest and shallowest lines
-// that their error bars allow. Each row of FILE has an x value, a reading and its uncertainty, as
-// in 60,0.70,0.03 or 60,0.70,4%.
+// Finds which transformation straightens some lab readings, and charts the steepest and shallowest
+// lines that their error bars allow. Each row of FILE has an x value, a reading and its
+// uncertainty, as in 60,0.70,0.03 or 60,0.70,4%.
 data Options {
   file: cli.FileOrDash?,       // a CSV table, or standard input if there's none
+  out: cli.File?,              // save the SVG here, and don't print it
   transform: Transformation?,  // chart this one, and not the straightest
 }
 
-Options is cli.Cli { file as "FILE", transform as "-t --transform" }
+Options is cli.Cli {
+  file as "FILE", out as "-o --out", transform as "-t --transform"
+}
 
 table Trouble | exit_code: u8 {
   bad_table   | 1
@@ -25,8 +29,23 @@ table Trouble | exit_code: u8 {
 
 data Failure { trouble: Trouble, message: Text }
 
+fn read_input(file: Path?, out: Path?) -> List<u8> {
+  if file is some(source) and out is some(target) and io.is_same_file(source, target) {
+    fail Failure { trouble: :bad_request, message: "the chart would replace the table" }
+  }
+
+  io.reader_or_stdin(file).read_all()
+}
+
+// The report goes to standard error if the chart is using standard output.
+fn write_output(out: Path?, drawing: Str, report: Str) {
+  io.save_or_print(out, add => add(drawing))
+  if out is none { io.print_error(report.trim_end()) } else { io.write_stdout(report) }
+}
+
 fn run(options: Options) {
-  input = io.reader_or_stdin(options.file?.path()).read_all() catch e {
+  out = options.out?.path()
+  input = read_input(options.file?.path(), out) catch io.Error(e) {
     fail Failure { trouble: :bad_request, message: "{e}" }
   }
 
@@ -44,7 +63,7 @@ fn run(options: Options) {
     }
   }
 
-  io.write_stdout(wording.report(findings)) catch e {
+  write_output(out, chart.draw(findings), wording.report(findings)) catch e {
     fail Failure { trouble: :lost_output, message: "{e}" }
   }
 }

@@ -1,5 +1,5 @@
 // These tests run the real main on a simulated machine.
-import server/scenarios { CommandResult, run_command }
+import server/scenarios { CommandResult, read_file, run_command }
 import ./helpers
 
 fn with_tool(scene: fn()) {
@@ -9,7 +9,7 @@ fn with_tool(scene: fn()) {
 test "a table comes from a file or from standard input" with scenarios {
   with_tool(() => {
     result = run_command("in.csv")
-    expect result.exit_code == 0 and result.stdout.contains("slope = −0.069 ± 0.003 per s")
+    expect result.exit_code == 0 and result.stderr.contains("slope = −0.069 ± 0.003 per s")
     expect run_command("", input: helpers.first_order) == result
     expect run_command("-", input: helpers.first_order) == result
   })
@@ -17,7 +17,7 @@ test "a table comes from a file or from standard input" with scenarios {
 
 test "a transformation can be asked for" with scenarios {
   with_tool(() => {
-    expect run_command("in.csv --transform plain").stdout.contains("plain values, as you asked")
+    expect run_command("in.csv --transform plain").stderr.contains("plain values, as you asked")
     expect run_command("in.csv -t cubes").exit_code == 2
     expect run_command("-t ln", input: "0,1,1\n1,0,1") == CommandResult {
       exit_code: 1,
@@ -35,5 +35,23 @@ test "a bad table and a missing file have their own exit codes" with scenarios {
 
     expect run_command("x")
       == CommandResult { exit_code: 2, stderr: "labgraph: \"x\": no such file or folder\n" }
+  })
+}
+
+test "the chart is printed or saved, and the report stays out of it" with scenarios {
+  with_tool(() => {
+    printed = run_command("in.csv")
+    expect printed.stdout.starts_with("<svg ") and printed.stdout.ends_with("</svg>\n")
+    expect run_command("in.csv -o chart.svg") == CommandResult { stdout: printed.stderr }
+    expect read_file("chart.svg") == printed.stdout
+    expect run_command("in.csv -o missing/chart.svg").exit_code == 3
+  })
+}
+
+test "the chart never replaces the table" with scenarios {
+  with_tool(() => {
+    expect run_command("in.csv -o ./in.csv")
+      == CommandResult { exit_code: 2, stderr: "labgraph: the chart would replace the table\n" }
+    expect read_file("in.csv") == helpers.first_order
   })
 }

@@ -4,15 +4,19 @@ set -e
 
 examples=$(dirname "$0")/../examples
 
-expect_text() {
-  grep -qF -- "$2" "$1" || { echo "expected '$2' in $1, but got: $(cat "$1")"; exit 1; }
+# Checks that the report and the chart both have some words, and that the chart is well-formed XML.
+expect_both() {
+  for file in report chart.svg; do
+    grep -qF -- "$1" "$file" || { echo "expected '$1' in $file"; exit 1; }
+  done
+  python3 -c 'import xml.dom.minidom as dom; dom.parse("chart.svg")'
 }
 
-"$PROGRAM" "$examples/first-order.csv" > report
-expect_text report 'The logarithms give a straight line'
+"$PROGRAM" "$examples/first-order.csv" -o chart.svg > report
+expect_both 'The logarithms give a straight line'
 
-"$PROGRAM" "$examples/too-short.csv" > report
-expect_text report 'Several transformations fit: plain values, logarithms and reciprocals'
+"$PROGRAM" "$examples/too-short.csv" -o chart.svg > report
+expect_both 'Several transformations fit: plain values, logarithms and reciprocals'
 
-"$PROGRAM" "$examples/outlier.csv" > report
-expect_text report 'Check reading 4: without it, a line fits the rest'
+"$PROGRAM" "$examples/outlier.csv" -o chart.svg > report
+expect_both 'No line touches the bars of readings 1, 4 and 7'
