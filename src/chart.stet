@@ -4,92 +4,102 @@ import unicode/wrapping
 import ./analysis { Analysis }
 import ./figure { Figure, Role }
 import ./panel { Panel }
+import ./readings { Quantity, Table }
 import ./slope { Slope }
 import ./svg { Font, Frame }
+import ./transform { Transformation }
+import ./triangle { Triangle }
 import ./wording
 
 const page_width = 1060.0
 const margin = 28.0
 const text_width = page_width - 2.0 * margin
 const graph_left = 124.0
-const graph_right = 800.0
+const graph_width = 676.0
 const graph_height = 420.0
+const heading_font = Font { size: 14.0, anchor: :middle }
+
+// The page is written from the top down, and `y` is how far it has got.
+type Page { parts: List<Html> = [], y: F64 = margin }
 
 pub fn draw(analysis: Analysis) -> Text {
   (table, graph) = (analysis.table, analysis.charted)
   transformation = graph.plot.transformation
   slope = if graph.verdict is :fits(limits) { Slope.of(graph, limits) } else { none }
+  figure = Figure.of(graph)
 
-  var parts = List<Html>()
-  var y = write_findings(edit parts, analysis)
+  var page = Page {}
+  page.add_findings(analysis)
   if slope is some(known) {
-    y += 34.0
-    words = wording.slope_line(table, transformation, known)
-    parts.push(
-      svg.text(graph_left, y, words, Font { size: 18.0, is_bold: true }, graph_right - graph_left)
-    )
+    page.add_slope(wording.slope_line(table, transformation, known))
   }
 
-  y += 26.0
-  parts.push(legend(slope, y))
-
-  y += 14.0
-  main = Panel(Figure.of(graph), Frame {
-    left: graph_left,
-    top: y,
-    right: graph_right,
-    bottom: y + graph_height,
-  })
-
-  y_heading = wording.y_heading(table, transformation)
-  parts.push(svg.group("graph", [
-    main.grid(10),
-    svg.upright_text(
-      margin + 6.0,
-      main.frame.center_y(),
-      y_heading,
-      Font { size: 14.0 },
-      graph_height,
-    ),
-    main.contents(2.6),
-    main.conflict_numbers(),
-  ]))
-
-  y = main.frame.bottom + 44.0
-  parts.push(main.x_labels())
-  parts.push(
-    svg.text(
-      main.frame.center_x(),
-      y,
-      table.x.heading(),
-      Font { size: 14.0, anchor: :middle },
-      main.frame.width(),
-    )
-  )
-  svg.document(page_width, y + margin, wording.headline(analysis), parts)
+  page.add_legend(slope)
+  main = page.add_graph(table, transformation, figure, slope)
+  page.add_x_axis(main, table.x.heading())
+  svg.document(page_width, page.y + margin, wording.headline(analysis), page.parts)
 }
 
-// Writes the headline and the remarks, and returns the last baseline.
-fn write_findings(edit parts: List<Html>, analysis: Analysis) -> F64 {
-  var y = margin + 16.0
-  parts.push(
-    svg.text(margin, y, wording.headline(analysis), Font { size: 22.0, is_bold: true }, text_width)
-  )
+fn Page.add_findings(edit self, analysis: Analysis) {
+  @y += 16.0
+  headline = wording.headline(analysis)
+  @parts.push(svg.text(margin, @y, headline, Font { size: 22.0, is_bold: true }, text_width))
 
   font = Font { size: 14.0, ink: :muted }
-  for row in wrapping.at_spaces(
-    wording.remarks(analysis).join(" "),
-    text_width,
-    words => font.measure(words),
-  ) {
-    y += 22.0
-    parts.push(svg.text(margin, y, row, font, text_width))
+  remarks = wording.remarks(analysis).join(" ")
+  for row in wrapping.at_spaces(remarks, text_width, words => font.measure(words)) {
+    if row.is_empty() { continue }
+    @y += 22.0
+    @parts.push(svg.text(margin, @y, row, font, text_width))
   }
 
-  y
+  @y += 10.0
 }
 
-fn legend(slope: Slope?, y: F64) -> Html {
+fn Page.add_slope(edit self, words: Str) {
+  @y += 28.0
+  @parts.push(svg.text(graph_left, @y, words, Font { size: 18.0, is_bold: true }, graph_width))
+}
+
+fn Page.add_graph(
+  edit self,
+  table: Table,
+  transformation: Transformation,
+  figure: Figure,
+  slope: Slope?,
+) -> Panel {
+  main = Panel(figure, @next_frame(14.0, graph_height))
+  var layers: List<Html> = [
+    main.grid(10),
+    y_heading(main, wording.y_heading(table, transformation)),
+  ]
+  if slope is some(known) {
+    y = Quantity { ..table.y, unit: wording.y_unit(table, transformation) }
+    layers.push(Triangle(figure, known).draw(main, table.x, y))
+  }
+
+  @parts.push(svg.group("graph", layers + [main.contents(2.6), main.conflict_numbers()]))
+  main
+}
+
+fn Page.add_x_axis(edit self, lowest: Panel, heading: Str) {
+  @y += 44.0
+  @parts.push(lowest.x_labels())
+  @parts.push(svg.text(lowest.frame.center_x(), @y, heading, heading_font, graph_width))
+}
+
+fn Page.next_frame(edit self, gap: F64, height: F64) -> Frame {
+  top = @y + gap
+  @y = top + height
+  Frame { left: graph_left, top, right: graph_left + graph_width, bottom: @y }
+}
+
+fn y_heading(target: Panel, words: Str) -> Html {
+  frame = target.frame
+  svg.upright_text(margin + 6.0, frame.center_y(), words, heading_font, frame.bottom - frame.top)
+}
+
+fn Page.add_legend(edit self, slope: Slope?) {
   entries: List<(Role, Text)> = match slope {
     some(known) => [
       (:best, "best fit"),
@@ -99,13 +109,14 @@ fn legend(slope: Slope?, y: F64) -> Html {
     none => [(:best, "best fit, which misses some bars")]
   }
 
-  room = (graph_right - graph_left) / F64(entries.size)
+  @y += 26.0
+  room = graph_width / F64(entries.size)
   var parts = List<Html>(), x = graph_left
   for (role, words) in entries {
-    parts.push(svg.line(x, y - 4.5, x + 35.0, y - 4.5, panel.pen_for(role)))
-    parts.push(svg.text(x + 42.0, y, words, Font {}, room - 46.0))
+    parts.push(svg.line(x, @y - 4.5, x + 35.0, @y - 4.5, panel.pen_for(role)))
+    parts.push(svg.text(x + 42.0, @y, words, Font {}, room - 46.0))
     x += min(room, Font {}.measure(words) + 66.0)
   }
 
-  svg.group("legend", parts)
+  @parts.push(svg.group("legend", parts))
 }

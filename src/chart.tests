@@ -69,3 +69,12 @@ test "the chart gives the slope and its limits" {
 test "a heading can't add markup" {
   expect draw(analyzed("<b>&\u{1},c,u\n0,1,1\n1,5,1")).contains(">&lt;b&gt;&amp;\u{fffd}</text>")
 }
+
+test "the triangle's ends are on the best fit, and its sides are labeled" {
+  drawing = draw(analyzed(helpers.second_order))
+  best = segments(drawing, "best")[0]
+  base = segments(drawing, "triangle")[0]
+  height = best.y1 + (best.y2 - best.y1) * (base.x1 - best.x1) / (best.x2 - best.x1)
+  expect base.y1.is_near(height, 0.03)
+  expect drawing.contains(">Δx = 24 s<") and drawing.contains(">Δy = 2.400 M⁻¹<")
+}

@@ -42,6 +42,13 @@ pub fn Figure.of(graph: Graph) -> Figure {
   }
 }
 
+// Returns the height of the best fit.
+pub fn Figure.best_at(self, x: Fraction) -> Fraction {
+  best =
+    @strokes.first_where(stroke => stroke.role is :best) else panic("there's always a best fit")
+  best.from.add(best.to.sub(best.from).mul(x.sub(@left).div(@right.sub(@left))))
+}
+
 // Returns the heights that a panel has to show.
 //
 // A bar that nearly reaches zero has one enormous arm after a transformation, which would squash

@@ -8,6 +8,7 @@ pub table Ink | color: Str {
   grid        | "#e9edf1"
   orange      | "#c85a00"
   blue        | "#0072b2"
+  green       | "#2a7a4b"
   red         | "#c4122f"
 }
 
