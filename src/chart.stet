@@ -17,6 +17,7 @@ const text_width = page_width - 2.0 * margin
 const graph_left = 124.0
 const graph_width = 676.0
 const graph_height = 420.0
+const strip_height = 150.0
 const heading_font = Font { size: 14.0, anchor: :middle }
 
 // The page is written from the top down, and `y` is how far it has got.
@@ -35,8 +36,9 @@ pub fn draw(analysis: Analysis) -> Text {
   }
 
   page.add_legend(slope)
-  main = page.add_graph(table, transformation, figure, slope)
-  page.add_x_axis(main, table.x.heading())
+  page.add_graph(table, transformation, figure, slope)
+  strip = page.add_leftovers(figure, wording.y_unit(table, transformation))
+  page.add_x_axis(strip, table.x.heading())
   svg.document(page_width, page.y + margin, wording.headline(analysis), page.parts)
 }
 
@@ -67,7 +69,7 @@ fn Page.add_graph(
   transformation: Transformation,
   figure: Figure,
   slope: Slope?,
-) -> Panel {
+) {
   main = Panel(figure, @next_frame(14.0, graph_height))
   var layers: List<Html> = [
     main.grid(10),
@@ -79,7 +81,18 @@ fn Page.add_graph(
   }
 
   @parts.push(svg.group("graph", layers + [main.contents(2.6), main.conflict_numbers()]))
-  main
+}
+
+fn Page.add_leftovers(edit self, figure: Figure, unit: Text?) -> Panel {
+  @y += 24.0
+  caption = "Leftover errors: each reading minus the best fit"
+  @parts.push(svg.text(graph_left, @y, caption, Font { ink: :muted }, graph_width))
+
+  strip = Panel(figure.leftovers(), @next_frame(8.0, strip_height))
+  heading = y_heading(strip, Quantity { name: "leftover", unit }.heading())
+  layers = [strip.grid(6), heading, strip.contents(2.6), strip.conflict_numbers()]
+  @parts.push(svg.group("leftovers", layers))
+  strip
 }
 
 fn Page.add_x_axis(edit self, lowest: Panel, heading: Str) {

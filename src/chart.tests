@@ -37,7 +37,7 @@ test "the drawn lines touch every drawn bar, or else the conflict is marked" (
   is_conflict = drawing.contains("No line touches the bars of readings")
   expect drawing.contains("<g class=\"conflicts\"><text") == is_conflict
   expect drawing.contains("slope = ") != is_conflict
-  for panel_class in ["graph"] {
+  for panel_class in ["graph", "leftovers"] {
     part = after(drawing, "<g class=\"{panel_class}\">")
     bars = segments(part, "reading")[..rows.size + 2]
     if is_conflict { continue }

@@ -49,6 +49,19 @@ pub fn Figure.best_at(self, x: Fraction) -> Fraction {
   best.from.add(best.to.sub(best.from).mul(x.sub(@left).div(@right.sub(@left))))
 }
 
+// Subtracts the best fit from everything. That magnifies the leftover errors, and with them the
+// places where each limiting line grazes a bar.
+pub fn Figure.leftovers(self) -> Figure {
+  (from, to) = (@best_at(@left), @best_at(@right))
+  marks = @marks.map(mark => {
+    best = @best_at(mark.x)
+    Mark { ..mark, y: mark.y.sub(best), bottom: mark.bottom?.sub(best), top: mark.top?.sub(best) }
+  })
+
+  strokes = @strokes.map(line => Stroke { ..line, from: line.from.sub(from), to: line.to.sub(to) })
+  Figure { ..self, marks, strokes }
+}
+
 // Returns the heights that a panel has to show.
 //
 // A bar that nearly reaches zero has one enormous arm after a transformation, which would squash
