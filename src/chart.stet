@@ -1,12 +1,11 @@
 // Lays out the whole page.
 import markup
-import unicode/wrapping
-import ./analysis { Analysis }
+import ./analysis { Analysis, Trial }
 import ./figure { Figure, Role }
 import ./panel { Panel }
 import ./readings { Quantity, Table }
 import ./slope { Slope }
-import ./svg { Font, Frame }
+import ./svg { Font, Frame, Ink, Pen }
 import ./transform { Transformation }
 import ./triangle { Triangle }
 import ./wording
@@ -18,6 +17,9 @@ const graph_left = 124.0
 const graph_width = 676.0
 const graph_height = 420.0
 const strip_height = 150.0
+const preview_left = graph_left + graph_width + 26.0
+const preview_height = 150.0
+const preview_spacing = 226.0
 const heading_font = Font { size: 14.0, anchor: :middle }
 
 // The page is written from the top down, and `y` is how far it has got.
@@ -36,6 +38,7 @@ pub fn draw(analysis: Analysis) -> Text {
   }
 
   page.add_legend(slope)
+  page.add_previews(analysis)
   page.add_graph(table, transformation, figure, slope)
   strip = page.add_leftovers(figure, wording.y_unit(table, transformation))
   page.add_x_axis(strip, table.x.heading())
@@ -46,12 +49,11 @@ fn Page.add_findings(edit self, analysis: Analysis) {
   @y += 16.0
   headline = wording.headline(analysis)
   @parts.push(svg.text(margin, @y, headline, Font { size: 22.0, is_bold: true }, text_width))
+  @y += 4.0
 
   font = Font { size: 14.0, ink: :muted }
-  remarks = wording.remarks(analysis).join(" ")
-  for row in wrapping.at_spaces(remarks, text_width, words => font.measure(words)) {
-    if row.is_empty() { continue }
-    @y += 22.0
+  for row in wording.remarks(analysis).flat_map(sentence => font.wrap(sentence, text_width)) {
+    @y += 21.0
     @parts.push(svg.text(margin, @y, row, font, text_width))
   }
 
@@ -61,6 +63,48 @@ fn Page.add_findings(edit self, analysis: Analysis) {
 fn Page.add_slope(edit self, words: Str) {
   @y += 28.0
   @parts.push(svg.text(graph_left, @y, words, Font { size: 18.0, is_bold: true }, graph_width))
+}
+
+// Shows every transformation in a column beside the graph, and leaves `y` where it was.
+fn Page.add_previews(edit self, analysis: Analysis) {
+  for index, trial in analysis.trials {
+    top = @y + 14.0 + F64(index) * preview_spacing
+    frame = Frame {
+      left: preview_left,
+      top,
+      right: page_width - margin,
+      bottom: top + preview_height,
+    }
+
+    @parts.push(preview(trial, frame, trial.transformation == analysis.charted.plot.transformation))
+  }
+}
+
+fn preview(trial: Trial, frame: Frame, is_charted: Bool) -> Html {
+  title = "{trial.transformation.title}{if is_charted { " (charted)" } else { "" }}"
+  var parts: List<Html> = [
+    svg.text(frame.left, frame.top - 8.0, title, Font { is_bold: true }, frame.width()),
+    svg.outline(
+      frame,
+      if is_charted { Pen { ink: :dark, width: 1.5 } } else { Pen { ink: :frame } },
+    ),
+  ]
+
+  var ink = Ink.muted
+  if trial.outcome is :graph(graph) {
+    parts.push(Panel(Figure.of(graph), frame).contents(1.5))
+    ink = match graph.verdict {
+      :fits(_) => :green
+      :conflicts(_) => :red
+    }
+  }
+
+  font = Font { size: 12.0, ink }
+  for index, row in font.wrap(wording.status(trial), frame.width()) {
+    parts.push(svg.text(frame.left, frame.bottom + 16.0 * F64(index + 1), row, font, frame.width()))
+  }
+
+  svg.group("preview", parts)
 }
 
 fn Page.add_graph(

@@ -72,9 +72,19 @@ test "a heading can't add markup" {
 
 test "the triangle's ends are on the best fit, and its sides are labeled" {
   drawing = draw(analyzed(helpers.second_order))
-  best = segments(drawing, "best")[0]
+  best = segments(after(drawing, "<g class=\"graph\">"), "best")[0]
   base = segments(drawing, "triangle")[0]
   height = best.y1 + (best.y2 - best.y1) * (base.x1 - best.x1) / (best.x2 - best.x1)
   expect base.y1.is_near(height, 0.03)
   expect drawing.contains(">Δx = 24 s<") and drawing.contains(">Δy = 2.400 M⁻¹<")
+}
+
+test "every transformation has a preview with its verdict" {
+  previews =
+    draw(analyzed("0,2,0.1\n1,0.5,0.1\n2,-1,0.1")).split_text("<g class=\"preview\">").list()
+  expect previews.size == 4
+  expect previews[1].contains(">plain values (charted)<")
+    and previews[1].contains(">a line touches every bar<")
+  expect previews[2].contains(">skipped, as reading 3 has no<")
+  expect previews[3].contains(">readings 1, 2 and 3 conflict<")
 }

@@ -1,5 +1,6 @@
 // Shapes and text. Styles are attributes and not CSS, so that word processors can show them too.
 import markup
+import unicode/wrapping
 
 pub table Ink | color: Str {
   dark        | "#1c2733"
@@ -31,7 +32,11 @@ pub fn Font.measure(self, words: Str) -> F64 {
   F64(words.char_count()) * @size * if @is_bold { 0.62 } else { 0.55 }
 }
 
-pub fn px(n: F64) -> Text { n.to_fixed(2) }
+pub fn Font.wrap(self, words: Str, room: F64) -> List<Text> {
+  wrapping.at_spaces(words, room, part => @measure(part))
+}
+
+fn px(n: F64) -> Text { n.to_fixed(2) }
 
 pub fn document(width: F64, height: F64, title: Str, body: [Html]) -> Text {
   page: Html = """

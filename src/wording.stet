@@ -67,8 +67,10 @@ fn conflict_sentences(table: Table, conflicts: Conflicts) -> List<Text> {
 pub fn status(trial: Trial) -> Text {
   match trial.outcome {
     :graph(Graph { verdict: :fits(_), .. }) => "a line touches every bar"
-    :graph(Graph { verdict: :conflicts(conflicts), .. }) =>
-      "readings {numbers(conflicts.groups[0], "and")} conflict"
+    :graph(Graph { verdict: :conflicts(conflicts), .. }) => {
+      others = if conflicts.groups.size > 1 { ", as do others" } else { "" }
+      "readings {numbers(conflicts.groups[0], "and")} conflict{others}"
+    }
     :skipped(reason) => "skipped, as {skip_reason(trial.transformation, reason)}"
   }
 }
