@@ -153,7 +153,7 @@ fn Page.next_frame(edit self, gap: F64, height: F64) -> Frame {
 
 fn y_heading(target: Panel, words: Str) -> Html {
   frame = target.frame
-  svg.upright_text(margin + 6.0, frame.center_y(), words, heading_font, frame.bottom - frame.top)
+  svg.upright_text(margin + 12.0, frame.center_y(), words, heading_font, frame.bottom - frame.top)
 }
 
 fn Page.add_legend(edit self, slope: Slope?) {
@@ -163,7 +163,7 @@ fn Page.add_legend(edit self, slope: Slope?) {
       (:steepest, "steepest: {known.steepest_text()}"),
       (:shallowest, "shallowest: {known.shallowest_text()}"),
     ]
-    none => [(:best, "best fit, which misses some bars")]
+    none => [(:best, "best fit (there are no limiting lines, so no slope is given)")]
   }
 
   @y += 26.0

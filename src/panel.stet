@@ -6,7 +6,7 @@ import ./fraction { Fraction }
 import ./svg { Font, Frame, Ink, Pen }
 
 // The space for the labels of the vertical axis.
-const label_room = 76.0
+const label_room = 70.0
 
 pub type Panel {
   pub readonly frame: Frame,
@@ -99,10 +99,16 @@ fn Panel.end_pixel(self, end: Fraction?) -> F64? {
   if @y.covers(value) { @y.pixel(value) } else { none }
 }
 
+// Puts each number above its bar, clear of the line, or beside the bar if there's no room there.
 pub fn Panel.conflict_numbers(self) -> Html {
-  font = Font { ink: :red, is_bold: true }
+  font = Font { ink: :red, anchor: :middle, is_bold: true }
   svg.group("conflicts", @figure.marks.filter_map(mark => {
-    number = try mark.conflict_number
-    svg.text(@x.pixel(mark.x) + 9.0, @y.pixel(mark.y) + 4.5, "{number}", font, label_room)
+    number = "{try mark.conflict_number}"
+    (x, top) = (@x.pixel(mark.x), @end_pixel(mark.top) else @frame.top)
+    if top - @frame.top > 18.0 {
+      svg.text(x, top - 6.0, number, font, label_room)
+    } else {
+      svg.text(x + 9.0, top + 13.0, number, Font { ..font, anchor: :start }, label_room)
+    }
   }))
 }

@@ -101,7 +101,7 @@ pub fn y_unit(table: Table, transformation: Transformation) -> Text? {
   match transformation {
     :plain => unit
     :ln => none
-    :reciprocal => "{grouped(unit)}⁻¹"
+    :reciprocal => inverse(unit)
   }
 }
 
@@ -139,8 +139,21 @@ pub fn report(analysis: Analysis) -> Text {
   lines.map(line => "{printf.replace_control_chars(line)}\n").join("")
 }
 
+// Turns mol/L into L/mol, and anything less simple into a power.
+fn inverse(unit: Str) -> Text {
+  if unit.split('/').list() is [above, below] and is_word(above) and is_word(below) {
+    return "{below}/{above}"
+  }
+
+  "{grouped(unit)}⁻¹"
+}
+
+fn is_word(unit: Str) -> Bool {
+  not unit.is_empty() and unit.bytes.all(byte => byte.is_letter())
+}
+
 fn grouped(unit: Str) -> Text {
-  if unit.bytes.all(byte => byte.is_letter()) { unit } else { "({unit})" }
+  if is_word(unit) { unit } else { "({unit})" }
 }
 
 // Readings are numbered from 1, in the order of the table.

@@ -40,7 +40,8 @@ test "asking for the wrong transformation points to the right one" {
 test "the slope's unit follows the transformation" {
   text = "t (min),c (mol/L),u\n0,1,0.1\n1,0.5,0.1"
   expect report(analyzed(text, :plain)).contains("−0.5 ± 0.2 mol/L per min\n")
-  expect report(analyzed(text, :reciprocal)).contains("1.0 ± 0.5 (mol/L)⁻¹ per min\n")
+  expect report(analyzed(text, :reciprocal)).contains("1.0 ± 0.5 L/mol per min\n")
+  expect inverse("mol dm⁻³") == "(mol dm⁻³)⁻¹"
 }
 
 test "a heading can't send commands to the terminal" {
