@@ -55,3 +55,29 @@ test "the chart never replaces the table" with scenarios {
     expect read_file("in.csv") == helpers.first_order
   })
 }
+
+// The bytes that are most likely to turn one table into another that still parses.
+table Damage | byte: u8 {
+  zero       | '0'
+  nine       | '9'
+  minus      | '-'
+  point      | '.'
+  exponent   | 'e'
+  percent    | '%'
+  comma      | ','
+  semicolon  | ';'
+  quote      | '"'
+  newline    | '\n'
+  comment    | '#'
+  not_utf8   | 0xff
+}
+
+test "a damaged table is charted or refused, and never crashes" (changes: [(u8, Damage); 2]) {
+  var input = copy "t (s),c / M,u\n0,0.80,0.01\n10,0.40,5%\n10,0.41,0.02\n30,1e-1,0.20".bytes
+  for (position, damage) in changes { input[Int(position) % input.size] = damage.byte }
+
+  table = readings.parse(input) catch _ { return }
+  findings = analysis.analyze(table, none)
+  expect chart.draw(findings).contains("<g class=\"leftovers\">")
+  expect wording.report(findings).contains("plain values")
+}
