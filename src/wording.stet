@@ -11,7 +11,7 @@ pub fn headline(analysis: Analysis) -> Text {
     [] => "No straight line passes through every error bar"
     [only] if only == charted => "The {only.title} give a straight line"
     [other] => "The {charted.title} don't give a straight line, but the {other.title} do"
-    several => "Several transformations fit: {listed(several.map(each => copy each.title), "and")}"
+    several => "Several transformations fit: {listed(several.map(each => copy each.title))}"
   }
 }
 
@@ -33,7 +33,7 @@ pub fn remarks(analysis: Analysis) -> List<Text> {
     :fits(limits) => {
       slope = Slope.of(graph, limits)
       if slope.may_be_flat() {
-        sentences.push("A flat line fits too, so the slope may be zero.")
+        sentences.push("A flat line touches every bar, so the slope may be zero.")
       }
 
       if slope.uncertainty.sign() == 0 {
@@ -49,14 +49,16 @@ pub fn remarks(analysis: Analysis) -> List<Text> {
 
 fn conflict_sentences(table: Table, conflicts: Conflicts) -> List<Text> {
   var sentences = conflicts.groups.map(group => {
-    positions = listed(group.sorted().map(index => table.readings[index].x_text), "and")
-    "No line touches the bars of readings {numbers(group, "and")} ({table.x.name} = {table.x.with_unit(positions)})."
+    positions = listed(group.sorted().map(index => table.readings[index].x_text))
+    "No line touches the bars of readings {numbers(group)} ({table.x.name} = {table.x.with_unit(positions)})."
   })
 
   if conflicts.has_more { sentences.push("Other readings conflict too.") }
-  if not conflicts.culprits.is_empty() {
-    sentences.push(
-      "Check reading {numbers(conflicts.culprits, "or")}: without it, a line fits the rest."
+  match conflicts.culprits {
+    [] => {}
+    [only] => sentences.push("Check reading {only + 1}: without it, a line fits the rest.")
+    several => sentences.push(
+      "Check readings {numbers(several)}: without any one of them, a line fits the rest."
     )
   }
 
@@ -69,7 +71,7 @@ pub fn status(trial: Trial) -> Text {
     :graph(Graph { verdict: :fits(_), .. }) => "a line touches every bar"
     :graph(Graph { verdict: :conflicts(conflicts), .. }) => {
       others = if conflicts.groups.size > 1 { ", as do others" } else { "" }
-      "readings {numbers(conflicts.groups[0], "and")} conflict{others}"
+      "readings {numbers(conflicts.groups[0])} conflict{others}"
     }
     :skipped(reason) => "skipped, as {skip_reason(trial.transformation, reason)}"
   }
@@ -157,13 +159,11 @@ fn grouped(unit: Str) -> Text {
 }
 
 // Readings are numbered from 1, in the order of the table.
-fn numbers(indexes: [Size], conjunction: Str) -> Text {
-  listed(indexes.sorted().map(index => "{index + 1}"), conjunction)
-}
+fn numbers(indexes: [Size]) -> Text { listed(indexes.sorted().map(index => "{index + 1}")) }
 
-fn listed(items: [Text], conjunction: Str) -> Text {
+fn listed(items: [Text]) -> Text {
   require not items.is_empty()
 
   last = items.size - 1
-  if last == 0 { items[0] } else { "{items[..last].join(", ")} {conjunction} {items[last]}" }
+  if last == 0 { items[0] } else { "{items[..last].join(", ")} and {items[last]}" }
 }

@@ -53,3 +53,8 @@ test "a skipped transformation says why" {
   expect text.contains("logarithms    skipped, as reading 2 has no logarithm\n")
   expect text.contains("reciprocals   skipped, as reading 3 has no reciprocal\n")
 }
+
+test "when any of several readings could be the wrong one, none is singled out" {
+  expect remarks(analyzed("0,1,0.1\n1,5,0.1\n2,1,0.1")).last()
+    == "Check readings 1, 2 and 3: without any one of them, a line fits the rest."
+}
