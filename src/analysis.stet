@@ -1,7 +1,7 @@
 // Tries each transformation on a table, and chooses the one to chart.
 import ./best_fit { Weighted }
 import ./fraction { Fraction }
-import ./lines { Bar, Line, is_conflict, slope_at_most, touches_all }
+import ./lines { Bar, Line, has_pair, is_conflict, slope_at_most, touches_all }
 import ./readings { Table }
 import ./transform { Plot, Transformation, Undefined }
 
@@ -78,6 +78,10 @@ spec fn is_between(line: Line, a: Line, b: Line) -> Bool {
 
 // Returns none if the bars don't limit the slope.
 fn Graph.of(plot: Plot) -> Graph? {
+  claim if has_pair(plot.bars, :top, :bottom) and has_pair(plot.bars, :bottom, :top) {
+    result is not none
+  }
+
   claim if result is some(graph) { graph.plot.bars == plot.bars }
   claim if result is some(graph) and graph.verdict is :fits(limits) {
     touches_all(limits.steepest, plot.bars)

@@ -51,6 +51,22 @@ pub spec fn is_conflict(bars: [Bar], named: [Size]) -> Bool {
   }
 }
 
+pub spec fn has_end(bar: Bar, end: End) -> Bool {
+  match end {
+    :bottom => bar.bottom is not none
+    :top => bar.top is not none
+  }
+}
+
+// Some bar with `left_end` comes before one with `right_end`, which bounds the slope on one side.
+pub spec fn has_pair(bars: [Bar], left_end: End, right_end: End) -> Bool {
+  any left in bars {
+    any right in bars {
+      has_end(left, left_end) and has_end(right, right_end) and left.x.value() < right.x.value()
+    }
+  }
+}
+
 pub fn Bar.point(self, end: End) -> Point? {
   y = try match end {
     :bottom => @bottom
@@ -130,6 +146,11 @@ pub fn limits(bars: [Bar]) -> Limits {
 
   claim if result is :conflict(named) { is_conflict(bars, named) }
 
+  // It doesn't give up on bars that bound the slope on both sides.
+  claim if has_pair(bars, :top, :bottom) and has_pair(bars, :bottom, :top) {
+    result is not :unlimited
+  }
+
   match (search(bars, :top, :bottom), search(bars, :bottom, :top)) {
     (:conflict(named), _) | (_, :conflict(named)) => :conflict(named)
     (:line(least), :line(greatest)) => :lines(least, greatest)
@@ -147,6 +168,7 @@ type Search = line(Line) | conflict(List<Size>) | unlimited
 // turns.
 fn search(bars: [Bar], left_end: End, right_end: End) -> Search {
   require left_end != right_end
+  claim if has_pair(bars, left_end, right_end) { result is not :unlimited }
 
   var (left, right) = widest_pair(bars, left_end, right_end) else return :unlimited
   if not is_less(bars[left].x, bars[right].x) {
@@ -175,8 +197,34 @@ fn search(bars: [Bar], left_end: End, right_end: End) -> Search {
 
 // Returns the leftmost bar that has `left_end`, and the rightmost that has `right_end`.
 fn widest_pair(bars: [Bar], left_end: End, right_end: End) -> (Size, Size)? {
+  claim every bar in bars {
+    if result is some((left, right)) {
+      left < bars.size
+        and right < bars.size
+        and (if has_end(bar, left_end) { bars[left].x.value() <= bar.x.value() })
+        and (if has_end(bar, right_end) { bar.x.value() <= bars[right].x.value() })
+    }
+  }
+
+  claim if result is none { not has_pair(bars, left_end, right_end) }
+
   var left: Size? = none, right: Size? = none
   for index, bar in bars {
+    invariant (left else 0) <= index and (right else 0) <= index
+    invariant if left is some(best) { best < index }
+    invariant if right is some(best) { best < index }
+    invariant every done in bars[..index] {
+      if has_end(done, left_end) {
+        left is some(best) and bars[best].x.value() <= done.x.value()
+      }
+    }
+
+    invariant every done in bars[..index] {
+      if has_end(done, right_end) {
+        right is some(best) and done.x.value() <= bars[best].x.value()
+      }
+    }
+
     is_leftmost = if left is some(best) { is_less(bar.x, bars[best].x) } else { true }
     is_rightmost = if right is some(best) { is_less(bars[best].x, bar.x) } else { true }
     if is_leftmost and bar.point(left_end) is not none { left = index }
