@@ -6,6 +6,8 @@
 - **What is the best fit?** Least squares, weighted by the error bars, among the lines that touch
   every bar. So it can differ from a spreadsheet's trend line, which may miss a bar.
 - **Which line is the steepest when the values fall?** The one that falls fastest.
+- **What about a last reading of 0.00 ± 0.01?** It has no logarithm or reciprocal, so those are
+  skipped and the reading is named. We don't drop a student's reading for them.
 - **Do the times have error bars?** No. The spec gives one uncertainty for each reading.
 
 ## Rules that must always hold
@@ -15,3 +17,27 @@
 4. A transformed error bar covers every value that my reading's uncertainty allows.
 5. When several transformations fit, the chart says so.
 6. The printed slope is rounded to the same decimal place as its uncertainty.
+
+## Other rules
+- Touching counts, so a line may graze the very end of a bar. Plain values are exact. The other bars
+  are rounded outward, by less than 10⁻¹⁹ of their length.
+- Logarithms are natural ones. Each end of a bar is transformed by itself, so bars can be lopsided.
+- An end that reaches zero is open after a logarithm or a reciprocal: the true value is taken to have
+  the reading's sign. An open or very long end is drawn as an arrow.
+- Logarithms are skipped if a reading isn't above zero, and reciprocals if one is zero. Either is
+  skipped if open bars leave the slope unlimited. Asking for a skipped one is an error.
+- The chart prefers a transformation that fits, then one that fits without a single reading, and
+  among equals the one with the least χ². A tie goes to the plain values, and then the logarithms.
+- An uncertainty is rounded to one significant figure, or two if the first is a 1. Ties round away
+  from zero. The limiting slopes are printed with one more digit.
+- If only one line fits, the uncertainty is printed as zero, with a warning.
+- If the limiting lines slope in opposite directions, the less steep is still called the shallowest,
+  and the chart says that a flat line fits.
+- If no line fits, the chart has the least-squares line, but no slope, limits or triangle.
+- Readings are numbered from 1 in the table's order. Up to three separate groups of two or three
+  conflicting readings are named, and the chart says if there are more.
+- An uncertainty has to be above zero. `4%` means 4% of the reading, and so does `4` under a heading
+  with a % in it, unless the readings' heading has one too. Any other unit must match the readings'.
+- A decimal comma is accepted only in a table that's separated by semicolons.
+- A number may have up to 5,000 digits, and an exponent of up to ±324.
+- The chart is never saved over the file that's named as the table.
