@@ -210,7 +210,6 @@ fn widest_pair(bars: [Bar], left_end: End, right_end: End) -> (Size, Size)? {
 
   var left: Size? = none, right: Size? = none
   for index, bar in bars {
-    invariant (left else 0) <= index and (right else 0) <= index
     invariant if left is some(best) { best < index }
     invariant if right is some(best) { best < index }
     invariant every done in bars[..index] {
