@@ -47,8 +47,9 @@ Rows may be in any order, and may repeat an x. Write a unit as `time (s)` or `ti
 **Proved,** for any set of transformed error bars, in exact arithmetic:
 - When a transformation is said to fit, both limiting lines and the best fit touch every bar.
 - No line through every bar has a slope outside the two limiting slopes.
-- Otherwise at least one group of readings is named, and no line touches all the bars of any group.
-- A search only gives up if the bars that are open at one end leave no pair to bound the slope.
+- When it's said not to fit, at least one group of readings is found, and no line touches all the
+  bars of such a group.
+- If two bars at different x values have both their ends, the slope is never called unlimited.
 
 Those rules hold because each candidate line or group is checked on every run, by checks that are
 proved right. That the searches always finish with an answer is only tested.
