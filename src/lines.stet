@@ -2,6 +2,8 @@
 //
 // Coordinates are whole numbers of any size. A limiting line always grazes the ends of some bars,
 // so whether it touches them can't be left to floating-point rounding.
+part proofs/lines
+
 import big { Integer }
 import ./fraction { Fraction }
 
@@ -48,6 +50,22 @@ pub spec fn slope_at_most(line: Line, limit: Line) -> Bool {
 pub spec fn is_conflict(bars: [Bar], named: [Size]) -> Bool {
   (every index in named { index < bars.size }) and every line: Line {
     any index in named { not touches(line, bars[index]) }
+  }
+}
+
+// A line that only a proof draws, so its numbers needn't fit in memory as a Line's do.
+spec data Imagined { rise: Int, offset: Int, run: Int }
+
+spec fn passes_through(line: Imagined, bar: Bar) -> Bool {
+  height = line.rise * bar.x.value() + line.offset
+  (if bar.bottom is some(y) { line.run * y.value() <= height })
+    and (if bar.top is some(y) { height <= line.run * y.value() })
+}
+
+// Some line touches every bar.
+pub spec fn can_fit(bars: [Bar]) -> Bool {
+  any line: Imagined {
+    line.run > 0 and every bar in bars { passes_through(line, bar) }
   }
 }
 
@@ -146,6 +164,9 @@ pub fn limits(bars: [Bar]) -> Limits {
 
   claim if result is :conflict(named) { is_conflict(bars, named) }
 
+  // No conflict goes unnamed, even among open bars.
+  claim if result is not :conflict(_) { can_fit(bars) }
+
   // It doesn't give up on bars that bound the slope on both sides.
   claim if has_pair(bars, :top, :bottom) and has_pair(bars, :bottom, :top) {
     result is not :unlimited
@@ -153,7 +174,10 @@ pub fn limits(bars: [Bar]) -> Limits {
 
   match (search(bars, :top, :bottom), search(bars, :bottom, :top)) {
     (:conflict(named), _) | (_, :conflict(named)) => :conflict(named)
-    (:line(least), :line(greatest)) => :lines(least, greatest)
+    (:line(least), :line(greatest)) => {
+      proof line_fits(least, bars)
+      :lines(least, greatest)
+    }
     else => :unlimited
   }
 }
@@ -169,11 +193,19 @@ type Search = line(Line) | conflict(List<Size>) | unlimited
 fn search(bars: [Bar], left_end: End, right_end: End) -> Search {
   require left_end != right_end
   claim if has_pair(bars, left_end, right_end) { result is not :unlimited }
+  claim if result is :unlimited { can_fit(bars) }
 
-  var (left, right) = widest_pair(bars, left_end, right_end) else return :unlimited
+  var (left, right) = widest_pair(bars, left_end, right_end) else {
+    proof one_sided_bars_fit(bars)
+    return :unlimited
+  }
+
   if not is_less(bars[left].x, bars[right].x) {
     // Nothing bounds the slope, but a line still has to get past the bars that share this x.
-    return if stacked_pair(bars, bars[left].x) is some(pair) { :conflict(pair) } else { :unlimited }
+    if stacked_pair(bars, bars[left].x) is some(pair) { return :conflict(pair) }
+
+    proof steep_line_fits(bars, left_end, right_end, bars[left].x)
+    return :unlimited
   }
 
   loop {
@@ -207,6 +239,7 @@ fn widest_pair(bars: [Bar], left_end: End, right_end: End) -> (Size, Size)? {
   }
 
   claim if result is none { not has_pair(bars, left_end, right_end) }
+  claim if result is none { lacks(bars, left_end) or lacks(bars, right_end) }
 
   var left: Size? = none, right: Size? = none
   for index, bar in bars {
@@ -235,8 +268,22 @@ fn widest_pair(bars: [Bar], left_end: End, right_end: End) -> (Size, Size)? {
 
 // Returns two bars at `x` that have a gap between them, if there are any.
 fn stacked_pair(bars: [Bar], x: Integer) -> List<Size>? {
+  claim if result is none { overlap_at(bars, x) }
+
   var upper: (Size, Integer)? = none, lower: (Size, Integer)? = none
   for index, bar in bars {
+    invariant if upper is some((at, y)) { at < index and bars[at].x == x and bars[at].bottom == y }
+    invariant if lower is some((at, y)) { at < index and bars[at].x == x and bars[at].top == y }
+    invariant every done in bars[..index] {
+      if done.x == x and done.bottom is some(y) {
+        upper is some(best) and y.value() <= best.1.value()
+      }
+    }
+
+    invariant every done in bars[..index] {
+      if done.x == x and done.top is some(y) { lower is some(best) and best.1.value() <= y.value() }
+    }
+
     if bar.x != x { continue }
     if bar.bottom is some(y) and (upper.map(best => is_less(best.1, y)) else true) {
       upper = (index, y)

@@ -47,6 +47,13 @@ test "open ends never stop the search" (ends: List<(Coordinate, Coordinate?, Len
   if limits(bars) is :conflict(named) { expect 2 <= named.size <= 3 }
 }
 
+test "open bars that conflict are named, though nothing bounds the slope" {
+  expect limits([bar(0, 0, none), bar(1, 3, none), bar(1, none, 2), bar(2, none, 9)])
+    == :conflict([1, 2])
+  expect limits([bar(0, 5, none), bar(1, none, 4), bar(2, 5, none), bar(3, none, 4)])
+    is :conflict(_)
+}
+
 test "a line that only grazes three bars still fits" {
   :lines(least, greatest) =
     limits([bar(0, 9, 11), bar(1, 21, 23), bar(2, 29, 31)]) else panic("a line fits")
