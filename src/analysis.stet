@@ -1,7 +1,9 @@
 // Tries each transformation on a table, and chooses the one to chart.
 import ./best_fit { Weighted }
 import ./fraction { Fraction }
-import ./lines { Bar, Line, has_pair, is_conflict, slope_at_most, touches_all }
+import ./lines {
+  Bar, Line, can_fit_without, conflict_without, has_pair, is_conflict, slope_at_most, touches_all,
+}
 import ./readings { Table }
 import ./transform { Plot, Transformation, Undefined }
 
@@ -100,6 +102,10 @@ fn Graph.of(plot: Plot) -> Graph? {
       and every group in conflicts.groups { is_conflict(plot.bars, group) }
   }
 
+  claim if result is some(graph) and graph.verdict is :conflicts(conflicts) {
+    conflicts.has_right_culprits(plot.bars) and conflicts.tells_of_the_rest(plot.bars)
+  }
+
   weighted = Weighted(plot.samples)
   (best, verdict) = match lines.limits(plot.bars) {
     :lines(least, greatest) =>
@@ -137,16 +143,44 @@ fn Limits.of(least: Line, greatest: Line) -> Limits {
 fn Conflicts.of(bars: [Bar], first: [Size]) -> Conflicts {
   proved require is_conflict(bars, first)
   claim not result.groups.is_empty() and every group in result.groups { is_conflict(bars, group) }
+  claim result.has_right_culprits(bars)
+  claim result.tells_of_the_rest(bars)
 
-  culprits = first.filter(index => lines.limits(without(bars, [index])) is not :conflict(_))
+  // Leaving out a reading that isn't in the first group would leave that group's conflict.
+  culprits = first.filter(index => conflict_in_rest(bars, [index]) is none)
   var groups: List<List<Size>> = [copy first], named = copy first
   loop {
-    :conflict(group) = lines.limits(without(bars, named))
+    invariant named == groups.flat_map(group => group)
+
+    group = conflict_in_rest(bars, named)
       else return Conflicts { groups, has_more: false, culprits }
     if groups.size == max_groups { return Conflicts { groups, has_more: true, culprits } }
     named.extend(group)
     groups.push(group)
   }
+}
+
+// A line fits the rest without any one culprit, and without no other reading.
+spec fn Conflicts.has_right_culprits(self, bars: [Bar]) -> Bool {
+  (every index in @culprits { index < bars.size and can_fit_without(bars, [index]) })
+    and every index: Size { @culprits.has(index) or conflict_without(bars, [index]) }
+}
+
+// `has_more` says whether the readings that aren't named conflict too.
+spec fn Conflicts.tells_of_the_rest(self, bars: [Bar]) -> Bool {
+  named = @groups.flat_map(group => group)
+  if @has_more { conflict_without(bars, named) } else { can_fit_without(bars, named) }
+}
+
+// Returns a group that conflicts among the bars that aren't left out, if there is one.
+fn conflict_in_rest(bars: [Bar], left_out: [Size]) -> List<Size>? {
+  claim if result is some(group) {
+    is_conflict(bars, group) and conflict_without(bars, left_out)
+  }
+
+  claim if result is none { can_fit_without(bars, left_out) }
+
+  if lines.limits(without(bars, left_out)) is :conflict(group) { group } else { none }
 }
 
 // Opens both ends of the bars that are left out, so that the others keep their indexes.

@@ -54,9 +54,9 @@ pub spec fn is_conflict(bars: [Bar], named: [Size]) -> Bool {
 }
 
 // A line that only a proof draws, so its numbers needn't fit in memory as a Line's do.
-spec data Imagined { rise: Int, offset: Int, run: Int }
+pub spec data Imagined { rise: Int, offset: Int, run: Int }
 
-spec fn passes_through(line: Imagined, bar: Bar) -> Bool {
+pub spec fn passes_through(line: Imagined, bar: Bar) -> Bool {
   height = line.rise * bar.x.value() + line.offset
   (if bar.bottom is some(y) { line.run * y.value() <= height })
     and (if bar.top is some(y) { height <= line.run * y.value() })
@@ -66,6 +66,20 @@ spec fn passes_through(line: Imagined, bar: Bar) -> Bool {
 pub spec fn can_fit(bars: [Bar]) -> Bool {
   any line: Imagined {
     line.run > 0 and every bar in bars { passes_through(line, bar) }
+  }
+}
+
+// Some line touches every bar but those that are left out.
+pub spec fn can_fit_without(bars: [Bar], left_out: [Size]) -> Bool {
+  any line: Imagined {
+    line.run > 0 and every index, bar in bars { left_out.has(index) or passes_through(line, bar) }
+  }
+}
+
+// Every line misses some bar besides those that are left out.
+pub spec fn conflict_without(bars: [Bar], left_out: [Size]) -> Bool {
+  every line: Line {
+    any index, bar in bars { not left_out.has(index) and not touches(line, bar) }
   }
 }
 
