@@ -2,7 +2,8 @@
 import ./best_fit { Weighted }
 import ./fraction { Fraction }
 import ./lines {
-  Bar, Line, can_fit_without, conflict_without, has_pair, is_conflict, slope_at_most, touches_all,
+  Bar, Line, can_fit, can_fit_without, conflict_without, has_pair, is_conflict, slope_at_most,
+  touches_all,
 }
 import ./readings { Table }
 import ./transform { Plot, Transformation, Undefined }
@@ -18,7 +19,33 @@ pub type Outcome = graph(Graph) | skipped(Skip)
 
 pub type Skip = undefined(Size) | unlimited
 
-pub data Graph { plot: Plot, best: Line, scatter: Fraction, verdict: Verdict }
+pub type Graph {
+  pub readonly plot: Plot,
+  pub readonly best: Line,
+  pub readonly scatter: Fraction,
+  pub readonly verdict: Verdict,
+}
+  claim if @verdict is :fits(limits) {
+    touches_all(limits.steepest, @plot.bars)
+      and touches_all(limits.shallowest, @plot.bars)
+      and touches_all(@best, @plot.bars)
+  }
+
+  claim if @verdict is :fits(limits) {
+    every line: Line {
+      if touches_all(line, @plot.bars) { is_between(line, limits.shallowest, limits.steepest) }
+    }
+  }
+
+  claim if @verdict is :fits(limits) { is_as_steep(limits.steepest, limits.shallowest) }
+  claim if @verdict is :conflicts(conflicts) {
+    not conflicts.groups.is_empty()
+      and every group in conflicts.groups { is_conflict(@plot.bars, group) }
+  }
+
+  claim if @verdict is :conflicts(conflicts) {
+    conflicts.has_right_culprits(@plot.bars) and conflicts.tells_of_the_rest(@plot.bars)
+  }
 
 pub type Verdict = fits(Limits) | conflicts(Conflicts)
 
@@ -78,33 +105,18 @@ spec fn is_between(line: Line, a: Line, b: Line) -> Bool {
     or (slope_at_most(b, line) and slope_at_most(line, a))
 }
 
+spec fn is_as_steep(line: Line, other: Line) -> Bool {
+  other.rise.magnitude.value() * line.run.value() <= line.rise.magnitude.value() * other.run.value()
+}
+
 // Returns none if the bars don't limit the slope.
 fn Graph.of(plot: Plot) -> Graph? {
   claim if has_pair(plot.bars, :top, :bottom) and has_pair(plot.bars, :bottom, :top) {
     result is not none
   }
 
-  claim if result is some(graph) { graph.plot.bars == plot.bars }
-  claim if result is some(graph) and graph.verdict is :fits(limits) {
-    touches_all(limits.steepest, plot.bars)
-      and touches_all(limits.shallowest, plot.bars)
-      and touches_all(graph.best, plot.bars)
-  }
-
-  claim if result is some(graph) and graph.verdict is :fits(limits) {
-    every line: Line {
-      if touches_all(line, plot.bars) { is_between(line, limits.shallowest, limits.steepest) }
-    }
-  }
-
-  claim if result is some(graph) and graph.verdict is :conflicts(conflicts) {
-    not conflicts.groups.is_empty()
-      and every group in conflicts.groups { is_conflict(plot.bars, group) }
-  }
-
-  claim if result is some(graph) and graph.verdict is :conflicts(conflicts) {
-    conflicts.has_right_culprits(plot.bars) and conflicts.tells_of_the_rest(plot.bars)
-  }
+  claim if result is none { can_fit(plot.bars) }
+  claim if result is some(graph) { graph.plot == plot }
 
   weighted = Weighted(plot.samples)
   (best, verdict) = match lines.limits(plot.bars) {
