@@ -3,6 +3,48 @@ import big { Integer }
 
 pub data Fraction { numerator: Integer, denominator: Integer } where denominator.sign() > 0
 
+// A fraction for claims to calculate with, apart from the code that they check.
+pub spec data Ratio { numerator: Int, denominator: Int }
+
+pub spec fn Fraction.ratio(self) -> Ratio {
+  Ratio { numerator: @numerator.value(), denominator: @denominator.value() }
+}
+
+pub spec fn Ratio.whole(n: Int) -> Ratio { Ratio { numerator: n, denominator: 1 } }
+
+pub spec fn Ratio.plus(self, other: Ratio) -> Ratio {
+  Ratio {
+    numerator: @numerator * other.denominator + other.numerator * @denominator,
+    denominator: @denominator * other.denominator,
+  }
+}
+
+pub spec fn Ratio.minus(self, other: Ratio) -> Ratio { @plus(other.times(-1)) }
+
+pub spec fn Ratio.times(self, factor: Int) -> Ratio {
+  Ratio { numerator: @numerator * factor, denominator: @denominator }
+}
+
+pub spec fn Ratio.inverse(self) -> Ratio {
+  if @numerator < 0 {
+    Ratio { numerator: -@denominator, denominator: -@numerator }
+  } else {
+    Ratio { numerator: @denominator, denominator: @numerator }
+  }
+}
+
+// This and the comparisons below need denominators that are above zero.
+pub spec fn Ratio.is_at_most(self, other: Ratio) -> Bool {
+  @numerator * other.denominator <= other.numerator * @denominator
+}
+
+pub spec fn Ratio.equals(self, n: Int) -> Bool { @numerator == n * @denominator }
+
+// No whole number is nearer than `n`.
+pub spec fn Ratio.rounds_to(self, n: Int) -> Bool {
+  -@denominator <= 2 * (@numerator - n * @denominator) <= @denominator
+}
+
 // Far enough for anything that a spreadsheet can hold, without letting 1e999999999 fill the memory.
 const max_exponent = 324
 
@@ -41,13 +83,19 @@ pub fn Fraction.neg(self) -> Fraction { Fraction { ..self, numerator: @numerator
 pub fn Fraction.abs(self) -> Fraction { Fraction { ..self, numerator: @numerator.abs() } }
 
 pub fn Fraction.add(self, other: Fraction) -> Fraction {
+  claim result.ratio() == @ratio().plus(other.ratio())
+
   Fraction {
     numerator: @numerator.mul(other.denominator).add(other.numerator.mul(@denominator)),
     denominator: @denominator.mul(other.denominator),
   }
 }
 
-pub fn Fraction.sub(self, other: Fraction) -> Fraction { @add(other.neg()) }
+pub fn Fraction.sub(self, other: Fraction) -> Fraction {
+  claim result.ratio() == @ratio().minus(other.ratio())
+
+  @add(other.neg())
+}
 
 pub fn Fraction.mul(self, other: Fraction) -> Fraction {
   Fraction {

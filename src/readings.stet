@@ -1,6 +1,6 @@
 // Reads a student's table, whose rows have an x value, a reading and its uncertainty.
 import csv
-import ./fraction { Fraction }
+import ./fraction { Fraction, Ratio }
 
 pub data Reading { x_text: Text, x: Fraction, value: Fraction, uncertainty: Fraction }
   where uncertainty.sign() > 0
@@ -20,6 +20,19 @@ pub type Problem =
   | different_units(Text, Text)
 
 data Row { line: Size, cells: List<Text> }
+
+pub spec fn Reading.lowest(self) -> Ratio { @value.ratio().minus(@uncertainty.ratio()) }
+
+pub spec fn Reading.highest(self) -> Ratio { @value.ratio().plus(@uncertainty.ratio()) }
+
+// The value is within the reading's uncertainty.
+pub spec fn Reading.allows(self, value: Ratio) -> Bool {
+  value.denominator > 0 and @lowest().is_at_most(value) and value.is_at_most(@highest())
+}
+
+pub spec fn Reading.has_sign_of(self, value: Ratio) -> Bool {
+  if @value.numerator.value() < 0 { value.numerator < 0 } else { value.numerator > 0 }
+}
 
 pub fn TableError.message(self) -> Text {
   match self {

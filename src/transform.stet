@@ -1,6 +1,8 @@
 // Carries readings and their error bars through a transformation, onto a grid of whole numbers.
+part proofs/transform
+
 import big { Integer }
-import ./fraction { Fraction }
+import ./fraction { Fraction, Ratio }
 import ./lines { Bar, Point }
 import ./logarithm
 import ./readings { Reading }
@@ -33,6 +35,14 @@ const guard_digits = 20
 
 pub fn Plot.new(transformation: Transformation, readings: [Reading]) -> Plot {
   require not readings.is_empty()
+  claim succeeds == every reading in readings { transformation.is_defined_for(reading) }
+  claim if fails Undefined { index } {
+    index < readings.size and not transformation.is_defined_for(readings[index])
+  }
+
+  claim if succeeds {
+    result.transformation == transformation and result.carries(readings)
+  }
 
   if readings.find_where(reading => not transformation.accepts(reading.value)) is some(index) {
     fail Undefined { index }
@@ -41,8 +51,15 @@ pub fn Plot.new(transformation: Transformation, readings: [Reading]) -> Plot {
   x_scale = common_denominator(readings.map(reading => reading.x))
   y_scale = y_scale_for(transformation, readings, x_scale)
   var samples = List<Sample>(), bars = List<Bar>()
-  for reading in readings {
+  for index, reading in readings {
+    invariant bars.size == index
+    invariant every at, done in readings[..index] {
+      done.x.ratio().times(x_scale.value()).equals(bars[at].x.value())
+        and transformation.is_bar_of(done, bars[at], y_scale)
+    }
+
     x = scaled(reading.x, x_scale)
+    proof scaling_is_exact(reading.x, x_scale, x)
     spread = reading.uncertainty.mul(transformation.stretch(reading.value.abs()))
     samples.push(Sample {
       point: Point { x, y: transformation.apply(reading.value, y_scale) },
@@ -81,6 +98,8 @@ fn Transformation.accepts(self, value: Fraction) -> Bool {
 
 // Returns the transformed value times `scale`, with an error of less than 1.
 fn Transformation.apply(self, value: Fraction, scale: Integer) -> Integer {
+  claim @gives(value.ratio(), scale, result.value())
+
   match self {
     :plain => scaled(value, scale)
     :ln => logarithm.scaled_ln(value, scale)
@@ -100,6 +119,14 @@ fn Transformation.stretch(self, size: Fraction) -> Fraction {
 // Transforms each end by itself, so the bar may come out lopsided. Logarithms and reciprocals run
 // off to infinity at zero, so an end that reaches zero is open.
 fn Transformation.carry_bar(self, reading: Reading, x: Integer, scale: Integer) -> Bar {
+  claim result.x == x
+  claim if @is_defined_for(reading)
+      and scale.value() > 0
+      and is_on_grid(reading.value, scale)
+      and is_on_grid(reading.uncertainty, scale) {
+    @is_bar_of(reading, result, scale)
+  }
+
   low = @carry_end(reading, reading.value.sub(reading.uncertainty), scale)
   high = @carry_end(reading, reading.value.add(reading.uncertainty), scale)
   (bottom, top) = match self {
@@ -107,16 +134,28 @@ fn Transformation.carry_bar(self, reading: Reading, x: Integer, scale: Integer) 
     :reciprocal => (high, low)
   }
 
+  proof plain_ends_are_exact(reading, scale)
   Bar { x, bottom: bottom.map(y => y.sub_int(@slack)), top: top.map(y => y.add_int(@slack)) }
 }
 
 fn Transformation.carry_end(self, reading: Reading, end: Fraction, scale: Integer) -> Integer? {
+  claim if @is_defined_for(reading) {
+    (result is not none) == (self is :plain or reading.has_sign_of(end.ratio()))
+  }
+
+  claim if result is some(y) { @gives(end.ratio(), scale, y.value()) }
+
   if self is :plain or end.sign() == reading.value.sign() { @apply(end, scale) } else { none }
 }
 
 // Returns a scale that keeps plain values exact. It grows with the x values on their grid, so that
 // rounding can't add up to a visible change in a slope.
 fn y_scale_for(transformation: Transformation, readings: [Reading], x_scale: Integer) -> Integer {
+  claim result.value() > 0
+  claim every reading in readings {
+    is_on_grid(reading.value, result) and is_on_grid(reading.uncertainty, result)
+  }
+
   var digits = 0
   for reading in readings {
     // A bar is stretched least at the end that's farthest from zero.
@@ -126,20 +165,137 @@ fn y_scale_for(transformation: Transformation, readings: [Reading], x_scale: Int
 
   x_digits = readings.map(reading => scaled(reading.x, x_scale).decimal().size).max()
     else panic("there are readings")
-  common_denominator(readings.flat_map(reading => [reading.value, reading.uncertainty]))
-    .mul(Integer.from_int(10).pow(digits + x_digits + guard_digits))
+  common = common_denominator(readings.flat_map(reading => [reading.value, reading.uncertainty]))
+  refinement = Integer.from_int(10).pow(digits + x_digits + guard_digits)
+  scale = common.mul(refinement)
+  prove every reading in readings {
+    is_on_grid(reading.value, scale) and is_on_grid(reading.uncertainty, scale)
+  } by {
+    finer_grid_keeps(reading.value, common, refinement.value(), scale)
+    finer_grid_keeps(reading.uncertainty, common, refinement.value(), scale)
+  }
+
+  scale
 }
 
+// A table's denominators are powers of ten, so this is the largest of them.
 fn common_denominator(values: [Fraction]) -> Integer {
+  claim result.value() > 0 and every value in values { is_on_grid(value, result) }
+
   var common = Integer.from_int(1)
-  for value in values {
-    shared = common.magnitude.gcd(value.denominator.magnitude).to_integer()
-    common = Fraction { numerator: common.mul(value.denominator), denominator: shared }.round(:down)
+  for index, value in values {
+    invariant common.value() > 0 and every done in values[..index] { is_on_grid(done, common) }
+
+    if is_multiple(common, value.denominator) { continue }
+    common = if is_multiple(value.denominator, common) {
+      value.denominator
+    } else {
+      common.mul(value.denominator)
+    }
   }
 
   common
 }
 
+fn is_multiple(n: Integer, divisor: Integer) -> Bool {
+  claim if n.value() > 0 and divisor.value() > 0 { result == (n.value() % divisor.value() == 0) }
+
+  n.magnitude.div_rem(divisor.magnitude) is some(division) and division.remainder.is_zero()
+}
+
 fn scaled(value: Fraction, scale: Integer) -> Integer {
+  claim value.ratio().times(scale.value()).rounds_to(result.value())
+
   value.mul(Fraction.whole(scale)).round(:half_even)
+}
+
+// The plot has one bar for each reading, in the same order and at exactly the same x.
+pub spec fn Plot.carries(self, readings: [Reading]) -> Bool {
+  @x_scale.value() > 0
+    and @y_scale.value() > 0
+    and @bars.size == readings.size
+    and every index, reading in readings {
+      reading.x.ratio().times(@x_scale.value()).equals(@bars[index].x.value())
+        and @transformation.is_defined_for(reading)
+        and @transformation.is_bar_of(reading, @bars[index], @y_scale)
+    }
+}
+
+pub spec fn Transformation.is_defined_for(self, reading: Reading) -> Bool {
+  match self {
+    :plain => true
+    :ln => reading.value.numerator.value() > 0
+    :reciprocal => reading.value.numerator.value() != 0
+  }
+}
+
+// Each end of the bar is an end of the reading's range. Plain ones are exact.
+spec fn Transformation.is_bar_of(self, reading: Reading, bar: Bar, scale: Integer) -> Bool {
+  opaque
+  (low, high) = (reading.lowest(), reading.highest())
+  match self {
+    :plain => is_exact(bar.bottom, low, scale) and is_exact(bar.top, high, scale)
+    :ln => @is_end(bar.bottom, reading, low, scale, -1)
+      and @is_end(bar.top, reading, high, scale, 1)
+    :reciprocal =>
+      @is_end(bar.bottom, reading, high, scale, -1) and @is_end(bar.top, reading, low, scale, 1)
+  }
+}
+
+spec fn is_exact(end: Integer?, value: Ratio, scale: Integer) -> Bool {
+  end is some(y) and value.times(scale.value()).equals(y.value())
+}
+
+// The end is open if `value` has reached zero. Otherwise it's one unit beyond the transformed
+// value.
+spec fn Transformation.is_end(
+  self,
+  end: Integer?,
+  reading: Reading,
+  value: Ratio,
+  scale: Integer,
+  outward: Int,
+) -> Bool {
+  y = end else return not reading.has_sign_of(value)
+  reading.has_sign_of(value) and @gives(value, scale, y.value() - outward)
+}
+
+// `y` is the transformed value times `scale`, rounded. This takes `scaled_ln` as it is, and only
+// tests show that it's within a unit of the true logarithm.
+spec fn Transformation.gives(self, value: Ratio, scale: Integer, y: Int) -> Bool {
+  opaque
+  match self {
+    :plain => value.times(scale.value()).rounds_to(y)
+    :ln => any given: Fraction {
+      given.ratio() == value
+        and logarithm.scaled_ln(given, scale) returns _
+        and logarithm.scaled_ln(given, scale).value() == y
+    }
+    :reciprocal => value.inverse().times(scale.value()).rounds_to(y)
+  }
+}
+
+spec fn covers(bar: Bar, height: Ratio) -> Bool {
+  (if bar.bottom is some(y) { Ratio.whole(y.value()).is_at_most(height) })
+    and (if bar.top is some(y) { height.is_at_most(Ratio.whole(y.value())) })
+}
+
+// No value that a reading allows falls outside its bar, for the plain values and the reciprocals.
+pub proof fn bars_cover_allowed_values(plot: Plot, readings: [Reading], index: Size, value: Ratio) {
+  require plot.carries(readings), index < readings.size, readings[index].allows(value)
+  claim if plot.transformation is :plain {
+    covers(plot.bars[index], value.times(plot.y_scale.value()))
+  }
+
+  claim if plot.transformation is :reciprocal and readings[index].has_sign_of(value) {
+    covers(plot.bars[index], value.inverse().times(plot.y_scale.value()))
+  }
+
+  if plot.transformation is :plain {
+    plain_bar_covers(readings[index], plot.bars[index], plot.y_scale, value)
+  }
+
+  if plot.transformation is :reciprocal and readings[index].has_sign_of(value) {
+    reciprocal_bar_covers(readings[index], plot.bars[index], plot.y_scale, value)
+  }
 }
