@@ -1,3 +1,4 @@
+import big { Integer }
 import ./analysis { Analysis }
 import ./fraction { Fraction }
 import ./readings
@@ -16,4 +17,34 @@ pub const one_outlier =
 
 pub fn analyzed(text: Str, requested: Transformation? = none) -> Analysis {
   analysis.analyze(readings.parse(text), requested)
+}
+
+// Returns true if e^(y / scale) is surely below the value, so that y / scale is below its
+// logarithm.
+pub fn is_below_ln(y: Integer, scale: Integer, value: Fraction) -> Bool {
+  exp_range(y, scale).1.is_less(value)
+}
+
+pub fn is_above_ln(y: Integer, scale: Integer, value: Fraction) -> Bool {
+  value.is_less(exp_range(y, scale).0)
+}
+
+// Brackets e^t for t = y / scale. It shares nothing with the program's series: for a huge power of
+// two n, it squares its way to (1 + t/n)^n <= e^t <= (1 - t/n)^-n, and rounds outward at each step.
+fn exp_range(y: Integer, scale: Integer) -> (Fraction, Fraction) {
+  squarings = scale.magnitude.bit_length() + 64
+  one = Integer.from_int(1).shl(2 * squarings)
+  (t, n) = (y.abs(), scale.shl(squarings))
+  var low = Fraction { numerator: n.add(t).mul(one), denominator: n }.round(:floor)
+  var high = Fraction { numerator: n.mul(one), denominator: n.sub(t) }.round(:ceiling)
+  for _ in 0..squarings {
+    low = low.mul(low).shr(2 * squarings)
+    high = high.mul(high).shr(2 * squarings).add_int(1)
+  }
+
+  if y.sign() < 0 {
+    (Fraction { numerator: one, denominator: high }, Fraction { numerator: one, denominator: low })
+  } else {
+    (Fraction { numerator: low, denominator: one }, Fraction { numerator: high, denominator: one })
+  }
 }

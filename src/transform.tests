@@ -1,7 +1,9 @@
-import ./helpers { exact }
+import ./helpers { exact, is_above_ln, is_below_ln }
 import ./readings
 
 type Hundredths = Int where 1 <= it <= 500
+type SignedHundredths = Int where -500 <= it <= 500
+type Exponent = Int where -300 <= it <= 300
 type Share = Int where -10 <= it <= 10
 
 // Returns the first row's bar, in true units.
@@ -33,27 +35,56 @@ test "a reading with no logarithm or reciprocal is named" {
 
 test "a bar covers every value that the reading allows" (
   transformation: Transformation,
-  value: Hundredths,
+  value: SignedHundredths,
   uncertainty: Hundredths,
   share: Share,
 ) {
-  allowed = Fraction.of(value * 10 + uncertainty * share, 1000)
-  if allowed.sign() <= 0 and transformation is not :plain { return }
-
-  plot = Plot(transformation, readings.parse("0,{value}e-2,{uncertainty}e-2\n0.5,1,1").readings)
-  scale = Fraction.whole(plot.y_scale)
-  finer = Integer.from_int(1_000_000)
-  image = match transformation {
-    :plain => allowed.mul(scale)
-    :ln => Fraction {
-      numerator: logarithm.scaled_ln(allowed, plot.y_scale.mul(finer)),
-      denominator: finer,
-    }
-    :reciprocal => scale.div(allowed)
+  rows = readings.parse("0,{value}e-2,{uncertainty}e-2\n0.5,1,1").readings
+  if transformation is :ln and value <= 0 or transformation is :reciprocal and value == 0 {
+    expect Plot(transformation, rows) fails Undefined { index: 0 }
+    return
   }
 
-  if plot.bars[0].bottom is some(y) { expect not image.is_less(Fraction.whole(y)) }
-  if plot.bars[0].top is some(y) { expect not Fraction.whole(y).is_less(image) }
+  plot = Plot(transformation, rows)
+  (bar, scale) = (plot.bars[0], plot.y_scale)
+  for tenths in [-10, share, 10] {
+    allowed = Fraction.of(value * 10 + uncertainty * tenths, 1000)
+    if transformation is not :plain and allowed.sign() != value.sign() { continue }
+    if transformation is :ln {
+      if bar.bottom is some(y) { expect is_below_ln(y, scale, allowed) }
+      if bar.top is some(y) { expect is_above_ln(y, scale, allowed) }
+      continue
+    }
+
+    units = Fraction.whole(scale)
+    image = if transformation is :plain { units.mul(allowed) } else { units.div(allowed) }
+    if bar.bottom is some(y) { expect not image.is_less(Fraction.whole(y)) }
+    if bar.top is some(y) { expect not Fraction.whole(y).is_less(image) }
+  }
+}
+
+test "a negative reading's bar is the mirror image of a positive one's" (
+  value: Hundredths,
+  uncertainty: Hundredths,
+) {
+  rows = readings.parse("0,{value}e-2,{uncertainty}e-2\n1,-{value}e-2,{uncertainty}e-2").readings
+  for transformation in [Transformation.plain, :reciprocal] {
+    bars = Plot(transformation, rows).bars
+    expect bars[1].bottom == bars[0].top?.neg() and bars[1].top == bars[0].bottom?.neg()
+  }
+}
+
+// An end is at most two units out, so that's less than 10^-19 of the bar.
+test "every bar is at least 10^20 units long" (
+  transformation: Transformation,
+  rows: [(Hundredths, Exponent, Hundredths, Exponent); 2],
+) {
+  text = rows.map(((value, power, uncertainty, other)) => "{value}e{power},{uncertainty}e{other}")
+  for bar in Plot(transformation, readings.parse("0,{text[0]}\n1,{text[1]}").readings).bars {
+    if bar.bottom is some(bottom) and bar.top is some(top) {
+      expect top.sub(bottom).compare(Integer.from_int(10).pow(20)) >= 0
+    }
+  }
 }
 
 test "a slope converts back from the grid" {
