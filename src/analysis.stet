@@ -5,13 +5,23 @@ import ./lines {
   Bar, Line, can_fit, can_fit_without, conflict_without, has_pair, is_conflict, slope_at_most,
   touches_all,
 }
-import ./readings { Table }
+import ./readings { Reading, Table }
 import ./transform { Plot, Transformation, Undefined }
 
 // A curve conflicts with itself nearly everywhere, and naming every group would only bury the news.
 const max_groups = 3
 
-pub data Analysis { table: Table, trials: List<Trial>, charted: Graph, is_requested: Bool }
+pub type Analysis {
+  pub readonly table: Table,
+  pub readonly trials: List<Trial>,
+  pub readonly charted: Graph,
+  pub readonly is_requested: Bool,
+}
+  // Each transformation is tried once, on this table's readings, and one of those is charted.
+  claim @trials.map(trial => trial.transformation) == [:plain, :ln, :reciprocal]
+  claim every trial in @trials { trial.is_of(@table.readings) }
+  claim any trial in @trials { trial.outcome == :graph(@charted) }
+  claim @is_requested or is_preferred(@charted, @trials)
 
 pub data Trial { transformation: Transformation, outcome: Outcome }
 
@@ -58,8 +68,33 @@ pub data Conflicts { groups: List<List<Size>>, has_more: Bool, culprits: List<Si
 pub data Unavailable { transformation: Transformation, reason: Skip }
 
 pub fn analyze(table: Table, requested: Transformation?) -> Analysis {
+  claim if succeeds {
+    result.table == table and result.is_requested == (requested is not none)
+  }
+
+  claim if succeeds and requested is some(wanted) { result.charted.plot.transformation == wanted }
+  claim if fails Unavailable { transformation, reason } {
+    requested == transformation and reason.applies(transformation, table.readings)
+  }
+
   var trials = List<Trial>(), charted: Graph? = none
-  for transformation in Transformation.all {
+  for index, transformation in Transformation.all {
+    invariant trials.size == index
+    invariant every at, trial in trials {
+      Int(trial.transformation) == at and trial.is_of(table.readings)
+    }
+
+    invariant if charted is some(best) {
+      (any trial in trials { trial.outcome == :graph(best) })
+        and if requested is some(wanted) {
+          best.plot.transformation == wanted
+        } else {
+          is_preferred(best, trials)
+        }
+    } else {
+      requested is not none or every trial in trials { trial.outcome is :skipped(_) }
+    }
+
     outcome = try_transformation(transformation, table)
     match outcome {
       :graph(graph) if requested is some(wanted) => if wanted == transformation { charted = graph }
@@ -93,11 +128,56 @@ pub fn Analysis.fitting(self) -> List<Transformation> {
 }
 
 fn try_transformation(transformation: Transformation, table: Table) -> Outcome {
+  claim Trial { transformation, outcome: result }.is_of(table.readings)
+
   plot = Plot(transformation, table.readings) catch Undefined { index } {
     return :skipped(:undefined(index))
   }
 
   if Graph.of(plot) is some(graph) { :graph(graph) } else { :skipped(:unlimited) }
+}
+
+spec fn Trial.is_of(self, readings: [Reading]) -> Bool {
+  match @outcome {
+    :graph(graph) => graph.plot.transformation == @transformation and graph.plot.carries(readings)
+    :skipped(reason) => reason.applies(@transformation, readings)
+  }
+}
+
+spec fn Skip.applies(self, transformation: Transformation, readings: [Reading]) -> Bool {
+  match self {
+    :undefined(index) =>
+      index < readings.size and not transformation.is_defined_for(readings[index])
+    :unlimited => any plot: Plot {
+      plot.transformation == transformation
+        and plot.carries(readings)
+        and can_fit(plot.bars)
+        and not (has_pair(plot.bars, :top, :bottom) and has_pair(plot.bars, :bottom, :top))
+    }
+  }
+}
+
+// No other graph beats this one, and it beats all those that come before it.
+spec fn is_preferred(graph: Graph, trials: [Trial]) -> Bool {
+  every trial in trials {
+    if trial.outcome is :graph(other) {
+      not other.beats(graph)
+        and (Int(graph.plot.transformation) <= Int(trial.transformation) or graph.beats(other))
+    }
+  }
+}
+
+// A graph that fits comes first, then one that fits without a single reading, then the least χ².
+spec fn Graph.beats(self, other: Graph) -> Bool {
+  if @fits() != other.fits() { return @fits() }
+  if @nearly_fits() != other.nearly_fits() { return @nearly_fits() }
+  not other.scatter.ratio().is_at_most(@scatter.ratio())
+}
+
+spec fn Graph.fits(self) -> Bool { @verdict is :fits(_) }
+
+spec fn Graph.nearly_fits(self) -> Bool {
+  @verdict is :conflicts(conflicts) and not conflicts.culprits.is_empty()
 }
 
 spec fn is_between(line: Line, a: Line, b: Line) -> Bool {
@@ -130,6 +210,8 @@ fn Graph.of(plot: Plot) -> Graph? {
 }
 
 fn Graph.is_straighter_than(self, other: Graph) -> Bool {
+  claim result == @beats(other)
+
   (rank, other_rank) = (@verdict.rank(), other.verdict.rank())
   if rank == other_rank { @scatter.is_less(other.scatter) } else { rank < other_rank }
 }
