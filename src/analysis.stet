@@ -117,7 +117,19 @@ pub fn analyze(table: Table, requested: Transformation?) -> Analysis {
   }
 }
 
+// This transformation has limiting lines, which touch every bar.
+pub spec fn Analysis.fits(self, transformation: Transformation) -> Bool {
+  any trial in @trials {
+    trial.transformation == transformation and trial.outcome is :graph(graph) and graph.fits()
+  }
+}
+
 pub fn Analysis.fitting(self) -> List<Transformation> {
+  claim result
+    == (if @fits(:plain) { [Transformation.plain] } else { [] })
+      + (if @fits(:ln) { [Transformation.ln] } else { [] })
+      + (if @fits(:reciprocal) { [Transformation.reciprocal] } else { [] })
+
   @trials.filter_map(trial => {
     if trial.outcome is :graph(graph) and graph.verdict is :fits(_) {
       trial.transformation

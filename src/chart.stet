@@ -20,12 +20,20 @@ const strip_height = 150.0
 const preview_left = graph_left + graph_width + 26.0
 const preview_height = 150.0
 const preview_spacing = 226.0
+const headline_font = Font { size: 22.0, is_bold: true }
 const heading_font = Font { size: 14.0, anchor: :middle }
 
 // The page is written from the top down, and `y` is how far it has got.
 type Page { parts: List<Html> = [], y: F64 = margin }
 
 pub fn draw(analysis: Analysis) -> Text {
+  // The page that's returned has the headline as its title, and as the first thing that it shows.
+  claim any svg.document(_, _, title, parts) returned drawing {
+    result == drawing
+      and wording.tells_of_several(title, analysis)
+      and parts.first() == svg.text(margin, margin + 16.0, title, headline_font, text_width)
+  }
+
   (table, graph) = (analysis.table, analysis.charted)
   transformation = graph.plot.transformation
   slope = if graph.verdict is :fits(limits) { Slope.of(graph, limits) } else { none }
@@ -48,7 +56,7 @@ pub fn draw(analysis: Analysis) -> Text {
 fn Page.add_findings(edit self, analysis: Analysis) {
   @y += 16.0
   headline = wording.headline(analysis)
-  @parts.push(svg.text(margin, @y, headline, Font { size: 22.0, is_bold: true }, text_width))
+  @parts.push(svg.text(margin, @y, headline, headline_font, text_width))
   @y += 4.0
 
   font = Font { size: 14.0, ink: :muted }

@@ -5,7 +5,21 @@ import ./readings { Table }
 import ./slope { Slope }
 import ./transform { Transformation }
 
+// The headline says that several transformations fit just when they do, and names those ones.
+pub spec fn tells_of_several(headline: [u8], analysis: Analysis) -> Bool {
+  match (analysis.fits(:plain), analysis.fits(:ln), analysis.fits(:reciprocal)) {
+    (true, true, true) =>
+      headline == "Several transformations fit: plain values, logarithms and reciprocals"
+    (true, true, false) => headline == "Several transformations fit: plain values and logarithms"
+    (true, false, true) => headline == "Several transformations fit: plain values and reciprocals"
+    (false, true, true) => headline == "Several transformations fit: logarithms and reciprocals"
+    else => not headline.starts_with("Several")
+  }
+}
+
 pub fn headline(analysis: Analysis) -> Text {
+  claim tells_of_several(result, analysis)
+
   charted = analysis.charted.plot.transformation
   match analysis.fitting() {
     [] => "No straight line passes through every error bar"
