@@ -1,4 +1,6 @@
 // Exact fractions. They aren't kept in lowest terms, so compare them with `is_less` and not `==`.
+part proofs/fraction
+
 import big { Integer }
 
 pub data Fraction { numerator: Integer, denominator: Integer } where denominator.sign() > 0
@@ -23,6 +25,14 @@ pub spec fn Ratio.minus(self, other: Ratio) -> Ratio { @plus(other.times(-1)) }
 
 pub spec fn Ratio.times(self, factor: Int) -> Ratio {
   Ratio { numerator: @numerator * factor, denominator: @denominator }
+}
+
+// This times 10^exponent.
+pub spec fn Ratio.shifted(self, exponent: Int) -> Ratio {
+  Ratio {
+    numerator: @numerator * 10.power(max(exponent, 0)),
+    denominator: @denominator * 10.power(max(-exponent, 0)),
+  }
 }
 
 pub spec fn Ratio.inverse(self) -> Ratio {
@@ -57,6 +67,10 @@ pub fn Fraction.of(numerator: Int, denominator: Int = 1) -> Fraction {
 }
 
 pub fn Fraction.power_of_ten(exponent: Int) -> Fraction {
+  claim result.ratio() == Ratio.whole(1).shifted(exponent)
+
+  proof powers_agree(max(exponent, 0))
+  proof powers_agree(max(-exponent, 0))
   ten = Integer.from_int(10)
   Fraction { numerator: ten.pow(max(exponent, 0)), denominator: ten.pow(max(-exponent, 0)) }
 }

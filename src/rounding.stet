@@ -1,6 +1,8 @@
 // Rounds and prints numbers as a lab report does. A *place* is a power of ten, so -2 is hundredths.
+part proofs/rounding
+
 import big { Integer }
-import ./fraction { Fraction }
+import ./fraction { Fraction, Ratio }
 
 const superscript_digits: List<Text> = ["⁰", "¹", "²", "³", "⁴", "⁵", "⁶", "⁷", "⁸", "⁹"]
 
@@ -14,6 +16,8 @@ pub fn place_for(uncertainty: Fraction) -> Int {
 
 // Prints a value and its uncertainty to the same place, as in 1.23 ± 0.04 or (1.23 ± 0.04) × 10⁻⁵.
 pub fn with_uncertainty(value: Fraction, uncertainty: Fraction, place: Int) -> Text {
+  claim quotes(result, value, uncertainty, place)
+
   exponent = exponent_for(value.abs().max(uncertainty), place)
   pair = "{digits(value, place, exponent)} ± {digits(uncertainty, place, exponent)}"
   if exponent == 0 { pair } else { "({pair}){times_ten_to(exponent)}" }
@@ -35,10 +39,12 @@ pub fn exponent_for(value: Fraction, place: Int) -> Int {
 // Prints value / 10^exponent, with the value rounded to `place`.
 pub fn digits(value: Fraction, place: Int, exponent: Int) -> Text {
   require place <= exponent
+  claim is_rounded(result, value, place, exponent)
 
   count = steps(value, place)
   decimals = exponent - place
   padded = count.abs().decimal().pad_start(decimals + 1, '0')
+  proof padding_keeps_value(count.magnitude.value(), decimals + 1, padded)
   point = padded.size - decimals
   sign = if count.sign() < 0 { "−" } else { "" }
   if decimals == 0 { "{sign}{padded}" } else { "{sign}{padded[..point]}.{padded[point..]}" }
@@ -54,5 +60,57 @@ pub fn times_ten_to(exponent: Int) -> Text {
 
 // Returns the nearest whole number of 10^place. A tie goes away from zero.
 fn steps(value: Fraction, place: Int) -> Integer {
+  claim is_nearest(result.value(), value.ratio().shifted(-place))
+
   value.mul(Fraction.power_of_ten(-place)).round(:half_up)
+}
+
+// The text is a value ± an uncertainty, with any power of ten that they share, and the last digit
+// of each stands for 10^place.
+pub spec fn quotes(text: [u8], value: Fraction, uncertainty: Fraction, place: Int) -> Bool {
+  opaque
+  any left: Text, right: Text, exponent: Int {
+    pair = left + " ± " + right
+    is_rounded(left, value, place, exponent)
+      and is_rounded(right, uncertainty, place, exponent)
+      and if exponent == 0 {
+        text == pair
+      } else {
+        times_ten_to(exponent) returns _ and text == "(" + pair + ")" + times_ten_to(exponent)
+      }
+  }
+}
+
+// The text, times 10^exponent, is the value rounded to `place`.
+spec fn is_rounded(text: [u8], value: Fraction, place: Int, exponent: Int) -> Bool {
+  opaque
+  any count: Integer {
+    is_nearest(count.value(), value.ratio().shifted(-place))
+      and if count.value() < 0 {
+        text.starts_with("−") and reads_as(text["−".size..], -count.value(), exponent - place)
+      } else {
+        reads_as(text, count.value(), exponent - place)
+      }
+  }
+}
+
+// A tie goes away from zero.
+spec fn is_nearest(n: Int, value: Ratio) -> Bool {
+  error = 2 * (n * value.denominator - value.numerator)
+  value.rounds_to(n)
+    and error != if value.numerator < 0 { value.denominator } else { -value.denominator }
+}
+
+// The text has just this many decimals, and without its point it's the number `count`.
+spec fn reads_as(text: [u8], count: Int, decimals: Int) -> Bool {
+  if decimals == 0 { return is_numeral(text, count) }
+  point = text.size - decimals - 1
+  decimals > 0
+    and point > 0
+    and text[point] == '.'
+    and is_numeral(text[..point] + text[point + 1..], count)
+}
+
+spec fn is_numeral(text: [u8], n: Int) -> Bool {
+  text.size > 0 and (every byte in text { '0' <= byte <= '9' }) and value_of_digits(text, 10) == n
 }

@@ -48,6 +48,8 @@ fn resolution(plot: Plot) -> Fraction {
 }
 
 pub fn Slope.with_uncertainty(self) -> Text {
+  claim rounding.quotes(result, @best, @uncertainty, @place)
+
   rounding.with_uncertainty(@best, @uncertainty, @place)
 }
 

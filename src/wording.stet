@@ -2,6 +2,7 @@
 import printf
 import ./analysis { Analysis, Conflicts, Graph, Skip, Trial }
 import ./readings { Table }
+import ./rounding
 import ./slope { Slope }
 import ./transform { Transformation }
 
@@ -122,6 +123,12 @@ pub fn y_unit(table: Table, transformation: Transformation) -> Text? {
 }
 
 pub fn slope_line(table: Table, transformation: Transformation, slope: Slope) -> Text {
+  claim any amount: Text, suffix: Text {
+    result == "slope = " + amount + suffix
+      and rounding.quotes(amount, slope.best, slope.uncertainty, slope.place)
+      and (suffix.is_empty() or suffix.starts_with(" "))
+  }
+
   unit = match (y_unit(table, transformation), table.x.unit) {
     (some(y), some(x)) => " {y} per {x}"
     (some(y), none) => " {y} per unit of {table.x.name}"
