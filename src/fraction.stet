@@ -27,6 +27,14 @@ pub spec fn Ratio.times(self, factor: Int) -> Ratio {
   Ratio { numerator: @numerator * factor, denominator: @denominator }
 }
 
+pub spec fn Ratio.over(self, divisor: Int) -> Ratio {
+  Ratio { numerator: @numerator, denominator: @denominator * divisor }
+}
+
+pub spec fn Ratio.abs(self) -> Ratio {
+  if @numerator < 0 { @times(-1) } else { self }
+}
+
 // This times 10^exponent.
 pub spec fn Ratio.shifted(self, exponent: Int) -> Ratio {
   Ratio {
@@ -49,6 +57,12 @@ pub spec fn Ratio.is_at_most(self, other: Ratio) -> Bool {
 }
 
 pub spec fn Ratio.equals(self, n: Int) -> Bool { @numerator == n * @denominator }
+
+// This is at least `low` times 10^place, and less than `high` times that.
+pub spec fn Ratio.is_within(self, low: Int, high: Int, place: Int) -> Bool {
+  steps = @shifted(-place)
+  low * steps.denominator <= steps.numerator < high * steps.denominator
+}
 
 // No whole number is nearer than `n`.
 pub spec fn Ratio.rounds_to(self, n: Int) -> Bool {
@@ -149,8 +163,11 @@ pub fn Fraction.round(self, rounding: Round) -> Integer {
 // Returns the power of ten of the first significant digit, which is -2 for 0.034.
 pub fn Fraction.leading_place(self) -> Int {
   require @sign() != 0
+  claim @ratio().abs().is_within(1, 10, result)
 
   guess = @numerator.abs().decimal().size - @denominator.decimal().size
+  proof quotient_is_below(@numerator.magnitude.value(), @denominator.value(), guess + 1)
+  proof quotient_is_below(@denominator.value(), @numerator.magnitude.value(), 1 - guess)
   if @abs().is_less(Fraction.power_of_ten(guess)) { guess - 1 } else { guess }
 }
 

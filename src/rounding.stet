@@ -10,6 +10,7 @@ const superscript_digits: List<Text> = ["⁰", "¹", "²", "³", "⁴", "⁵", "
 // first is a 1, since rounding 0.14 to 0.1 would lose almost a third of it.
 pub fn place_for(uncertainty: Fraction) -> Int {
   require uncertainty.sign() > 0
+  claim uncertainty.ratio().is_within(2, 20, result)
 
   uncertainty.half().leading_place()
 }

@@ -1,6 +1,7 @@
 // The slope of a graph that fits, in the readings' own units.
 import ./analysis { Graph, Limits }
-import ./fraction { Fraction }
+import ./fraction { Fraction, Ratio }
+import ./lines { Line }
 import ./rounding
 import ./transform { Plot }
 
@@ -14,6 +15,23 @@ pub data Slope {
 }
 
 pub fn Slope.of(graph: Graph, limits: Limits) -> Slope {
+  claim result.best.ratio() == in_own_units(grid_slope(graph.best), graph.plot)
+    and result.steepest.ratio() == in_own_units(grid_slope(limits.steepest), graph.plot)
+    and result.shallowest.ratio() == in_own_units(grid_slope(limits.shallowest), graph.plot)
+
+  // The uncertainty is half the gap, unless rounding the bars could have made all of that.
+  spec exact_gap = grid_slope(limits.steepest).minus(grid_slope(limits.shallowest)).abs()
+  claim if exact_gap.is_at_most(
+    Ratio.whole(if graph.plot.transformation is :plain { 0 } else { 8 })
+  ) {
+    result.uncertainty.sign() == 0
+  } else {
+    result.uncertainty.ratio() == in_own_units(exact_gap, graph.plot).over(2)
+  }
+
+  // An uncertainty keeps one or two figures, and is never rounded away to nothing.
+  claim result.uncertainty.sign() == 0 or result.uncertainty.ratio().is_within(2, 20, result.place)
+
   plot = graph.plot
   gap = limits.steepest.slope().sub(limits.shallowest.slope()).abs()
   uncertainty = if is_only_rounding(plot, gap) {
@@ -29,6 +47,14 @@ pub fn Slope.of(graph: Graph, limits: Limits) -> Slope {
     uncertainty,
     place: rounding.place_for(if uncertainty.sign() > 0 { uncertainty } else { resolution(plot) }),
   }
+}
+
+spec fn grid_slope(line: Line) -> Ratio {
+  Ratio { numerator: line.rise.value(), denominator: line.run.value() }
+}
+
+spec fn in_own_units(slope: Ratio, plot: Plot) -> Ratio {
+  slope.times(plot.x_scale.value()).over(plot.y_scale.value())
 }
 
 // Each end of a bar is at most twice the slack from its true position, so each limiting slope is at

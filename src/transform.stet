@@ -25,7 +25,7 @@ pub data Plot {
   y_scale: Integer,
   samples: List<Sample>,
   bars: List<Bar>,
-}
+} where x_scale.sign() > 0 and y_scale.sign() > 0
 
 // The transformation has no value for the reading at this index.
 pub data Undefined { index: Size }
@@ -211,14 +211,11 @@ fn scaled(value: Fraction, scale: Integer) -> Integer {
 
 // The plot has one bar for each reading, in the same order and at exactly the same x.
 pub spec fn Plot.carries(self, readings: [Reading]) -> Bool {
-  @x_scale.value() > 0
-    and @y_scale.value() > 0
-    and @bars.size == readings.size
-    and every index, reading in readings {
-      reading.x.ratio().times(@x_scale.value()).equals(@bars[index].x.value())
-        and @transformation.is_defined_for(reading)
-        and @transformation.is_bar_of(reading, @bars[index], @y_scale)
-    }
+  @bars.size == readings.size and every index, reading in readings {
+    reading.x.ratio().times(@x_scale.value()).equals(@bars[index].x.value())
+      and @transformation.is_defined_for(reading)
+      and @transformation.is_bar_of(reading, @bars[index], @y_scale)
+  }
 }
 
 pub spec fn Transformation.is_defined_for(self, reading: Reading) -> Bool {

@@ -2,3 +2,26 @@
 part of fraction
 
 proof fn powers_agree(n: Int) { claim big.power(10, n) == 10.power(n) }
+
+proof fn digits_bound(n: Int) {
+  require n > 0
+  claim decimal(n).size > 0 and 10.power(decimal(n).size - 1) <= n < 10.power(decimal(n).size)
+
+  if n >= 10 { digits_bound(n / 10) }
+}
+
+// The quotient a / b is below 10^exponent, if a has `exponent - 1` more digits than b.
+proof fn quotient_is_below(a: Int, b: Int, exponent: Int) {
+  require a > 0, b > 0, exponent == decimal(a).size - decimal(b).size + 1
+  claim a * 10.power(max(-exponent, 0)) < b * 10.power(max(exponent, 0))
+
+  digits_bound(a)
+  digits_bound(b)
+  if exponent >= 0 {
+    power_of_sum(10, decimal(b).size - 1, exponent)
+    mul_monotonic(10.power(decimal(b).size - 1), b, 10.power(exponent))
+  } else {
+    power_of_sum(10, decimal(a).size, -exponent)
+    scaling_keeps_order(a, 10.power(decimal(a).size), 10.power(-exponent))
+  }
+}
