@@ -44,6 +44,18 @@ fn write_output(out: Path?, drawing: Str, report: Str) {
 }
 
 fn run(options: Options) {
+  // The chart and the report are of one analysis, of the table that was read, as it was asked for.
+  claim before write_output(_, drawing, report) {
+    any read_input returned contents {
+      readings.parse(contents) returns parsed
+        and analysis.analyze(parsed, options.transform) returns found
+        and drawing == chart.draw(found)
+        and report == wording.report(found)
+    }
+  }
+
+  claim if succeeds { write_output returned _ }
+
   out = options.out?.path()
   input = read_input(options.file?.path(), out) catch io.Error(e) {
     fail Failure { trouble: :bad_request, message: "{e}" }
