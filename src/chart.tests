@@ -1,10 +1,14 @@
 // These tests read the finished SVG, as a viewer would.
-import ./helpers { analyzed }
+import ./fraction { Fraction }
+import ./helpers { analyzed, exact }
 import ./transform { Transformation }
 
 type Time = Int where 0 <= it <= 9
 type Noise = Int where -12 <= it <= 12
 type Uncertainty = Int where 5 <= it <= 70
+type ShortUncertainty = Int where 1 <= it <= 6
+type Exponent = Int where -9 <= it <= 9
+type Width = Int where 1 <= it <= 999
 
 data Segment { x1: F64, y1: F64, x2: F64, y2: F64 }
 
@@ -22,6 +26,37 @@ fn segments(drawing: Str, class: Str) -> List<Segment> {
     x2: attribute(part, "x2"),
     y2: attribute(part, "y2"),
   })
+}
+
+// Returns what's in the first group that has this class, which mustn't hold other groups.
+fn inside(drawing: Str, class: Str) -> Text {
+  after(drawing, "<g class=\"{class}\">").cut_text("</g>").0
+}
+
+data Label { words: Text, x: F64, y: F64 }
+
+fn labels(part: Str) -> List<Label> {
+  part.split_text("<text").map(element => copy element)[1..].map(element => Label {
+    words: after(element, ">").cut('<').0,
+    x: attribute(element, "x"),
+    y: attribute(element, "y"),
+  })
+}
+
+// Reads a list such as "1, 3 and 5".
+fn whole_numbers(words: Str) -> List<Int> {
+  words.replace(",", "").words().filter_map(word => word.to_int())
+}
+
+// Reads a number such as −1.20 × 10⁻⁵, or the first of a pair with ±. It also returns what its last
+// digit stands for.
+fn printed(words: Str) -> (Fraction, Fraction) {
+  var text = words.replace("−", "-").replace("⁻", "-").replace("(", "")
+  for digit, raised in "⁰¹²³⁴⁵⁶⁷⁸⁹".char_list() { text = text.replace("{raised}", "{digit}") }
+
+  digits = text.cut(' ').0
+  exponent = (text.cut_text(" × 10").1 else "0").to_int() else panic("no exponent in {text}")
+  (exact("{digits}e{exponent}"), exact("1e{exponent - (digits.cut('.').1 else "").size}"))
 }
 
 test "the drawn lines touch every drawn bar, or else the conflict is marked" (
@@ -50,6 +85,107 @@ test "the drawn lines touch every drawn bar, or else the conflict is marked" (
         expect bar.y2 - 0.03 <= y <= bar.y1 + 0.03  // Pixels are written to two decimals.
       }
     }
+  }
+}
+
+test "the readings that are red and numbered are just those that are named" (
+  rows: List<(Time, Noise, ShortUncertainty)>,
+  transformation: Transformation,
+) {
+  var text = "0,100,3\n9,55,3", times: List<Int> = [0, 9]
+  for (time, noise, uncertainty) in rows {
+    text.add("\n{time},{100 - 5 * time + noise},{uncertainty}")
+    times.push(time)
+  }
+
+  drawing = draw(analyzed(text, transformation))
+  var named = List<Int>()
+  for label in labels(drawing) {
+    sentence = label.words.strip_prefix("No line touches the bars of readings ") else continue
+    (numbers, some(positions)) = sentence.cut_text(" (x = ") else panic("no x in {sentence}")
+    group = whole_numbers(numbers)
+    expect 2 <= group.size <= 3
+    expect whole_numbers(positions.trim_suffix(").")) == group.map(number => times[number - 1])
+    named.append(group)
+  }
+
+  // A reading that two groups named would be here twice, and so fail the comparisons.
+  named.sort()
+  for panel_class in ["graph", "leftovers"] {
+    part = after(drawing, "<g class=\"{panel_class}\">")
+    marks = part.split_text("<g class=\"reading\">").map(mark => copy mark.cut_text("</g>").0)
+    var red = List<Int>()
+    for number in 1..=times.size {
+      if marks[number].contains(Ink.red.color) { red.push(number) }
+    }
+
+    expect red == named
+    shown = labels(inside(part, "conflicts"))
+    expect shown.map(label => label.words) == named.map(number => "{number}")
+    for index, label in shown {
+      // A number is over the top of its own bar, or else beside that.
+      bar = segments(part, "reading")[named[index] - 1]
+      expect (label.x - bar.x2).abs() < 10.0 and (label.y - bar.y2).abs() < 14.0
+    }
+  }
+}
+
+test "the triangle's Δy over its Δx is the printed slope" (
+  start: i16,
+  width: Width,
+  x_power: Exponent,
+  heights: [(Width, Uncertainty); 2],
+  y_power: Exponent,
+  transformation: Transformation,
+) {
+  [first, second] =
+    heights.map(((y, u)) => "{y + u}e{y_power},{u}e{y_power}") else panic("two rows")
+  drawing =
+    draw(analyzed("{start}e{x_power},{first}\n{start + width}e{x_power},{second}", transformation))
+  (slope, last_digit) = printed(after(drawing, ">slope = ").cut('<').0)
+  (run, _) = printed(after(drawing, ">Δx = ").cut('<').0)
+  (rise, _) = printed(after(drawing, ">Δy = ").cut('<').0)
+
+  // Rounding moves the slope by up to half of its last digit, and Δy's adds a tenth of that.
+  expect not last_digit.mul(exact("0.55")).is_less(rise.div(run).sub(slope).abs())
+
+  // Δx is the width that's drawn, too.
+  best = segments(after(drawing, "<g class=\"graph\">"), "best")[0]
+  base = segments(drawing, "triangle")[0]
+  share = run.div(exact("{width}e{x_power}")).to_float() else panic("it's less than 1")
+  expect (base.x2 - base.x1).is_near(share * (best.x2 - best.x1), 0.03)
+}
+
+// Returns the pixel of a value, from the first and last of an axis's labels and their pixels.
+fn pixel_of(value: F64, ticks: [(Text, F64)]) -> F64 {
+  (first, last) = (ticks[0], ticks[ticks.size - 1])
+  (low, high) = (printed(first.0).0.to_float(), printed(last.0).0.to_float())
+  (some(from), some(to)) = (low, high) else panic("a label is small")
+  first.1 + (value - from) / (to - from) * (last.1 - first.1)
+}
+
+test "the drawn bars are where the axes say that the readings are" (
+  rows: [(Time, Noise, ShortUncertainty); 3],
+  transformation: Transformation,
+) {
+  table: List<(Int, Int, Int)> = [(0, 100, 3), (9, 55, 3)] + rows.map(
+    ((time, noise, uncertainty)) => (Int(time), 100 - 5 * time + noise, Int(uncertainty))
+  )
+  drawing = draw(analyzed(table.map(((x, y, u)) => "{x},{y},{u}").join("\n"), transformation))
+  part = after(drawing, "<g class=\"graph\">")
+  x_ticks = labels(inside(drawing, "x-labels")).map(label => (label.words, label.x))
+  y_ticks = labels(inside(part, "grid")).map(label => (label.words, label.y - 4.0))
+  for index, (x, y, u) in table {
+    (bottom, top) = match transformation {
+      :plain => (F64(y - u), F64(y + u))
+      :ln => (F64(y - u).ln(), F64(y + u).ln())
+      :reciprocal => (1.0 / F64(y + u), 1.0 / F64(y - u))
+    }
+
+    bar = segments(part, "reading")[index]
+    expect bar.x1.is_near(pixel_of(F64(x), x_ticks), 0.03)
+    expect bar.y1.is_near(pixel_of(bottom, y_ticks), 0.03)
+    expect bar.y2.is_near(pixel_of(top, y_ticks), 0.03)
   }
 }
 
