@@ -27,7 +27,8 @@
 - Logarithms are skipped if a reading isn't above zero, and reciprocals if one is zero. Either is
   skipped if open bars leave the slope unlimited. Asking for a skipped one is an error.
 - The chart prefers a transformation that fits, then one that fits without a single reading, and
-  among equals the one with the least χ². A tie goes to the plain values, and then the logarithms.
+  among equals the one with the least χ², to 12 significant figures. A tie goes to the plain values,
+  and then the logarithms.
 - An uncertainty is rounded to one significant figure, or two if the first is a 1. Ties round away
   from zero. The limiting slopes are printed with one more digit.
 - If only one line fits, the uncertainty is printed as zero, with a warning.

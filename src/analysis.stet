@@ -11,6 +11,9 @@ import ./transform { Plot, Transformation, Undefined }
 // A curve conflicts with itself nearly everywhere, and naming every group would only bury the news.
 const max_groups = 3
 
+// The grid's rounding shows in about the 20th figure of χ², and mustn't be what settles a tie.
+const scatter_figures = 12
+
 pub type Analysis {
   pub readonly table: Table,
   pub readonly trials: List<Trial>,
@@ -218,7 +221,7 @@ fn Graph.of(plot: Plot) -> Graph? {
     :unlimited => return none
   }
 
-  Graph { plot, best, scatter: weighted.scatter(best), verdict }
+  Graph { plot, best, scatter: weighted.scatter(best).to_figures(scatter_figures), verdict }
 }
 
 fn Graph.is_straighter_than(self, other: Graph) -> Bool {

@@ -34,6 +34,13 @@ test "a tie goes to the plain values" {
     == :plain
 }
 
+// By symmetry, these tables and their reciprocals have the same χ².
+test "a tie goes to the plain values, whichever way the reciprocals are rounded" {
+  y = each(3..=12)
+  text = each("0,{y},1\n1,-{y},1\n2,{y},1", "0,1,2%\n1,{y},2%\n2,1,2%\n3,{y},2%")
+  expect analyzed(text).charted.plot.transformation == :plain
+}
+
 test "the steepest line is the one that rises or falls fastest" {
   expect limiting_slopes("0,0,1\n1,5,1") == (7.0, 3.0)
   expect limiting_slopes("1,0,1\n0,5,1") == (-7.0, -3.0)

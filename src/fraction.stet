@@ -171,4 +171,12 @@ pub fn Fraction.leading_place(self) -> Int {
   if @abs().is_less(Fraction.power_of_ten(guess)) { guess - 1 } else { guess }
 }
 
+// Rounds to this many significant figures.
+pub fn Fraction.to_figures(self, figures: Int) -> Fraction {
+  if @sign() == 0 { return self }
+
+  step = Fraction.power_of_ten(@leading_place() + 1 - figures)
+  Fraction.whole(@div(step).round(:half_even)).mul(step)
+}
+
 pub fn Fraction.to_float(self) -> F64? { @numerator.divide_to_float(@denominator) }

@@ -28,3 +28,8 @@ test "the leading place is that of the first significant digit" {
   places = ["0.034", "0.1", "0.0999", "-1", "9.99", "1000"].map(text => exact(text).leading_place())
   expect places == [-2, -1, -2, 0, 0, 3]
 }
+
+test "a number is rounded to significant figures" {
+  (text, rounded) = each(("0.012349", "0.0123"), ("-98765", "-98800"), ("0.99999", "1"), ("0", "0"))
+  expect is_same(exact(text).to_figures(3), exact(rounded))
+}
