@@ -1,11 +1,13 @@
 #!/usr/bin/env python3
 """Compares the built program with a slow model that tries every pair of bars, on random tables."""
+import html
 import os
 import random
 import re
 import subprocess
-from decimal import Decimal, getcontext
+from decimal import Context, Decimal, getcontext
 from fractions import Fraction
+from itertools import combinations
 
 getcontext().prec = 120
 INFINITY = float("inf")
@@ -14,7 +16,7 @@ TO_ASCII = str.maketrans("−⁻⁰¹²³⁴⁵⁶⁷⁸⁹", "--0123456789")
 
 
 def bar(name, x, y, u):
-    """Returns (x, bottom, top) for a positive reading."""
+    """Returns (x, bottom, top) for a reading that has this transformation."""
     low, high = y - u, y + u
     if name == "plain":
         return Fraction(x), Fraction(low), Fraction(high)
@@ -22,7 +24,15 @@ def bar(name, x, y, u):
         hair = Fraction(1, 10**100)  # So that the model's own rounding doesn't break a tie.
         bottom = Fraction(low.ln()) - hair if low > 0 else -INFINITY
         return Fraction(x), bottom, Fraction(high.ln()) + hair
-    return Fraction(x), 1 / Fraction(high), 1 / Fraction(low) if low > 0 else INFINITY
+    bottom = -INFINITY if y < 0 <= high else 1 / Fraction(high)
+    return Fraction(x), bottom, INFINITY if low <= 0 < y else 1 / Fraction(low)
+
+
+def point(name, x, y, u):
+    """Returns (x, y, weight), where the weight is 1 / spread²."""
+    image = y if name == "plain" else y.ln() if name == "ln" else 1 / Fraction(y)
+    stretch = abs(Fraction(y)) ** {"plain": 0, "ln": -1, "reciprocal": -2}[name]
+    return Fraction(x), Fraction(image), (Fraction(u) * stretch) ** -2
 
 
 def slope_range(bars):
@@ -41,6 +51,56 @@ def slope_range(bars):
     return (least, greatest) if least <= greatest else None
 
 
+def best_fit(points, bars):
+    """Returns (χ², slope) for the best line through the bars. It grazes no end, or one, or two."""
+
+    def pivoted(px, py):
+        rise = sum(w * (x - px) * (y - py) for x, y, w in points)
+        return px, py, rise / sum(w * (x - px) ** 2 for x, _, w in points)
+
+    total = sum(w for _, _, w in points)
+    center = [sum(p[axis] * p[2] for p in points) / total for axis in (0, 1)]
+    ends = [(x, y) for x, *both in bars for y in both if abs(y) != INFINITY]
+    lines = [pivoted(*pivot) for pivot in [center] + ends]
+    lines += [(*a, (b[1] - a[1]) / (b[0] - a[0])) for a, b in combinations(ends, 2) if a[0] != b[0]]
+    return min(
+        (sum(w * (py + slope * (x - px) - y) ** 2 for x, y, w in points), slope)
+        for px, py, slope in lines
+        if all(bottom <= py + slope * (x - px) <= top for x, bottom, top in bars)
+    )
+
+
+def without(bars, numbers):
+    return [bar for number, bar in enumerate(bars, 1) if number not in numbers]
+
+
+class Trial:
+    """What one transformation should make of a table."""
+
+    def __init__(self, name, rows):
+        self.name, self.title = name, TITLES[name]
+        lacking = {"plain": lambda y: False, "ln": lambda y: y <= 0, "reciprocal": lambda y: y == 0}
+        undefined = [number for number, (_, y, _) in enumerate(rows, 1) if lacking[name](y)]
+        if undefined:
+            self.outcome = "undefined"
+            self.skip = f"reading {undefined[0]} has no {self.title[:-1]}"
+            return
+
+        self.bars = bars = [bar(name, *row) for row in rows]
+        self.limits = slope_range(bars)
+        if self.limits and (self.limits[0] == -INFINITY or self.limits[1] == INFINITY):
+            self.outcome, self.skip = "unlimited", "too many bars reach zero"
+            return
+
+        self.outcome, self.skip = "fit" if self.limits else "conflict", None
+        suspects = [] if self.limits else range(1, len(bars) + 1)
+        self.culprits = [number for number in suspects if slope_range(without(bars, [number]))]
+        points = [point(name, *row) for row in rows]
+        scatter, self.slope = best_fit(points, bars if self.limits else [])
+        rounded = Context(prec=12).divide(scatter.numerator, scatter.denominator)
+        self.rank = (not self.limits, not self.culprits, rounded)
+
+
 def printed(report, pattern):
     """Returns the numbers on a line of the report, with all of their printed digits."""
     digits, _, power = re.search(pattern, report)[1].translate(TO_ASCII).partition(" × 10")
@@ -51,38 +111,94 @@ def half_step(number):
     return Fraction(10) ** number.as_tuple().exponent / 2 * (1 + Fraction(1, 10**15))
 
 
-def check(rows, name):
-    table = "".join(f"{x},{y},{u}\n" for x, y, u in rows)
-    command = [os.environ["PROGRAM"], "-t", name]
-    run = subprocess.run(command, input=table, capture_output=True, encoding="utf-8")
-    report, context = run.stderr, f"{name}\n{table}{run.stderr}"
-    bars = [bar(name, *row) for row in rows]
-    limits = slope_range(bars)
-    if limits and (limits[0] == -INFINITY or limits[1] == INFINITY):
-        assert run.returncode == 1 and "too many bars reach zero" in report, context
-        return "unlimited"
+def listed(items):
+    *first, last = map(str, items)
+    return f"{', '.join(first)} and {last}" if first else last
 
-    assert run.returncode == 0, context
-    if limits is None:
-        groups = re.findall(r"No line touches the bars of readings ([^(]*)", report)
-        assert groups, context
-        for group in groups:
-            assert slope_range([bars[int(n) - 1] for n in re.findall(r"\d+", group)]) is None, context
-        return "conflict"
 
-    assert re.search(TITLES[name] + " +a line touches every bar", report), context
+def headline(trials, charted):
+    titles = [trial.title for trial in trials if trial.outcome == "fit"]
+    if not titles:
+        return "No straight line passes through every error bar"
+    if len(titles) > 1:
+        return f"Several transformations fit: {listed(titles)}"
+    if titles == [charted.title]:
+        return f"The {charted.title} give a straight line"
+    return f"The {charted.title} don't give a straight line, but the {titles[0]} do"
+
+
+def numbers(text):
+    return [int(number) for number in re.findall(r"\d+", text)]
+
+
+def check_conflicts(trial, report):
+    groups = list(map(numbers, re.findall(r"No line touches the bars of readings ([^(]*)", report)))
+    named = sum(groups, [])
+    assert 1 <= len(groups) <= 3 and len(named) == len(set(named))
+    for group in groups:
+        assert slope_range([trial.bars[number - 1] for number in group]) is None
+
+    has_more = slope_range(without(trial.bars, named)) is None
+    assert ("Other readings conflict too." in report) == has_more
+    assert len(groups) == 3 or not has_more
+    advice = re.findall(r"Check readings? ([^:]*): without .*, a line fits the rest", report)
+    assert advice == ([listed(trial.culprits)] if trial.culprits else [])
+    assert "slope" not in report
+    return f"{min(len(trial.culprits), 2)} to check", "more" if has_more else "conflict"
+
+
+def check_slope(trial, report):
+    limits = trial.limits
     [steepest] = printed(report, "steepest line +(.*)")
     [shallowest] = printed(report, "shallowest line +(.*)")
-    assert abs(steepest) >= abs(shallowest), context
+    assert abs(steepest) >= abs(shallowest)
     for shown, exact in zip(sorted([steepest, shallowest]), limits):
-        assert abs(Fraction(shown) - exact) <= half_step(shown), context
+        assert abs(Fraction(shown) - exact) <= half_step(shown)
 
     slope, uncertainty = printed(report, "slope = (.*)")
     error = half_step(slope)
-    assert error == half_step(uncertainty), context
-    assert abs(Fraction(uncertainty) - (limits[1] - limits[0]) / 2) <= error, context
-    assert limits[0] - error <= Fraction(slope) <= limits[1] + error, context
-    return "fit"
+    assert error == half_step(uncertainty)
+    assert abs(Fraction(uncertainty) - (limits[1] - limits[0]) / 2) <= error
+    assert limits[0] - error <= Fraction(slope) <= limits[1] + error
+    assert abs(Fraction(slope) - trial.slope) <= error
+    return ["fit"]
+
+
+def check(trials, requested, run):
+    """Returns the kinds of case that this run was."""
+    report = run.stderr
+    if requested and requested.skip:
+        assert run.returncode == 1 and requested.skip in report
+        return [requested.outcome]
+
+    assert run.returncode == 0
+    charted = requested or min((t for t in trials if not t.skip), key=lambda trial: trial.rank)
+    assert f">{charted.title} (charted)<" in run.stdout
+    assert report.startswith(f"{headline(trials, charted)}.\n")
+    assert f">{headline(trials, charted)}</text>" in html.unescape(run.stdout)
+    for trial in trials:
+        status = re.search(f"^  {trial.title} +(.*)", report, re.MULTILINE)[1]
+        if trial.skip:
+            assert status == f"skipped, as {trial.skip}"
+        elif trial.limits:
+            assert status == "a line touches every bar"
+        else:
+            assert slope_range([trial.bars[number - 1] for number in numbers(status)]) is None
+
+    kinds = check_slope(charted, report) if charted.limits else check_conflicts(charted, report)
+    return [*kinds, "requested" if requested else f"{charted.name} for a {charted.outcome}"]
+
+
+def check_table(rows):
+    table = "".join(f"{x},{y},{u}\n" for x, y, u in rows)
+    trials = [Trial(name, rows) for name in TITLES]
+    for requested in trials + [None]:
+        command = [os.environ["PROGRAM"]] + (["-t", requested.name] if requested else [])
+        run = subprocess.run(command, input=table, capture_output=True, encoding="utf-8")
+        try:
+            yield from check(trials, requested, run)
+        except AssertionError as error:
+            raise AssertionError(f"{command[1:]}\n{table}{run.stderr}") from error
 
 
 def random_rows():
@@ -100,6 +216,36 @@ def random_rows():
     ]
 
 
+def negated(rows):
+    return [(x, -y, u) for x, y, u in rows]
+
+
+def around_zero():
+    """Small readings of either sign, with ties, zeros and bars that reach zero."""
+    times = [0, 4] + [random.randint(0, 4) for _ in range(random.randint(0, 10))]
+    uncertainty = random.choice([["0.1"], ["0.5", "1", "2"], ["1", "3", "5"]])
+    return [
+        (Decimal(t), Decimal(random.randint(-5, 5)), Decimal(random.choice(uncertainty)))
+        for t in times
+    ]
+
+
+def with_a_slip(rows):
+    at = random.randrange(len(rows))
+    x, y, u = rows[at]
+    return rows[:at] + [(x, y * 2, u)] + rows[at + 1 :]
+
+
 random.seed(1)
-outcomes = {check(rows, name) for rows in (random_rows() for _ in range(120)) for name in TITLES}
-assert outcomes == {"fit", "conflict", "unlimited"}, outcomes
+tables = [random_rows() for _ in range(120)]
+tables += [negated(random_rows()) for _ in range(40)]
+tables += [with_a_slip(random_rows()) for _ in range(60)]
+tables += [around_zero() for _ in range(60)]
+
+# The tables have to reach every kind of case, or the checks of some would never run.
+kinds = {kind for rows in tables for kind in check_table(rows)}
+assert kinds == {
+    *["fit", "conflict", "unlimited", "undefined", "more", "requested"],
+    *[f"{count} to check" for count in range(3)],
+    *[f"{name} for a {outcome}" for name in TITLES for outcome in ["fit", "conflict"]],
+}, kinds
