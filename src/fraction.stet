@@ -83,8 +83,8 @@ pub fn Fraction.of(numerator: Int, denominator: Int = 1) -> Fraction {
 pub fn Fraction.power_of_ten(exponent: Int) -> Fraction {
   claim result.ratio() == Ratio.whole(1).shifted(exponent)
 
-  proof powers_agree(max(exponent, 0))
-  proof powers_agree(max(-exponent, 0))
+  proof powers_agree(max(exponent, 0))   // For the numerator.
+  proof powers_agree(max(-exponent, 0))  // For the denominator.
   ten = Integer.from_int(10)
   Fraction { numerator: ten.pow(max(exponent, 0)), denominator: ten.pow(max(-exponent, 0)) }
 }

@@ -15,13 +15,11 @@ proof fn quotient_is_below(a: Int, b: Int, exponent: Int) {
   require a > 0, b > 0, exponent == decimal(a).size - decimal(b).size + 1
   claim a * 10.power(max(-exponent, 0)) < b * 10.power(max(exponent, 0))
 
-  digits_bound(a)
-  digits_bound(b)
+  digits_bound(a)  // This bounds a from above,
+  digits_bound(b)  // and this bounds b from below.
   if exponent >= 0 {
     power_of_sum(10, decimal(b).size - 1, exponent)
-    mul_monotonic(10.power(decimal(b).size - 1), b, 10.power(exponent))
   } else {
     power_of_sum(10, decimal(a).size, -exponent)
-    scaling_keeps_order(a, 10.power(decimal(a).size), 10.power(-exponent))
   }
 }

@@ -84,12 +84,5 @@ proof fn steep_line_fits(bars: [Bar], left_end: End, right_end: End, x: Integer)
   steepness = 2 * reach(bars)
   rise = if left_end is :bottom { steepness } else { -steepness }
   line = Imagined { rise, offset: height - rise * x.value(), run: 1 }
-  prove -reach(bars) <= height <= reach(bars)
-  prove every bar in bars { passes_through(line, bar) } by {
-    bar.x.equals_by_value(x)
-    if x.value() < bar.x.value() { mul_monotonic(1, bar.x.value() - x.value(), steepness) }
-    if bar.x.value() < x.value() { mul_monotonic(1, x.value() - bar.x.value(), steepness) }
-  }
-
-  imagined_line_fits(line, bars)
+  prove every bar in bars { passes_through(line, bar) } by { bar.x.equals_by_value(x) }
 }

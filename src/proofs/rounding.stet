@@ -9,6 +9,5 @@ proof fn padding_keeps_value(n: Int, width: Int, padded: [u8]) {
   require n >= 0, padded == decimal(n).pad_start(width, '0')
   claim is_numeral(padded, n)
 
-  decimal_back(n)
   leading_zeros_add_nothing(width - decimal(n).char_count(), decimal(n))
 }

@@ -10,9 +10,6 @@ proof fn finer_grid_keeps(value: Fraction, scale: Integer, factor: Int, finer: I
   require scale.value() > 0, factor > 0, finer.value() == scale.value() * factor
   require is_on_grid(value, scale)
   claim is_on_grid(value, finer)
-
-  denominator = value.denominator.value()
-  division_is_unique(finer.value(), denominator, scale.value() / denominator * factor, 0)
 }
 
 spec fn grid_units(value: Fraction, scale: Integer) -> Int {
@@ -25,8 +22,6 @@ proof fn rounding_keeps_whole(value: Ratio, whole: Int) {
   require value.denominator > 0, value.equals(whole)
   claim every y: Integer {
     if value.rounds_to(y.value()) { value.equals(y.value()) }
-  } by {
-    scaling_keeps_order(whole, y.value(), value.denominator)
   }
 }
 
@@ -35,15 +30,6 @@ proof fn scaling_is_exact(value: Fraction, scale: Integer, y: Integer) {
   claim value.ratio().times(scale.value()).equals(y.value())
 
   rounding_keeps_whole(value.ratio().times(scale.value()), grid_units(value, scale))
-}
-
-proof fn sums_stay_whole(a: Ratio, b: Ratio, scale: Int, whole_a: Int, whole_b: Int) {
-  require a.times(scale).equals(whole_a), b.times(scale).equals(whole_b)
-  claim a.plus(b).times(scale).equals(whole_a + whole_b)
-  claim a.minus(b).times(scale).equals(whole_a - whole_b)
-
-  multiply_both_sides(a.numerator * scale, whole_a * a.denominator, b.denominator)
-  multiply_both_sides(b.numerator * scale, whole_b * b.denominator, a.denominator)
 }
 
 proof fn plain_ends_are_exact(reading: Reading, scale: Integer) {
@@ -61,25 +47,9 @@ proof fn plain_ends_are_exact(reading: Reading, scale: Integer) {
   if is_on_grid(reading.value, scale) and is_on_grid(reading.uncertainty, scale) {
     (value, uncertainty) =
       (grid_units(reading.value, scale), grid_units(reading.uncertainty, scale))
-    sums_stay_whole(
-      reading.value.ratio(),
-      reading.uncertainty.ratio(),
-      scale.value(),
-      value,
-      uncertainty,
-    )
     rounding_keeps_whole(reading.lowest().times(scale.value()), value - uncertainty)
     rounding_keeps_whole(reading.highest().times(scale.value()), value + uncertainty)
   }
-}
-
-proof fn order_is_transitive(a: Ratio, b: Ratio, c: Ratio) {
-  require a.denominator > 0, b.denominator > 0, c.denominator > 0, a.is_at_most(b), b.is_at_most(c)
-  claim a.is_at_most(c)
-
-  mul_monotonic(a.numerator * b.denominator, b.numerator * a.denominator, c.denominator)
-  mul_monotonic(b.numerator * c.denominator, c.numerator * b.denominator, a.denominator)
-  scaling_keeps_order(a.numerator * c.denominator, c.numerator * a.denominator, b.denominator)
 }
 
 // A whole number that's under the lower of two scaled values is under the higher, and the reverse.
@@ -94,13 +64,6 @@ proof fn bounds_carry_over(low: Ratio, high: Ratio, scale: Int, y: Int) {
   }
 
   mul_monotonic(low.numerator * high.denominator, high.numerator * low.denominator, scale)
-  if Ratio.whole(y).is_at_most(low.times(scale)) {
-    order_is_transitive(Ratio.whole(y), low.times(scale), high.times(scale))
-  }
-
-  if high.times(scale).is_at_most(Ratio.whole(y)) {
-    order_is_transitive(low.times(scale), high.times(scale), Ratio.whole(y))
-  }
 }
 
 proof fn plain_bar_covers(reading: Reading, bar: Bar, scale: Integer, value: Ratio) {
