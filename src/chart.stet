@@ -54,6 +54,11 @@ pub fn draw(analysis: Analysis) -> Text {
 }
 
 fn Page.add_findings(edit self, analysis: Analysis) {
+  claim if (old @parts).is_empty() {
+    @parts.first()
+      == svg.text(margin, old @y + 16.0, wording.headline(analysis), headline_font, text_width)
+  }
+
   @y += 16.0
   headline = wording.headline(analysis)
   @parts.push(svg.text(margin, @y, headline, headline_font, text_width))
@@ -69,12 +74,16 @@ fn Page.add_findings(edit self, analysis: Analysis) {
 }
 
 fn Page.add_slope(edit self, words: Str) {
+  claim (old @parts).is_prefix_of(@parts)
+
   @y += 28.0
   @parts.push(svg.text(graph_left, @y, words, Font { size: 18.0, is_bold: true }, graph_width))
 }
 
 // Shows every transformation in a column beside the graph, and leaves `y` where it was.
 fn Page.add_previews(edit self, analysis: Analysis) {
+  claim (old @parts).is_prefix_of(@parts)
+
   for index, trial in analysis.trials {
     top = @y + 14.0 + F64(index) * preview_spacing
     frame = Frame {
@@ -122,6 +131,8 @@ fn Page.add_graph(
   figure: Figure,
   slope: Slope?,
 ) {
+  claim (old @parts).is_prefix_of(@parts)
+
   main = Panel(figure, @next_frame(14.0, graph_height))
   var layers: List<Html> = [
     main.grid(10),
@@ -136,6 +147,8 @@ fn Page.add_graph(
 }
 
 fn Page.add_leftovers(edit self, figure: Figure, unit: Text?) -> Panel {
+  claim (old @parts).is_prefix_of(@parts)
+
   @y += 24.0
   caption = "Leftover errors: each reading minus the best fit"
   @parts.push(svg.text(graph_left, @y, caption, Font { ink: :muted }, graph_width))
@@ -148,6 +161,8 @@ fn Page.add_leftovers(edit self, figure: Figure, unit: Text?) -> Panel {
 }
 
 fn Page.add_x_axis(edit self, lowest: Panel, heading: Str) {
+  claim (old @parts).is_prefix_of(@parts)
+
   @y += 44.0
   @parts.push(lowest.x_labels())
   @parts.push(svg.text(lowest.frame.center_x(), @y, heading, heading_font, graph_width))
@@ -165,6 +180,8 @@ fn y_heading(target: Panel, words: Str) -> Html {
 }
 
 fn Page.add_legend(edit self, slope: Slope?) {
+  claim (old @parts).is_prefix_of(@parts)
+
   entries: List<(Role, Text)> = match slope {
     some(known) => [
       (:best, "best fit"),

@@ -104,7 +104,11 @@ pub fn Fraction.parse(text: Str) -> Fraction? {
   Fraction.whole(digits).mul(Fraction.power_of_ten(exponent - decimals.size))
 }
 
-pub fn Fraction.sign(self) -> Int { @numerator.sign() }
+pub fn Fraction.sign(self) -> Int {
+  claim result == if @numerator.value() < 0 { -1 } else if @numerator.value() > 0 { 1 } else { 0 }
+
+  @numerator.sign()
+}
 
 pub fn Fraction.neg(self) -> Fraction { Fraction { ..self, numerator: @numerator.neg() } }
 

@@ -208,6 +208,13 @@ fn search(bars: [Bar], left_end: End, right_end: End) -> Search {
   require left_end != right_end
   claim if has_pair(bars, left_end, right_end) { result is not :unlimited }
   claim if result is :unlimited { can_fit(bars) }
+  claim if result is :line(limit) {
+    every line: Line {
+      if touches_all(line, bars) {
+        if left_end is :bottom { slope_at_most(line, limit) } else { slope_at_most(limit, line) }
+      }
+    }
+  }
 
   var (left, right) = widest_pair(bars, left_end, right_end) else {
     proof one_sided_bars_fit(bars)
