@@ -8,6 +8,10 @@
 - **Which line is the steepest when the values fall?** The one that falls fastest.
 - **What about a last reading of 0.00 ± 0.01?** It has no logarithm or reciprocal, so those are
   skipped and the reading is named. We don't drop a student's reading for them.
+- **Does rule 4 cover a value of the other sign?** No. A reading of 1 ± 3 allows −1, but its
+  reciprocal's bar runs from 0.25 upward, since we take the true value to have the reading's sign.
+- **Does a transformation fit if its slope is unlimited?** No, it's skipped, though lines do touch
+  its open bars. So it isn't among "several", and the headline can still say that no line fits.
 - **Do the times have error bars?** No. The spec gives one uncertainty for each reading.
 
 ## Rules that must always hold

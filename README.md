@@ -44,18 +44,42 @@ Rows may be in any order, and may repeat an x. Write a unit as `time (s)` or `ti
 
 ## How sure is it?
 
-**Proved,** for any set of transformed error bars, in exact arithmetic:
-- When a transformation is said to fit, both limiting lines and the best fit touch every bar.
-- No line through every bar has a slope outside the two limiting slopes.
-- When it's said not to fit, at least one group of readings is found, and no line touches all the
-  bars of such a group.
-- If two bars at different x values have both their ends, the slope is never called unlimited.
+**Proved,** in exact arithmetic, for any readings once the table has been read:
+- **The bars.** Each transformation that isn't skipped has one bar for each reading, at exactly its
+  x. A plain bar is exactly the reading ± its uncertainty. A reciprocal's bar covers the reciprocal
+  of every allowed value that has the reading's sign. An end is open only if it reaches zero.
+- **The lines.** When a transformation is said to fit, both limiting lines and the best fit touch
+  every bar. No line through every bar has a slope outside the two limiting slopes, and the steepest
+  is at least as steep as the shallowest.
+- **Conflicts.** If no line touches every bar, at least one group of readings is found, and no line
+  touches all the bars of such a group. Other readings are found to conflict just when they do. The
+  readings to check are just those without which a line fits the rest.
+- **Skips.** A transformation is skipped only if a reading has no value under it, or if lines fit
+  but open bars leave their slope unlimited.
+- **The choice.** The charted graph is the one that you asked for. Otherwise it's the one that
+  NOTES.md prefers, going by the χ² that was worked out for each.
+- **The headline** says that several transformations fit just when two or more that weren't skipped
+  do, and names those. It's handed to the SVG as its title and its first line of text.
+- **The slope** is the best fit's, and its uncertainty is half the gap between the limiting slopes,
+  or zero if that gap is small enough to have come from rounding the bars. In `slope = … ± …`, both
+  are correctly rounded to the same decimal place. An uncertainty that isn't zero keeps one or two
+  figures.
+- **The command** writes the chart and the report from one analysis, of the table that it read.
 
-Those rules hold because each candidate line or group is checked on every run, by checks that are
-proved right. That the searches always finish with an answer is only tested.
+**Where the proofs stop:**
+- A logarithm's bar is proved to end one grid unit beyond the logarithms that the program computes
+  for the reading's two ends. That those are within a unit of the true ones, so that the bar
+  covers its reading, is only tested, against separate bounds on eˣ.
+- The proofs cover runs that finish. Each candidate line or group is checked on every run, by checks
+  that are proved right. That the searches always finish with an answer is only tested.
+- Apart from the headline and the slope's line, they cover what's found, and not how it's worded.
 
-**Only tested:** reading the table, carrying the bars through a transformation, that the best fit has
-the least scatter, the choice of what to chart, the advice on which reading to check, saying that
-several fit, the slope's uncertainty and rounding, and the drawing. One test reads the SVG back to
-see that the drawn lines touch the drawn bars, and test/reference.py compares the program with an
-independent model on random tables.
+**Only tested:** reading the table, χ² and that the best fit has the least, how fine the grid is,
+the other sentences and the reading numbers in them, the printed limits and powers of ten, saving
+the file, and all of the drawing, including that the headline and the slope's line show up in it.
+- Tests read the SVG back, on random tables. They see that the drawn lines touch the drawn bars,
+  that the bars are where the axes say, that the red readings are the named ones, and that the
+  triangle's Δy / Δx is the printed slope.
+- test/reference.py compares the report with an independent model, on random tables with readings
+  of either sign. It checks the choice of chart, the headline, the conflicts, the advice and the
+  slopes.
