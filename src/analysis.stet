@@ -163,12 +163,12 @@ spec fn Skip.applies(self, transformation: Transformation, readings: [Reading]) 
   match self {
     :undefined(index) =>
       index < readings.size and not transformation.is_defined_for(readings[index])
-    :unlimited => any plot: Plot {
-      plot.transformation == transformation
-        and plot.carries(readings)
-        and can_fit(plot.bars)
-        and not (has_pair(plot.bars, :top, :bottom) and has_pair(plot.bars, :bottom, :top))
-    }
+    :unlimited => not readings.is_empty()
+      and Plot(transformation, readings) returns plot
+      and plot.transformation == transformation
+      and plot.carries(readings)
+      and can_fit(plot.bars)
+      and not (has_pair(plot.bars, :top, :bottom) and has_pair(plot.bars, :bottom, :top))
   }
 }
 
