@@ -58,3 +58,11 @@ test "when any of several readings could be the wrong one, none is singled out" 
   expect remarks(analyzed("0,1,0.1\n1,5,0.1\n2,1,0.1")).last()
     == "Check readings 1, 2 and 3: without any one of them, a line fits the rest."
 }
+
+// The reaction is over by the second reading, so an exponential passes through every bar.
+test "a transformation whose slope is unlimited still fits" {
+  expect headline(analyzed("0,1.00,0.05\n10,0.04,0.05\n20,0.01,0.05\n30,0.01,0.05"))
+    == "Several transformations fit: logarithms and reciprocals"
+  expect headline(analyzed("0,1,0.1\n1,0.5,0.6"))
+    == "Several transformations fit: plain values, logarithms and reciprocals"
+}
