@@ -120,10 +120,13 @@ pub fn analyze(table: Table, requested: Transformation?) -> Analysis {
   }
 }
 
-// This transformation has limiting lines, which touch every bar.
+// Some line touches every bar of this transformation, whether or not the bars limit its slope.
 pub spec fn Analysis.fits(self, transformation: Transformation) -> Bool {
   any trial in @trials {
-    trial.transformation == transformation and trial.outcome is :graph(graph) and graph.fits()
+    trial.transformation == transformation and match trial.outcome {
+      :graph(graph) => graph.fits()
+      :skipped(reason) => reason is :unlimited
+    }
   }
 }
 

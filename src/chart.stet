@@ -30,7 +30,7 @@ pub fn draw(analysis: Analysis) -> Text {
   // The page that's returned has the headline as its title, and as the first thing that it shows.
   claim any svg.document(_, _, title, parts) returned drawing {
     result == drawing
-      and wording.tells_of_several(title, analysis)
+      and wording.tells_what_fits(title, analysis)
       and parts.first() == svg.text(margin, margin + 16.0, title, headline_font, text_width)
   }
 

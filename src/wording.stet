@@ -6,20 +6,22 @@ import ./rounding
 import ./slope { Slope }
 import ./transform { Transformation }
 
-// The headline says that several transformations fit just when they do, and names those ones.
-pub spec fn tells_of_several(headline: [u8], analysis: Analysis) -> Bool {
+// The headline says that no transformation fits, or that several do, just when that's so. If there
+// are several, it names them.
+pub spec fn tells_what_fits(headline: [u8], analysis: Analysis) -> Bool {
   match (analysis.fits(:plain), analysis.fits(:ln), analysis.fits(:reciprocal)) {
     (true, true, true) =>
       headline == "Several transformations fit: plain values, logarithms and reciprocals"
     (true, true, false) => headline == "Several transformations fit: plain values and logarithms"
     (true, false, true) => headline == "Several transformations fit: plain values and reciprocals"
     (false, true, true) => headline == "Several transformations fit: logarithms and reciprocals"
-    else => not headline.starts_with("Several")
+    (false, false, false) => headline == "No straight line passes through every error bar"
+    else => headline.starts_with("The ")
   }
 }
 
 pub fn headline(analysis: Analysis) -> Text {
-  claim tells_of_several(result, analysis)
+  claim tells_what_fits(result, analysis)
 
   charted = analysis.charted.plot.transformation
   match analysis.fitting() {

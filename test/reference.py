@@ -117,7 +117,7 @@ def listed(items):
 
 
 def headline(trials, charted):
-    titles = [trial.title for trial in trials if trial.outcome == "fit"]
+    titles = [trial.title for trial in trials if trial.outcome in ["fit", "unlimited"]]
     if not titles:
         return "No straight line passes through every error bar"
     if len(titles) > 1:
