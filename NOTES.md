@@ -10,8 +10,6 @@
   skipped and the reading is named. We don't drop a student's reading for them.
 - **Does rule 4 cover a value of the other sign?** No. A reading of 1 ± 3 allows −1, but its
   reciprocal's bar runs from 0.25 upward, since we take the true value to have the reading's sign.
-- **Does a transformation fit if its slope is unlimited?** No, it's skipped, though lines do touch
-  its open bars. So it isn't among "several", and the headline can still say that no line fits.
 - **Do the times have error bars?** No. The spec gives one uncertainty for each reading.
 
 ## Rules that must always hold
@@ -29,7 +27,8 @@
 - An end that reaches zero is open after a logarithm or a reciprocal: the true value is taken to have
   the reading's sign. An open or very long end is drawn as an arrow.
 - Logarithms are skipped if a reading isn't above zero, and reciprocals if one is zero. Either is
-  skipped if open bars leave the slope unlimited. Asking for a skipped one is an error.
+  skipped if open bars leave the slope unlimited, but then it still counts as fitting, since lines
+  touch all of its bars. Asking for a skipped one is an error.
 - The chart prefers a transformation that fits, then one that fits without a single reading, and
   among equals the one with the least χ², to 12 significant figures. A tie goes to the plain values,
   and then the logarithms.

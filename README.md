@@ -48,7 +48,7 @@ Rows may be in any order, and may repeat an x. Write a unit as `time (s)` or `ti
 - **The bars.** Each transformation that isn't skipped has one bar for each reading, at exactly its
   x. A plain bar is exactly the reading ± its uncertainty. A reciprocal's bar covers the reciprocal
   of every allowed value that has the reading's sign. An end is open only if it reaches zero.
-- **The lines.** When a transformation is said to fit, both limiting lines and the best fit touch
+- **The lines.** When a graph has limiting lines, both of them and the best fit touch
   every bar. No line through every bar has a slope outside the two limiting slopes, and the steepest
   is at least as steep as the shallowest.
 - **Conflicts.** If no line touches every bar, at least one group of readings is found, and no line
@@ -58,8 +58,9 @@ Rows may be in any order, and may repeat an x. Write a unit as `time (s)` or `ti
   but open bars leave their slope unlimited.
 - **The choice.** The charted graph is the one that you asked for. Otherwise it's the one that
   NOTES.md prefers, going by the χ² that was worked out for each.
-- **The headline** says that several transformations fit just when two or more that weren't skipped
-  do, and names those. It's handed to the SVG as its title and its first line of text.
+- **The headline** says that no line fits just when none does, and that several transformations fit
+  just when two or more do, and names those. That leaves out one that a reading has no value under.
+  It's handed to the SVG as its title and its first line of text.
 - **The slope** is the best fit's, and its uncertainty is half the gap between the limiting slopes,
   or zero if that gap is small enough to have come from rounding the bars. In `slope = … ± …`, both
   are correctly rounded to the same decimal place. An uncertainty that isn't zero keeps one or two

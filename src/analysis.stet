@@ -136,12 +136,9 @@ pub fn Analysis.fitting(self) -> List<Transformation> {
       + (if @fits(:ln) { [Transformation.ln] } else { [] })
       + (if @fits(:reciprocal) { [Transformation.reciprocal] } else { [] })
 
-  @trials.filter_map(trial => {
-    if trial.outcome is :graph(graph) and graph.verdict is :fits(_) {
-      trial.transformation
-    } else {
-      none
-    }
+  @trials.filter_map(trial => match trial.outcome {
+    :graph(Graph { verdict: :fits(_), .. }) | :skipped(:unlimited) => trial.transformation
+    else => none
   })
 }
 

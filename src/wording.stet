@@ -39,8 +39,18 @@ pub fn remarks(analysis: Analysis) -> List<Text> {
   fit_count = analysis.fitting().size
   var sentences = List<Text>()
   if fit_count > 1 { sentences.push("These error bars can't tell them apart.") }
+
+  unlimited = analysis.trials
+    .filter(trial => trial.outcome is :skipped(:unlimited))
+    .map(trial => copy trial.transformation.title)
+  if not unlimited.is_empty() {
+    sentences.push("The {listed(unlimited)} can't be charted, as too many bars reach zero.")
+  }
+
   if analysis.is_requested {
     sentences.push("The chart shows the {title}, as you asked.")
+  } else if not unlimited.is_empty() {
+    sentences.push("The chart shows the {title}.")
   } else if fit_count != 1 {
     sentences.push("The chart shows the {title}, which come closest to a line.")
   }

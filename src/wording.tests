@@ -66,3 +66,11 @@ test "a transformation whose slope is unlimited still fits" {
   expect headline(analyzed("0,1,0.1\n1,0.5,0.6"))
     == "Several transformations fit: plain values, logarithms and reciprocals"
 }
+
+test "the remarks say why a transformation that fits isn't charted" {
+  expect remarks(analyzed("0,1,0.1\n1,0.5,0.6"))[..3] == [
+    "These error bars can't tell them apart.",
+    "The logarithms and reciprocals can't be charted, as too many bars reach zero.",
+    "The chart shows the plain values.",
+  ]
+}
