@@ -46,3 +46,12 @@ test "a table needs two x values" {
 }
 
 test "bytes that aren't text are refused" { expect parse([0xff]) fails :not_text }
+
+test "a percentage that's part of a heading's words isn't its unit" {
+  expect numbers("t,c (M),95% CI (M)\n0,2,0.1\n1,4,0.2") == [(0.0, 2.0, 0.1), (1.0, 4.0, 0.2)]
+  expect numbers("t,mass of 5% acid,error (%)\n0,2,5\n1,4,5") == [(0.0, 2.0, 0.1), (1.0, 4.0, 0.2)]
+}
+
+test "percent can be spelled out" {
+  expect numbers("t,c (M),percent error\n0,2,5\n1,4,5") == [(0.0, 2.0, 0.1), (1.0, 4.0, 0.2)]
+}
