@@ -55,3 +55,36 @@ test "a percentage that's part of a heading's words isn't its unit" {
 test "percent can be spelled out" {
   expect numbers("t,c (M),percent error\n0,2,5\n1,4,5") == [(0.0, 2.0, 0.1), (1.0, 4.0, 0.2)]
 }
+
+// What a person means by each of these headings.
+table ValueHeading | text: Str                 | is_percent: Bool {
+  blank            | ""                        | false
+  molar            | "c (M)"                   | false
+  solution         | "mass of 5% acid"         | false
+  spaced           | "c in 0.9 % saline (M)"   | false
+  spelled_out      | "c in 5 percent acid (M)" | false
+  yield            | "yield (%)"               | true
+  sign_first       | "%T"                      | true
+  formula          | "H2O2 %"                  | true
+  word             | "Percentage yield"        | true
+}
+
+table BarHeading | text: Str       | is_percent: Bool {
+  plain          | "uncertainty"   | false
+  interval       | "95% CI"        | false
+  spaced         | "u at 99.7 %"   | false
+  worked_out     | "2% of reading" | false
+  sign_first     | "% error"       | true
+  sign_last      | "error%"        | true
+  bracketed      | "u (%)"         | true
+  slashed        | "u / %"         | true
+  both           | "95% CI (%)"    | true
+  word           | "Percent error" | true
+  two_words      | "u in per cent" | true
+}
+
+test "an uncertainty is a share of its reading just when it alone is in percent" {
+  (value, bar) = (each(ValueHeading.all), each(BarHeading.all))
+  expect numbers("t,{value.text},{bar.text}\n0,40,5\n1,40,5")[0].2
+    == if bar.is_percent and not value.is_percent { 2.0 } else { 5.0 }
+}
