@@ -41,7 +41,8 @@
 - Readings are numbered from 1 in the table's order. Up to three separate groups of two or three
   conflicting readings are named, and the chart says if there are more.
 - An uncertainty has to be above zero. `4%` means 4% of the reading, and so does `4` under a heading
-  with a % in it, unless the readings' heading has one too. Any other unit must match the readings'.
+  that says % or percent, unless the readings' heading does too. A percentage with its own number, as
+  in `95% CI`, doesn't count. Any other unit must match the readings'.
 - A decimal comma is accepted only in a table that's separated by semicolons.
 - A number may have up to 5,000 digits, and an exponent of up to ±324.
 - The chart is never saved over the file that's named as the table.

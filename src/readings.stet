@@ -2,6 +2,8 @@
 import csv
 import ./fraction { Fraction, Ratio }
 
+const digits = ascii_set("0123456789")
+
 pub data Reading { x_text: Text, x: Fraction, value: Fraction, uncertainty: Fraction }
   where uncertainty.sign() > 0
 
@@ -64,6 +66,19 @@ fn Quantity.parse(heading: Str, fallback: Str) -> Quantity {
   Quantity { name: if heading.is_empty() { fallback } else { heading } }
 }
 
+// A % that follows a number, as in "95% CI" or "5% acid", is part of the name and not its unit.
+fn is_in_percent(heading: Str) -> Bool {
+  text = heading.lower_ascii().replace("per cent", "%").replace("percent", "%")
+  pieces = text.split_text("%")
+  pieces[..pieces.size - 1].any(before => not ends_with_number(before.trim_end()))
+}
+
+// The 2 of H2O2 isn't a number by itself.
+fn ends_with_number(text: Str) -> Bool {
+  rest = text.trim_end_chars(digits)
+  rest.size < text.size and not (rest.bytes.last()?.is_letter() else false)
+}
+
 pub fn Quantity.with_unit(self, amount: Str) -> Text {
   if @unit is some(unit) { "{amount} {unit}" } else { amount }
 }
@@ -87,7 +102,7 @@ pub fn parse(input: [u8]) -> Table {
   }
 
   y = Quantity.parse(headings[1], "y")
-  is_percent = headings[2].contains("%") and not headings[1].contains("%")
+  is_percent = is_in_percent(headings[2]) and not is_in_percent(headings[1])
   if not is_percent
       and y.unit is some(unit)
       and Quantity.parse(headings[2], "").unit is some(other)
