@@ -3,7 +3,8 @@ import markup
 import ./analysis { Analysis, Trial }
 import ./figure { Figure, Role }
 import ./panel { Panel }
-import ./readings { Quantity, Table }
+import ./quantity { Quantity }
+import ./readings { Table }
 import ./slope { Slope }
 import ./svg { Font, Frame, Ink, Pen }
 import ./transform { Transformation }

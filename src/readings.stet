@@ -1,14 +1,10 @@
 // Reads a student's table, whose rows have an x value, a reading and its uncertainty.
 import csv
 import ./fraction { Fraction, Ratio }
-
-const digits = ascii_set("0123456789")
+import ./quantity { Quantity }
 
 pub data Reading { x_text: Text, x: Fraction, value: Fraction, uncertainty: Fraction }
   where uncertainty.sign() > 0
-
-// A column's heading, such as "time (s)".
-pub data Quantity { name: Text, unit: Text? = none }
 
 pub data Table { x: Quantity, y: Quantity, readings: List<Reading> }
 
@@ -54,39 +50,6 @@ fn Problem.message(self) -> Text {
   }
 }
 
-// Splits a heading of the form "time (s)" or "time / s".
-fn Quantity.parse(heading: Str, fallback: Str) -> Quantity {
-  if heading.cut_text(" / ") is (name, some(unit)) { return Quantity { name, unit } }
-  if heading.cut_text(" (") is (name, some(rest))
-      and rest.strip_suffix(")") is some(unit)
-      and not unit.contains(" (") {
-    return Quantity { name, unit }
-  }
-
-  Quantity { name: if heading.is_empty() { fallback } else { heading } }
-}
-
-// A % that follows a number, as in "95% CI" or "5% acid", is part of the name and not its unit.
-fn is_in_percent(heading: Str) -> Bool {
-  text = heading.lower_ascii().replace("per cent", "%").replace("percent", "%")
-  pieces = text.split_text("%")
-  pieces[..pieces.size - 1].any(before => not ends_with_number(before.trim_end()))
-}
-
-// The 2 of H2O2 isn't a number by itself.
-fn ends_with_number(text: Str) -> Bool {
-  rest = text.trim_end_chars(digits)
-  rest.size < text.size and not (rest.bytes.last()?.is_letter() else false)
-}
-
-pub fn Quantity.with_unit(self, amount: Str) -> Text {
-  if @unit is some(unit) { "{amount} {unit}" } else { amount }
-}
-
-pub fn Quantity.heading(self) -> Text {
-  if @unit is some(unit) { "{@name} ({unit})" } else { @name }
-}
-
 pub fn parse(input: [u8]) -> Table {
   text = without_comments(input.utf8() else fail TableError.not_text)
   separator = csv.guess_separator(text)
@@ -102,7 +65,7 @@ pub fn parse(input: [u8]) -> Table {
   }
 
   y = Quantity.parse(headings[1], "y")
-  is_percent = is_in_percent(headings[2]) and not is_in_percent(headings[1])
+  is_percent = quantity.is_in_percent(headings[2]) and not quantity.is_in_percent(headings[1])
   if not is_percent
       and y.unit is some(unit)
       and Quantity.parse(headings[2], "").unit is some(other)

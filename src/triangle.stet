@@ -4,7 +4,7 @@ import ./axis { Step }
 import ./figure { Figure }
 import ./fraction { Fraction }
 import ./panel { Panel }
-import ./readings { Quantity }
+import ./quantity { Quantity }
 import ./rounding
 import ./slope { Slope }
 import ./svg { Font, Pen }
