@@ -88,3 +88,11 @@ test "an uncertainty is a share of its reading just when it alone is in percent"
   expect numbers("t,{value.text},{bar.text}\n0,40,5\n1,40,5")[0].2
     == if bar.is_percent and not value.is_percent { 2.0 } else { 5.0 }
 }
+
+test "a heading's name or unit can have a slash or brackets in it" {
+  table = parse("1 / T (1/K),c (mol / L),u\n0,2,1\n1,2,1")
+  expect table.x == Quantity { name: "1 / T", unit: "1/K" }
+  expect table.y == Quantity { name: "c", unit: "mol/L" }
+  expect complaint(each("t,c (mol / L),u (mmol / L)", "t,Fe (III) (mol/L),u (mmol/L)"))
+    == "line 1: the readings are in mol/L, but their uncertainties are in mmol/L"
+}

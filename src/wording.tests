@@ -74,3 +74,9 @@ test "the remarks say why a transformation that fits isn't charted" {
     "The chart shows the plain values.",
   ]
 }
+
+test "a name that's a formula is transformed as a whole" {
+  table = readings.parse("t,V∞ − V (mL),u\n0,2,1\n1,2,1")
+  expect y_heading(table, :reciprocal) == "1 / (V∞ − V) (mL⁻¹)"
+  expect y_heading(table, :ln) == "ln((V∞ − V) / mL)"
+}
