@@ -43,6 +43,8 @@
 - An uncertainty has to be above zero. `4%` means 4% of the reading, and so does `4` under a heading
   that says % or percent, unless the readings' heading does too. A percentage with its own number, as
   in `95% CI`, doesn't count. Any other unit must match the readings'.
+- A heading's unit is its last bracket, if a space comes before that, or else what follows ` / `. So
+  `c(HCl)` and `1 / T` are just names.
 - A decimal comma is accepted only in a table that's separated by semicolons.
 - A number may have up to 5,000 digits, and an exponent of up to ±324.
 - The chart is never saved over the file that's named as the table.

@@ -7,14 +7,47 @@ pub data Quantity { name: Text, unit: Text? = none }
 
 // Splits a heading of the form "time (s)" or "time / s".
 pub fn Quantity.parse(heading: Str, fallback: Str) -> Quantity {
-  if heading.cut_text(" / ") is (name, some(unit)) { return Quantity { name, unit } }
-  if heading.cut_text(" (") is (name, some(rest))
-      and rest.strip_suffix(")") is some(unit)
-      and not unit.contains(" (") {
-    return Quantity { name, unit }
+  (name, unit) = split_at_bracket(heading)
+    else split_at_slash(heading)
+    else return Quantity { name: if heading.is_empty() { fallback } else { heading } }
+  Quantity { name, unit: unit.replace(" / ", "/") }
+}
+
+// Without the space, as in c(HCl), the bracket is part of the name.
+fn split_at_bracket(heading: Str) -> (Str, Str)? {
+  (before, inside) = try cut_last_bracket(heading)
+  name = try before.strip_suffix(" ")
+  if name.ends_with("/") { none } else { (name, inside) }
+}
+
+// A slash in brackets, or after a number as in 1 / T, is part of the name.
+fn split_at_slash(heading: Str) -> (Str, Str)? {
+  var depth = 0
+  for at, byte in heading.bytes {
+    if byte == '(' { depth += 1 }
+    if byte == ')' { depth -= 1 }
+    if depth != 0 or byte != ' ' { continue }
+
+    unit = heading[at..].strip_prefix(" / ") else continue
+    name = heading[..at]
+    if name.to_float() is not none { continue }
+    return (name, if cut_last_bracket(unit) is some(("", inside)) { inside } else { unit })
   }
 
-  Quantity { name: if heading.is_empty() { fallback } else { heading } }
+  none
+}
+
+// If the text ends with a bracket, returns what's before that bracket and what's in it.
+fn cut_last_bracket(text: Str) -> (Str, Str)? {
+  rest = try text.strip_suffix(")")
+  var depth = 1
+  for at, byte in reverse rest.bytes {
+    if byte == ')' { depth += 1 }
+    if byte == '(' { depth -= 1 }
+    if depth == 0 { return (rest[..at], rest[at + 1..]) }
+  }
+
+  none
 }
 
 // A % that follows a number, as in "95% CI" or "5% acid", is part of the name and not its unit.
@@ -36,4 +69,9 @@ pub fn Quantity.with_unit(self, amount: Str) -> Text {
 
 pub fn Quantity.heading(self) -> Text {
   if @unit is some(unit) { "{@name} ({unit})" } else { @name }
+}
+
+// Returns the name for use in a formula, with brackets around it if it's a formula itself.
+pub fn Quantity.operand(self) -> Text {
+  if ["/", "−", " - ", " + "].any(sign => @name.contains(sign)) { "({@name})" } else { @name }
 }

@@ -112,13 +112,13 @@ pub fn skip_reason(transformation: Transformation, reason: Skip) -> Text {
 }
 
 pub fn y_heading(table: Table, transformation: Transformation) -> Text {
-  name = table.y.name
+  name = table.y.operand()
   match (transformation, y_unit(table, transformation)) {
     (:plain, _) => table.y.heading()
     (:ln, _) => if table.y.unit is some(unit) {
       "ln({name} / {grouped(unit)})"
     } else {
-      "ln({name})"
+      "ln({table.y.name})"
     }
     (:reciprocal, some(unit)) => "1 / {name} ({unit})"
     (:reciprocal, none) => "1 / {name}"
