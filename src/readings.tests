@@ -96,3 +96,8 @@ test "a heading's name or unit can have a slash or brackets in it" {
   expect complaint(each("t,c (mol / L),u (mmol / L)", "t,Fe (III) (mol/L),u (mmol/L)"))
     == "line 1: the readings are in mol/L, but their uncertainties are in mmol/L"
 }
+
+test "units that differ are refused without a space before them too" {
+  expect complaint("t(s),c(M),u(mM)\n0,0.80,2\n10,0.40,2")
+    == "line 1: the readings are in M, but their uncertainties are in mM"
+}
