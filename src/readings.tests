@@ -101,3 +101,32 @@ test "units that differ are refused without a space before them too" {
   expect complaint("t(s),c(M),u(mM)\n0,0.80,2\n10,0.40,2")
     == "line 1: the readings are in M, but their uncertainties are in mM"
 }
+
+fn each_heading(name: Str, unit: Str) -> Text {
+  each(
+    "{name} ({unit})",
+    "{name}({unit})",
+    "{name} [{unit}]",
+    "{name} / {unit}",
+    "{name}/{unit}",
+    "{name} in {unit}",
+  )
+}
+
+test "a unit matches itself and not a multiple of itself, however each is written" {
+  (unit, multiple) =
+    each(("M", "mM"), ("mol/L", "µmol/L"), ("g/mL", "g/L"), ("cm³", "dm³"), ("kg", "g"))
+  other = each(unit, multiple)
+  expect complaint("t,{each_heading("c", unit)},{each_heading("u", other)}\n0,2,1\n1,2,1")
+    == if other == unit {
+      "none"
+    } else {
+      "line 1: the readings are in {unit}, but their uncertainties are in {other}"
+    }
+}
+
+test "a formula or a symbol in a heading isn't taken for a unit that differs" {
+  headings =
+    each("c(HCl),u (M)", "initial [HCl],u / M", "d (cm),u(d)", "A/A0,u(A)", "c in water,u (M)")
+  expect complaint("t,{headings}\n0,2,1\n1,2,1") == "none"
+}
