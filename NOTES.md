@@ -44,7 +44,8 @@
   that says % or percent, unless the readings' heading does too. A percentage with its own number, as
   in `95% CI`, doesn't count. Any other unit must match the readings'.
 - A heading's unit is its last bracket, if a space comes before that, or else what follows ` / `. So
-  `c(HCl)` and `1 / T` are just names.
+  `c(HCl)` and `1 / T` are just names. So are `c(M)`, `c [M]`, `c in M` and `c/M`, but the table is
+  refused if the uncertainties' heading has that unit with another prefix, such as mM.
 - A decimal comma is accepted only in a table that's separated by semicolons.
 - A number may have up to 5,000 digits, and an exponent of up to ±324.
 - The chart is never saved over the file that's named as the table.

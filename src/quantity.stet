@@ -2,6 +2,9 @@
 
 const digits = ascii_set("0123456789")
 
+// Micro has three spellings: the micro sign, the Greek letter and u.
+const prefixes = "kdcmµμunp"
+
 // A column's heading, such as "time (s)".
 pub data Quantity { name: Text, unit: Text? = none }
 
@@ -48,6 +51,43 @@ fn cut_last_bracket(text: Str) -> (Str, Str)? {
   }
 
   none
+}
+
+// Returns the units of the readings and of their uncertainties, if their headings show that they
+// differ.
+pub fn different_units(readings: Str, uncertainties: Str) -> (Text, Text)? {
+  (value, bar) = (Quantity.parse(readings, ""), Quantity.parse(uncertainties, ""))
+  unit = try value.possible_unit()
+  other = copy (try bar.possible_unit()).trim_prefix("±").trim()
+
+  // What only may be a unit has to look like a multiple of the other one.
+  is_certain = value.unit is not none and bar.unit is not none
+  if unit != other and (is_certain or without_prefixes(unit) == without_prefixes(other)) {
+    (unit, other)
+  } else {
+    none
+  }
+}
+
+// c(M), c [M], c in M and c/M have units, but look just like c(HCl), initial [HCl], c in water and
+// A/A0. So these are good enough to check, but not to label an axis with.
+fn Quantity.possible_unit(self) -> Text? {
+  if @unit is some(unit) { return unit }
+
+  name = @name.replace("[", "(").replace("]", ")")
+  copy (try (cut_last_bracket(name)?.1 else name.cut_text(" in ").1 else name.cut('/').1)).trim()
+}
+
+// Drops each letter that could be a prefix, so mmol/L and mol/mL come out the same.
+fn without_prefixes(unit: Str) -> List<Char> {
+  chars = unit.char_list()
+  var kept = List<Char>()
+  for at, char in chars {
+    is_before_letter = chars.get(at + 1) is some('a'..='z' | 'A'..='Z')
+    if not (is_before_letter and prefixes.contains("{char}")) { kept.push(char) }
+  }
+
+  kept
 }
 
 // A % that follows a number, as in "95% CI" or "5% acid", is part of the name and not its unit.

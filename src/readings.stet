@@ -64,12 +64,8 @@ pub fn parse(input: [u8]) -> Table {
     headings = cells
   }
 
-  y = Quantity.parse(headings[1], "y")
   is_percent = quantity.is_in_percent(headings[2]) and not quantity.is_in_percent(headings[1])
-  if not is_percent
-      and y.unit is some(unit)
-      and Quantity.parse(headings[2], "").unit is some(other)
-      and other.trim_prefix("±").trim() != unit {
+  if not is_percent and quantity.different_units(headings[1], headings[2]) is some((unit, other)) {
     fail TableError.on_line(header_line, :different_units(unit, other))
   }
 
@@ -84,7 +80,7 @@ pub fn parse(input: [u8]) -> Table {
     fail TableError.one_x_value
   }
 
-  Table { x: Quantity.parse(headings[0], "x"), y, readings }
+  Table { x: Quantity.parse(headings[0], "x"), y: Quantity.parse(headings[1], "y"), readings }
 }
 
 // Blanks each comment in place, so that the other lines keep their numbers.
