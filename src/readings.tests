@@ -130,3 +130,10 @@ test "a formula or a symbol in a heading isn't taken for a unit that differs" {
     each("c(HCl),u (M)", "initial [HCl],u / M", "d (cm),u(d)", "A/A0,u(A)", "c in water,u (M)")
   expect complaint("t,{headings}\n0,2,1\n1,2,1") == "none"
 }
+
+test "a spoiled row isn't passed over as a comment, or as the headings" {
+  expect complaint("0,0.8,0.01\n#REF!,0.9,0.01\n20,0.2,0.01")
+    == "line 2: expected a number such as 0.25 or 2.5e-3, but found \"#REF!\""
+  expect complaint("0 s,0.8 M,2%\n10,0.4,0.01\n20,0.2,0.01")
+    == "line 1: expected a number such as 0.25 or 2.5e-3, but found \"0 s\""
+}
