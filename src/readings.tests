@@ -137,3 +137,34 @@ test "a spoiled row isn't passed over as a comment, or as the headings" {
   expect complaint("0 s,0.8 M,2%\n10,0.4,0.01\n20,0.2,0.01")
     == "line 1: expected a number such as 0.25 or 2.5e-3, but found \"0 s\""
 }
+
+// Ways to write a cell that's meant as a number, but isn't one.
+table Slip     | before: Str | after: Str | keeps_number: Bool {
+  unit         | ""          | " mol/L"   | true
+  joined_unit  | ""          | "s"        | true
+  signed_unit  | "−"         | " mV"      | true
+  plus_minus   | "±"         | " M"       | true
+  reference    | "#REF!"     | ""         | false
+  division     | "#DIV/0!"   | ""         | false
+  missing      | "#N/A"      | ""         | false
+  unknown_name | "#NAME?"    | ""         | false
+  translated   | "#WERT!"    | ""         | false
+}
+
+test "a row with slips in any of its cells is refused, wherever it is" {
+  (slip, line, separator) = (each(Slip.all), each(1..=3), each(",", ";", "\t"))
+  spoiled = each([0], [1], [2], [0, 1], [0, 2], [1, 2], [0, 1, 2])
+  var rows: List<List<Text>> = [["0", "0.8", "0.01"], ["10", "0.4", "0.01"], ["20", "0.2", "0.01"]]
+  for column in spoiled {
+    edit cell = rows[line - 1][column]
+    cell = "{slip.before}{if slip.keeps_number { cell } else { "" }}{slip.after}"
+  }
+
+  expect complaint(rows.map(row => row.join(separator)).join("\n"))
+    .starts_with("line {line}: expected a number")
+}
+
+test "comments and headings can look a little like readings" {
+  first = each("#5,0.6,0.01", "# CHECK THIS!", "#WOW!", "#Really?, yes", "1/[S],1 / v,95% CI")
+  expect numbers("{first}\n0,2,1\n1,2,1").size == 2
+}
