@@ -46,6 +46,8 @@
 - A heading's unit is its last bracket, if a space comes before that, or else what follows ` / `. So
   `c(HCl)` and `1 / T` are just names. So are `c(M)`, `c [M]`, `c in M` and `c/M`, but the table is
   refused if the uncertainties' heading has that unit with another prefix, such as mM.
+- A line that starts with # is a comment, unless its first cell is a spreadsheet's error such as
+  `#REF!`. The first row is a reading if any cell is a number, or if each starts with one.
 - A decimal comma is accepted only in a table that's separated by semicolons.
 - A number may have up to 5,000 digits, and an exponent of up to ±324.
 - The chart is never saved over the file that's named as the table.

@@ -3,6 +3,10 @@ import csv
 import ./fraction { Fraction, Ratio }
 import ./quantity { Quantity }
 
+const separators = ascii_set(",;\t")
+const digits = ascii_set("0123456789")
+const before_digits = ascii_set("+-., ")
+
 pub data Reading { x_text: Text, x: Fraction, value: Fraction, uncertainty: Fraction }
   where uncertainty.sign() > 0
 
@@ -55,10 +59,9 @@ pub fn parse(input: [u8]) -> Table {
   separator = csv.guess_separator(text)
   var rows = split_rows(text, separator)
 
-  // A first row with any number in it is a reading, so that a typo there isn't taken for headings.
   var headings: List<Text> = ["", "", ""]
   var header_line = 0
-  if rows.first() is some(first) and first.cells.all(cell => number(cell, separator) is none) {
+  if rows.first() is some(first) and not is_meant_as_reading(first.cells, separator) {
     Row { line, cells } = rows.remove(0)
     header_line = line
     headings = cells
@@ -87,8 +90,34 @@ pub fn parse(input: [u8]) -> Table {
 fn without_comments(text: Str) -> Text {
   text.trim_prefix("\u{feff}")
     .lines()
-    .map(line => if line.trim().starts_with("#") { "" } else { line })
+    .map(line => if is_comment(line.trim()) { "" } else { line })
     .join("\n")
+}
+
+fn is_comment(line: Str) -> Bool {
+  (first_cell, rest) = line.cut_in(separators)
+  line.starts_with("#") and not (rest is not none and is_spreadsheet_error(first_cell))
+}
+
+// A formula that went wrong leaves #N/A, or a word such as #REF! in the spreadsheet's language.
+fn is_spreadsheet_error(cell: Str) -> Bool {
+  cell.starts_with("#")
+    and not cell.has(' ')
+    and cell == cell.upper_ascii()
+    and (cell == "#N/A" or cell.ends_with("!") or cell.ends_with("?"))
+}
+
+// A first row with a slip in it has to be refused like any other, and not taken for the headings.
+fn is_meant_as_reading(cells: [Text], separator: csv.Separator) -> Bool {
+  cells.any(cell => number(cell, separator) is not none)
+    or cells.all(cell => starts_with_amount(cell) or is_spreadsheet_error(cell))
+}
+
+// "0.8 M" starts with an amount, and "1 / T" doesn't.
+fn starts_with_amount(cell: Str) -> Bool {
+  unsigned = cell.trim_prefix("±").trim_prefix("−").trim_start_chars(before_digits)
+  rest = unsigned.trim_start_chars(digits)
+  rest.size < unsigned.size and not rest.trim_start().starts_with("/")
 }
 
 // Returns the rows that aren't blank, each with three cells.
