@@ -168,3 +168,10 @@ test "comments and headings can look a little like readings" {
   first = each("#5,0.6,0.01", "# CHECK THIS!", "#WOW!", "#Really?, yes", "1/[S],1 / v,95% CI")
   expect numbers("{first}\n0,2,1\n1,2,1").size == 2
 }
+
+test "headings that start with # don't lose their percent sign unnoticed" {
+  expect complaint("# of drops,c (M),error (%)\n0,0.80,2\n10,0.40,2")
+    == "line 1: this comment looks like the headings; remove its #, or put quotes around its first cell"
+  expect numbers("\"# of drops\",c (M),error (%)\n0,2,5\n1,4,5")
+    == [(0.0, 2.0, 0.1), (1.0, 4.0, 0.2)]
+}
