@@ -175,3 +175,18 @@ test "headings that start with # don't lose their percent sign unnoticed" {
   expect numbers("\"# of drops\",c (M),error (%)\n0,2,5\n1,4,5")
     == [(0.0, 2.0, 0.1), (1.0, 4.0, 0.2)]
 }
+
+fn numbers_unless_refused(text: Str) -> List<(F64?, F64?, F64?)>? {
+  numbers(text) catch _ { return none }
+}
+
+test "a # before the headings never changes what the numbers mean" {
+  value = each(ValueHeading.all).text
+  bar = each(each(BarHeading.all).text, "u (M)", "u (mM)")
+  table =
+    "t,{value},{bar}{each("", ",,", "\n# run 2")}\n0,40,5\n1,40,5%".replace(",", each(",", ";"))
+  (plain, commented) = (numbers_unless_refused(table), numbers_unless_refused("# {table}"))
+
+  // It's refused only if the headings matter.
+  expect commented == if plain == numbers("0,40,5\n1,40,5%") { plain } else { none }
+}
