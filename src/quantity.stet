@@ -8,6 +8,9 @@ const prefixes = "kdcmµμunp"
 // A column's heading, such as "time (s)".
 pub data Quantity { name: Text, unit: Text? = none }
 
+// What the uncertainties are measured in, compared with the readings.
+pub type BarUnit = same | percent | different(readings: Text, uncertainties: Text)
+
 // Splits a heading of the form "time (s)" or "time / s".
 pub fn Quantity.parse(heading: Str, fallback: Str) -> Quantity {
   (name, unit) = split_at_bracket(heading)
@@ -53,9 +56,15 @@ fn cut_last_bracket(text: Str) -> (Str, Str)? {
   none
 }
 
-// Returns the units of the readings and of their uncertainties, if their headings show that they
-// differ.
-pub fn different_units(readings: Str, uncertainties: Str) -> (Text, Text)? {
+// Goes by the headings of the readings and of their uncertainties.
+pub fn BarUnit.of(readings: Str, uncertainties: Str) -> BarUnit {
+  if is_in_percent(uncertainties) and not is_in_percent(readings) { return :percent }
+
+  (unit, other) = different_units(readings, uncertainties) else return :same
+  :different(unit, other)
+}
+
+fn different_units(readings: Str, uncertainties: Str) -> (Text, Text)? {
   (value, bar) = (Quantity.parse(readings, ""), Quantity.parse(uncertainties, ""))
   unit = try value.possible_unit()
   other = copy (try bar.possible_unit()).trim_prefix("±").trim()
@@ -91,7 +100,7 @@ fn without_prefixes(unit: Str) -> List<Char> {
 }
 
 // A % that follows a number, as in "95% CI" or "5% acid", is part of the name and not its unit.
-pub fn is_in_percent(heading: Str) -> Bool {
+fn is_in_percent(heading: Str) -> Bool {
   text = heading.lower_ascii().replace("per cent", "%").replace("percent", "%")
   pieces = text.split_text("%")
   pieces[..pieces.size - 1].any(before => not ends_with_number(before.trim_end()))

@@ -1,7 +1,7 @@
 // Reads a student's table, whose rows have an x value, a reading and its uncertainty.
 import csv
 import ./fraction { Fraction, Ratio }
-import ./quantity { Quantity }
+import ./quantity { BarUnit, Quantity }
 
 const separators = ascii_set(",;\t")
 const digits = ascii_set("0123456789")
@@ -20,6 +20,7 @@ pub type Problem =
   | not_a_number(Text)
   | no_uncertainty
   | different_units(Text, Text)
+  | hidden_headings
 
 data Row { line: Size, cells: List<Text> }
 
@@ -51,11 +52,16 @@ fn Problem.message(self) -> Text {
     :not_a_number(cell) => "expected a number such as 0.25 or 2.5e-3, but found \"{cell}\""
     :no_uncertainty => "the uncertainty has to be above zero"
     :different_units(y, bar) => "the readings are in {y}, but their uncertainties are in {bar}"
+    :hidden_headings =>
+      "this comment looks like the headings; remove its #, or put quotes around its first cell"
   }
 }
 
 pub fn parse(input: [u8]) -> Table {
-  text = without_comments(input.utf8() else fail TableError.not_text)
+  lines = (input.utf8() else fail TableError.not_text).lines()
+
+  // Comments are blanked in place, so that the other lines keep their numbers.
+  text = lines.map(line => if is_comment(line.trim()) { "" } else { line }).join("\n")
   separator = csv.guess_separator(text)
   var rows = split_rows(text, separator)
 
@@ -65,11 +71,14 @@ pub fn parse(input: [u8]) -> Table {
     Row { line, cells } = rows.remove(0)
     header_line = line
     headings = cells
+  } else if rows.any(row => not row.cells[2].ends_with("%")) {
+    refuse_hidden_headings(lines[..rows[0].line - 1], separator)
   }
 
-  is_percent = quantity.is_in_percent(headings[2]) and not quantity.is_in_percent(headings[1])
-  if not is_percent and quantity.different_units(headings[1], headings[2]) is some((unit, other)) {
-    fail TableError.on_line(header_line, :different_units(unit, other))
+  is_percent = match BarUnit.of(headings[1], headings[2]) {
+    :same => false
+    :percent => true
+    :different(unit, other) => fail TableError.on_line(header_line, :different_units(unit, other))
   }
 
   var readings = List<Reading>()
@@ -86,12 +95,15 @@ pub fn parse(input: [u8]) -> Table {
   Table { x: Quantity.parse(headings[0], "x"), y: Quantity.parse(headings[1], "y"), readings }
 }
 
-// Blanks each comment in place, so that the other lines keep their numbers.
-fn without_comments(text: Str) -> Text {
-  text.trim_prefix("\u{feff}")
-    .lines()
-    .map(line => if is_comment(line.trim()) { "" } else { line })
-    .join("\n")
+// "# of drops,c (M),error (%)" could be a comment or the headings. Where that decides what the
+// uncertainties mean, it isn't safe to guess.
+fn refuse_hidden_headings(preamble: [Str], separator: csv.Separator) {
+  for index, line in preamble {
+    if line.trim_end_chars(separators).split(separator).list() is [_, value, bar]
+        and BarUnit.of(value.trim(), bar.trim()) is not :same {
+      fail TableError.on_line(index + 1, :hidden_headings)
+    }
+  }
 }
 
 fn is_comment(line: Str) -> Bool {
