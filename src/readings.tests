@@ -190,3 +190,8 @@ test "a # before the headings never changes what the numbers mean" {
   // It's refused only if the headings matter.
   expect commented == if plain == numbers("0,40,5\n1,40,5%") { plain } else { none }
 }
+
+test "a thousands mark isn't read as a decimal mark" {
+  expect complaint("t;c;u\n0;0,8;0,01\n600;0,4;0,01\n1.200;0,2;0,01")
+    == "line 4: numbers have both commas and points; use one for decimals, and no thousands marks"
+}
