@@ -195,3 +195,16 @@ test "a thousands mark isn't read as a decimal mark" {
   expect complaint("t;c;u\n0;0,8;0,01\n600;0,4;0,01\n1.200;0,2;0,01")
     == "line 4: numbers have both commas and points; use one for decimals, and no thousands marks"
 }
+
+test "a table has one decimal mark, whichever cells show it" {
+  (decimal, thousands) = each((",", "."), (".", ","))
+  (small, large) = (each(0..6), each(0..6))
+  if small == large { return }
+
+  var cells: List<Text> = ["0", "2", "1", "9", "2", "1"]
+  cells[small] = "0{decimal}5"
+  cells[large] = "1{thousands}200"
+  text = "t;c, approx.;u\n{cells[..3].join(";")}\n{cells[3..].join(";")}"
+  expect parse(text) fails :on_line(_, _)
+  expect numbers(text.replace("{thousands}200", "200")).size == 2
+}
