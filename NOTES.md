@@ -50,6 +50,7 @@
   `#REF!`. The first row is a reading if any cell is a number, or if each starts with one.
 - A table with no headings is refused if a comment above it would, as its headings, change what the
   uncertainties mean.
-- A decimal comma is accepted only in a table that's separated by semicolons.
+- A decimal comma is accepted only in a table that's separated by semicolons, and in which no number
+  has a point.
 - A number may have up to 5,000 digits, and an exponent of up to ±324.
 - The chart is never saved over the file that's named as the table.

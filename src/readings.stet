@@ -21,6 +21,7 @@ pub type Problem =
   | no_uncertainty
   | different_units(Text, Text)
   | hidden_headings
+  | two_decimal_marks
 
 data Row { line: Size, cells: List<Text> }
 
@@ -52,6 +53,8 @@ fn Problem.message(self) -> Text {
     :not_a_number(cell) => "expected a number such as 0.25 or 2.5e-3, but found \"{cell}\""
     :no_uncertainty => "the uncertainty has to be above zero"
     :different_units(y, bar) => "the readings are in {y}, but their uncertainties are in {bar}"
+    :two_decimal_marks =>
+      "numbers have both commas and points; use one for decimals, and no thousands marks"
     :hidden_headings =>
       "this comment looks like the headings; remove its #, or put quotes around its first cell"
   }
@@ -86,6 +89,11 @@ pub fn parse(input: [u8]) -> Table {
     readings.push(parse_reading(row.cells, separator, is_percent) catch problem {
       fail TableError.on_line(row.line, problem)
     })
+  }
+
+  // Next to 0,8, the point in 1.200 marks thousands.
+  if first_line_with(rows, ',') is some(comma) and first_line_with(rows, '.') is some(point) {
+    fail TableError.on_line(max(comma, point), :two_decimal_marks)
   }
 
   if readings.all(reading => reading.x.sub(readings[0].x).sign() == 0) {
@@ -149,6 +157,10 @@ fn split_rows(text: Str, separator: csv.Separator) -> List<Row> {
     if last != 2 { fail TableError.on_line(reader.line, :cell_count(last + 1)) }
     rows.push(Row { line: reader.line, cells: reader.row[..3].map(cell => copy cell.trim()) })
   }
+}
+
+fn first_line_with(rows: [Row], mark: u8) -> Size? {
+  rows.first_where(row => row.cells.any(cell => cell.has(mark)))?.line
 }
 
 fn parse_reading(cells: [Text], separator: csv.Separator, is_percent: Bool) -> Reading {
