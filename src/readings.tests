@@ -208,3 +208,12 @@ test "a table has one decimal mark, whichever cells show it" {
   expect parse(text) fails :on_line(_, _)
   expect numbers(text.replace("{thousands}200", "200")).size == 2
 }
+
+test "commas in the headings don't hide the semicolons" {
+  expect numbers("t, s;c, M;u, M\n0;0,8;0,01\n10;0,4;0,01") == [(0.0, 0.8, 0.01), (10.0, 0.4, 0.01)]
+}
+
+test "a comment ends where its line does, in a file from an old Mac" {
+  expect numbers("# run 1\rt,c,u\r0,0.8,0.01\r10,0.4,0.01\r")
+    == [(0.0, 0.8, 0.01), (10.0, 0.4, 0.01)]
+}
