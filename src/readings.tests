@@ -217,3 +217,22 @@ test "a comment ends where its line does, in a file from an old Mac" {
   expect numbers("# run 1\rt,c,u\r0,0.8,0.01\r10,0.4,0.01\r")
     == [(0.0, 0.8, 0.01), (10.0, 0.4, 0.01)]
 }
+
+test "a table is read the same in every layout" {
+  (separator, mark) = each((",", "."), ("\t", "."), (";", "."), (";", ","))
+  headings = each(
+    "",
+    "t|c|u",
+    if separator == "," { "\"t, s\"|\"c, M\"|\"u, M\"" } else { "t, s|c, M|u, M" },
+    "\"t; run 1\"|c|u",
+  )
+  comment = each("", "# Ann, Bo; 20 °C")
+  first = each("0_0|0_8|0_01", "0| 0_8| ±0_01||", "\"0\"|\"0_8\"|\"0_01\"")
+  text = [comment, headings, first, comment, "-1_5|0_4|2_5%", ""].join(
+    each("\n", "\r\n", "\r", "\r\r\n")
+  )
+    .replace("|", separator)
+    .replace("_", mark)
+  expect numbers(text) == [(0.0, 0.8, 0.01), (-1.5, 0.4, 0.01)]
+  expect parse("{text}1{separator}1{separator}0") fails :on_line(6, :no_uncertainty)
+}
