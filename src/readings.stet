@@ -61,11 +61,11 @@ fn Problem.message(self) -> Text {
 }
 
 pub fn parse(input: [u8]) -> Table {
-  lines = (input.utf8() else fail TableError.not_text).lines()
+  lines = split_lines(input.utf8() else fail TableError.not_text)
 
   // Comments are blanked in place, so that the other lines keep their numbers.
   text = lines.map(line => if is_comment(line.trim()) { "" } else { line }).join("\n")
-  separator = csv.guess_separator(text)
+  separator = guess_separator(text)
   var rows = split_rows(text, separator)
 
   var headings: List<Text> = ["", "", ""]
@@ -103,9 +103,21 @@ pub fn parse(input: [u8]) -> Table {
   Table { x: Quantity.parse(headings[0], "x"), y: Quantity.parse(headings[1], "y"), readings }
 }
 
+// Old Macs end a line with CR, and Python on Windows with CR CR LF.
+fn split_lines(text: Str) -> List<Text> {
+  unified = text.replace("\r\r\n", "\n").replace("\r\n", "\n").replace("\r", "\n")
+  unified.lines().map(line => copy line)
+}
+
+// Goes by the rows of numbers, since headings such as "t, s" have commas of their own.
+fn guess_separator(text: Str) -> csv.Separator {
+  rows = text.lines().filter(line => starts_with_amount(line.trim().trim_prefix("\"")))
+  csv.guess_separator(if rows.is_empty() { copy text } else { rows.join("\n") })
+}
+
 // "# of drops,c (M),error (%)" could be a comment or the headings. Where that decides what the
 // uncertainties mean, it isn't safe to guess.
-fn refuse_hidden_headings(preamble: [Str], separator: csv.Separator) {
+fn refuse_hidden_headings(preamble: [Text], separator: csv.Separator) {
   for index, line in preamble {
     if line.trim_end_chars(separators).split(separator).list() is [_, value, bar]
         and BarUnit.of(value.trim(), bar.trim()) is not :same {
@@ -142,8 +154,7 @@ fn starts_with_amount(cell: Str) -> Bool {
 
 // Returns the rows that aren't blank, each with three cells.
 fn split_rows(text: Str, separator: csv.Separator) -> List<Row> {
-  repaired =
-    csv.repair(text, separator, csv.Leniency { trim_around_quotes: true, allow_lone_cr: true })
+  repaired = csv.repair(text, separator, csv.Leniency { trim_around_quotes: true })
   var reader = csv.reader(repaired, separator), rows = List<Row>()
   loop {
     has_row = reader.next() catch e {
