@@ -53,4 +53,5 @@
 - A decimal comma is accepted only in a table that's separated by semicolons, and in which no number
   has a point.
 - A number may have up to 5,000 digits, and an exponent of up to ±324.
-- The chart is never saved over the file that's named as the table.
+- The chart is never saved over the table, whether that's named or comes by `<`. A pipe hides
+  which file it came from, so that can't be checked.

@@ -30,11 +30,24 @@ table Trouble | exit_code: u8 {
 data Failure { trouble: Trouble, message: Text }
 
 fn read_input(file: Path?, out: Path?) -> List<u8> {
-  if file is some(source) and out is some(target) and io.is_same_file(source, target) {
-    fail Failure { trouble: :bad_request, message: "the chart would replace the table" }
+  if file is some(path) {
+    refuse_to_replace(io.stat(path), out)
+    return io.reader(path).read_all()
   }
 
-  io.reader_or_stdin(file).read_all()
+  // After `< table.csv`, standard input is a file too.
+  redirected = io.open_stdin() else return io.read_stdin()
+  refuse_to_replace(redirected.stat(), out)
+  redirected.read_all()
+}
+
+fn refuse_to_replace(table: io.Stat?, out: Path?) {
+  if table is some(source)
+      and out is some(path)
+      and io.stat(path) is some(target)
+      and source.is_same_file(target) {
+    fail Failure { trouble: :bad_request, message: "the chart would replace the table" }
+  }
 }
 
 // The report goes to standard error if the chart is using standard output.
