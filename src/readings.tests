@@ -110,6 +110,7 @@ fn each_heading(name: Str, unit: Str) -> Text {
     "{name} / {unit}",
     "{name}/{unit}",
     "{name} in {unit}",
+    "\"{name}, {unit}\"",
   )
 }
 
