@@ -78,13 +78,18 @@ fn different_units(readings: Str, uncertainties: Str) -> (Text, Text)? {
   }
 }
 
-// c(M), c [M], c in M and c/M have units, but look just like c(HCl), initial [HCl], c in water and
-// A/A0. So these are good enough to check, but not to label an axis with.
+// "c(M)", "c [M]", "c in M", "c, M" and "c/M" have units, but so seem "c(HCl)", "initial [HCl]",
+// "c in water" and "A/A0". So these are good enough to check, but not to label an axis with.
 fn Quantity.possible_unit(self) -> Text? {
   if @unit is some(unit) { return unit }
 
   name = @name.replace("[", "(").replace("]", ")")
-  copy (try (cut_last_bracket(name)?.1 else name.cut_text(" in ").1 else name.cut('/').1)).trim()
+  ending = cut_last_bracket(name)?.1
+    else name.cut_last_text(" in ").1
+    else name.cut_last(',').1
+    else name.cut('/').1
+    else return none
+  ending.trim()
 }
 
 // Drops each letter that could be a prefix, so mmol/L and mol/mL come out the same.
