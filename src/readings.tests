@@ -237,3 +237,26 @@ test "a table is read the same in every layout" {
   expect numbers(text) == [(0.0, 0.8, 0.01), (-1.5, 0.4, 0.01)]
   expect parse("{text}1{separator}1{separator}0") fails :on_line(6, :no_uncertainty)
 }
+
+test "decimal commas and padding don't hide the semicolons" {
+  expect numbers("t;c;u\n0,5;1;0,1\n4;0,5;±0,2;") == [(0.5, 1.0, 0.1), (4.0, 0.5, 0.2)]
+}
+
+test "semicolons are found whatever numbers are between them" (
+  rows: List<([Cell; 3], Bool)>,
+  has_headings: Bool,
+) {
+  lines = rows.map(
+    ((cells, is_padded)) => cells.map(cell => copy cell.text).join(";")
+      + if is_padded { ";" } else { "" }
+  )
+  text = "{if has_headings { "t, s;c, M;u, M\n" } else { "" }}{lines.join("\n")}\n7;1;1\n8;1;1"
+  expect numbers(text).size == rows.size + 2
+}
+
+table Cell | text: Str {
+  whole    | "1"
+  decimal  | "0,5"
+  bare     | ",5"
+  spaced   | " 12,25"
+}
