@@ -109,10 +109,11 @@ fn split_lines(text: Str) -> List<Text> {
   unified.lines().map(line => copy line)
 }
 
-// Goes by the rows of numbers, since headings such as "t, s" have commas of their own.
+// Decimal commas and headings such as "t, s" can mislead the library's guess. But among numbers, a
+// semicolon can only be a separator.
 fn guess_separator(text: Str) -> csv.Separator {
   rows = text.lines().filter(line => starts_with_amount(line.trim().trim_prefix("\"")))
-  csv.guess_separator(if rows.is_empty() { copy text } else { rows.join("\n") })
+  if 2 * rows.count(row => row.has(';')) > rows.size { ';' } else { csv.guess_separator(text) }
 }
 
 // "# of drops,c (M),error (%)" could be a comment or the headings. Where that decides what the
