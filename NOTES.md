@@ -7,9 +7,18 @@
   every bar. So it can differ from a spreadsheet's trend line, which may miss a bar.
 - **Which line is the steepest when the values fall?** The one that falls fastest.
 - **What about a last reading of 0.00 ± 0.01?** It has no logarithm or reciprocal, so those are
-  skipped and the reading is named. We don't drop a student's reading for them.
+  skipped and the reading is named. We don't drop a student's reading for them. So a first-order
+  decay that's followed to zero gets "No straight line passes through every error bar". The
+  alternative is a bar with no dot, that runs from ln 0.01 downward.
 - **Does rule 4 cover a value of the other sign?** No. A reading of 1 ± 3 allows −1, but its
   reciprocal's bar runs from 0.25 upward, since we take the true value to have the reading's sign.
+  So a second-order decay that ends with −0.002 ± 0.01 is said to conflict, though its curve is
+  within every uncertainty. The alternative is to go by the sign of the other readings.
+- **What is an uncertainty of 2 when the readings are in %?** Two percentage points, even under
+  `relative error (%)`, while `2%` in the cell is 2% of the reading. Either could be meant the other
+  way, so the alternative is to refuse such a table.
+- **Must every dot be in the frame?** Yes. So 0.001 ± 0.03, whose reciprocal is 1,000, can squash the
+  other readings flat. The alternative is to draw only the near end of its bar.
 - **Do the times have error bars?** No. The spec gives one uncertainty for each reading.
 
 ## Rules that must always hold

@@ -59,8 +59,8 @@ Rows may be in any order, and may repeat an x. Write a unit as `time (s)` or `ti
 - **The choice.** The charted graph is the one that you asked for. Otherwise it's the one that
   NOTES.md prefers, going by the χ² that was worked out for each.
 - **The headline** says that no line fits just when none does, and that several transformations fit
-  just when two or more do, and names those. That leaves out one that a reading has no value under.
-  It's handed to the SVG as its title and its first line of text.
+  just when two or more do, and names those. If a reading has no logarithm or reciprocal, that
+  transformation doesn't count. The headline is handed to the SVG as its title and first text.
 - **The slope** is the best fit's, and its uncertainty is half the gap between the limiting slopes,
   or zero if that gap is small enough to have come from rounding the bars. In `slope = … ± …`, both
   are correctly rounded to the same decimal place. An uncertainty that isn't zero keeps one or two
@@ -74,10 +74,12 @@ Rows may be in any order, and may repeat an x. Write a unit as `time (s)` or `ti
 - The proofs cover runs that finish. Each candidate line or group is checked on every run, by checks
   that are proved right. That the searches always finish with an answer is only tested.
 - Apart from the headline and the slope's line, they cover what's found, and not how it's worded.
+  When just one transformation fits, that the headline names the right one is only tested.
 
 **Only tested:** reading the table, χ² and that the best fit has the least, how fine the grid is,
 the other sentences and the reading numbers in them, the printed limits and powers of ten, saving
-the file, and all of the drawing, including that the headline and the slope's line show up in it.
+the file, and all of the drawing. That includes that the headline and the slope's line show up in
+the chart and the report.
 - Tests read the SVG back, on random tables. They see that the drawn lines touch the drawn bars,
   that the bars are where the axes say, that the red readings are the named ones, and that the
   triangle's Δy / Δx is the printed slope.
