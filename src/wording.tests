@@ -80,3 +80,73 @@ test "a name that's a formula is transformed as a whole" {
   expect y_heading(table, :reciprocal) == "1 / (V∞ − V) (mL⁻¹)"
   expect y_heading(table, :ln) == "ln((V∞ − V) / mL)"
 }
+
+test "a first-order reaction that runs to zero gets its slope" {
+  (rows, slope, steepest, shallowest) = each(
+    ("0,1.00,0.01\n10,0.37,0.01\n60,0.00,0.01", "−0.099 ± 0.004", "−0.1032", "−0.0958"),
+    ("0,1.00,0.05\n10,0.40,0.05\n30,0.00,0.05", "−0.100 ± 0.006", "−0.1099", "−0.0981"),
+  )
+  expect report(analyzed("t (s),c (M),uncertainty\n{rows}")) == """
+    The logarithms give a straight line.
+    Readings at or below zero have a bar but no dot.
+
+      plain values  readings 1, 2 and 3 conflict
+      logarithms    a line touches every bar
+      reciprocals   readings 1, 2 and 3 conflict
+
+    ln(c / M) against t (s)
+      slope = {slope} per s
+      steepest line    {steepest}
+      shallowest line  {shallowest}
+
+    """
+}
+
+test "a second-order reaction whose last reading is below zero gets its slope" {
+  rows = "0,1.00,0.01\n10,0.09,0.01\n20,0.05,0.01\n200,-0.002,0.01"
+  expect report(analyzed("t (s),c (M),uncertainty\n{rows}")) == """
+    The reciprocals give a straight line.
+    Readings at or below zero have a bar but no dot.
+
+      plain values  readings 2, 3 and 4 conflict
+      logarithms    readings 1, 2 and 3 conflict
+      reciprocals   a line touches every bar
+
+    1 / c (M⁻¹) against t (s)
+      slope = 0.99 ± 0.13 M⁻¹ per s
+      steepest line    1.151
+      shallowest line  0.899
+
+    """
+}
+
+test "a zero-order reaction that runs to zero keeps all of its dots" {
+  expect report(analyzed("t (s),c (M),uncertainty\n0,1.00,0.02\n10,0.50,0.02\n20,0.00,0.02")) == """
+    The plain values give a straight line.
+
+      plain values  a line touches every bar
+      logarithms    readings 1, 2 and 3 conflict
+      reciprocals   readings 1, 2 and 3 conflict
+
+    c (M) against t (s)
+      slope = −0.050 ± 0.002 M per s
+      steepest line    −0.0520
+      shallowest line  −0.0480
+
+    """
+}
+
+test "a reading whose bar doesn't rise above zero keeps its own sign" {
+  expect report(analyzed("t (s),c (M),uncertainty\n0,1.00,0.01\n10,0.37,0.01\n60,-0.01,0.01"))
+    == """
+      No straight line passes through every error bar.
+      The chart shows the reciprocals, which come closest to a line.
+      No line touches the bars of readings 1, 2 and 3 (t = 0, 10 and 60 s).
+      Check readings 1, 2 and 3: without any one of them, a line fits the rest.
+
+        plain values  readings 1, 2 and 3 conflict
+        logarithms    skipped, as reading 3 has no logarithm
+        reciprocals   readings 1, 2 and 3 conflict
+
+      """
+}
