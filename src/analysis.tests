@@ -1,5 +1,9 @@
 import ./helpers { analyzed }
 
+type Time = Int where 0 <= it <= 9
+type Tenths = Int where -10 <= it <= 10
+type Uncertainty = Int where 1 <= it <= 2000
+
 fn conflicts_of(text: Str, requested: Transformation? = none) -> Conflicts {
   :conflicts(conflicts) = analyzed(text, requested).charted.verdict else panic("a line fits")
   conflicts
@@ -68,6 +72,28 @@ test "separate conflicts are each named, up to a limit" {
 
 test "a last bar that reaches zero doesn't rule out the logarithms" {
   expect analyzed("{helpers.first_order}\n70,0.006,0.01").fitting() == [:ln]
+}
+
+// The concentration in the reaction that this transformation straightens.
+fn true_value(transformation: Transformation, time: Time) -> Int {
+  match transformation {
+    :plain => 2520 - 279 * time
+    :ln => 2560 / 2.pow(time)
+    :reciprocal => 2520 / (1 + time)
+  }
+}
+
+test "a decay that's within every uncertainty fits, wherever the errors put its readings" (
+  transformation: Transformation,
+  rows: List<(Time, Tenths, Uncertainty)>,
+) {
+  var text = "0,{true_value(transformation, 0)},10\n1,{true_value(transformation, 1)},10"
+  for (time, error, uncertainty) in rows {
+    tenths = 10 * true_value(transformation, time) + error * uncertainty
+    text.add("\n{time},{tenths}e-1,{uncertainty}")
+  }
+
+  expect analyzed(text).fitting().has(transformation)
 }
 
 test "a transformation that can't be charted is skipped, or refused if it was asked for" {

@@ -38,6 +38,22 @@ pub spec fn Reading.has_sign_of(self, value: Ratio) -> Bool {
   if @value.numerator.value() < 0 { value.numerator < 0 } else { value.numerator > 0 }
 }
 
+// Every reading allows a value above zero, and those that are above zero have two x values.
+pub spec fn are_above_zero(readings: [Reading]) -> Bool {
+  (every reading in readings { reading.highest().numerator > 0 }) and any a in readings {
+    any b in readings {
+      a.value.numerator.value() > 0
+        and b.value.numerator.value() > 0
+        and a.x.ratio().minus(b.x.ratio()).numerator != 0
+    }
+  }
+}
+
+// The side of zero that the true value behind one of these readings is taken to be on.
+pub spec fn true_sign(reading: Reading, readings: [Reading]) -> Int {
+  if are_above_zero(readings) { 1 } else { reading.value.numerator.value().sign() }
+}
+
 pub fn TableError.message(self) -> Text {
   match self {
     :not_text => "the table isn't UTF-8 text; save it as \"CSV UTF-8\""

@@ -5,7 +5,7 @@ import big { Integer }
 import ./fraction { Fraction, Ratio }
 import ./lines { Bar, Point }
 import ./logarithm
-import ./readings { Reading }
+import ./readings { Reading, are_above_zero, true_sign }
 
 // `slack` is how many grid units a bar is lengthened by at each end, to cover rounding. Rounding
 // outward means that a reported conflict is always real.
@@ -36,6 +36,7 @@ const guard_digits = 20
 pub fn Plot.new(transformation: Transformation, readings: [Reading]) -> Plot {
   require not readings.is_empty()
   claim succeeds == every reading in readings { transformation.is_defined_for(reading) }
+  claim if are_above_zero(readings) { succeeds }
   claim if fails Undefined { index } {
     index < readings.size and not transformation.is_defined_for(readings[index])
   }
@@ -277,14 +278,16 @@ spec fn covers(bar: Bar, height: Ratio) -> Bool {
     and (if bar.top is some(y) { height.is_at_most(Ratio.whole(y.value())) })
 }
 
-// No value that a reading allows falls outside its bar, for the plain values and the reciprocals.
+// No value that a reading allows falls outside its plain bar. Nor does the reciprocal of one that's
+// on the true values' side of zero.
 pub proof fn bars_cover_allowed_values(plot: Plot, readings: [Reading], index: Size, value: Ratio) {
   require plot.carries(readings), index < readings.size, readings[index].allows(value)
   claim if plot.transformation is :plain {
     covers(plot.bars[index], value.times(plot.y_scale.value()))
   }
 
-  claim if plot.transformation is :reciprocal and readings[index].has_sign_of(value) {
+  spec sign = true_sign(readings[index], readings)
+  claim if plot.transformation is :reciprocal and value.numerator.sign() == sign {
     covers(plot.bars[index], value.inverse().times(plot.y_scale.value()))
   }
 

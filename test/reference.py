@@ -15,7 +15,11 @@ TITLES = {"plain": "plain values", "ln": "logarithms", "reciprocal": "reciprocal
 TO_ASCII = str.maketrans("−⁻⁰¹²³⁴⁵⁶⁷⁸⁹", "--0123456789")
 
 
-def bar(name, x, y, u):
+def are_above_zero(rows):
+    return all(y + u > 0 for _, y, u in rows) and len({x for x, y, _ in rows if y > 0}) >= 2
+
+
+def bar(name, x, y, u, above_zero):
     """Returns (x, bottom, top) for a reading that has this transformation."""
     low, high = y - u, y + u
     if name == "plain":
@@ -24,6 +28,8 @@ def bar(name, x, y, u):
         hair = Fraction(1, 10**100)  # So that the model's own rounding doesn't break a tie.
         bottom = Fraction(low.ln()) - hair if low > 0 else -INFINITY
         return Fraction(x), bottom, Fraction(high.ln()) + hair
+    if above_zero and y <= 0:
+        return Fraction(x), 1 / Fraction(high), INFINITY
     bottom = -INFINITY if y < 0 <= high else 1 / Fraction(high)
     return Fraction(x), bottom, INFINITY if low <= 0 < y else 1 / Fraction(low)
 
@@ -81,12 +87,13 @@ class Trial:
         self.name, self.title = name, TITLES[name]
         lacking = {"plain": lambda y: False, "ln": lambda y: y <= 0, "reciprocal": lambda y: y == 0}
         undefined = [number for number, (_, y, _) in enumerate(rows, 1) if lacking[name](y)]
-        if undefined:
+        above_zero = are_above_zero(rows)
+        if undefined and not above_zero:
             self.outcome = "undefined"
             self.skip = f"reading {undefined[0]} has no {self.title[:-1]}"
             return
 
-        self.bars = bars = [bar(name, *row) for row in rows]
+        self.bars = bars = [bar(name, *row, above_zero) for row in rows]
         self.limits = slope_range(bars)
         if self.limits and (self.limits[0] == -INFINITY or self.limits[1] == INFINITY):
             self.outcome, self.skip = "unlimited", "too many bars reach zero"
@@ -95,7 +102,9 @@ class Trial:
         self.outcome, self.skip = "fit" if self.limits else "conflict", None
         suspects = [] if self.limits else range(1, len(bars) + 1)
         self.culprits = [number for number in suspects if slope_range(without(bars, [number]))]
-        points = [point(name, *row) for row in rows]
+        dotted = [row for row in rows if name == "plain" or row[1] > 0 or not above_zero]
+        self.lacks_dots = len(dotted) < len(rows)
+        points = [point(name, *row) for row in dotted]
         scatter, self.slope = best_fit(points, bars if self.limits else [])
         rounded = Context(prec=12).divide(scatter.numerator, scatter.denominator)
         self.rank = (not self.limits, not self.culprits, rounded)
@@ -185,7 +194,13 @@ def check(trials, requested, run):
         else:
             assert slope_range([trial.bars[number - 1] for number in numbers(status)]) is None
 
+    no_dots = "Readings at or below zero have a bar but no dot."
+    assert (no_dots in report) == (f">{no_dots}</text>" in run.stdout) == charted.lacks_dots
+    assert report.partition("\n\n")[0].endswith(no_dots) == charted.lacks_dots
+
     kinds = check_slope(charted, report) if charted.limits else check_conflicts(charted, report)
+    if charted.lacks_dots:
+        kinds = [*kinds, f"{charted.name} without dots for a {charted.outcome}"]
     return [*kinds, "requested" if requested else f"{charted.name} for a {charted.outcome}"]
 
 
@@ -230,6 +245,15 @@ def around_zero():
     ]
 
 
+def run_to_zero():
+    """A decay that's followed until its errors take some readings to zero or below."""
+    curve = random.choice([lambda t: 100 * 0.5**t, lambda t: 100 / (1 + 3 * t)])
+    times = [0, 1] + [random.choice([1, 2, 3, 6, 20, 40]) for _ in range(random.randint(1, 6))]
+    random.shuffle(times)
+    rows = [(t, round(curve(t)) + random.randint(-4, 3), random.randint(3, 6)) for t in times]
+    return [tuple(map(Decimal, row)) for row in rows]
+
+
 def with_a_slip(rows):
     at = random.randrange(len(rows))
     x, y, u = rows[at]
@@ -241,6 +265,7 @@ tables = [random_rows() for _ in range(120)]
 tables += [negated(random_rows()) for _ in range(40)]
 tables += [with_a_slip(random_rows()) for _ in range(60)]
 tables += [around_zero() for _ in range(60)]
+tables += [run_to_zero() for _ in range(100)]
 
 # The tables have to reach every kind of case, or the checks of some would never run.
 kinds = {kind for rows in tables for kind in check_table(rows)}
@@ -248,4 +273,6 @@ assert kinds == {
     *["fit", "conflict", "unlimited", "undefined", "more", "requested"],
     *[f"{count} to check" for count in range(3)],
     *[f"{name} for a {outcome}" for name in TITLES for outcome in ["fit", "conflict"]],
+    *[f"{name} without dots for a fit" for name in ["ln", "reciprocal"]],
+    *[f"{name} without dots for a conflict" for name in ["ln", "reciprocal"]],
 }, kinds
