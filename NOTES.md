@@ -6,14 +6,6 @@
 - **What is the best fit?** Least squares, weighted by the error bars, among the lines that touch
   every bar. So it can differ from a spreadsheet's trend line, which may miss a bar.
 - **Which line is the steepest when the values fall?** The one that falls fastest.
-- **What about a last reading of 0.00 ± 0.01?** It has no logarithm or reciprocal, so those are
-  skipped and the reading is named. We don't drop a student's reading for them. So a first-order
-  decay that's followed to zero gets "No straight line passes through every error bar". The
-  alternative is a bar with no dot, that runs from ln 0.01 downward.
-- **Does rule 4 cover a value of the other sign?** No. A reading of 1 ± 3 allows −1, but its
-  reciprocal's bar runs from 0.25 upward, since we take the true value to have the reading's sign.
-  So a second-order decay that ends with −0.002 ± 0.01 is said to conflict, though its curve is
-  within every uncertainty. The alternative is to go by the sign of the other readings.
 - **What is an uncertainty of 2 when the readings are in %?** Two percentage points, even under
   `relative error (%)`, while `2%` in the cell is 2% of the reading. Either could be meant the other
   way, so the alternative is to refuse such a table.
@@ -22,10 +14,10 @@
 - **Do the times have error bars?** No. The spec gives one uncertainty for each reading.
 
 ## Rules that must always hold
-1. Both limiting lines touch every error bar.
+1. Both limiting lines and the best fit touch every error bar, with or without a dot.
 2. No line through every bar has a slope beyond the two limiting lines.
 3. If no line touches every bar, I'm told which readings conflict, and those really do conflict.
-4. A transformed error bar covers every value that my reading's uncertainty allows.
+4. A transformed bar covers every value that my uncertainty allows on the true values' side of zero.
 5. When several transformations fit, the chart says so.
 6. The printed slope is rounded to the same decimal place as its uncertainty.
 
@@ -33,11 +25,18 @@
 - Touching counts, so a line may graze the very end of a bar. Plain values are exact. The other bars
   are rounded outward, by less than 10⁻¹⁹ of their length.
 - Logarithms are natural ones. Each end of a bar is transformed by itself, so bars can be lopsided.
-- An end that reaches zero is open after a logarithm or a reciprocal: the true value is taken to have
-  the reading's sign. An open or very long end is drawn as an arrow.
-- Logarithms are skipped if a reading isn't above zero, and reciprocals if one is zero. Either is
-  skipped if open bars leave the slope unlimited, but then it still counts as fitting, since lines
-  touch all of its bars. Asking for a skipped one is an error.
+- The true values are taken to be above zero when every reading plus its uncertainty is above zero,
+  and the readings above zero have two different x values. Otherwise each has its reading's sign.
+- An end that reaches zero is open after a logarithm or a reciprocal. An open or very long end is
+  drawn as an arrow.
+- If the true values are above zero, a reading at or below zero has a bar but no dot, except among
+  the plain values. The bar runs downward from ln(reading + uncertainty), or upward from
+  1 / (reading + uncertainty), and every panel shows that end. It counts like any other bar, but adds
+  nothing to χ². If the charted graph has one, the last sentence under the headline says so.
+- In any other table, logarithms are skipped if a reading isn't above zero, and reciprocals if one is
+  zero.
+- A transformation is skipped if open bars leave the slope unlimited, but then it still counts as
+  fitting, since lines touch all of its bars. Asking for a skipped one is an error.
 - The chart prefers a transformation that fits, then one that fits without a single reading, and
   among equals the one with the least χ², to 12 significant figures. A tie goes to the plain values,
   and then the logarithms.

@@ -42,25 +42,29 @@ In examples/too-short.csv several transformations fit, and in examples/outlier.c
 Each row has an x value, a reading and its uncertainty, separated by commas, tabs or semicolons.
 Rows may be in any order, and may repeat an x. Write a unit as `time (s)` or `time / s`.
 
+A reaction may be followed to its end. Among the logarithms and reciprocals, a reading such as
+0.00 ± 0.01 or −0.002 ± 0.01 has a bar but no dot. NOTES.md says just when.
+
 ## How sure is it?
 
 **Proved,** in exact arithmetic, for any readings once the table has been read:
 - **The bars.** Each transformation that isn't skipped has one bar for each reading, at exactly its
   x. A plain bar is exactly the reading ± its uncertainty. A reciprocal's bar covers the reciprocal
-  of every allowed value that has the reading's sign. An end is open only if it reaches zero.
+  of every allowed value on the true values' side of zero, which is the side that NOTES.md gives. An
+  end is open only if it reaches zero, and a reading lacks a dot just when it isn't on that side.
 - **The lines.** When a graph has limiting lines, both of them and the best fit touch
   every bar. No line through every bar has a slope outside the two limiting slopes, and the steepest
   is at least as steep as the shallowest.
 - **Conflicts.** If no line touches every bar, at least one group of readings is found, and no line
   touches all the bars of such a group. Other readings are found to conflict just when they do. The
   readings to check are just those without which a line fits the rest.
-- **Skips.** A transformation is skipped only if a reading has no value under it, or if lines fit
-  but open bars leave their slope unlimited.
+- **Skips.** A transformation is skipped only if lines fit but open bars leave their slope
+  unlimited, or if the true values aren't taken to be above zero and a reading has no value under it.
 - **The choice.** The charted graph is the one that you asked for. Otherwise it's the one that
   NOTES.md prefers, going by the χ² that was worked out for each.
 - **The headline** says that no line fits just when none does, and that several transformations fit
-  just when two or more do, and names those. If a reading has no logarithm or reciprocal, that
-  transformation doesn't count. The headline is handed to the SVG as its title and first text.
+  just when two or more do, and names those. A transformation that's skipped for a reading with
+  no value doesn't count. The headline is handed to the SVG as its title and first text.
 - **The slope** is the best fit's, and its uncertainty is half the gap between the limiting slopes,
   or zero if that gap is small enough to have come from rounding the bars. In `slope = … ± …`, both
   are correctly rounded to the same decimal place. An uncertainty that isn't zero keeps one or two

@@ -5,7 +5,7 @@ import ./lines {
   Bar, Line, can_fit, can_fit_without, conflict_without, has_pair, is_conflict, slope_at_most,
   touches_all,
 }
-import ./readings { Reading, Table }
+import ./readings { Reading, Table, true_sign }
 import ./transform { Plot, Transformation, Undefined }
 
 // A curve conflicts with itself nearly everywhere, and naming every group would only bury the news.
@@ -161,8 +161,8 @@ spec fn Trial.is_of(self, readings: [Reading]) -> Bool {
 
 spec fn Skip.applies(self, transformation: Transformation, readings: [Reading]) -> Bool {
   match self {
-    :undefined(index) =>
-      index < readings.size and not transformation.is_defined_for(readings[index])
+    :undefined(index) => index < readings.size
+      and not transformation.is_defined_for(true_sign(readings[index], readings))
     :unlimited => not readings.is_empty()
       and Plot(transformation, readings) returns plot
       and plot.transformation == transformation
@@ -213,7 +213,7 @@ fn Graph.of(plot: Plot) -> Graph? {
   claim if result is none { can_fit(plot.bars) }
   claim if result is some(graph) { graph.plot == plot }
 
-  weighted = Weighted(plot.samples)
+  weighted = Weighted(plot.dots())
   (best, verdict) = match lines.limits(plot.bars) {
     :lines(least, greatest) =>
       (weighted.best_line_within(plot.bars), Verdict.fits(Limits.of(least, greatest)))

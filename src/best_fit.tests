@@ -13,19 +13,19 @@ fn slope(plot: Plot, line: Line) -> F64 {
 
 test "equal bars give the ordinary least-squares line" {
   plot = plot_of("0,1,2\n1,3,2\n2,2,2\n3,5,2")
-  weighted = Weighted(plot.samples)
+  weighted = Weighted(plot.dots())
   expect slope(plot, weighted.best_line()) == 1.1
   expect weighted.scatter(weighted.best_line()).to_float() == 0.675
 }
 
 test "a long bar counts for less" {
   plot = plot_of("0,0,1\n1,0,1\n2,9,2")
-  expect slope(plot, Weighted(plot.samples).best_line()) == 3.0
+  expect slope(plot, Weighted(plot.dots()).best_line()) == 3.0
 }
 
 test "the best fit is moved to touch a bar that it would miss" {
   plot = plot_of("0,0,1\n1,0,1\n2,0,1\n3,0,1\n4,0,1\n5,0,1\n6,0,1\n7,0,1\n3.5,1.9,1")
-  weighted = Weighted(plot.samples)
+  weighted = Weighted(plot.dots())
   expect weighted.best_line().worst_miss(plot.bars, :bottom) == 8
   expect weighted.best_line_within(plot.bars).worst_miss(plot.bars, :bottom) is none
 }
@@ -38,7 +38,7 @@ test "no line on a fine grid touches every bar with less scatter" (
   plot = plot_of(rows.map(((x, y, u)) => "{x},{y},{u}").join("\n"))
   if lines.limits(plot.bars) is not :lines(_, _) { return }
 
-  weighted = Weighted(plot.samples)
+  weighted = Weighted(plot.dots())
   best = weighted.scatter(weighted.best_line_within(plot.bars)).to_float() else panic("it's small")
   for left in 10..=70 {
     for right in 10..=70 {

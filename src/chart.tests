@@ -18,14 +18,18 @@ fn attribute(element: Str, name: Str) -> F64 {
   after(element, " {name}=\"").cut('"').0.to_float() else panic("{name} isn't a number")
 }
 
-// Returns the first line of each group that has this class.
-fn segments(drawing: Str, class: Str) -> List<Segment> {
-  drawing.split_text("<g class=\"{class}\">").map(part => copy part)[1..].map(part => Segment {
+fn segment(part: Str) -> Segment {
+  Segment {
     x1: attribute(part, "x1"),
     y1: attribute(part, "y1"),
     x2: attribute(part, "x2"),
     y2: attribute(part, "y2"),
-  })
+  }
+}
+
+// Returns the first line of each group that has this class.
+fn segments(drawing: Str, class: Str) -> List<Segment> {
+  drawing.split_text("<g class=\"{class}\">")[1..].map(part => segment(part))
 }
 
 // Returns what's in the first group that has this class, which mustn't hold other groups.
@@ -61,6 +65,7 @@ fn printed(words: Str) -> (Fraction, Fraction) {
 
 test "the drawn lines touch every drawn bar, or else the conflict is marked" (
   rows: List<(Time, Noise, Uncertainty)>,
+  finished: List<(Time, Uncertainty)>,
   transformation: Transformation,
 ) {
   var text = "0,100,10\n9,55,10"
@@ -68,13 +73,15 @@ test "the drawn lines touch every drawn bar, or else the conflict is marked" (
     text.add("\n{time},{100 - 5 * time + noise},{uncertainty}")
   }
 
+  for (time, uncertainty) in finished { text.add("\n{20 + time},{-(time % 3)},{uncertainty}") }
+
   drawing = draw(analyzed(text, transformation))
   is_conflict = drawing.contains("No line touches the bars of readings")
   expect drawing.contains("<g class=\"conflicts\"><text") == is_conflict
   expect drawing.contains("slope = ") != is_conflict
   for panel_class in ["graph", "leftovers"] {
     part = after(drawing, "<g class=\"{panel_class}\">")
-    bars = segments(part, "reading")[..rows.size + 2]
+    bars = segments(part, "reading")[..rows.size + finished.size + 2]
     if is_conflict { continue }
 
     for class in ["steepest", "shallowest", "best"] {
@@ -187,6 +194,49 @@ test "the drawn bars are where the axes say that the readings are" (
     expect bar.y1.is_near(pixel_of(bottom, y_ticks), 0.03)
     expect bar.y2.is_near(pixel_of(top, y_ticks), 0.03)
   }
+}
+
+// Returns the main graph, the strip of leftovers and this transformation's preview.
+fn panels(drawing: Str, transformation: Transformation) -> List<Text> {
+  [
+    after(drawing, "<g class=\"graph\">"),
+    after(drawing, "<g class=\"leftovers\">"),
+    drawing.split_text("<g class=\"preview\">")[Int(transformation) + 1],
+  ]
+}
+
+fn drawn_reading(panel: Str, number: Size) -> Text {
+  panel.split_text("<g class=\"reading\">")[number].cut_text("</g>").0
+}
+
+// Checks that a bar has a cap at one end, and at the other an arrow that points the right way.
+fn expect_open_bar(reading: Str, runs_upward: Bool) {
+  strokes = reading.split_text("<line")[1..].map(part => segment(part))
+  (bar, marks) = (strokes[0], strokes[1..])
+  (closed, open) = if runs_upward { (bar.y1, bar.y2) } else { (bar.y2, bar.y1) }
+  expect marks.size == 3 and bar.y1 - bar.y2 > 8.0
+  expect marks.count(cap => cap.y1 == closed and cap.y2 == closed) == 1
+  expect marks.count(barb => barb.y1 == open and (barb.y2 > open) == runs_upward) == 2
+}
+
+test "a reading at or below zero has a closed end, an arrow and no dot, in every panel" (
+  rows: List<(Time, Noise, ShortUncertainty)>,
+  last: (Width, Width, Exponent),
+  is_reciprocal: Bool,
+) {
+  (time, top, power) = last
+  var text = "{time},{each(0, -70)}e{power},{top + 70}e{power}\n0,100,3\n9,55,3"
+  for (x, noise, uncertainty) in rows { text.add("\n{x},{100 - 5 * x + noise},{uncertainty}") }
+
+  transformation: Transformation = if is_reciprocal { :reciprocal } else { :ln }
+  drawing = draw(analyzed(text, transformation))
+  for panel in panels(drawing, transformation) {
+    expect_open_bar(drawn_reading(panel, 1), is_reciprocal)
+    expect not drawn_reading(panel, 1).contains("<circle")
+    expect drawn_reading(panel, 2).contains("<circle")
+  }
+
+  expect drawn_reading(panels(drawing, :plain)[2], 1).contains("<circle")
 }
 
 test "the chart says when several transformations fit" {

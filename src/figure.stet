@@ -4,8 +4,15 @@ import ./analysis { Graph }
 import ./fraction { Fraction }
 import ./lines { Line }
 
-// `conflict_number` is the reading's number, if it's one of those that are named as conflicting.
-pub data Mark { x: Fraction, y: Fraction, bottom: Fraction?, top: Fraction?, conflict_number: Int? }
+// `y` is the height of the dot, if there is one. `conflict_number` is the reading's number, if it's
+// one of those that are named as conflicting.
+pub data Mark {
+  x: Fraction,
+  y: Fraction?,
+  bottom: Fraction?,
+  top: Fraction?,
+  conflict_number: Int?,
+}
 
 pub type Role = steepest | shallowest | best
 
@@ -29,7 +36,7 @@ pub fn Figure.of(graph: Graph) -> Figure {
     right: off_grid(right, plot.x_scale),
     marks: List.filled_by(plot.bars.size, index => Mark {
       x: off_grid(plot.bars[index].x, plot.x_scale),
-      y: off_grid(plot.samples[index].point.y, plot.y_scale),
+      y: plot.samples[index].map(sample => off_grid(sample.point.y, plot.y_scale)),
       bottom: plot.bars[index].bottom.map(y => off_grid(y, plot.y_scale)),
       top: plot.bars[index].top.map(y => off_grid(y, plot.y_scale)),
       conflict_number: if named.has(index) { index + 1 } else { none },
@@ -55,7 +62,7 @@ pub fn Figure.leftovers(self) -> Figure {
   (from, to) = (@best_at(@left), @best_at(@right))
   marks = @marks.map(mark => {
     best = @best_at(mark.x)
-    Mark { ..mark, y: mark.y.sub(best), bottom: mark.bottom?.sub(best), top: mark.top?.sub(best) }
+    Mark { ..mark, y: mark.y?.sub(best), bottom: mark.bottom?.sub(best), top: mark.top?.sub(best) }
   })
 
   strokes = @strokes.map(line => Stroke { ..line, from: line.from.sub(from), to: line.to.sub(to) })
@@ -69,10 +76,7 @@ pub fn Figure.leftovers(self) -> Figure {
 // arms that end nearby.
 pub fn Figure.y_range(self) -> (Fraction, Fraction) {
   var heights = @strokes.flat_map(stroke => [stroke.from, stroke.to])
-  for mark in @marks {
-    (arm, _) = extremes(mark.ends().map(end => end.sub(mark.y).abs()))
-    heights.append([mark.y.sub(arm), mark.y.add(arm)])
-  }
+  for mark in @marks { heights.append(mark.needed_heights()) }
 
   (low, high) = extremes(heights)
   reach = high.sub(low).half()
@@ -80,6 +84,12 @@ pub fn Figure.y_range(self) -> (Fraction, Fraction) {
   nearby =
     @marks.flat_map(mark => mark.ends()).filter(end => floor.is_less(end) and end.is_less(ceiling))
   extremes(nearby + [low, high])
+}
+
+fn Mark.needed_heights(self) -> List<Fraction> {
+  y = @y else return @ends()
+  (arm, _) = extremes(@ends().map(end => end.sub(y).abs()))
+  [y.sub(arm), y.add(arm)]
 }
 
 fn Mark.ends(self) -> List<Fraction> { [@bottom, @top].filter_map(end => end) }

@@ -21,6 +21,6 @@ test "one enormous arm doesn't squash the rest" {
 
 test "the leftovers are the readings minus the best fit" {
   leftovers = Figure.of(analyzed("0,1,2\n1,3,2\n2,2,2\n3,5,2", :plain).charted).leftovers()
-  expect leftovers.marks.map(mark => mark.y.to_float()) == [-0.1, 0.8, -1.3, 0.6]
+  expect leftovers.marks.map(mark => mark.y?.to_float()) == [-0.1, 0.8, -1.3, 0.6]
   expect leftovers.marks[0].top?.to_float() == 1.9
 }

@@ -90,7 +90,7 @@ fn Panel.reading(self, mark: Mark, radius: F64) -> Html {
     }
   }
 
-  parts.push(svg.dot(x, @y.pixel(mark.y), radius, ink))
+  if mark.y is some(y) { parts.push(svg.dot(x, @y.pixel(y), radius, ink)) }
   svg.group("reading", parts)
 }
 

@@ -34,17 +34,15 @@ pub spec fn Reading.allows(self, value: Ratio) -> Bool {
   value.denominator > 0 and @lowest().is_at_most(value) and value.is_at_most(@highest())
 }
 
-pub spec fn Reading.has_sign_of(self, value: Ratio) -> Bool {
-  if @value.numerator.value() < 0 { value.numerator < 0 } else { value.numerator > 0 }
+spec fn Reading.has_x_of(self, other: Reading) -> Bool {
+  @x.ratio().minus(other.x.ratio()).numerator == 0
 }
 
 // Every reading allows a value above zero, and those that are above zero have two x values.
 pub spec fn are_above_zero(readings: [Reading]) -> Bool {
   (every reading in readings { reading.highest().numerator > 0 }) and any a in readings {
     any b in readings {
-      a.value.numerator.value() > 0
-        and b.value.numerator.value() > 0
-        and a.x.ratio().minus(b.x.ratio()).numerator != 0
+      a.value.numerator.value() > 0 and b.value.numerator.value() > 0 and not a.has_x_of(b)
     }
   }
 }
@@ -52,6 +50,32 @@ pub spec fn are_above_zero(readings: [Reading]) -> Bool {
 // The side of zero that the true value behind one of these readings is taken to be on.
 pub spec fn true_sign(reading: Reading, readings: [Reading]) -> Int {
   if are_above_zero(readings) { 1 } else { reading.value.numerator.value().sign() }
+}
+
+// A reaction that has finished can read zero or less, though a little of it is always left.
+pub fn true_signs(readings: [Reading]) -> List<Int> {
+  claim result.size == readings.size
+    and every index, reading in readings { result[index] == true_sign(reading, readings) }
+
+  is_above_zero = readings.all(reading => reading.value.add(reading.uncertainty).sign() > 0)
+    and has_two_x_values(readings.filter(reading => reading.value.sign() > 0))
+  readings.map(reading => if is_above_zero { 1 } else { reading.value.sign() })
+}
+
+fn has_two_x_values(readings: [Reading]) -> Bool {
+  claim result == any a in readings {
+    any b in readings { not a.has_x_of(b) }
+  }
+
+  prove every a in readings {
+    every b in readings {
+      if a.has_x_of(readings[0]) and b.has_x_of(readings[0]) { a.has_x_of(b) }
+    }
+  } by {
+    fraction.equality_carries_over(a.x.ratio(), b.x.ratio(), readings[0].x.ratio())
+  }
+
+  readings.any(reading => reading.x.sub(readings[0].x).sign() != 0)
 }
 
 pub fn TableError.message(self) -> Text {
@@ -112,9 +136,7 @@ pub fn parse(input: [u8]) -> Table {
     fail TableError.on_line(max(comma, point), :two_decimal_marks)
   }
 
-  if readings.all(reading => reading.x.sub(readings[0].x).sign() == 0) {
-    fail TableError.one_x_value
-  }
+  if not has_two_x_values(readings) { fail TableError.one_x_value }
 
   Table { x: Quantity.parse(headings[0], "x"), y: Quantity.parse(headings[1], "y"), readings }
 }

@@ -66,8 +66,9 @@ fn is_only_rounding(plot: Plot, gap: Fraction) -> Bool {
 // An uncertainty of zero has no last place, so this stands in for it: the slope of the shortest
 // error bar, spread over the whole width of the graph.
 fn resolution(plot: Plot) -> Fraction {
-  var shortest = plot.samples[0].spread
-  for sample in plot.samples { shortest = shortest.min(sample.spread) }
+  dots = plot.dots()
+  var shortest = dots[0].spread
+  for sample in dots { shortest = shortest.min(sample.spread) }
 
   (left, right) = plot.x_range()
   plot.true_slope(shortest.div(Fraction.whole(right.sub(left))))

@@ -5,7 +5,7 @@ import big { Integer }
 import ./fraction { Fraction, Ratio }
 import ./lines { Bar, Point }
 import ./logarithm
-import ./readings { Reading, are_above_zero, true_sign }
+import ./readings { Reading, are_above_zero, true_sign, true_signs }
 
 // `slack` is how many grid units a bar is lengthened by at each end, to cover rounding. Rounding
 // outward means that a reported conflict is always real.
@@ -19,11 +19,12 @@ pub table Transformation | title: Str     | slack: Int {
 pub data Sample { point: Point, spread: Fraction }
 
 // The readings after one transformation. Coordinates are the true values times their scale.
+// Each reading has a bar, but no sample if its error took it to zero or across.
 pub data Plot {
   transformation: Transformation,
   x_scale: Integer,
   y_scale: Integer,
-  samples: List<Sample>,
+  samples: List<Sample?>,
   bars: List<Bar>,
 } where x_scale.sign() > 0 and y_scale.sign() > 0
 
@@ -35,39 +36,39 @@ const guard_digits = 20
 
 pub fn Plot.new(transformation: Transformation, readings: [Reading]) -> Plot {
   require not readings.is_empty()
-  claim succeeds == every reading in readings { transformation.is_defined_for(reading) }
+  claim succeeds
+    == every reading in readings { transformation.is_defined_for(true_sign(reading, readings)) }
+
   claim if are_above_zero(readings) { succeeds }
   claim if fails Undefined { index } {
-    index < readings.size and not transformation.is_defined_for(readings[index])
+    index < readings.size
+      and not transformation.is_defined_for(true_sign(readings[index], readings))
   }
 
   claim if succeeds {
     result.transformation == transformation and result.carries(readings)
   }
 
-  if readings.find_where(reading => not transformation.accepts(reading.value)) is some(index) {
+  signs = true_signs(readings)
+  if signs.find_where(sign => not transformation.accepts(sign)) is some(index) {
     fail Undefined { index }
   }
 
   x_scale = common_denominator(readings.map(reading => reading.x))
   y_scale = y_scale_for(transformation, readings, x_scale)
-  var samples = List<Sample>(), bars = List<Bar>()
+  var samples = List<Sample?>(), bars = List<Bar>()
   for index, reading in readings {
-    invariant bars.size == index
+    invariant bars.size == index and samples.size == index
     invariant every at, done in readings[..index] {
       done.x.ratio().times(x_scale.value()).equals(bars[at].x.value())
-        and transformation.is_bar_of(done, bars[at], y_scale)
+        and transformation.is_bar_of(done, signs[at], bars[at], y_scale)
+        and (samples[at] is not none) == transformation.keeps(done.value.ratio(), signs[at])
     }
 
     x = scaled(reading.x, x_scale)
     proof scaling_is_exact(reading.x, x_scale, x)
-    spread = reading.uncertainty.mul(transformation.stretch(reading.value.abs()))
-    samples.push(Sample {
-      point: Point { x, y: transformation.apply(reading.value, y_scale) },
-      spread: spread.mul(Fraction.whole(y_scale)),
-    })
-
-    bars.push(transformation.carry_bar(reading, x, y_scale))
+    samples.push(transformation.carry_sample(reading, signs[index], x, y_scale))
+    bars.push(transformation.carry_bar(reading, signs[index], x, y_scale))
   }
 
   Plot { transformation, x_scale, y_scale, samples, bars }
@@ -77,6 +78,9 @@ pub fn Plot.new(transformation: Transformation, readings: [Reading]) -> Plot {
 pub fn Plot.true_slope(self, slope: Fraction) -> Fraction {
   slope.mul(Fraction { numerator: @x_scale, denominator: @y_scale })
 }
+
+// Returns the samples of the readings that have one. They have at least two different x values.
+pub fn Plot.dots(self) -> List<Sample> { @samples.filter_map(sample => sample) }
 
 // Returns the least and the greatest x.
 pub fn Plot.x_range(self) -> (Integer, Integer) {
@@ -89,11 +93,11 @@ pub fn Plot.x_range(self) -> (Integer, Integer) {
   (left, right)
 }
 
-fn Transformation.accepts(self, value: Fraction) -> Bool {
+fn Transformation.accepts(self, sign: Int) -> Bool {
   match self {
     :plain => true
-    :ln => value.sign() > 0
-    :reciprocal => value.sign() != 0
+    :ln => sign > 0
+    :reciprocal => sign != 0
   }
 }
 
@@ -117,19 +121,32 @@ fn Transformation.stretch(self, size: Fraction) -> Fraction {
   }
 }
 
+fn Transformation.carry_sample(
+  self,
+  reading: Reading,
+  sign: Int,
+  x: Integer,
+  scale: Integer,
+) -> Sample? {
+  claim (result is not none) == @keeps(reading.value.ratio(), sign)
+
+  y = try @carry(reading.value, sign, scale)
+  spread = reading.uncertainty.mul(@stretch(reading.value.abs()))
+  Sample { point: Point { x, y }, spread: spread.mul(Fraction.whole(scale)) }
+}
+
 // Transforms each end by itself, so the bar may come out lopsided. Logarithms and reciprocals run
 // off to infinity at zero, so an end that reaches zero is open.
-fn Transformation.carry_bar(self, reading: Reading, x: Integer, scale: Integer) -> Bar {
+fn Transformation.carry_bar(self, reading: Reading, sign: Int, x: Integer, scale: Integer) -> Bar {
   claim result.x == x
-  claim if @is_defined_for(reading)
-      and scale.value() > 0
+  claim if scale.value() > 0
       and is_on_grid(reading.value, scale)
       and is_on_grid(reading.uncertainty, scale) {
-    @is_bar_of(reading, result, scale)
+    @is_bar_of(reading, sign, result, scale)
   }
 
-  low = @carry_end(reading, reading.value.sub(reading.uncertainty), scale)
-  high = @carry_end(reading, reading.value.add(reading.uncertainty), scale)
+  low = @carry(reading.value.sub(reading.uncertainty), sign, scale)
+  high = @carry(reading.value.add(reading.uncertainty), sign, scale)
   (bottom, top) = match self {
     :plain | :ln => (low, high)
     :reciprocal => (high, low)
@@ -139,14 +156,12 @@ fn Transformation.carry_bar(self, reading: Reading, x: Integer, scale: Integer) 
   Bar { x, bottom: bottom.map(y => y.sub_int(@slack)), top: top.map(y => y.add_int(@slack)) }
 }
 
-fn Transformation.carry_end(self, reading: Reading, end: Fraction, scale: Integer) -> Integer? {
-  claim if @is_defined_for(reading) {
-    (result is not none) == (self is :plain or reading.has_sign_of(end.ratio()))
-  }
+// `sign` is the true value's.
+fn Transformation.carry(self, value: Fraction, sign: Int, scale: Integer) -> Integer? {
+  claim (result is not none) == @keeps(value.ratio(), sign)
+  claim if result is some(y) { @gives(value.ratio(), scale, y.value()) }
 
-  claim if result is some(y) { @gives(end.ratio(), scale, y.value()) }
-
-  if self is :plain or end.sign() == reading.value.sign() { @apply(end, scale) } else { none }
+  if self is :plain or value.sign() == sign { @apply(value, scale) } else { none }
 }
 
 // Returns a scale that keeps plain values exact. It grows with the x values on their grid, so that
@@ -210,33 +225,48 @@ fn scaled(value: Fraction, scale: Integer) -> Integer {
   value.mul(Fraction.whole(scale)).round(:half_even)
 }
 
-// The plot has one bar for each reading, in the same order and at exactly the same x.
+// The plot has one bar for each reading, in the same order and at exactly the same x, and a sample
+// for just those readings that the transformation keeps.
 pub spec fn Plot.carries(self, readings: [Reading]) -> Bool {
-  @bars.size == readings.size and every index, reading in readings {
-    reading.x.ratio().times(@x_scale.value()).equals(@bars[index].x.value())
-      and @transformation.is_defined_for(reading)
-      and @transformation.is_bar_of(reading, @bars[index], @y_scale)
+  @bars.size == readings.size
+    and @samples.size == readings.size
+    and every index, reading in readings {
+      spec sign = true_sign(reading, readings)
+      reading.x.ratio().times(@x_scale.value()).equals(@bars[index].x.value())
+        and @transformation.is_defined_for(sign)
+        and @transformation.is_bar_of(reading, sign, @bars[index], @y_scale)
+        and (@samples[index] is not none) == @transformation.keeps(reading.value.ratio(), sign)
+    }
+}
+
+pub spec fn Transformation.is_defined_for(self, sign: Int) -> Bool {
+  match self {
+    :plain => true
+    :ln => sign == 1
+    :reciprocal => sign == 1 or sign == -1
   }
 }
 
-pub spec fn Transformation.is_defined_for(self, reading: Reading) -> Bool {
-  match self {
-    :plain => true
-    :ln => reading.value.numerator.value() > 0
-    :reciprocal => reading.value.numerator.value() != 0
-  }
+// Logarithms and reciprocals keep only the values on the true value's side of zero.
+spec fn Transformation.keeps(self, value: Ratio, sign: Int) -> Bool {
+  self is :plain or value.numerator.sign() == sign
 }
 
 // Each end of the bar is an end of the reading's range. Plain ones are exact.
-spec fn Transformation.is_bar_of(self, reading: Reading, bar: Bar, scale: Integer) -> Bool {
+spec fn Transformation.is_bar_of(
+  self,
+  reading: Reading,
+  sign: Int,
+  bar: Bar,
+  scale: Integer,
+) -> Bool {
   opaque
   (low, high) = (reading.lowest(), reading.highest())
   match self {
     :plain => is_exact(bar.bottom, low, scale) and is_exact(bar.top, high, scale)
-    :ln => @is_end(bar.bottom, reading, low, scale, -1)
-      and @is_end(bar.top, reading, high, scale, 1)
+    :ln => @is_end(bar.bottom, sign, low, scale, -1) and @is_end(bar.top, sign, high, scale, 1)
     :reciprocal =>
-      @is_end(bar.bottom, reading, high, scale, -1) and @is_end(bar.top, reading, low, scale, 1)
+      @is_end(bar.bottom, sign, high, scale, -1) and @is_end(bar.top, sign, low, scale, 1)
   }
 }
 
@@ -249,13 +279,13 @@ spec fn is_exact(end: Integer?, value: Ratio, scale: Integer) -> Bool {
 spec fn Transformation.is_end(
   self,
   end: Integer?,
-  reading: Reading,
+  sign: Int,
   value: Ratio,
   scale: Integer,
   outward: Int,
 ) -> Bool {
-  y = end else return not reading.has_sign_of(value)
-  reading.has_sign_of(value) and @gives(value, scale, y.value() - outward)
+  y = end else return not @keeps(value, sign)
+  @keeps(value, sign) and @gives(value, scale, y.value() - outward)
 }
 
 // `y` is the transformed value times `scale`, rounded. This takes `scaled_ln` as it is, and only
@@ -292,10 +322,10 @@ pub proof fn bars_cover_allowed_values(plot: Plot, readings: [Reading], index: S
   }
 
   if plot.transformation is :plain {
-    plain_bar_covers(readings[index], plot.bars[index], plot.y_scale, value)
+    plain_bar_covers(readings[index], sign, plot.bars[index], plot.y_scale, value)
   }
 
-  if plot.transformation is :reciprocal and readings[index].has_sign_of(value) {
-    reciprocal_bar_covers(readings[index], plot.bars[index], plot.y_scale, value)
+  if plot.transformation is :reciprocal and value.numerator.sign() == sign {
+    reciprocal_bar_covers(readings[index], sign, plot.bars[index], plot.y_scale, value)
   }
 }

@@ -33,14 +33,25 @@ test "a reading with no logarithm or reciprocal is named" {
   expect Plot(:reciprocal, rows) fails Undefined { index: 2 }
 }
 
+test "a reading at or below zero keeps its bar, if the others are above zero at two x values" {
+  zero = each("0,0,2", "0,-1,3")
+  expect ends(:ln, "{zero}\n5,1,1") == (none, 0.6931471805599453)
+  expect ends(:reciprocal, "{zero}\n5,1,1") == (0.5, none)
+  expect ends(:ln, "{zero}\n9.0,2,1") fails Undefined { index: 0 }
+  expect ends(:ln, "{zero}\n5,1,1\n7,-1,1") fails Undefined { index: 0 }
+}
+
 test "a bar covers every value that the reading allows" (
   transformation: Transformation,
   value: SignedHundredths,
   uncertainty: Hundredths,
   share: Share,
+  has_two_others: Bool,
 ) {
-  rows = readings.parse("0,{value}e-2,{uncertainty}e-2\n0.5,1,1").readings
-  if transformation is :ln and value <= 0 or transformation is :reciprocal and value == 0 {
+  others = if has_two_others { "0.5,1,1\n1,1,1" } else { "0.5,1,1" }
+  rows = readings.parse("0,{value}e-2,{uncertainty}e-2\n{others}").readings
+  sign = if has_two_others and value + uncertainty > 0 { 1 } else { value.sign() }
+  if transformation is :ln and sign <= 0 or transformation is :reciprocal and sign == 0 {
     expect Plot(transformation, rows) fails Undefined { index: 0 }
     return
   }
@@ -49,7 +60,7 @@ test "a bar covers every value that the reading allows" (
   (bar, scale) = (plot.bars[0], plot.y_scale)
   for tenths in [-10, share, 10] {
     allowed = Fraction.of(value * 10 + uncertainty * tenths, 1000)
-    if transformation is not :plain and allowed.sign() != value.sign() { continue }
+    if transformation is not :plain and allowed.sign() != sign { continue }
     if transformation is :ln {
       if bar.bottom is some(y) { expect is_below_ln(y, scale, allowed) }
       if bar.top is some(y) { expect is_above_ln(y, scale, allowed) }
@@ -89,6 +100,6 @@ test "every bar is at least 10^20 units long" (
 
 test "a slope converts back from the grid" {
   plot = Plot(:plain, readings.parse("0.25,1,0.1\n0.75,2.5,0.1").readings)
-  line = lines.Line.joining(plot.samples[0].point, plot.samples[1].point)
+  line = lines.Line.joining(plot.dots()[0].point, plot.dots()[1].point)
   expect plot.true_slope(line.slope()).sub(exact("3")).sign() == 0
 }

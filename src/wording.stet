@@ -71,6 +71,10 @@ pub fn remarks(analysis: Analysis) -> List<Text> {
     }
   }
 
+  if graph.plot.samples.any(sample => sample is none) {
+    sentences.push("Readings at or below zero have a bar but no dot.")
+  }
+
   sentences
 }
 

@@ -23,3 +23,14 @@ proof fn quotient_is_below(a: Int, b: Int, exponent: Int) {
     power_of_sum(10, decimal(a).size, -exponent)
   }
 }
+
+// Two fractions that equal a third are equal.
+pub proof fn equality_carries_over(a: Ratio, b: Ratio, third: Ratio) {
+  require third.denominator > 0
+  claim if a.minus(third).numerator == 0 and b.minus(third).numerator == 0 {
+    a.minus(b).numerator == 0
+  }
+
+  prove a.minus(b).numerator * third.denominator
+    == a.minus(third).numerator * b.denominator - b.minus(third).numerator * a.denominator
+}

@@ -66,9 +66,9 @@ proof fn bounds_carry_over(low: Ratio, high: Ratio, scale: Int, y: Int) {
   mul_monotonic(low.numerator * high.denominator, high.numerator * low.denominator, scale)
 }
 
-proof fn plain_bar_covers(reading: Reading, bar: Bar, scale: Integer, value: Ratio) {
+proof fn plain_bar_covers(reading: Reading, sign: Int, bar: Bar, scale: Integer, value: Ratio) {
   require scale.value() > 0,
-    Transformation.plain.is_bar_of(reading, bar, scale),
+    Transformation.plain.is_bar_of(reading, sign, bar, scale),
     reading.allows(value)
   claim covers(bar, value.times(scale.value()))
 
@@ -82,9 +82,15 @@ proof fn plain_bar_covers(reading: Reading, bar: Bar, scale: Integer, value: Rat
 }
 
 // On either side of zero, taking reciprocals reverses the order.
-proof fn reciprocal_bar_covers(reading: Reading, bar: Bar, scale: Integer, value: Ratio) {
-  require scale.value() > 0, Transformation.reciprocal.is_bar_of(reading, bar, scale)
-  require reading.allows(value), reading.has_sign_of(value)
+proof fn reciprocal_bar_covers(
+  reading: Reading,
+  sign: Int,
+  bar: Bar,
+  scale: Integer,
+  value: Ratio,
+) {
+  require scale.value() > 0, Transformation.reciprocal.is_bar_of(reading, sign, bar, scale)
+  require reading.allows(value), sign != 0, value.numerator.sign() == sign
   claim covers(bar, value.inverse().times(scale.value()))
 
   if bar.bottom is some(y) {
