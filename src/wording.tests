@@ -150,3 +150,28 @@ test "a reading whose bar doesn't rise above zero keeps its own sign" {
 
       """
 }
+
+test "no reading is to be checked when the logarithms and reciprocals fit" {
+  text = "t (s),c (M),uncertainty\n0,1.00,0.02\n10,0.03,0.03\n20,0.01,0.03"
+  expect report(analyzed(text)) == """
+    Several transformations fit: logarithms and reciprocals.
+    These error bars can't tell them apart.
+    The logarithms and reciprocals can't be charted, as too many bars reach zero.
+    The chart shows the plain values.
+    No line touches the bars of readings 1, 2 and 3 (t = 0, 10 and 20 s).
+
+      plain values  readings 1, 2 and 3 conflict
+      logarithms    skipped, as too many bars reach zero
+      reciprocals   skipped, as too many bars reach zero
+
+    """
+  expect not report(analyzed("{text}\n30,0.01,0.03")).contains("Check reading")
+}
+
+test "asking for the wrong transformation names the conflict, but no reading to check" {
+  expect remarks(analyzed(helpers.first_order, :plain)) == [
+    "The chart shows the plain values, as you asked.",
+    "No line touches the bars of readings 2, 3 and 4 (t = 10, 20 and 30 s).",
+  ]
+  expect not report(analyzed("0,0.8,0.01\n10,0.4,0.01\n20,0.2,0.01", :plain)).contains("Check")
+}
