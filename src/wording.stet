@@ -34,6 +34,11 @@ pub fn headline(analysis: Analysis) -> Text {
 
 // Returns the sentences that go under the headline.
 pub fn remarks(analysis: Analysis) -> List<Text> {
+  // No reading is put in doubt when some transformation fits them all.
+  claim if analysis.fits(:plain) or analysis.fits(:ln) or analysis.fits(:reciprocal) {
+    every sentence in result { not sentence.starts_with("Check") }
+  }
+
   graph = analysis.charted
   title = graph.plot.transformation.title
   fit_count = analysis.fitting().size

@@ -125,8 +125,12 @@ def listed(items):
     return f"{', '.join(first)} and {last}" if first else last
 
 
+def fitting(trials):
+    return [trial.title for trial in trials if trial.outcome in ["fit", "unlimited"]]
+
+
 def headline(trials, charted):
-    titles = [trial.title for trial in trials if trial.outcome in ["fit", "unlimited"]]
+    titles = fitting(trials)
     if not titles:
         return "No straight line passes through every error bar"
     if len(titles) > 1:
@@ -140,7 +144,7 @@ def numbers(text):
     return [int(number) for number in re.findall(r"\d+", text)]
 
 
-def check_conflicts(trial, report):
+def check_conflicts(trial, trials, report):
     groups = list(map(numbers, re.findall(r"No line touches the bars of readings ([^(]*)", report)))
     named = sum(groups, [])
     assert 1 <= len(groups) <= 3 and len(named) == len(set(named))
@@ -151,9 +155,11 @@ def check_conflicts(trial, report):
     assert ("Other readings conflict too." in report) == has_more
     assert len(groups) == 3 or not has_more
     advice = re.findall(r"Check readings? ([^:]*): without .*, a line fits the rest", report)
-    assert advice == ([listed(trial.culprits)] if trial.culprits else [])
+    culprits = [] if fitting(trials) else trial.culprits
+    assert advice == ([listed(culprits)] if culprits else [])
     assert "slope" not in report
-    return f"{min(len(trial.culprits), 2)} to check", "more" if has_more else "conflict"
+    kind = f"{min(len(culprits), 2)} to check" if culprits == trial.culprits else "another fits"
+    return kind, "more" if has_more else "conflict"
 
 
 def check_slope(trial, report):
@@ -198,7 +204,10 @@ def check(trials, requested, run):
     assert (no_dots in report) == (f">{no_dots}</text>" in run.stdout) == charted.lacks_dots
     assert report.partition("\n\n")[0].endswith(no_dots) == charted.lacks_dots
 
-    kinds = check_slope(charted, report) if charted.limits else check_conflicts(charted, report)
+    if charted.limits:
+        kinds = check_slope(charted, report)
+    else:
+        kinds = check_conflicts(charted, trials, report)
     if charted.lacks_dots:
         kinds = [*kinds, f"{charted.name} without dots for a {charted.outcome}"]
     return [*kinds, "requested" if requested else f"{charted.name} for a {charted.outcome}"]
@@ -270,7 +279,7 @@ tables += [run_to_zero() for _ in range(100)]
 # The tables have to reach every kind of case, or the checks of some would never run.
 kinds = {kind for rows in tables for kind in check_table(rows)}
 assert kinds == {
-    *["fit", "conflict", "unlimited", "undefined", "more", "requested"],
+    *["fit", "conflict", "unlimited", "undefined", "more", "requested", "another fits"],
     *[f"{count} to check" for count in range(3)],
     *[f"{name} for a {outcome}" for name in TITLES for outcome in ["fit", "conflict"]],
     *[f"{name} without dots for a fit" for name in ["ln", "reciprocal"]],
