@@ -20,6 +20,7 @@
 4. A transformed bar covers every value that my uncertainty allows on the true values' side of zero.
 5. When several transformations fit, the chart says so.
 6. The printed slope is rounded to the same decimal place as its uncertainty.
+7. I'm never told to check a reading when some transformation fits them all.
 
 ## Other rules
 - Touching counts, so a line may graze the very end of a bar. Plain values are exact. The other bars
@@ -47,7 +48,8 @@
   and the chart says that a flat line fits.
 - If no line fits, the chart has the least-squares line, but no slope, limits or triangle.
 - Readings are numbered from 1 in the table's order. Up to three separate groups of two or three
-  conflicting readings are named, and the chart says if there are more.
+  conflicting readings are named, and the chart says if there are more. They're named even when
+  another transformation fits.
 - An uncertainty has to be above zero. `4%` means 4% of the reading, and so does `4` under a heading
   that says % or percent, unless the readings' heading does too. A percentage with its own number, as
   in `95% CI`, doesn't count. Any other unit must match the readings'.

@@ -65,6 +65,8 @@ A reaction may be followed to its end. Among the logarithms and reciprocals, a r
 - **The headline** says that no line fits just when none does, and that several transformations fit
   just when two or more do, and names those. A transformation that's skipped for a reading with
   no value doesn't count. The headline is handed to the SVG as its title and first text.
+- **The advice** to check a reading is never among the sentences under the headline when some
+  transformation fits.
 - **The slope** is the best fit's, and its uncertainty is half the gap between the limiting slopes,
   or zero if that gap is small enough to have come from rounding the bars. In `slope = … ± …`, both
   are correctly rounded to the same decimal place. An uncertainty that isn't zero keeps one or two
@@ -77,7 +79,7 @@ A reaction may be followed to its end. Among the logarithms and reciprocals, a r
   covers its reading, is only tested, against separate bounds on eˣ.
 - The proofs cover runs that finish. Each candidate line or group is checked on every run, by checks
   that are proved right. That the searches always finish with an answer is only tested.
-- Apart from the headline and the slope's line, they cover what's found, and not how it's worded.
+- Apart from the headline, the advice and the slope's line, they cover what's found, and not how it's worded.
   When just one transformation fits, that the headline names the right one is only tested.
 
 **Only tested:** reading the table, χ² and that the best fit has the least, how fine the grid is,

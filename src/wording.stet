@@ -61,7 +61,12 @@ pub fn remarks(analysis: Analysis) -> List<Text> {
   }
 
   match graph.verdict {
-    :conflicts(conflicts) => sentences.append(conflict_sentences(analysis.table, conflicts))
+    :conflicts(conflicts) => {
+      sentences.append(conflict_sentences(analysis.table, conflicts))
+      if fit_count == 0 and advice(conflicts.culprits) is some(sentence) {
+        sentences.push(sentence)
+      }
+    }
     :fits(limits) => {
       slope = Slope.of(graph, limits)
       if slope.may_be_flat() {
@@ -90,15 +95,15 @@ fn conflict_sentences(table: Table, conflicts: Conflicts) -> List<Text> {
   })
 
   if conflicts.has_more { sentences.push("Other readings conflict too.") }
-  match conflicts.culprits {
-    [] => {}
-    [only] => sentences.push("Check reading {only + 1}: without it, a line fits the rest.")
-    several => sentences.push(
-      "Check readings {numbers(several)}: without any one of them, a line fits the rest."
-    )
-  }
-
   sentences
+}
+
+fn advice(culprits: [Size]) -> Text? {
+  match culprits {
+    [] => none
+    [only] => "Check reading {only + 1}: without it, a line fits the rest."
+    several => "Check readings {numbers(several)}: without any one of them, a line fits the rest."
+  }
 }
 
 // Says in a few words how a transformation did.
