@@ -260,3 +260,13 @@ table Cell | text: Str {
   bare     | ",5"
   spaced   | " 12,25"
 }
+
+test "a relative error in % is a share of its reading, even if that's in % too" {
+  expect numbers("t (s),yield (%),Relative error (%)\n0,80,2\n10,40,2\n20,20,2")
+    == [(0.0, 80.0, 1.6), (10.0, 40.0, 0.8), (20.0, 20.0, 0.4)]
+}
+
+test "a relative error with no % is refused" {
+  expect complaint("t (s),c (M),relative error\n0,8.0,2%\n10,4.0,0.02\n20,2.0,0.02")
+    == "line 3: a relative error needs a %, in its cell or its heading"
+}

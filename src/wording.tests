@@ -175,3 +175,19 @@ test "asking for the wrong transformation names the conflict, but no reading to 
   ]
   expect not report(analyzed("0,0.8,0.01\n10,0.4,0.01\n20,0.2,0.01", :plain)).contains("Check")
 }
+
+test "a yield with a relative error gets the slope that its shorter bars allow" {
+  expect report(analyzed("t (s),yield (%),Relative error (%)\n0,80,2\n10,40,2\n20,20,2")) == """
+    The logarithms give a straight line.
+
+      plain values  readings 1, 2 and 3 conflict
+      logarithms    a line touches every bar
+      reciprocals   readings 1, 2 and 3 conflict
+
+    ln(yield / (%)) against t (s)
+      slope = −0.069 ± 0.002 per s
+      steepest line    −0.0713
+      shallowest line  −0.0673
+
+    """
+}
