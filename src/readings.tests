@@ -183,7 +183,7 @@ fn numbers_unless_refused(text: Str) -> List<(F64?, F64?, F64?)>? {
 
 test "a # before the headings never changes what the numbers mean" {
   value = each(ValueHeading.all).text
-  bar = each(each(BarHeading.all).text, "u (M)", "u (mM)")
+  bar = each(each(BarHeading.all).text, each(RelativeHeading.all).text, "u (M)", "u (mM)")
   table =
     "t,{value},{bar}{each("", ",,", "\n# run 2")}\n0,40,5\n1,40,5%".replace(",", each(",", ";"))
   (plain, commented) = (numbers_unless_refused(table), numbers_unless_refused("# {table}"))
@@ -269,4 +269,34 @@ test "a relative error in % is a share of its reading, even if that's in % too" 
 test "a relative error with no % is refused" {
   expect complaint("t (s),c (M),relative error\n0,8.0,2%\n10,4.0,0.02\n20,2.0,0.02")
     == "line 3: a relative error needs a %, in its cell or its heading"
+}
+
+table RelativeHeading | text: Str                          | is_percent: Bool {
+  error               | "relative error"                   | false
+  uncertainty         | "Relative Uncertainty"             | false
+  plural              | "relative uncertainties"           | false
+  interval            | "relative error at 95% confidence" | false
+  molar               | "relative error (M)"               | false
+  bracketed           | "relative error (%)"               | true
+  sign_first          | "% relative uncertainty in c"      | true
+  capitals            | "RELATIVE ERROR / %"               | true
+  word                | "relative uncertainty (percent)"   | true
+}
+
+test "a relative error is a share of its reading or is refused, and is never an amount" {
+  (value, bar) = (each(ValueHeading.all), each(RelativeHeading.all))
+  cell = each("5", "±5", "5%")
+  text = "t,{value.text},{bar.text}\n0,40,5%\n1,-40,{cell}"
+  if not bar.is_percent and cell != "5%" {
+    expect complaint(text) == "line 3: a relative error needs a %, in its cell or its heading"
+  } else if value is :yield and bar is :molar {
+    expect parse(text) fails :on_line(1, :different_units("%", "M"))
+  } else {
+    expect numbers(text) == [(0.0, 40.0, 2.0), (1.0, -40.0, 2.0)]
+  }
+}
+
+test "an error is still an amount when it's the readings that are relative" {
+  headings = each("relative error,u", "relative rate,error in relative rate")
+  expect numbers("t,{headings}\n0,40,5\n1,40,5")[0].2 == 5.0
 }
