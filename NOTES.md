@@ -6,9 +6,9 @@
 - **What is the best fit?** Least squares, weighted by the error bars, among the lines that touch
   every bar. So it can differ from a spreadsheet's trend line, which may miss a bar.
 - **Which line is the steepest when the values fall?** The one that falls fastest.
-- **What is an uncertainty of 2 when the readings are in %?** Two percentage points, even under
-  `relative error (%)`, while `2%` in the cell is 2% of the reading. Either could be meant the other
-  way, so the alternative is to refuse such a table.
+- **Which other headings mean a relative error?** Besides the two that the owner named, only the
+  plural, `relative uncertainties`. So under `rel. error` or `fractional uncertainty`, 0.02 is still an
+  amount in the readings' unit. The alternative is to add such spellings to the list.
 - **Must every dot be in the frame?** Yes. So 0.001 ± 0.03, whose reciprocal is 1,000, can squash the
   other readings flat. The alternative is to draw only the near end of its bar.
 - **Do the times have error bars?** No. The spec gives one uncertainty for each reading.
@@ -53,6 +53,9 @@
 - An uncertainty has to be above zero. `4%` means 4% of the reading, and so does `4` under a heading
   that says % or percent, unless the readings' heading does too. A percentage with its own number, as
   in `95% CI`, doesn't count. Any other unit must match the readings'.
+- Under a heading with "relative error" or "relative uncertainty", in either case of letters, a bare
+  number is a percentage of the reading if that heading says % or percent, whatever the readings'
+  heading says. Otherwise it's refused.
 - A heading's unit is its last bracket, if a space comes before that, or else what follows ` / `. So
   `c(HCl)` and `1 / T` are just names. So are `c(M)`, `c [M]`, `c in M`, `c, M` and `c/M`, but the
   table is refused if the uncertainties' heading has that unit with another prefix, such as mM.

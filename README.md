@@ -41,6 +41,7 @@ In examples/too-short.csv several transformations fit, and in examples/outlier.c
 
 Each row has an x value, a reading and its uncertainty, separated by commas, tabs or semicolons.
 Rows may be in any order, and may repeat an x. Write a unit as `time (s)` or `time / s`.
+A relative error needs a %, in its cell or in a heading such as `relative error (%)`.
 
 A reaction may be followed to its end. Among the logarithms and reciprocals, a reading such as
 0.00 ± 0.01 or −0.002 ± 0.01 has a bar but no dot. NOTES.md says just when.

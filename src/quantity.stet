@@ -5,11 +5,21 @@ const digits = ascii_set("0123456789")
 // Micro has three spellings: the micro sign, the Greek letter and u.
 const prefixes = "kdcmµμunp"
 
+const relative_names: List<Text> = [
+  "relative error",
+  "relative uncertainty",
+  "relative uncertainties",
+]
+
 // A column's heading, such as "time (s)".
 pub data Quantity { name: Text, unit: Text? = none }
 
 // What the uncertainties are measured in, compared with the readings.
-pub type BarUnit = same | percent | different(readings: Text, uncertainties: Text)
+pub type BarUnit =
+  | same
+  | percent
+  | unclear  // A relative error with no %, so 0.02 could be 2% or 0.02%.
+  | different(readings: Text, uncertainties: Text)
 
 // Splits a heading of the form "time (s)" or "time / s".
 pub fn Quantity.parse(heading: Str, fallback: Str) -> Quantity {
@@ -56,9 +66,15 @@ fn cut_last_bracket(text: Str) -> (Str, Str)? {
   none
 }
 
-// Goes by the headings of the readings and of their uncertainties.
-pub fn BarUnit.of(readings: Str, uncertainties: Str) -> BarUnit {
-  if is_in_percent(uncertainties) and not is_in_percent(readings) { return :percent }
+// Goes by the headings of the readings and of their uncertainties. A bare number is an uncertainty
+// that has no % in its own cell.
+pub fn BarUnit.of(readings: Str, uncertainties: Str, has_bare_numbers: Bool) -> BarUnit {
+  is_relative = relative_names.any(name => uncertainties.lower_ascii().contains(name))
+  if is_in_percent(uncertainties) and (is_relative or not is_in_percent(readings)) {
+    return :percent
+  }
+
+  if is_relative and has_bare_numbers { return :unclear }
 
   (unit, other) = different_units(readings, uncertainties) else return :same
   :different(unit, other)

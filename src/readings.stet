@@ -19,6 +19,7 @@ pub type Problem =
   | cell_count(Size)
   | not_a_number(Text)
   | no_uncertainty
+  | no_percent_sign
   | different_units(Text, Text)
   | hidden_headings
   | two_decimal_marks
@@ -92,6 +93,7 @@ fn Problem.message(self) -> Text {
     :cell_count(count) => "expected 3 columns (x, reading, uncertainty), but found {count}"
     :not_a_number(cell) => "expected a number such as 0.25 or 2.5e-3, but found \"{cell}\""
     :no_uncertainty => "the uncertainty has to be above zero"
+    :no_percent_sign => "a relative error needs a %, in its cell or its heading"
     :different_units(y, bar) => "the readings are in {y}, but their uncertainties are in {bar}"
     :two_decimal_marks =>
       "numbers have both commas and points; use one for decimals, and no thousands marks"
@@ -114,19 +116,18 @@ pub fn parse(input: [u8]) -> Table {
     Row { line, cells } = rows.remove(0)
     header_line = line
     headings = cells
-  } else if rows.any(row => not row.cells[2].ends_with("%")) {
+  } else if has_bare_numbers(rows) {
     refuse_hidden_headings(lines[..rows[0].line - 1], separator)
   }
 
-  is_percent = match BarUnit.of(headings[1], headings[2]) {
-    :same => false
-    :percent => true
-    :different(unit, other) => fail TableError.on_line(header_line, :different_units(unit, other))
+  bar_unit = BarUnit.of(headings[1], headings[2], has_bare_numbers(rows))
+  if bar_unit is :different(unit, other) {
+    fail TableError.on_line(header_line, :different_units(unit, other))
   }
 
   var readings = List<Reading>()
   for row in rows {
-    readings.push(parse_reading(row.cells, separator, is_percent) catch problem {
+    readings.push(parse_reading(row.cells, separator, bar_unit) catch problem {
       fail TableError.on_line(row.line, problem)
     })
   }
@@ -159,7 +160,7 @@ fn guess_separator(text: Str) -> csv.Separator {
 fn refuse_hidden_headings(preamble: [Text], separator: csv.Separator) {
   for index, line in preamble {
     if line.trim_end_chars(separators).split(separator).list() is [_, value, bar]
-        and BarUnit.of(value.trim(), bar.trim()) is not :same {
+        and BarUnit.of(value.trim(), bar.trim(), has_bare_numbers: true) is not :same {
       fail TableError.on_line(index + 1, :hidden_headings)
     }
   }
@@ -209,17 +210,21 @@ fn split_rows(text: Str, separator: csv.Separator) -> List<Row> {
   }
 }
 
+fn has_bare_numbers(rows: [Row]) -> Bool { rows.any(row => not row.cells[2].ends_with("%")) }
+
 fn first_line_with(rows: [Row], mark: u8) -> Size? {
   rows.first_where(row => row.cells.any(cell => cell.has(mark)))?.line
 }
 
-fn parse_reading(cells: [Text], separator: csv.Separator, is_percent: Bool) -> Reading {
+fn parse_reading(cells: [Text], separator: csv.Separator, bar_unit: BarUnit) -> Reading {
   x = number(cells[0], separator) else fail Problem.not_a_number(cells[0])
   value = number(cells[1], separator) else fail Problem.not_a_number(cells[1])
   amount = number(cells[2].trim_prefix("±").trim_suffix("%").trim(), separator)
     else fail Problem.not_a_number(cells[2])
-  uncertainty = if is_percent or cells[2].ends_with("%") {
+  uncertainty = if bar_unit is :percent or cells[2].ends_with("%") {
     value.abs().mul(amount).mul(Fraction.of(1, 100))
+  } else if bar_unit is :unclear {
+    fail Problem.no_percent_sign
   } else {
     amount
   }
