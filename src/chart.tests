@@ -8,6 +8,7 @@ type Noise = Int where -12 <= it <= 12
 type Uncertainty = Int where 5 <= it <= 70
 type ShortUncertainty = Int where 1 <= it <= 6
 type Exponent = Int where -9 <= it <= 9
+type Zeros = Int where 0 <= it <= 30
 type Width = Int where 1 <= it <= 999
 
 data Segment { x1: F64, y1: F64, x2: F64, y2: F64 }
@@ -209,10 +210,15 @@ fn drawn_reading(panel: Str, number: Size) -> Text {
   panel.split_text("<g class=\"reading\">")[number].cut_text("</g>").0
 }
 
+// Returns a reading's bar, and then the lines of its caps and arrows.
+fn strokes(reading: Str) -> List<Segment> {
+  reading.split_text("<line")[1..].map(part => segment(part))
+}
+
 // Checks that a bar has a cap at one end, and at the other an arrow that points the right way.
 fn expect_open_bar(reading: Str, runs_upward: Bool) {
-  strokes = reading.split_text("<line")[1..].map(part => segment(part))
-  (bar, marks) = (strokes[0], strokes[1..])
+  drawn = strokes(reading)
+  (bar, marks) = (drawn[0], drawn[1..])
   (closed, open) = if runs_upward { (bar.y1, bar.y2) } else { (bar.y2, bar.y1) }
   expect marks.size == 3 and bar.y1 - bar.y2 > 8.0
   expect marks.count(cap => cap.y1 == closed and cap.y2 == closed) == 1
@@ -259,6 +265,38 @@ test "a near dot on an open bar is shown" {
   ) {
     expect_open_bar(drawn_reading(panel, 5), transformation is :reciprocal)
     expect drawn_reading(panel, 5).contains("<circle")
+  }
+}
+
+// What's near may double the range that has to be shown, and the axis then adds its margins.
+test "the lines and the bars' ends fill two fifths of every panel, however near zero a reading is" (
+  rows: List<(Time, Noise, ShortUncertainty)>,
+  faint: (Width, Zeros, Uncertainty),
+  is_reciprocal: Bool,
+  is_negative: Bool,
+) {
+  (time, zeros, reach) = faint
+  sign = if is_reciprocal and is_negative { "-" } else { "" }
+  var text = "{time},{sign}5e-{zeros},{reach}\n0,{sign}100,3\n9,{sign}55,3"
+  for (x, noise, uncertainty) in rows {
+    text.add("\n{x},{sign}{100 - 5 * x + noise},{uncertainty}")
+  }
+
+  transformation: Transformation = if is_reciprocal { :reciprocal } else { :ln }
+  for index, panel in panels(draw(analyzed(text, transformation)), transformation) {
+    contents = panel.cut_text("<g class=\"reading\">").0
+    var heights = ["steepest", "shallowest", "best"]
+      .flat_map(class => segments(contents, class))
+      .flat_map(line => [line.y1, line.y2])
+    for number in 1..=rows.size + 3 {
+      caps = strokes(drawn_reading(panel, number)).filter(stroke => stroke.y1 == stroke.y2)
+      heights.append(caps.map(cap => cap.y1))
+    }
+
+    heights.sort()
+    expect heights[heights.size - 1] - heights[0]
+      > 0.4 * [graph_height, strip_height, preview_height][index]
+    expect_open_bar(drawn_reading(panel, 1), runs_upward: is_reciprocal and not is_negative)
   }
 }
 
