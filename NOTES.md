@@ -9,8 +9,6 @@
 - **Which other headings mean a relative error?** Besides the two that the owner named, only the
   plural, `relative uncertainties`. So under `rel. error` or `fractional uncertainty`, 0.02 is still an
   amount in the readings' unit. The alternative is to add such spellings to the list.
-- **Must every dot be in the frame?** Yes. So 0.001 ± 0.03, whose reciprocal is 1,000, can squash the
-  other readings flat. The alternative is to draw only the near end of its bar.
 - **Do the times have error bars?** No. The spec gives one uncertainty for each reading.
 
 ## Rules that must always hold
@@ -29,7 +27,7 @@
 - The true values are taken to be above zero when every reading plus its uncertainty is above zero,
   and the readings above zero have two different x values. Otherwise each has its reading's sign.
 - An end that reaches zero is open after a logarithm or a reciprocal. An open or very long end is
-  drawn as an arrow.
+  drawn as an arrow. Each panel shows the dot on an open bar only if it's near the rest.
 - If the true values are above zero, a reading at or below zero has a bar but no dot, except among
   the plain values. The bar runs downward from ln(reading + uncertainty), or upward from
   1 / (reading + uncertainty), and every panel shows that end. It counts like any other bar, but adds

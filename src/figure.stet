@@ -72,8 +72,8 @@ pub fn Figure.leftovers(self) -> Figure {
 // Returns the heights that a panel has to show.
 //
 // A bar that nearly reaches zero has one enormous arm after a transformation, which would squash
-// everything else. So the range covers the lines and the shorter arms, and then only those longer
-// arms that end nearby.
+// everything else, and so would the dot on an open bar. So the range covers the lines, the shorter
+// arms and the closed ends of open bars, and then only those other ends and dots that are nearby.
 pub fn Figure.y_range(self) -> (Fraction, Fraction) {
   var heights = @strokes.flat_map(stroke => [stroke.from, stroke.to])
   for mark in @marks { heights.append(mark.needed_heights()) }
@@ -81,18 +81,20 @@ pub fn Figure.y_range(self) -> (Fraction, Fraction) {
   (low, high) = extremes(heights)
   reach = high.sub(low).half()
   (floor, ceiling) = (low.sub(reach), high.add(reach))
-  nearby =
-    @marks.flat_map(mark => mark.ends()).filter(end => floor.is_less(end) and end.is_less(ceiling))
+  nearby = @marks
+    .flat_map(mark => [mark.bottom, mark.y, mark.top].filter_map(y => y))
+    .filter(y => floor.is_less(y) and y.is_less(ceiling))
   extremes(nearby + [low, high])
 }
 
 fn Mark.needed_heights(self) -> List<Fraction> {
-  y = @y else return @ends()
-  (arm, _) = extremes(@ends().map(end => end.sub(y).abs()))
-  [y.sub(arm), y.add(arm)]
+  if @bottom is some(bottom) and @y is some(y) and @top is some(top) {
+    arm = y.sub(bottom).min(top.sub(y))
+    [y.sub(arm), y.add(arm)]
+  } else {
+    [@bottom, @top].filter_map(end => end)
+  }
 }
-
-fn Mark.ends(self) -> List<Fraction> { [@bottom, @top].filter_map(end => end) }
 
 fn extremes(values: [Fraction]) -> (Fraction, Fraction) {
   var low = values[0], high = values[0]

@@ -76,7 +76,7 @@ fn Panel.reading(self, mark: Mark, radius: F64) -> Html {
   ink: Ink = if mark.conflict_number is none { :dark } else { :red }
   pen = Pen { ink, width: 1.2 }
   (x, cap) = (@x.pixel(mark.x), radius * 2.0)
-  (bottom, top) = (@end_pixel(mark.bottom), @end_pixel(mark.top))
+  (bottom, top) = (@pixel_in_frame(mark.bottom), @pixel_in_frame(mark.top))
 
   var parts: List<Html> = [svg.line(x, bottom else @frame.bottom, x, top else @frame.top, pen)]
   for (end, edge, inward) in [(bottom, @frame.bottom, -cap), (top, @frame.top, cap)] {
@@ -90,12 +90,12 @@ fn Panel.reading(self, mark: Mark, radius: F64) -> Html {
     }
   }
 
-  if mark.y is some(y) { parts.push(svg.dot(x, @y.pixel(y), radius, ink)) }
+  if @pixel_in_frame(mark.y) is some(y) { parts.push(svg.dot(x, y, radius, ink)) }
   svg.group("reading", parts)
 }
 
-fn Panel.end_pixel(self, end: Fraction?) -> F64? {
-  value = try end
+fn Panel.pixel_in_frame(self, height: Fraction?) -> F64? {
+  value = try height
   if @y.covers(value) { @y.pixel(value) } else { none }
 }
 
@@ -104,7 +104,7 @@ pub fn Panel.conflict_numbers(self) -> Html {
   font = Font { ink: :red, anchor: :middle, is_bold: true }
   svg.group("conflicts", @figure.marks.filter_map(mark => {
     number = "{try mark.conflict_number}"
-    (x, top) = (@x.pixel(mark.x), @end_pixel(mark.top) else @frame.top)
+    (x, top) = (@x.pixel(mark.x), @pixel_in_frame(mark.top) else @frame.top)
     if top - @frame.top > 18.0 {
       svg.text(x, top - 6.0, number, font, label_room)
     } else {
