@@ -300,3 +300,8 @@ test "an error is still an amount when it's the readings that are relative" {
   headings = each("relative error,u", "relative rate,error in relative rate")
   expect numbers("t,{headings}\n0,40,5\n1,40,5")[0].2 == 5.0
 }
+
+test "a refusal of error (SD) says why SD was taken for a unit" {
+  expect complaint("t (s),c (M),error (SD)\n0,2,0.1\n1,4,0.2")
+    == "line 1: the readings are in M, but their uncertainties are in SD; a heading's last bracket is its unit"
+}
