@@ -305,3 +305,12 @@ test "a refusal of error (SD) says why SD was taken for a unit" {
   expect complaint("t (s),c (M),error (SD)\n0,2,0.1\n1,4,0.2")
     == "line 1: the readings are in M, but their uncertainties are in SD; a heading's last bracket is its unit"
 }
+
+test "a note that's taken for a unit gets a hint, and following the hint works" {
+  (note, other_note) = (each("SD", "95% confidence", "n = 3", "± 2 s"), each("", " (HCl)"))
+  unit = each("M", "mol/L", "J/(g K)")
+  rows = "0,2,0.1\n1,4,0.2"
+  expect complaint("t,c ({unit}),error ({note})\n{rows}")
+    .ends_with("; a heading's last bracket is its unit")
+  expect numbers("t,c{other_note} ({unit}),error ({note}) ({unit})\n{rows}") == numbers(rows)
+}
