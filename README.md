@@ -43,6 +43,9 @@ Each row has an x value, a reading and its uncertainty, separated by commas, tab
 Rows may be in any order, and may repeat an x. Write a unit as `time (s)` or `time / s`.
 A relative error needs a %, in its cell or in a heading such as `relative error (%)`.
 
+A heading's last bracket is its unit, and the uncertainties' unit has to match the readings'. So
+`error (SD)` beside `c (M)` is refused, and `error (SD) (M)` works.
+
 A reaction may be followed to its end. Among the logarithms and reciprocals, a reading such as
 0.00 ± 0.01 or −0.002 ± 0.01 has a bar but no dot. NOTES.md says just when.
 

@@ -1,3 +1,5 @@
+const unit_hint = "a heading's last bracket is its unit"
+
 fn numbers(text: Str) -> List<(F64?, F64?, F64?)> {
   parse(text).readings.map(r => (r.x.to_float(), r.value.to_float(), r.uncertainty.to_float()))
 }
@@ -38,7 +40,7 @@ test "a mistake is reported with its line" {
     == "line 1: the uncertainty has to be above zero"
   expect complaint("0,1,1\n1,\"2").starts_with("line 2: ")
   expect complaint("t,c (M),u (mM)")
-    == "line 1: the readings are in M, but their uncertainties are in mM"
+    == "line 1: the readings are in M, but their uncertainties are in mM; {unit_hint}"
 }
 
 test "a table needs two x values" {
@@ -94,12 +96,12 @@ test "a heading's name or unit can have a slash or brackets in it" {
   expect table.x == Quantity { name: "1 / T", unit: "1/K" }
   expect table.y == Quantity { name: "c", unit: "mol/L" }
   expect complaint(each("t,c (mol / L),u (mmol / L)", "t,Fe (III) (mol/L),u (mmol/L)"))
-    == "line 1: the readings are in mol/L, but their uncertainties are in mmol/L"
+    == "line 1: the readings are in mol/L, but their uncertainties are in mmol/L; {unit_hint}"
 }
 
 test "units that differ are refused without a space before them too" {
   expect complaint("t(s),c(M),u(mM)\n0,0.80,2\n10,0.40,2")
-    == "line 1: the readings are in M, but their uncertainties are in mM"
+    == "line 1: the readings are in M, but their uncertainties are in mM; {unit_hint}"
 }
 
 fn each_heading(name: Str, unit: Str) -> Text {
@@ -122,7 +124,7 @@ test "a unit matches itself and not a multiple of itself, however each is writte
     == if other == unit {
       "none"
     } else {
-      "line 1: the readings are in {unit}, but their uncertainties are in {other}"
+      "line 1: the readings are in {unit}, but their uncertainties are in {other}; {unit_hint}"
     }
 }
 
@@ -310,7 +312,6 @@ test "a note that's taken for a unit gets a hint, and following the hint works" 
   (note, other_note) = (each("SD", "95% confidence", "n = 3", "± 2 s"), each("", " (HCl)"))
   unit = each("M", "mol/L", "J/(g K)")
   rows = "0,2,0.1\n1,4,0.2"
-  expect complaint("t,c ({unit}),error ({note})\n{rows}")
-    .ends_with("; a heading's last bracket is its unit")
+  expect complaint("t,c ({unit}),error ({note})\n{rows}").ends_with("; {unit_hint}")
   expect numbers("t,c{other_note} ({unit}),error ({note}) ({unit})\n{rows}") == numbers(rows)
 }
