@@ -1,15 +1,9 @@
 # Notes
 
 ## Open questions about the spec
-- **What is the slope's uncertainty?** We take half the gap between the two limiting slopes, as
-  most school courses do. The best fit needn't lie midway, so both limits are printed too.
-- **What is the best fit?** Least squares, weighted by the error bars, among the lines that touch
-  every bar. So it can differ from a spreadsheet's trend line, which may miss a bar.
-- **Which line is the steepest when the values fall?** The one that falls fastest.
 - **Which other headings mean a relative error?** Besides the two that the owner named, only the
-  plural, `relative uncertainties`. So under `rel. error` or `fractional uncertainty`, 0.02 is still an
-  amount in the readings' unit. The alternative is to add such spellings to the list.
-- **Do the times have error bars?** No. The spec gives one uncertainty for each reading.
+  plural, `relative uncertainties`. So under `rel. error` or `fractional uncertainty`, 0.02 is still
+  an amount in the readings' unit. The alternative is to add such spellings to the list.
 
 ## Rules that must always hold
 1. Both limiting lines and the best fit touch every error bar, with or without a dot.
@@ -21,6 +15,12 @@
 7. I'm never told to check a reading when some transformation fits them all.
 
 ## Other rules
+- The slope's uncertainty is half the gap between the two limiting slopes. The best fit needn't lie
+  midway, so both limits are printed too.
+- The best fit is by least squares, weighted by the error bars, among the lines that touch every
+  bar. So it can differ from a spreadsheet's trend line, which may miss a bar.
+- When the values fall, the steepest line is the one that falls fastest.
+- The x values have no error bars.
 - Touching counts, so a line may graze the very end of a bar. Plain values are exact. The other bars
   are rounded outward, by less than 10⁻¹⁹ of their length.
 - Logarithms are natural ones. Each end of a bar is transformed by itself, so bars can be lopsided.
@@ -30,10 +30,10 @@
   drawn as an arrow. Each panel shows the dot on an open bar only if it's near the rest.
 - If the true values are above zero, a reading at or below zero has a bar but no dot, except among
   the plain values. The bar runs downward from ln(reading + uncertainty), or upward from
-  1 / (reading + uncertainty), and every panel shows that end. It counts like any other bar, but adds
-  nothing to χ². If the charted graph has one, the last sentence under the headline says so.
-- In any other table, logarithms are skipped if a reading isn't above zero, and reciprocals if one is
-  zero.
+  1 / (reading + uncertainty), and every panel shows that end. It counts like any other bar, but
+  adds nothing to χ². If the charted graph has one, the last sentence under the headline says so.
+- In any other table, logarithms are skipped if a reading isn't above zero, and reciprocals if one
+  is zero.
 - A transformation is skipped if open bars leave the slope unlimited, but then it still counts as
   fitting, since lines touch all of its bars. Asking for a skipped one is an error.
 - The chart prefers a transformation that fits, then one that fits without a single reading, and

@@ -55,7 +55,8 @@ A reaction may be followed to its end. Among the logarithms and reciprocals, a r
 - **The bars.** Each transformation that isn't skipped has one bar for each reading, at exactly its
   x. A plain bar is exactly the reading ± its uncertainty. A reciprocal's bar covers the reciprocal
   of every allowed value on the true values' side of zero, which is the side that NOTES.md gives. An
-  end is open only if it reaches zero, and a reading lacks a dot just when it isn't on that side.
+  end is open only if it reaches zero. Every reading has a plain value, and has a logarithm or a
+  reciprocal for its dot just when it's on that side.
 - **The lines.** When a graph has limiting lines, both of them and the best fit touch
   every bar. No line through every bar has a slope outside the two limiting slopes, and the steepest
   is at least as steep as the shallowest.
@@ -63,14 +64,14 @@ A reaction may be followed to its end. Among the logarithms and reciprocals, a r
   touches all the bars of such a group. Other readings are found to conflict just when they do. The
   readings to check are just those without which a line fits the rest.
 - **Skips.** A transformation is skipped only if lines fit but open bars leave their slope
-  unlimited, or if the true values aren't taken to be above zero and a reading has no value under it.
+  unlimited, or if the true values aren't taken to be above zero and a reading has no value under
+  it.
 - **The choice.** The charted graph is the one that you asked for. Otherwise it's the one that
   NOTES.md prefers, going by the χ² that was worked out for each.
 - **The headline** says that no line fits just when none does, and that several transformations fit
   just when two or more do, and names those. A transformation that's skipped for a reading with
   no value doesn't count. The headline is handed to the SVG as its title and first text.
-- **The advice** to check a reading is never among the sentences under the headline when some
-  transformation fits.
+- **The advice.** When some transformation fits, no sentence under the headline starts with "Check".
 - **The slope** is the best fit's, and its uncertainty is half the gap between the limiting slopes,
   or zero if that gap is small enough to have come from rounding the bars. In `slope = … ± …`, both
   are correctly rounded to the same decimal place. An uncertainty that isn't zero keeps one or two
@@ -83,8 +84,9 @@ A reaction may be followed to its end. Among the logarithms and reciprocals, a r
   covers its reading, is only tested, against separate bounds on eˣ.
 - The proofs cover runs that finish. Each candidate line or group is checked on every run, by checks
   that are proved right. That the searches always finish with an answer is only tested.
-- Apart from the headline, the advice and the slope's line, they cover what's found, and not how it's worded.
-  When just one transformation fits, that the headline names the right one is only tested.
+- Apart from the headline, the advice and the slope's line, they cover what's found, and not how
+  it's worded. When just one transformation fits, that the headline names the right one is only
+  tested. So is that the advice does appear when none fits.
 
 **Only tested:** reading the table, χ² and that the best fit has the least, how fine the grid is,
 the other sentences and the reading numbers in them, the printed limits and powers of ten, saving
@@ -92,7 +94,9 @@ the file, and all of the drawing. That includes that the headline and the slope'
 the chart and the report.
 - Tests read the SVG back, on random tables. They see that the drawn lines touch the drawn bars,
   that the bars are where the axes say, that the red readings are the named ones, and that the
-  triangle's Δy / Δx is the printed slope.
+  triangle's Δy / Δx is the printed slope. In every panel, they see that an open bar has its closed
+  end and an arrow, and that a reading near zero doesn't squash the rest.
+- A decay whose true curve is within every uncertainty is said to fit, on random tables.
 - test/reference.py compares the report with an independent model, on random tables with readings
-  of either sign. It checks the choice of chart, the headline, the conflicts, the advice and the
-  slopes.
+  of either sign, and on reactions that run to zero. It checks the choice of chart, the headline,
+  the conflicts, the advice, the sentence about dots and the slopes.
