@@ -94,7 +94,8 @@ fn Problem.message(self) -> Text {
     :not_a_number(cell) => "expected a number such as 0.25 or 2.5e-3, but found \"{cell}\""
     :no_uncertainty => "the uncertainty has to be above zero"
     :no_percent_sign => "a relative error needs a %, in its cell or its heading"
-    :different_units(y, bar) => "the readings are in {y}, but their uncertainties are in {bar}; a heading's last bracket is its unit"
+    :different_units(y, bar) => "the readings are in {y}, but their uncertainties are in {bar}; "
+      + "a heading's last bracket is its unit"
     :two_decimal_marks =>
       "numbers have both commas and points; use one for decimals, and no thousands marks"
     :hidden_headings =>

@@ -18,7 +18,7 @@ pub table Transformation | title: Str     | slack: Int {
 // A transformed reading, with the uncertainty that the usual propagation rule gives it.
 pub data Sample { point: Point, spread: Fraction }
 
-// The readings after one transformation. Coordinates are the true values times their scale.
+// The readings after one transformation. Coordinates are the values times their scale.
 // Each reading has a bar, but no sample if its error took it to zero or across.
 pub data Plot {
   transformation: Transformation,
@@ -156,7 +156,7 @@ fn Transformation.carry_bar(self, reading: Reading, sign: Int, x: Integer, scale
   Bar { x, bottom: bottom.map(y => y.sub_int(@slack)), top: top.map(y => y.add_int(@slack)) }
 }
 
-// `sign` is the true value's.
+// Returns none if the value has to be on the side of zero that `sign` gives, and isn't.
 fn Transformation.carry(self, value: Fraction, sign: Int, scale: Integer) -> Integer? {
   claim (result is not none) == @keeps(value.ratio(), sign)
   claim if result is some(y) { @gives(value.ratio(), scale, y.value()) }
