@@ -1,9 +1,11 @@
 # Notes
 
 ## Open questions about the spec
-- **Which other headings mean a relative error?** Besides the two that the owner named, only the
-  plural, `relative uncertainties`. So under `rel. error` or `fractional uncertainty`, 0.02 is still
-  an amount in the readings' unit. The alternative is to add such spellings to the list.
+- **May a reading have no uncertainty of its own, with `--final`?** `0,0.0,2%` is still refused, as
+  2% of zero is zero. The alternative is to accept it when the final value's uncertainty isn't zero.
+- **Should a transformation that's skipped for a reading with no value put "If" before the others?**
+  It doesn't, just as the headline doesn't count it. So 1.00 ± 0.02 and then only 0.00 ± 0.02 give
+  "Zero order", though a fast first-order decay would read the same.
 
 ## Rules that must always hold
 1. Both limiting lines and the best fit touch every error bar, with or without a dot.
@@ -13,6 +15,11 @@
 5. When several transformations fit, the chart says so.
 6. The printed slope is rounded to the same decimal place as its uncertainty.
 7. I'm never told to check a reading when some transformation fits them all.
+8. No line through every bar gives a k, starting value or half-life outside its range, before
+   rounding.
+9. An order is stated without "If" only when no other transformation fits.
+10. With `--final`, a bar covers every amount that the two uncertainties allow, on the true values'
+    side of zero.
 
 ## Other rules
 - The slope's uncertainty is half the gap between the two limiting slopes. The best fit needn't lie
@@ -51,9 +58,8 @@
 - An uncertainty has to be above zero. `4%` means 4% of the reading, and so does `4` under a heading
   that says % or percent, unless the readings' heading does too. A percentage with its own number, as
   in `95% CI`, doesn't count. Any other unit must match the readings'.
-- Under a heading with "relative error" or "relative uncertainty", in either case of letters, a bare
-  number is a percentage of the reading if that heading says % or percent, whatever the readings'
-  heading says. Otherwise it's refused.
+- Under a heading that means a relative error, a bare number is a percentage of the reading if that
+  heading says % or percent, whatever the readings' heading says. Otherwise it's refused.
 - A heading's unit is its last bracket, if a space comes before that, or else what follows ` / `. So
   `c(HCl)` and `1 / T` are just names. So are `c(M)`, `c [M]`, `c in M`, `c, M` and `c/M`, but the
   table is refused if the uncertainties' heading has that unit with another prefix, such as mM.
@@ -66,3 +72,27 @@
 - A number may have up to 5,000 digits, and an exponent of up to ±324.
 - The chart is never saved over the table, whether that's named or comes by `<`. A pipe hides
   which file it came from, so that can't be checked.
+- The triangle's labels go beside its sides, where no bar or line crosses them. A label that has no
+  such place goes just under the graph.
+- `--kinetics` adds a block for each transformation that fits, whichever is charted, in the order
+  zero, first, second. The chart has them under its graphs. With none, "No order can be given."
+- k is the slope without its sign, and is printed with the same digits. The starting value is the
+  amount at time zero, and the half-life is the time to fall to half of that.
+- Each of those is the best fit's. Its range runs from the least to the greatest that any line
+  through every bar gives, and its uncertainty is half that gap. They're rounded like the slope and
+  its limits. A range that's one value is given alone, to three significant figures.
+- A starting value or a half-life that's within 10⁻¹² of its last place from a tie is rounded as a
+  tie, so that the rounding of the bars doesn't decide its last digit.
+- There's no rate constant if open bars leave the slope unlimited, or else if any line through every
+  bar has the amount level or rising.
+- There's no starting value if it could be unlimited, or over 1,000 times the largest amount, not
+  counting that amount's uncertainty. Then only first order has a half-life.
+- `--kinetics` refuses the first reading in the table whose time is negative, or whose amount plus
+  uncertainty isn't above zero. If both are so, the message is about its time.
+- `--final` takes two numbers joined by `+-` or `±`, with no spaces, % or decimal comma. Only the
+  first may have a sign.
+- With `--final`, the amount is final − reading if the earliest reading (the table's first, on a tie)
+  is below the final value, and else reading − final. Its uncertainty is the sum of the two, and a
+  percentage is of the reading as written. All else goes as for a table of those amounts.
+- The amounts' column is named `final − V` or `V − final`, with brackets around a name that's a
+  formula. The first sentence under the headline gives the final value as it was typed.
