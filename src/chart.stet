@@ -18,6 +18,7 @@ const graph_left = 124.0
 const graph_width = 676.0
 const graph_height = 420.0
 const strip_height = 150.0
+const dot_radius = 2.6
 const preview_left = graph_left + graph_width + 26.0
 const preview_height = 150.0
 const preview_spacing = 226.0
@@ -141,10 +142,12 @@ fn Page.add_graph(
   ]
   if slope is some(known) {
     y = Quantity { ..table.y, unit: wording.y_unit(table, transformation) }
-    layers.push(Triangle(figure, known).draw(main, table.x, y))
+    (drawing, bottom) = Triangle(figure, known).draw(main, main.footprints(dot_radius), table.x, y)
+    layers.push(drawing)
+    @y = bottom
   }
 
-  @parts.push(svg.group("graph", layers + [main.contents(2.6), main.conflict_numbers()]))
+  @parts.push(svg.group("graph", layers + [main.contents(dot_radius), main.conflict_numbers()]))
 }
 
 fn Page.add_leftovers(edit self, figure: Figure, unit: Text?) -> Panel {
@@ -156,7 +159,7 @@ fn Page.add_leftovers(edit self, figure: Figure, unit: Text?) -> Panel {
 
   strip = Panel(figure.leftovers(), @next_frame(8.0, strip_height))
   heading = y_heading(strip, Quantity { name: "leftover", unit }.heading())
-  layers = [strip.grid(6), heading, strip.contents(2.6), strip.conflict_numbers()]
+  layers = [strip.grid(6), heading, strip.contents(dot_radius), strip.conflict_numbers()]
   @parts.push(svg.group("leftovers", layers))
   strip
 }

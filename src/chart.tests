@@ -326,6 +326,71 @@ test "the triangle's ends are on the best fit, and its sides are labeled" {
   expect drawing.contains(">Δx = 24 s<") and drawing.contains(">Δy = 2.400 M⁻¹<")
 }
 
+// Returns the space that each text takes, at 0.6 of its size for a letter.
+fn text_frames(part: Str) -> List<Frame> {
+  part.split_text("<text")[1..].map(element => {
+    (x, y, size) =
+      (attribute(element, "x"), attribute(element, "y"), attribute(element, "font-size"))
+    width = 0.6 * size * F64(after(element, ">").cut('<').0.char_count())
+    left = match after(element, "text-anchor=\"").cut('"').0 {
+      "start" => x
+      "middle" => x - width / 2.0
+      else => x - width
+    }
+
+    Frame { left, top: y - size, right: left + width, bottom: y + size / 4.0 }
+  })
+}
+
+// Walks along the line, a pixel at a time.
+fn strikes(line: Segment, frame: Frame) -> Bool {
+  (dx, dy) = (line.x2 - line.x1, line.y2 - line.y1)
+  count = 1 + ((dx.abs() + dy.abs()).to_int() else panic("it's on the page"))
+  for step in 0..=count {
+    (x, y) = (line.x1 + dx * F64(step) / F64(count), line.y1 + dy * F64(step) / F64(count))
+    if frame.left <= x <= frame.right and frame.top <= y <= frame.bottom { return true }
+  }
+
+  false
+}
+
+// Returns how many of the triangle's labels are under the graph.
+fn expect_clear_labels(drawing: Str) -> Int {
+  graph = after(drawing, "<g class=\"graph\">").cut_text("<g class=\"leftovers\">").0
+  frames = text_frames(inside(graph, "triangle"))
+  expect frames.size == 2
+  for line in strokes(after(graph, "<g class=\"triangle\">")) {
+    expect not frames.any(frame => strikes(line, frame))
+  }
+
+  // Each label overlaps no text but itself.
+  for frame in frames {
+    expect text_frames(graph).count(other => other.overlaps(frame)) == 1
+  }
+
+  floor = attribute(after(inside(graph, "grid"), "<rect"), "y") + graph_height
+  frames.count(frame => frame.top > floor)
+}
+
+test "no bar or line strikes through the triangle's labels" (
+  rows: List<(Time, Uncertainty)>,
+  fall: Noise,
+  transformation: Transformation,
+) {
+  var text = "time (minutes),c (mol/L),u\n0,200,30\n9,{200 - 9 * fall},30"
+  for (time, uncertainty) in rows { text.add("\n{time},{200 - fall * time},{uncertainty}") }
+
+  drawing = draw(analyzed(text, transformation))
+  if drawing.contains("slope = ") { _ = expect_clear_labels(drawing) }
+}
+
+test "the triangle's labels go under the graph only when bars crowd them out" {
+  expect expect_clear_labels(draw(analyzed(each(helpers.first_order, helpers.short_run)))) == 0
+
+  crowded = List.filled_by(40, time => "{time},100,20").join("\n")
+  expect expect_clear_labels(draw(analyzed(crowded))) == 2
+}
+
 test "every transformation has a preview with its verdict" {
   previews =
     draw(analyzed("0,2,0.1\n1,0.5,0.1\n2,-1,0.1")).split_text("<g class=\"preview\">").list()

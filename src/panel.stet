@@ -8,6 +8,9 @@ import ./svg { Font, Frame, Ink, Pen }
 // The space for the labels of the vertical axis.
 const label_room = 70.0
 
+// A sloping line's footprint is a staircase with this many steps.
+const footprint_steps = 200
+
 pub type Panel {
   pub readonly frame: Frame,
   pub readonly x: Axis,
@@ -92,6 +95,29 @@ fn Panel.reading(self, mark: Mark, radius: F64) -> Html {
 
   if @pixel_in_frame(mark.y) is some(y) { parts.push(svg.dot(x, y, radius, ink)) }
   svg.group("reading", parts)
+}
+
+// Returns frames that cover all that `contents` draws with this radius.
+pub fn Panel.footprints(self, radius: F64) -> List<Frame> {
+  var frames = @figure.marks.map(mark => {
+    (x, cap) = (@x.pixel(mark.x), radius * 2.0)
+    bottom = @pixel_in_frame(mark.bottom) else @frame.bottom
+    top = @pixel_in_frame(mark.top) else @frame.top
+    Frame.between(x - cap, top - radius, x + cap, bottom + radius)
+  })
+
+  left = @x.pixel(@figure.left)
+  run = (@x.pixel(@figure.right) - left) / F64(footprint_steps)
+  for stroke in @figure.strokes {
+    from = @y.pixel(stroke.from)
+    rise = (@y.pixel(stroke.to) - from) / F64(footprint_steps)
+    for step in 0..footprint_steps {
+      (x, y) = (left + F64(step) * run, from + F64(step) * rise)
+      frames.push(Frame.between(x, y, x + run, y + rise))
+    }
+  }
+
+  frames
 }
 
 fn Panel.pixel_in_frame(self, height: Fraction?) -> F64? {

@@ -27,6 +27,23 @@ pub fn Frame.center_x(self) -> F64 { (@left + @right) / 2.0 }
 
 pub fn Frame.center_y(self) -> F64 { (@top + @bottom) / 2.0 }
 
+// Returns the frame that has these two opposite corners.
+pub fn Frame.between(x1: F64, y1: F64, x2: F64, y2: F64) -> Frame {
+  Frame { left: min(x1, x2), top: min(y1, y2), right: max(x1, x2), bottom: max(y1, y2) }
+}
+
+pub fn Frame.around(x: F64, y: F64, width: F64, height: F64) -> Frame {
+  Frame.between(x - width / 2.0, y - height / 2.0, x + width / 2.0, y + height / 2.0)
+}
+
+pub fn Frame.overlaps(self, other: Frame) -> Bool {
+  @left <= other.right and other.left <= @right and @top <= other.bottom and other.top <= @bottom
+}
+
+pub fn Frame.encloses(self, other: Frame) -> Bool {
+  @left < other.left and other.right < @right and @top < other.top and other.bottom < @bottom
+}
+
 // A generous guess, since the viewer chooses the font.
 pub fn Font.measure(self, words: Str) -> F64 {
   F64(words.char_count()) * @size * if @is_bold { 0.62 } else { 0.55 }
@@ -66,6 +83,14 @@ pub fn dot(x: F64, y: F64, radius: F64, ink: Ink) -> Html {
 pub fn outline(frame: Frame, pen: Pen) -> Html {
   """
     <rect x="{px(frame.left)}" y="{px(frame.top)}" width="{px(frame.width())}" height="{px(frame.bottom - frame.top)}" fill="none" stroke="{pen.ink.color}" stroke-width="{pen.width}"/>
+
+    """
+}
+
+// Paints over what has been drawn in the frame.
+pub fn blank(frame: Frame) -> Html {
+  """
+    <rect x="{px(frame.left)}" y="{px(frame.top)}" width="{px(frame.width())}" height="{px(frame.bottom - frame.top)}" fill="white"/>
 
     """
 }

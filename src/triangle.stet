@@ -7,7 +7,15 @@ import ./panel { Panel }
 import ./quantity { Quantity }
 import ./rounding
 import ./slope { Slope }
-import ./svg { Font, Pen }
+import ./svg { Font, Frame, Pen }
+
+const label_font = Font { ink: :green, is_bold: true, anchor: :middle }
+const label_height = 19.0
+const label_margin = 2.0
+const label_gap = 3.0
+
+// How far along a side its label is tried, from the middle outward.
+const shares: List<F64> = [0.5, 0.6, 0.4, 0.7, 0.3, 0.8, 0.2, 0.9, 0.1]
 
 // The long side lies on the best fit, from (left, from) to (right, to).
 pub type Triangle {
@@ -39,33 +47,74 @@ pub fn Triangle.new(figure: Figure, slope: Slope) -> Triangle {
   }
 }
 
-// Draws the two short sides under the best fit.
-pub fn Triangle.draw(self, panel: Panel, x: Quantity, y: Quantity) -> Html {
+// Draws the two short sides under the best fit, and labels them where nothing in `taken` is in the
+// way. It also returns how far down the page it reaches, since a label with no room beside its side
+// goes under the panel.
+pub fn Triangle.draw(
+  self,
+  panel: Panel,
+  take taken: List<Frame>,
+  x: Quantity,
+  y: Quantity,
+) -> (Html, F64) {
   (left, right) = (panel.x.pixel(@left), panel.x.pixel(@right))
   (from, to) = (panel.y.pixel(@from), panel.y.pixel(@to))
   (base, peak) = (max(from, to), min(from, to))
-  is_rising = @from.is_less(@to)
-  corner = if is_rising { right } else { left }
+  (corner, inward) = if @from.is_less(@to) { (right, -1.0) } else { (left, 1.0) }
 
   pen = Pen { ink: :green, width: 1.3 }
-  font = Font { ink: :green, is_bold: true, anchor: if is_rising { :end } else { :start } }
-  room = (right - left) / 2.0
-  svg.group("triangle", [
+  var parts: List<Html> = [
     svg.line(left, base, right, base, pen),
     svg.line(corner, base, corner, peak, pen),
-    svg.text(
-      (left + right) / 2.0,
-      base + 17.0,
-      "Δx = {x.with_unit(@run_text)}",
-      Font { ..font, anchor: :middle },
-      room,
-    ),
-    svg.text(
-      corner + if is_rising { -8.0 } else { 8.0 },
-      base - max((base - peak) / 4.0, 8.0),
-      "Δy = {y.with_unit(@rise_text)}",
-      font,
-      room,
-    ),
+  ]
+  taken.append([Frame.between(left, base, right, base), Frame.between(corner, base, corner, peak)])
+
+  room = (right - left) / 2.0
+  run = Label("Δx = {x.with_unit(@run_text)}", room)
+  rise = Label("Δy = {y.with_unit(@rise_text)}", room)
+  run_spots = [1.0, -1.0].flat_map(side => shares.map(share => {
+    run.at(left + share * (right - left), base + side * (label_height / 2.0 + label_gap))
+  }))
+
+  // The upright side may be very short, so its label can also go a little past either end.
+  reach = max(base - peak, 4.0 * label_height)
+  rise_spots = [inward, -inward].flat_map(side => shares.map(share => {
+    rise.at(
+      corner + side * (rise.width / 2.0 + label_gap),
+      (base + peak) / 2.0 + (share - 0.5) * reach,
+    )
+  }))
+
+  var bottom = panel.frame.bottom
+  for (label, spots) in [(run, run_spots), (rise, rise_spots)] {
+    spot = spots.first_where(frame => is_free(frame, panel, taken))
+      else label.at(panel.frame.center_x(), bottom + label_gap + label_height / 2.0)
+    parts.push(label.draw(spot))
+    taken.push(spot)
+    bottom = max(bottom, spot.bottom)
+  }
+
+  (svg.group("triangle", parts), bottom)
+}
+
+fn is_free(spot: Frame, panel: Panel, taken: [Frame]) -> Bool {
+  panel.frame.encloses(spot) and not taken.any(frame => frame.overlaps(spot))
+}
+
+// `width` includes a margin at each end.
+type Label { words: Text, width: F64 }
+
+fn Label.new(words: Str, room: F64) -> Label {
+  Label { words, width: min(label_font.measure(words), room) + 2.0 * label_margin }
+}
+
+fn Label.at(self, x: F64, y: F64) -> Frame { Frame.around(x, y, @width, label_height) }
+
+// Hides the grid behind the words.
+fn Label.draw(self, spot: Frame) -> Html {
+  room = @width - 2.0 * label_margin
+  Html.join([
+    svg.blank(spot),
+    svg.text(spot.center_x(), spot.bottom - 5.0, @words, label_font, room),
   ])
 }
