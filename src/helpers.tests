@@ -1,4 +1,5 @@
 import big { Integer }
+import ./amounts
 import ./analysis { Analysis }
 import ./fraction { Fraction }
 import ./readings
@@ -18,6 +19,8 @@ pub const one_outlier =
 pub fn analyzed(text: Str, requested: Transformation? = none) -> Analysis {
   analysis.analyze(readings.parse(text), requested)
 }
+
+pub fn reaction(text: Str) -> Analysis { analysis.analyze(amounts.of(readings.parse(text)), none) }
 
 // Returns true if e^(y / scale) is surely below the value, so that y / scale is below its
 // logarithm.

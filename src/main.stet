@@ -1,10 +1,11 @@
-// labgraph [FILE] [--out CHART.svg] [--transform plain|ln|reciprocal]
+// labgraph [FILE] [--out CHART.svg] [--transform plain|ln|reciprocal] [--kinetics]
 import cli
 import io
 import system
+import ./amounts
 import ./analysis { Unavailable }
 import ./chart
-import ./readings
+import ./readings { Table }
 import ./transform { Transformation }
 import ./wording
 
@@ -15,6 +16,7 @@ data Options {
   file: cli.FileOrDash?,       // a CSV table, or standard input if there's none
   out: cli.File?,              // save the SVG here, and don't print it
   transform: Transformation?,  // chart this one, and not the straightest
+  kinetics: Bool,              // take x as time, and give the order, k and half-life
 }
 
 Options is cli.Cli {
@@ -56,12 +58,17 @@ fn write_output(out: Path?, drawing: Str, report: Str) {
   if out is none { io.print_error(report.trim_end()) } else { io.write_stdout(report) }
 }
 
+fn as_asked(table: Table, options: Options) -> Table {
+  if options.kinetics { amounts.of(table) } else { table }
+}
+
 fn run(options: Options) {
   // The chart and the report are of one analysis, of the table that was read, as it was asked for.
   claim before write_output(_, drawing, report) {
     any read_input returned contents {
       readings.parse(contents) returns parsed
-        and analysis.analyze(parsed, options.transform) returns found
+        and as_asked(parsed, options) returns table
+        and analysis.analyze(table, options.transform) returns found
         and drawing == chart.draw(found)
         and report == wording.report(found)
     }
@@ -74,7 +81,11 @@ fn run(options: Options) {
     fail Failure { trouble: :bad_request, message: "{e}" }
   }
 
-  table = readings.parse(input) catch e {
+  written = readings.parse(input) catch e {
+    fail Failure { trouble: :bad_table, message: e.message() }
+  }
+
+  table = as_asked(written, options) catch e {
     fail Failure { trouble: :bad_table, message: e.message() }
   }
 

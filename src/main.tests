@@ -56,6 +56,16 @@ test "the chart never replaces the table" with scenarios {
   })
 }
 
+test "--kinetics adds its blocks to the same report, or refuses the table" with scenarios {
+  with_tool(() => {
+    report = run_command("in.csv").stderr
+    expect run_command("in.csv --kinetics").stderr.starts_with("{report}\nFirst order\n  k = ")
+    expect run_command("", input: "-1,2,1\n1,1,1").exit_code == 0
+    expect run_command("--kinetics", input: "-1,2,1\n1,1,1")
+      == CommandResult { exit_code: 1, stderr: "labgraph: reading 1 is before time zero\n" }
+  })
+}
+
 // The bytes that are most likely to turn one table into another that still parses.
 table Damage | byte: u8 {
   zero       | '0'

@@ -10,7 +10,8 @@ const before_digits = ascii_set("+-., ")
 pub data Reading { x_text: Text, x: Fraction, value: Fraction, uncertainty: Fraction }
   where uncertainty.sign() > 0
 
-pub data Table { x: Quantity, y: Quantity, readings: List<Reading> }
+// In a reaction's table, x is the time and each reading is the amount that's left.
+pub data Table { x: Quantity, y: Quantity, readings: List<Reading>, is_reaction: Bool = false }
 
 pub type TableError = not_text | one_x_value | on_line(Size, Problem)
 

@@ -30,6 +30,13 @@ pub fn to_place(value: Fraction, place: Int) -> Text {
   "{digits(value, place, exponent)}{times_ten_to(exponent)}"
 }
 
+// Prints a number to this many significant figures, even where a carry makes 9.996 into 10.0.
+pub fn to_figures(value: Fraction, figures: Int) -> Text {
+  place = value.leading_place() + 1 - figures
+  has_carry = steps(value, place).abs().decimal().size > figures
+  to_place(value, if has_carry { place + 1 } else { place })
+}
+
 // Returns the power of ten to factor out of a number. That avoids a long run of leading zeros, and
 // trailing zeros that would look significant, as in 1200 ± 300.
 pub fn exponent_for(value: Fraction, place: Int) -> Int {

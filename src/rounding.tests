@@ -24,6 +24,12 @@ test "large and small numbers share a power of ten" {
   expect quoted("-1.234e-12", "4e-14") == "(−1.23 ± 0.04) × 10⁻¹²"
 }
 
+test "three significant figures are three, after a carry too" {
+  expect ["0.012345", "2.345", "9.996", "999.4", "999.5", "3e-7"].map(
+    text => to_figures(exact(text), 3)
+  ) == ["0.0123", "2.35", "10.0", "999", "1.00 × 10³", "3.00 × 10⁻⁷"]
+}
+
 test "a value that rounds to zero has no sign" { expect quoted("-0.004", "0.05") == "0.00 ± 0.05" }
 
 test "the printed pair has one last place, and reads back to within half of it" (

@@ -1,6 +1,7 @@
 // The sentences and labels that the report and the chart share.
 import printf
 import ./analysis { Analysis, Conflicts, Graph, Skip, Trial }
+import ./kinetics { Order }
 import ./readings { Table }
 import ./rounding
 import ./slope { Slope }
@@ -155,14 +156,51 @@ pub fn slope_line(table: Table, transformation: Transformation, slope: Slope) ->
       and (suffix.is_empty() or suffix.starts_with(" "))
   }
 
-  unit = match (y_unit(table, transformation), table.x.unit) {
+  "slope = {slope.with_uncertainty()}{slope_unit(table, transformation)}"
+}
+
+// Returns what follows a slope's number, with the space before it.
+fn slope_unit(table: Table, transformation: Transformation) -> Text {
+  match (y_unit(table, transformation), table.x.unit) {
     (some(y), some(x)) => " {y} per {x}"
     (some(y), none) => " {y} per unit of {table.x.name}"
     (none, some(x)) => " per {x}"
     (none, none) => ""
   }
+}
 
-  "slope = {slope.with_uncertainty()}{unit}"
+pub data Block { heading: Text, lines: List<Text> }
+
+// Returns a block for each order that a reaction may have, and none for any other table.
+pub fn order_blocks(analysis: Analysis) -> List<Block> {
+  if not analysis.table.is_reaction { return [] }
+
+  orders = kinetics.orders(analysis)
+  if orders.is_empty() {
+    return [Block { heading: "No order can be given.", lines: [] }]
+  }
+
+  orders.map(order => Block {
+    heading: order_heading(order.transformation, is_alone: orders.size == 1),
+    lines: order_lines(analysis.table, order),
+  })
+}
+
+table order_heading(transformation: Transformation, is_alone: Bool) -> Str {
+  :plain      | true  => "Zero order"
+  :ln         | true  => "First order"
+  :reciprocal | true  => "Second order"
+  :plain      | false => "If zero order"
+  :ln         | false => "If first order"
+  :reciprocal | false => "If second order"
+}
+
+fn order_lines(table: Table, order: Order) -> List<Text> {
+  match order.finding {
+    :unlimited => ["no rate constant, as too many bars reach zero"]
+    :not_falling => ["no rate constant, as the amount may not be falling"]
+    :rate(rate) => ["k = {rate.k.text(slope_unit(table, order.transformation))}"]
+  }
 }
 
 // Returns the findings as plain text.
@@ -182,6 +220,10 @@ pub fn report(analysis: Analysis) -> Text {
       "  steepest line    {slope.steepest_text()}",
       "  shallowest line  {slope.shallowest_text()}",
     ])
+  }
+
+  for block in order_blocks(analysis) {
+    lines.append(["", block.heading] + block.lines.map(line => "  {line}"))
   }
 
   // Headings come from the file, so they mustn't be able to send commands to a terminal.
