@@ -21,6 +21,32 @@ pub fn scaled_ln(value: Fraction, scale: Integer) -> Integer {
   Fraction { numerator: ln.mul(scale), denominator: one.shl(bits) }.round(:half_even)
 }
 
+// Undoes `scaled_ln`: returns a value whose logarithm, times `scale`, is within 1 of `y`.
+pub fn scaled_exp(y: Integer, scale: Integer) -> Fraction {
+  require scale.sign() > 0
+
+  // Write y / scale as doublings * ln(2) + rest, where rest is between 0 and ln(2).
+  bits = scale.magnitude.bit_length() + guard_bits
+  one = Integer.from_int(1)
+  power = Fraction { numerator: y.shl(bits), denominator: scale }.round(:floor)
+  split = power.div_rem_floor(ln_near_one(one.add(one), one, bits)) else panic("ln(2) isn't zero")
+  doublings = split.quotient.to_int() else panic("the result fits in memory")
+
+  // The series is 1 + rest + rest²/2! + rest³/3! + …
+  var sum = Integer.from_int(0), term = one.shl(bits), divisor = 1
+  while not term.is_zero() {
+    sum = sum.add(term)
+    term = term.mul(split.remainder).shr(bits).div_rounded(Integer.from_int(divisor), :down)
+      else panic("the divisor starts at 1")
+    divisor += 1
+  }
+
+  Fraction {
+    numerator: sum.shl(max(doublings, 0)),
+    denominator: one.shl(bits + max(-doublings, 0)),
+  }
+}
+
 // Returns ln(top / bottom) * 2^bits, by the series 2 (z + z³/3 + z⁵/5 + …).
 fn ln_near_one(top: Integer, bottom: Integer, bits: Size) -> Integer {
   difference = top.sub(bottom)

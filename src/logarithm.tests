@@ -50,6 +50,27 @@ test "so it is for the longest numbers that a table may have" {
   expect is_within_a_unit(exact(text), Integer.from_int(10).pow(400))
 }
 
+fn is_undone_within_a_unit(y: Integer, scale: Integer) -> Bool {
+  value = scaled_exp(y, scale)
+  is_below_ln(y.sub_int(1), scale, value) and is_above_ln(y.add_int(1), scale, value)
+}
+
+test "a power of e is within a unit, at any size and on any grid" (
+  thousandths: Positive,
+  is_negative: Bool,
+  grid_digits: Digits,
+) {
+  scale = Integer.from_int(10).pow(grid_digits)
+  y = scale.mul_int(if is_negative { -thousandths } else { thousandths })
+  expect is_undone_within_a_unit(y, scale.mul_int(1000))
+}
+
+test "so it is next to a whole number of doublings, however many" {
+  scale = Integer.from_int(10).pow(each(20, 90))
+  value = exact(each("1", "2", "0.5", "1024", "{"9".repeat(5000)}e324"))
+  expect is_undone_within_a_unit(scaled_ln(value, scale).add_int(each(-1, 0, 1)), scale)
+}
+
 test "the bounds that judge a logarithm tell one unit from the next" {
   (two, scale) = (exact("2"), Integer.from_int(1_000_000))
   (under, over) = (Integer.from_int(693_147), Integer.from_int(693_148))
