@@ -146,6 +146,8 @@ pub fn Fraction.div(self, divisor: Fraction) -> Fraction {
   }
 }
 
+pub fn Fraction.inverse(self) -> Fraction { Fraction.of(1).div(self) }
+
 pub fn Fraction.half(self) -> Fraction { @mul(Fraction.of(1, 2)) }
 
 pub fn Fraction.is_less(self, other: Fraction) -> Bool {
@@ -179,7 +181,12 @@ pub fn Fraction.leading_place(self) -> Int {
 pub fn Fraction.to_figures(self, figures: Int) -> Fraction {
   if @sign() == 0 { return self }
 
-  step = Fraction.power_of_ten(@leading_place() + 1 - figures)
+  @to_place(@leading_place() + 1 - figures)
+}
+
+// Rounds to a whole number of 10^place.
+pub fn Fraction.to_place(self, place: Int) -> Fraction {
+  step = Fraction.power_of_ten(place)
   Fraction.whole(@div(step).round(:half_even)).mul(step)
 }
 

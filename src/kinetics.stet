@@ -1,8 +1,19 @@
 // What each transformation that fits says of a reaction's rate.
 import ./analysis { Analysis, Graph, Limits }
+import ./crossings
 import ./estimate { Estimate }
+import ./fraction { Fraction }
+import ./logarithm
+import ./readings { Reading }
 import ./slope { Slope }
-import ./transform { Transformation }
+import ./transform { Plot, Transformation }
+
+// A starting value isn't given if it could be more than this many times the largest amount.
+const max_start_ratio = 1000
+
+// Rounding the bars can raise a starting value by about one part in 10^17, which mustn't be what
+// takes it over that limit. So this many places of it are compared.
+const start_ratio_places = 15
 
 // The order of reaction that this transformation straightens.
 pub data Order { transformation: Transformation, finding: Finding }
@@ -12,7 +23,8 @@ pub type Finding =
   | not_falling  // Some line through every bar has the amount level or rising.
   | rate(Rate)
 
-pub data Rate { k: Estimate }
+// There's no `start` if the readings begin too late to give one.
+pub data Rate { k: Estimate, start: Estimate? }
 
 // Returns an order for each transformation that fits. The table has to come from `amounts.of`.
 pub fn orders(analysis: Analysis) -> List<Order> {
@@ -20,7 +32,7 @@ pub fn orders(analysis: Analysis) -> List<Order> {
     finding: Finding = match trial.outcome {
       :graph(graph) => {
         :fits(limits) = graph.verdict else return none
-        Finding.of(graph, limits)
+        Finding.of(graph, limits, analysis.table.readings)
       }
       :skipped(:unlimited) => :unlimited
       :skipped(:undefined(_)) => return none
@@ -30,7 +42,7 @@ pub fn orders(analysis: Analysis) -> List<Order> {
   })
 }
 
-fn Finding.of(graph: Graph, limits: Limits) -> Finding {
+fn Finding.of(graph: Graph, limits: Limits, amounts: [Reading]) -> Finding {
   slope = Slope.of(graph, limits)
 
   // A reciprocal rises as the amount falls.
@@ -46,5 +58,57 @@ fn Finding.of(graph: Graph, limits: Limits) -> Finding {
     is_one_value: slope.uncertainty.sign() == 0,
   }
 
-  :rate(Rate { k })
+  height = height_at_start(graph, limits, k)
+  start = if begins_too_late(graph.plot, height, amounts) {
+    none
+  } else {
+    untransformed(graph.plot, height)
+  }
+
+  :rate(Rate { k, start })
+}
+
+// Returns the lines' height at time zero, on the grid.
+fn height_at_start(graph: Graph, limits: Limits, k: Estimate) -> Estimate {
+  plot = graph.plot
+  (least, greatest) = if plot.transformation is :reciprocal {
+    crossings.intercepts(plot.bars, limits.shallowest, limits.steepest)
+  } else {
+    crossings.intercepts(plot.bars, limits.steepest, limits.shallowest)
+  }
+
+  // Two bars that just meet at time zero pin it too. Each of their ends is at most twice the slack
+  // from its true position.
+  is_pinned = not Fraction.of(4 * plot.transformation.slack).is_less(greatest.sub(least))
+  Estimate {
+    best: graph.best.intercept(),
+    least,
+    greatest,
+    is_one_value: k.is_one_value or is_pinned,
+  }
+}
+
+// This compares heights, since the starting value itself may be unlimited, or too large to hold.
+fn begins_too_late(plot: Plot, height: Estimate, amounts: [Reading]) -> Bool {
+  var largest = amounts[0].value
+  for amount in amounts { largest = largest.max(amount.value) }
+
+  limit = largest.mul(Fraction.of(max_start_ratio))
+  loose_limit = limit.add(limit.mul(Fraction.power_of_ten(-start_ratio_places)))
+  scale = Fraction.whole(plot.y_scale)
+  match plot.transformation {
+    :plain => limit.mul(scale).is_less(height.greatest)
+    :ln => Fraction.whole(logarithm.scaled_ln(loose_limit, plot.y_scale)).is_less(height.greatest)
+    :reciprocal => height.least.is_less(scale.div(loose_limit))
+  }
+}
+
+// Returns the amount that a height on the grid stands for.
+fn untransformed(plot: Plot, height: Estimate) -> Estimate {
+  unit = Fraction.whole(plot.y_scale).inverse()
+  match plot.transformation {
+    :plain => height.scaled(unit)
+    :ln => height.exp(plot.y_scale)
+    :reciprocal => height.scaled(unit).inverse()
+  }
 }

@@ -48,3 +48,42 @@ test "when only one line fits, k is given alone" {
   expect lines_of("first", "0,0.8,0.1\n1,0.4,0.1\n2,0.09,0.01")[0] == "k = 1.10"
   expect lines_of("second", "0,0.5,0.1\n1,0.4,0.1\n2,0.1,0.1")[0] == "k = 1.67"
 }
+
+test "a bar at time zero can be the whole range of the starting value" {
+  expect lines_of(each("zero", "first", "second"), "t,c (M),u\n0,0.80,0.02\n5,0.5,0.02")[1]
+    == "starting value = 0.80 ± 0.02 M (0.780 to 0.820)"
+}
+
+test "a tie in a starting value rounds away from zero, after any transformation" {
+  order = each("zero", "first", "second")
+  expect lines_of(order, "0,0.85,3%\n5,0.5,3%")[1]
+    == "starting value = 0.85 ± 0.03 (0.825 to 0.876)"
+  expect lines_of(order, "0,0.85,0.25\n5,0.2,3%")[1] == "starting value = 0.9 ± 0.3 (0.60 to 1.10)"
+}
+
+test "two bars that just meet at time zero give one starting value, though k has a range" {
+  lines = lines_of(each("zero", "first", "second"), "0,1.135,0.1\n0,1.335,0.1\n5,0.5,0.1")
+  expect lines[0].contains("±") and lines[1] == "starting value = 1.24"
+}
+
+// In each table, the steepest line starts at just 1,000 times the first amount.
+test "a starting value may be 1,000 times the largest amount, and no more" {
+  (order, rows) = each(
+    ("zero", "1248.5,1,0.2\n1249.5,0.5,0.1"),
+    ("first", "4,1.25,0.75\n5,0.42,0.02"),
+    ("second", "799,0.8,0.2\n1599,0.52,0.02"),
+  )
+  expect lines_of(order, rows)[1].starts_with("starting value = ")
+  expect lines_of(order, "{rows}000000001")[1]
+    == "no starting value, as the readings begin too late"
+}
+
+test "a second-order line that may start from a reciprocal of zero has no starting value" {
+  expect lines_of("second", "1,0.9,0.1\n2,{each("0.55", "0.54")},0.05")[1]
+    == "no starting value, as the readings begin too late"
+}
+
+test "readings that begin ages late don't need an enormous power of e" {
+  expect lines_of("first", "1e300,8,1\n1{"0".repeat(299)}1,2,1")[1]
+    == "no starting value, as the readings begin too late"
+}

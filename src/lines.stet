@@ -130,6 +130,9 @@ pub fn Line.joining(left: Point, right: Point) -> Line {
 
 pub fn Line.slope(self) -> Fraction { Fraction { numerator: @rise, denominator: @run } }
 
+// Returns the height at x = 0.
+pub fn Line.intercept(self) -> Fraction { Fraction { numerator: @offset, denominator: @run } }
+
 // Returns how far the line passes outside this end of a bar, times `run`. It's positive for a miss.
 pub fn Line.overshoot(self, point: Point, end: End) -> Integer {
   claim result.value() == clearance(self, point.x, point.y) * if end is :top { 1 } else { -1 }

@@ -1,7 +1,7 @@
 // The sentences and labels that the report and the chart share.
 import printf
 import ./analysis { Analysis, Conflicts, Graph, Skip, Trial }
-import ./kinetics { Order }
+import ./kinetics { Order, Rate }
 import ./readings { Table }
 import ./rounding
 import ./slope { Slope }
@@ -199,8 +199,19 @@ fn order_lines(table: Table, order: Order) -> List<Text> {
   match order.finding {
     :unlimited => ["no rate constant, as too many bars reach zero"]
     :not_falling => ["no rate constant, as the amount may not be falling"]
-    :rate(rate) => ["k = {rate.k.text(slope_unit(table, order.transformation))}"]
+    :rate(rate) => rate_lines(table, order.transformation, rate)
   }
+}
+
+// k isn't settled, because it has to have the same digits as the slope.
+fn rate_lines(table: Table, transformation: Transformation, rate: Rate) -> List<Text> {
+  [
+    "k = {rate.k.text(slope_unit(table, transformation))}",
+    match rate.start {
+      some(start) => "starting value = {start.settled().text(table.y.with_unit(""))}"
+      none => "no starting value, as the readings begin too late"
+    },
+  ]
 }
 
 // Returns the findings as plain text.
