@@ -24,6 +24,19 @@ pub fn Estimate.scaled(self, factor: Fraction) -> Estimate {
   }
 }
 
+// The range is no wider than it has to be only if the same line gives both of the least values, and
+// likewise the greatest.
+pub fn Estimate.mul(self, other: Estimate) -> Estimate {
+  require @least.sign() > 0, other.least.sign() > 0
+
+  Estimate {
+    best: @best.mul(other.best),
+    least: @least.mul(other.least),
+    greatest: @greatest.mul(other.greatest),
+    is_one_value: @is_one_value and other.is_one_value,
+  }
+}
+
 pub fn Estimate.inverse(self) -> Estimate {
   require @least.sign() > 0
 

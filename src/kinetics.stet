@@ -23,8 +23,9 @@ pub type Finding =
   | not_falling  // Some line through every bar has the amount level or rising.
   | rate(Rate)
 
-// There's no `start` if the readings begin too late to give one.
-pub data Rate { k: Estimate, start: Estimate? }
+// There's no `start` if the readings begin too late to give one, and then only first order has a
+// `half_life`.
+pub data Rate { k: Estimate, start: Estimate?, half_life: Estimate? }
 
 // Returns an order for each transformation that fits. The table has to come from `amounts.of`.
 pub fn orders(analysis: Analysis) -> List<Order> {
@@ -43,10 +44,10 @@ pub fn orders(analysis: Analysis) -> List<Order> {
 }
 
 fn Finding.of(graph: Graph, limits: Limits, amounts: [Reading]) -> Finding {
-  slope = Slope.of(graph, limits)
+  (plot, slope) = (graph.plot, Slope.of(graph, limits))
 
   // A reciprocal rises as the amount falls.
-  falling_sign = if graph.plot.transformation is :reciprocal { 1 } else { -1 }
+  falling_sign = if plot.transformation is :reciprocal { 1 } else { -1 }
   if slope.steepest.sign() != falling_sign or slope.shallowest.sign() != falling_sign {
     return :not_falling
   }
@@ -59,13 +60,20 @@ fn Finding.of(graph: Graph, limits: Limits, amounts: [Reading]) -> Finding {
   }
 
   height = height_at_start(graph, limits, k)
-  start = if begins_too_late(graph.plot, height, amounts) {
-    none
-  } else {
-    untransformed(graph.plot, height)
+  start = if begins_too_late(plot, height, amounts) { none } else { untransformed(plot, height) }
+  half_life = match plot.transformation {
+    :plain => if start is none {
+      none
+    } else {
+      time_to_run_out(graph, limits, k).scaled(Fraction.of(1, 2))
+    }
+    :ln => ln_two(plot).mul(k.inverse())
+
+    // The steepest line has both the greatest k and the greatest starting value.
+    :reciprocal => start.map(amount => amount.mul(k).inverse())
   }
 
-  :rate(Rate { k, start })
+  :rate(Rate { k, start, half_life })
 }
 
 // Returns the lines' height at time zero, on the grid.
@@ -111,4 +119,22 @@ fn untransformed(plot: Plot, height: Estimate) -> Estimate {
     :ln => height.exp(plot.y_scale)
     :reciprocal => height.scaled(unit).inverse()
   }
+}
+
+// Returns the time at which the plain values' lines reach zero.
+fn time_to_run_out(graph: Graph, limits: Limits, k: Estimate) -> Estimate {
+  (least, greatest) = crossings.roots(graph.plot.bars, limits.steepest, limits.shallowest)
+  Estimate { best: graph.best.root(), least, greatest, is_one_value: k.is_one_value }.scaled(
+    Fraction.whole(graph.plot.x_scale).inverse()
+  )
+}
+
+fn ln_two(plot: Plot) -> Estimate {
+  units = logarithm.scaled_ln(Fraction.of(2), plot.y_scale)
+  Estimate {
+    best: Fraction.whole(units),
+    least: Fraction.whole(units.sub_int(1)),
+    greatest: Fraction.whole(units.add_int(1)),
+    is_one_value: true,
+  }.scaled(Fraction.whole(plot.y_scale).inverse())
 }

@@ -43,10 +43,13 @@ test "the slightest sure fall has a rate constant" {
     .starts_with("k = ")
 }
 
-test "when only one line fits, k is given alone" {
-  expect lines_of("zero", "0,3,0.1\n1,2.2,0.1\n2,1,0.1")[0] == "k = 1.00"
-  expect lines_of("first", "0,0.8,0.1\n1,0.4,0.1\n2,0.09,0.01")[0] == "k = 1.10"
-  expect lines_of("second", "0,0.5,0.1\n1,0.4,0.1\n2,0.1,0.1")[0] == "k = 1.67"
+test "when only one line fits, each value is given alone" {
+  expect lines_of("zero", "t (s),c (M),u\n0,3,0.1\n1,2.2,0.1\n2,1,0.1")
+    == ["k = 1.00 M per s", "starting value = 3.10 M", "first half-life = 1.55 s"]
+  expect lines_of("first", "7,0.8,0.1\n9,0.4,0.1\n11,0.09,0.01")
+    == ["k = 0.549", "starting value = 42.1", "half-life = 1.26"]
+  expect lines_of("second", "0,0.5,0.1\n1,0.4,0.1\n2,0.1,0.1")
+    == ["k = 1.67", "starting value = 0.600", "first half-life = 1.00"]
 }
 
 test "a bar at time zero can be the whole range of the starting value" {
@@ -86,4 +89,13 @@ test "a second-order line that may start from a reciprocal of zero has no starti
 test "readings that begin ages late don't need an enormous power of e" {
   expect lines_of("first", "1e300,8,1\n1{"0".repeat(299)}1,2,1")[1]
     == "no starting value, as the readings begin too late"
+}
+
+test "with no starting value, only first order has a half-life" {
+  text = "10000,0.8,0.01\n10001,0.4,0.01"
+  expect lines_of(each("zero", "second"), text).size == 2
+  expect lines_of("first", text)[1..] == [
+    "no starting value, as the readings begin too late",
+    "half-life = 1.00 ± 0.05 (0.948 to 1.057)",
+  ]
 }

@@ -133,6 +133,9 @@ pub fn Line.slope(self) -> Fraction { Fraction { numerator: @rise, denominator: 
 // Returns the height at x = 0.
 pub fn Line.intercept(self) -> Fraction { Fraction { numerator: @offset, denominator: @run } }
 
+// Returns the x at which the height is zero.
+pub fn Line.root(self) -> Fraction { Fraction.whole(@offset.neg()).div(Fraction.whole(@rise)) }
+
 // Returns how far the line passes outside this end of a bar, times `run`. It's positive for a miss.
 pub fn Line.overshoot(self, point: Point, end: End) -> Integer {
   claim result.value() == clearance(self, point.x, point.y) * if end is :top { 1 } else { -1 }

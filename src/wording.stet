@@ -205,13 +205,20 @@ fn order_lines(table: Table, order: Order) -> List<Text> {
 
 // k isn't settled, because it has to have the same digits as the slope.
 fn rate_lines(table: Table, transformation: Transformation, rate: Rate) -> List<Text> {
-  [
+  var lines: List<Text> = [
     "k = {rate.k.text(slope_unit(table, transformation))}",
     match rate.start {
       some(start) => "starting value = {start.settled().text(table.y.with_unit(""))}"
       none => "no starting value, as the readings begin too late"
     },
   ]
+
+  if rate.half_life is some(time) {
+    name = if transformation is :ln { "half-life" } else { "first half-life" }
+    lines.push("{name} = {time.settled().text(table.x.with_unit(""))}")
+  }
+
+  lines
 }
 
 // Returns the findings as plain text.
