@@ -9,7 +9,7 @@ import ./slope { Slope }
 import ./svg { Font, Frame, Ink, Pen }
 import ./transform { Transformation }
 import ./triangle { Triangle }
-import ./wording
+import ./wording { Block }
 
 const page_width = 1060.0
 const margin = 28.0
@@ -52,6 +52,7 @@ pub fn draw(analysis: Analysis) -> Text {
   page.add_graph(table, transformation, figure, slope)
   strip = page.add_leftovers(figure, wording.y_unit(table, transformation))
   page.add_x_axis(strip, table.x.heading())
+  page.add_orders(wording.order_blocks(analysis))
   svg.document(page_width, page.y + margin, wording.headline(analysis), page.parts)
 }
 
@@ -170,6 +171,24 @@ fn Page.add_x_axis(edit self, lowest: Panel, heading: Str) {
   @y += 44.0
   @parts.push(lowest.x_labels())
   @parts.push(svg.text(lowest.frame.center_x(), @y, heading, heading_font, graph_width))
+}
+
+fn Page.add_orders(edit self, blocks: [Block]) {
+  claim (old @parts).is_prefix_of(@parts)
+
+  (indent, room) = (16.0, page_width - margin - graph_left)
+  for block in blocks {
+    @y += 36.0
+    var rows: List<Html> = [
+      svg.text(graph_left, @y, block.heading, Font { size: 16.0, is_bold: true }, room),
+    ]
+    for line in block.lines {
+      @y += 22.0
+      rows.push(svg.text(graph_left + indent, @y, line, Font { size: 15.0 }, room - indent))
+    }
+
+    @parts.push(svg.group("order", rows))
+  }
 }
 
 fn Page.next_frame(edit self, gap: F64, height: F64) -> Frame {

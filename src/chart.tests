@@ -391,6 +391,26 @@ test "the triangle's labels go under the graph only when bars crowd them out" {
   expect expect_clear_labels(draw(analyzed(crowded))) == 2
 }
 
+test "the chart has the report's blocks, under all else and on the page" {
+  text = each(helpers.first_order, helpers.short_run, helpers.one_outlier, "0,1,0.1\n1,0.2,0.3")
+  analysis = helpers.reaction(text)
+  drawing = draw(analysis)
+  (graphs, some(orders)) = drawing.cut_text("<g class=\"order\">") else panic("no blocks")
+
+  without_blocks = wording.report(analyzed(text))
+  added = wording.report(analysis).trim_prefix(without_blocks).lines().filter(line => line != "")
+  expect labels(orders).map(label => label.words) == added.map(line => copy line.trim())
+
+  // The lowest part of the graphs is the heading of the x axis.
+  var floor = labels(graphs).map(label => label.y).max_by(y => y) else panic("there are labels")
+  for frame in text_frames(orders) {
+    expect floor < frame.top and frame.right < page_width
+    floor = frame.bottom
+  }
+
+  expect floor < attribute(drawing, "height")
+}
+
 test "every transformation has a preview with its verdict" {
   previews =
     draw(analyzed("0,2,0.1\n1,0.5,0.1\n2,-1,0.1")).split_text("<g class=\"preview\">").list()
