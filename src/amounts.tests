@@ -1,5 +1,14 @@
-fn complaint(text: Str) -> Text {
-  _ = of(readings.parse(text)) catch Refusal(refusal) { return refusal.message() }
+import ./chart
+import ./helpers { reaction }
+import ./wording
+
+type Time = Int where 0 <= it <= 9
+type Amount = Int where 0 <= it <= 60
+type Uncertainty = Int where 1 <= it <= 9
+type FinalUncertainty = Int where 0 <= it <= 9
+
+fn complaint(text: Str, final: Str? = none) -> Text {
+  _ = reaction(text, final) catch Refusal(refusal) { return refusal.message() }
   "none"
 }
 
@@ -8,4 +17,86 @@ test "the first reading that's before time zero or past the end is refused" {
   expect complaint("0,1,0.1\n2,-0.1,0.1\n-1,1,0.1") == "reading 2 is past the reaction's end"
   expect complaint("-1,-1,0.1\n2,1,0.1") == "reading 1 is before time zero"
   expect complaint("-0,1,0.1\n2,-0.099,0.1") == "none"
+}
+
+test "a reading is past the end only if both uncertainties can't bring it back" {
+  expect complaint("0,0,1\n1,5,1\n2,11.5,1", "10+-0.5") == "reading 3 is past the reaction's end"
+  expect complaint("0,0,1\n1,5,1\n2,11.4,1", "10+-0.5") == "none"
+}
+
+fn numbers(final: Str) -> (F64?, F64?)? {
+  Final.read(final).map(end => (end.value.to_float(), end.uncertainty.to_float()))
+}
+
+test "a final value is two numbers, of which the first may be negative and the second zero" {
+  expect numbers(each("48.0+-0.5", "48±.5", "4.8e+1+-5e-1")) == (48.0, 0.5)
+  expect numbers(each("-3+-0", "−3±0.0")) == (-3.0, 0.0)
+}
+
+test "any other form of final value is refused" {
+  expect numbers(
+    each(
+      "",
+      "48",
+      "48+-",
+      "+-1",
+      "48+--1",
+      "48±−1",
+      "48+-+1",
+      "48+-1%",
+      "48+-1+-1",
+      "48 ± 1",
+      "48+/-1",
+      "48,0+-1",
+      "48+-1mL",
+    )
+  ) is none
+}
+
+test "the earliest reading decides which way to subtract, and the table's first on a tie" {
+  (text, name) = each(
+    ("5,11,9\n0,9,9", "final − y"),
+    ("5,9,9\n0,11,9", "y − final"),
+    ("5,9,9\n0,10,9", "y − final"),
+    ("5,11,9\n0,9,9\n0.0,11,9", "final − y"),
+    ("5,9,9\n0,11,9\n0.0,9,9", "y − final"),
+  )
+  expect reaction(text, "10+-0").table.y.name == name
+}
+
+test "a column that's a formula is subtracted whole" {
+  expect reaction("t,a − b (g),u\n0,1,1\n1,2,1", "9+-0").table.y.heading() == "final − (a − b) (g)"
+}
+
+test "a percentage is of the reading as written, and the final value's uncertainty is added" {
+  amounts = reaction("0,10,5%\n1,40,5%", "50+-0.25").table.readings
+  expect amounts.map(amount => (amount.value.to_float(), amount.uncertainty.to_float()))
+    == [(40.0, 0.75), (10.0, 2.25)]
+}
+
+test "the final value is the first sentence under the headline, as it was typed" {
+  analysis = reaction("t,V (mL),u\n0,1,1\n1,9,1", "4.80e1±.50")
+  expect wording.remarks(analysis)[..2]
+    == ["The final value is 4.80e1 ± .50 mL.", "These error bars can't tell them apart."]
+  expect chart.draw(analysis)
+    .split_text("<text")[2]
+    .contains(">The final value is 4.80e1 ± .50 mL.<")
+}
+
+test "all else goes as for a table of the amounts" (
+  rows: List<(Time, Amount, Uncertainty)>,
+  final: (i8, FinalUncertainty),
+  is_rising: Bool,
+) {
+  (end, doubt) = (Int(final.0), final.1)
+  (sign, name) = if is_rising { (-1, "final − V") } else { (1, "V − final") }
+  var written = "t,V,u", worked_out = "t,{name},u"
+  for (time, amount, uncertainty) in [(0, 60, 3), (9, 0, 3)] + rows {
+    written.add("\n{time},{end + sign * amount},{uncertainty}")
+    worked_out.add("\n{time},{amount},{uncertainty + doubt}")
+  }
+
+  report = wording.report(reaction(written, "{end}+-{doubt}"))
+  expect report.replace("The final value is {end} ± {doubt}.\n", "")
+    == wording.report(reaction(worked_out))
 }

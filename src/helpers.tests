@@ -1,5 +1,5 @@
 import big { Integer }
-import ./amounts
+import ./amounts { Final }
 import ./analysis { Analysis }
 import ./fraction { Fraction }
 import ./readings
@@ -20,7 +20,10 @@ pub fn analyzed(text: Str, requested: Transformation? = none) -> Analysis {
   analysis.analyze(readings.parse(text), requested)
 }
 
-pub fn reaction(text: Str) -> Analysis { analysis.analyze(amounts.of(readings.parse(text)), none) }
+pub fn reaction(text: Str, final: Str? = none) -> Analysis {
+  end = final.map(typed => Final.read(typed) else panic("{typed} isn't a final value"))
+  analysis.analyze(amounts.of(readings.parse(text), end), none)
+}
 
 // Returns true if e^(y / scale) is surely below the value, so that y / scale is below its
 // logarithm.

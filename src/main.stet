@@ -1,8 +1,8 @@
-// labgraph [FILE] [--out CHART.svg] [--transform plain|ln|reciprocal] [--kinetics]
+// labgraph [FILE] [--out CHART.svg] [--transform plain|ln|reciprocal] [--kinetics] [--final V+-U]
 import cli
 import io
 import system
-import ./amounts
+import ./amounts { Final }
 import ./analysis { Unavailable }
 import ./chart
 import ./readings { Table }
@@ -17,6 +17,7 @@ data Options {
   out: cli.File?,              // save the SVG here, and don't print it
   transform: Transformation?,  // chart this one, and not the straightest
   kinetics: Bool,              // take x as time, and give the order, k and half-life
+  final: Final?,               // the reading at the end, as in 48.0+-0.5; turns on --kinetics
 }
 
 Options is cli.Cli {
@@ -59,7 +60,11 @@ fn write_output(out: Path?, drawing: Str, report: Str) {
 }
 
 fn as_asked(table: Table, options: Options) -> Table {
-  if options.kinetics { amounts.of(table) } else { table }
+  if options.kinetics or options.final is not none {
+    amounts.of(table, options.final)
+  } else {
+    table
+  }
 }
 
 fn run(options: Options) {

@@ -10,8 +10,15 @@ const before_digits = ascii_set("+-., ")
 pub data Reading { x_text: Text, x: Fraction, value: Fraction, uncertainty: Fraction }
   where uncertainty.sign() > 0
 
-// In a reaction's table, x is the time and each reading is the amount that's left.
-pub data Table { x: Quantity, y: Quantity, readings: List<Reading>, is_reaction: Bool = false }
+// In a reaction's table, x is the time and each reading is the amount that's left. If the amounts
+// were measured from a final value, `final` quotes it, as in "48.0 ± 0.5".
+pub data Table {
+  x: Quantity,
+  y: Quantity,
+  readings: List<Reading>,
+  is_reaction: Bool = false,
+  final: Text? = none,
+}
 
 pub type TableError = not_text | one_x_value | on_line(Size, Problem)
 

@@ -44,6 +44,10 @@ pub fn remarks(analysis: Analysis) -> List<Text> {
   title = graph.plot.transformation.title
   fit_count = analysis.fitting().size
   var sentences = List<Text>()
+  if analysis.table.final is some(final) {
+    sentences.push("The final value is {analysis.table.y.with_unit(final)}.")
+  }
+
   if fit_count > 1 { sentences.push("These error bars can't tell them apart.") }
 
   unlimited = analysis.trials
