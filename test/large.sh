@@ -18,3 +18,13 @@ awk 'BEGIN {
 "$PROGRAM" finished.csv -o chart.svg > report
 grep -qF 'The logarithms give a straight line' report
 grep -qF 'slope = −0.002991 ± 0.000011' report
+
+# Gas that's collected at a steady 0.05 mL per s, until there's 50 mL of it.
+awk 'BEGIN {
+  for (i = 0; i < 10000; i++) printf "%.1f,%.5f,0.4\n", i / 10, 0.005 * i + 0.3 * sin(i)
+}' > gas.csv
+
+"$PROGRAM" gas.csv --final 50+-0.1 -o chart.svg > report
+grep -qx 'Zero order' report
+grep -qF 'k = 0.0500 ± 0.0004' report
+grep -qF 'first half-life = 500 ± 2' report

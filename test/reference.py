@@ -12,6 +12,7 @@ from itertools import combinations
 getcontext().prec = 120
 INFINITY = float("inf")
 TITLES = {"plain": "plain values", "ln": "logarithms", "reciprocal": "reciprocals"}
+ORDERS = {"plain": "zero", "ln": "first", "reciprocal": "second"}
 TO_ASCII = str.maketrans("−⁻⁰¹²³⁴⁵⁶⁷⁸⁹", "--0123456789")
 
 
@@ -58,7 +59,7 @@ def slope_range(bars):
 
 
 def best_fit(points, bars):
-    """Returns (χ², slope) for the best line through the bars. It grazes no end, or one, or two."""
+    """Returns (χ², slope, intercept) of the best line through the bars. It grazes 0 to 2 ends."""
 
     def pivoted(px, py):
         rise = sum(w * (x - px) * (y - py) for x, y, w in points)
@@ -70,7 +71,7 @@ def best_fit(points, bars):
     lines = [pivoted(*pivot) for pivot in [center] + ends]
     lines += [(*a, (b[1] - a[1]) / (b[0] - a[0])) for a, b in combinations(ends, 2) if a[0] != b[0]]
     return min(
-        (sum(w * (py + slope * (x - px) - y) ** 2 for x, y, w in points), slope)
+        (sum(w * (py + slope * (x - px) - y) ** 2 for x, y, w in points), slope, py - slope * px)
         for px, py, slope in lines
         if all(bottom <= py + slope * (x - px) <= top for x, bottom, top in bars)
     )
@@ -105,7 +106,7 @@ class Trial:
         dotted = [row for row in rows if name == "plain" or row[1] > 0 or not above_zero]
         self.lacks_dots = len(dotted) < len(rows)
         points = [point(name, *row) for row in dotted]
-        scatter, self.slope = best_fit(points, bars if self.limits else [])
+        scatter, self.slope, self.intercept = best_fit(points, bars if self.limits else [])
         rounded = Context(prec=12).divide(scatter.numerator, scatter.denominator)
         self.rank = (not self.limits, not self.culprits, rounded)
 
@@ -225,6 +226,123 @@ def check_table(rows):
             raise AssertionError(f"{command[1:]}\n{table}{run.stderr}") from error
 
 
+def corner_lines(bars):
+    """Returns (slope, intercept) for each line that touches every bar and grazes two ends."""
+    ends = [(x, y) for x, *both in bars for y in both if abs(y) != INFINITY]
+    slopes = [(*a, (b[1] - a[1]) / (b[0] - a[0])) for a, b in combinations(ends, 2) if a[0] != b[0]]
+    lines = {(slope, y - slope * x) for x, y, slope in slopes}
+    return [(m, c) for m, c in lines if all(low <= m * x + c <= high for x, low, high in bars)]
+
+
+def decimal(fraction):
+    return Decimal(fraction.numerator) / fraction.denominator
+
+
+def rate(name, slope, intercept):
+    """Returns k, the starting value and the half-life that one line gives."""
+    k, height = abs(decimal(slope)), decimal(intercept)
+    if name == "plain":
+        return k, height, height / (2 * k)
+    if name == "ln":
+        return k, height.exp(), Decimal(2).ln() / k
+    return k, 1 / height if height > 0 else Decimal(INFINITY), height / k
+
+
+def check_estimate(line, label, best, values):
+    least, greatest, best = Fraction(min(values)), Fraction(max(values)), Fraction(best)
+    if greatest - least < greatest / 10**80:
+        [value] = printed(line, f"^  {label} = (.*)")
+        assert len(value.as_tuple().digits) == 3 and abs(Fraction(value) - best) <= half_step(value)
+        return f"one {label}"
+
+    value, uncertainty = printed(line, rf"^  {label} = (.*) \(")
+    [low], [high] = printed(line, r" \(([^(]*) to "), printed(line, r" to (.*)\)$")
+    gap = (greatest - least) / 2
+    for shown, exact in [(value, best), (uncertainty, gap), (low, least), (high, greatest)]:
+        assert abs(Fraction(shown) - exact) <= half_step(shown)
+
+    step = half_step(value)
+    assert step == half_step(uncertainty) == 10 * half_step(low) == 10 * half_step(high)
+    assert 2 <= gap * (1 + Fraction(1, 10**80)) / Fraction(10) ** value.as_tuple().exponent < 20
+    return f"{label} with a range"
+
+
+def check_order(trial, largest, lines):
+    if trial.outcome == "unlimited":
+        assert lines == ["  no rate constant, as too many bars reach zero"]
+        return ["unlimited k"]
+
+    corners = corner_lines(trial.bars)
+    if any(slope <= 0 if trial.name == "reciprocal" else slope >= 0 for slope, _ in corners):
+        assert lines == ["  no rate constant, as the amount may not be falling"]
+        return ["not falling"]
+
+    best = rate(trial.name, trial.slope, trial.intercept)
+    ks, starts, half_lives = zip(*(rate(trial.name, *line) for line in corners))
+    kinds = [check_estimate(lines.pop(0), "k", best[0], ks)]
+    is_late = max(starts) > 1000 * largest * (1 + Decimal("1e-80"))
+    if is_late:
+        assert lines.pop(0) == "  no starting value, as the readings begin too late"
+        kinds.append(f"late {trial.name}")
+    else:
+        kinds.append(check_estimate(lines.pop(0), "starting value", best[1], starts))
+
+    if trial.name == "ln" or not is_late:
+        label = "half-life" if trial.name == "ln" else "first half-life"
+        kinds.append(check_estimate(lines.pop(0), label, best[2], half_lives))
+        if min(half_lives) < half_lives[ks.index(max(ks))] * (1 - Decimal("1e-80")):
+            kinds.append("shortest half-life isn't the steepest line's")
+
+    assert lines == []
+    return kinds
+
+
+def check_reaction(rows, run):
+    """Returns the kinds of case that this run was. The rows are the amounts."""
+    for number, (x, y, u) in enumerate(rows, 1):
+        if x < 0 or y + u <= 0:
+            fault = "before time zero" if x < 0 else "past the reaction's end"
+            assert (run.returncode, run.stderr) == (1, f"labgraph: reading {number} is {fault}\n")
+            return [fault]
+
+    trials = [Trial(name, rows) for name in TITLES]
+    parts = run.stderr.rstrip("\n").split("\n\n")
+    count = 3 if "slope = " in run.stderr else 2
+    run.stderr, blocks = "\n\n".join(parts[:count]), [part.split("\n") for part in parts[count:]]
+    check(trials, None, run)
+    for line in sum(blocks, []):
+        assert f">{line.strip()}</text>" in run.stdout
+
+    fits = [trial for trial in trials if trial.title in fitting(trials)]
+    if not fits:
+        assert blocks == [["No order can be given."]]
+        return ["no order"]
+
+    kinds = []
+    for trial, (heading, *lines) in zip(fits, blocks, strict=True):
+        assert heading == f"{'if ' * (len(fits) > 1)}{ORDERS[trial.name]} order".capitalize()
+        kinds += check_order(trial, max(y for _, y, _ in rows), lines)
+    return kinds
+
+
+def check_kinetics(rows, final=None):
+    table = "".join(f"{x},{y},{u}\n" for x, y, u in rows)
+    options = ["--kinetics"]
+    if final:
+        value, uncertainty = final
+        sign = -1 if min(rows, key=lambda row: row[0])[1] < value else 1
+        rows = [(x, sign * (y - value), u + uncertainty) for x, y, u in rows]
+        options = ["--final", f"{value}+-{uncertainty}"]
+
+    command = [os.environ["PROGRAM"]] + options
+    run = subprocess.run(command, input=table, capture_output=True, encoding="utf-8")
+    report = run.stderr
+    try:
+        return check_reaction(rows, run)
+    except AssertionError as error:
+        raise AssertionError(f"{options}\n{table}{report}") from error
+
+
 def random_rows():
     x_power, y_power = random.choices([0, -2, -7, 5, -300, 300], [12, 6, 6, 6, 1, 1], k=2)
     curve = random.choice([lambda t: 100 - 9 * t, lambda t: 100 * 0.7**t, lambda t: 100 / (1 + t)])
@@ -269,6 +387,24 @@ def with_a_slip(rows):
     return rows[:at] + [(x, y * 2, u)] + rows[at + 1 :]
 
 
+def coarse_decay():
+    """Small whole numbers, so that bars often just meet. It may begin late, or hardly fall."""
+    start = random.choice([-1, 0, 0, 0, 0, 1, 3, 40, 9000])
+    curves = [lambda t: 12 - 3 * t, lambda t: 16 >> t, lambda t: 12 // (1 + t), lambda t: 9 - t]
+    curve = random.choice(curves)
+    times = [0, 4] + [random.randint(0, 4) for _ in range(random.randint(0, 4))]
+    rows = [(start + t, curve(t) + random.randint(-1, 1), random.randint(1, 2)) for t in times]
+    return [tuple(map(Decimal, row)) for row in rows]
+
+
+def toward_a_final_value(rows):
+    """Returns readings that rise or fall by these amounts, and the value that they end at."""
+    unit, sign = rows[0][2], random.choice([-1, 1])
+    value = random.randint(-30, 30) * unit
+    final = value, unit * Decimal(random.choice(["0", "0.5"]))
+    return [(x, value + sign * y, u) for x, y, u in rows], final
+
+
 random.seed(1)
 tables = [random_rows() for _ in range(120)]
 tables += [negated(random_rows()) for _ in range(40)]
@@ -284,4 +420,17 @@ assert kinds == {
     *[f"{name} for a {outcome}" for name in TITLES for outcome in ["fit", "conflict"]],
     *[f"{name} without dots for a fit" for name in ["ln", "reciprocal"]],
     *[f"{name} without dots for a conflict" for name in ["ln", "reciprocal"]],
+}, kinds
+
+reactions = [make() for make in [random_rows, around_zero, run_to_zero] for _ in range(50)]
+reactions += [coarse_decay() for _ in range(300)]
+kinds = {kind for rows in reactions for kind in check_kinetics(rows)}
+kinds |= {kind for rows in reactions[::3] for kind in check_kinetics(*toward_a_final_value(rows))}
+labels = ["k", "starting value", "half-life", "first half-life"]
+assert kinds == {
+    *["before time zero", "past the reaction's end", "no order", "unlimited k", "not falling"],
+    *[f"one {label}" for label in labels],
+    *[f"{label} with a range" for label in labels],
+    *[f"late {name}" for name in TITLES],
+    "shortest half-life isn't the steepest line's",
 }, kinds
