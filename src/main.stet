@@ -60,6 +60,14 @@ fn write_output(out: Path?, drawing: Str, report: Str) {
 }
 
 fn as_asked(table: Table, options: Options) -> Table {
+  claim if options.kinetics or options.final is not none {
+    if succeeds {
+      amounts.of(table, options.final) returns found and result == found
+    }
+  } else {
+    succeeds and result == table
+  }
+
   if options.kinetics or options.final is not none {
     amounts.of(table, options.final)
   } else {

@@ -1,4 +1,4 @@
-// Facts about powers of ten.
+// Facts about powers of ten, and about comparing fractions.
 part of fraction
 
 proof fn powers_agree(n: Int) { claim big.power(10, n) == 10.power(n) }
@@ -33,4 +33,36 @@ pub proof fn equality_carries_over(a: Ratio, b: Ratio, third: Ratio) {
 
   prove a.minus(b).numerator * third.denominator
     == a.minus(third).numerator * b.denominator - b.minus(third).numerator * a.denominator
+}
+
+pub proof fn order_carries_over(a: Ratio, b: Ratio, c: Ratio) {
+  require a.denominator > 0, b.denominator > 0, c.denominator > 0
+  claim if a.is_at_most(b) and b.is_at_most(c) { a.is_at_most(c) }
+
+  prove c.minus(a).numerator * b.denominator
+    == b.minus(a).numerator * c.denominator + c.minus(b).numerator * a.denominator
+}
+
+// If a <= b and c <= d, then a - d <= b - c.
+pub proof fn differences_keep_order(a: Ratio, b: Ratio, c: Ratio, d: Ratio) {
+  require a.denominator > 0, b.denominator > 0, c.denominator > 0, d.denominator > 0
+  require a.is_at_most(b), c.is_at_most(d)
+  claim a.minus(d).is_at_most(b.minus(c))
+
+  mul_monotonic(
+    a.numerator * b.denominator,
+    b.numerator * a.denominator,
+    c.denominator * d.denominator,
+  )
+  mul_monotonic(
+    c.numerator * d.denominator,
+    d.numerator * c.denominator,
+    a.denominator * b.denominator,
+  )
+}
+
+// The ends of (a ± u) - (b ± v) are those of (a - b) ± (u + v).
+pub proof fn errors_add_up(a: Ratio, u: Ratio, b: Ratio, v: Ratio) {
+  claim a.minus(b).minus(u.plus(v)) == a.minus(u).minus(b.plus(v))
+  claim a.minus(b).plus(u.plus(v)) == a.plus(u).minus(b.minus(v))
 }
