@@ -195,12 +195,12 @@ spec fn Graph.nearly_fits(self) -> Bool {
   @verdict is :conflicts(conflicts) and not conflicts.culprits.is_empty()
 }
 
-spec fn is_between(line: Line, a: Line, b: Line) -> Bool {
+pub spec fn is_between(line: Line, a: Line, b: Line) -> Bool {
   (slope_at_most(a, line) and slope_at_most(line, b))
     or (slope_at_most(b, line) and slope_at_most(line, a))
 }
 
-spec fn is_as_steep(line: Line, other: Line) -> Bool {
+pub spec fn is_as_steep(line: Line, other: Line) -> Bool {
   other.rise.magnitude.value() * line.run.value() <= line.rise.magnitude.value() * other.run.value()
 }
 

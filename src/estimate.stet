@@ -1,6 +1,6 @@
 // A quantity that's worked out from the lines through every bar.
 import big { Integer }
-import ./fraction { Fraction }
+import ./fraction { Fraction, Ratio }
 import ./logarithm
 import ./rounding
 
@@ -13,8 +13,34 @@ const lone_figures = 3
 // The grid's rounding shows in about the 20th figure, and mustn't be what settles a tie.
 const trusted_figures = 12
 
+pub spec fn Estimate.covers(self, value: Ratio) -> Bool {
+  opaque
+  value.denominator > 0 and @least.ratio().is_at_most(value) and value.is_at_most(@greatest.ratio())
+}
+
+// The range runs between the powers of e that are computed for two whole numbers, which are a unit
+// or more to either side of `power`. This takes `scaled_exp` as it is, and only tests show that
+// it's within a unit.
+pub spec fn Estimate.covers_exp(self, power: Ratio, scale: Integer) -> Bool {
+  opaque
+  any low: Integer, high: Integer {
+    logarithm.scaled_exp(low, scale) returns _
+      and logarithm.scaled_exp(high, scale) returns _
+      and @least == logarithm.scaled_exp(low, scale)
+      and @greatest == logarithm.scaled_exp(high, scale)
+      and Ratio.whole(low.value() + 1).is_at_most(power)
+      and power.is_at_most(Ratio.whole(high.value() - 1))
+  }
+}
+
 pub fn Estimate.scaled(self, factor: Fraction) -> Estimate {
   require factor.sign() > 0
+  claim every value: Ratio {
+    if @covers(value) { result.covers(value.mul(factor.ratio())) }
+  } by {
+    fraction.products_keep_order(@least.ratio(), value, factor.ratio(), factor.ratio())
+    fraction.products_keep_order(value, @greatest.ratio(), factor.ratio(), factor.ratio())
+  }
 
   Estimate {
     ..self,
@@ -28,6 +54,13 @@ pub fn Estimate.scaled(self, factor: Fraction) -> Estimate {
 // likewise the greatest.
 pub fn Estimate.mul(self, other: Estimate) -> Estimate {
   require @least.sign() > 0, other.least.sign() > 0
+  claim every a: Ratio, b: Ratio {
+    if @covers(a) and other.covers(b) { result.covers(a.mul(b)) }
+  } by {
+    prove a.numerator > 0 and b.numerator > 0 and @greatest.numerator.value() > 0
+    fraction.products_keep_order(@least.ratio(), a, other.least.ratio(), b)
+    fraction.products_keep_order(a, @greatest.ratio(), b, other.greatest.ratio())
+  }
 
   Estimate {
     best: @best.mul(other.best),
@@ -39,17 +72,37 @@ pub fn Estimate.mul(self, other: Estimate) -> Estimate {
 
 pub fn Estimate.inverse(self) -> Estimate {
   require @least.sign() > 0
+  claim every value: Ratio {
+    if @covers(value) { result.covers(value.inverse()) }
+  } by {
+    prove value.numerator > 0 and @greatest.numerator.value() > 0
+  }
 
   Estimate { ..self, best: @best.inverse(), least: @greatest.inverse(), greatest: @least.inverse() }
 }
 
 // Raises e to this power, which is in units of 1 / scale. The range is rounded outward.
 pub fn Estimate.exp(self, scale: Integer) -> Estimate {
+  claim every power: Ratio {
+    if @covers(power) { result.covers_exp(power, scale) }
+  }
+
+  (low, high) = (@least.round(:floor).sub_int(1), @greatest.round(:ceiling).add_int(1))
+  prove every power: Ratio {
+    if @covers(power) {
+      Ratio.whole(low.value() + 1).is_at_most(power)
+        and power.is_at_most(Ratio.whole(high.value() - 1))
+    }
+  } by {
+    fraction.order_carries_over(Ratio.whole(low.value() + 1), @least.ratio(), power)
+    fraction.order_carries_over(power, @greatest.ratio(), Ratio.whole(high.value() - 1))
+  }
+
   Estimate {
     ..self,
     best: logarithm.scaled_exp(@best.round(:half_even), scale),
-    least: logarithm.scaled_exp(@least.round(:floor).sub_int(1), scale),
-    greatest: logarithm.scaled_exp(@greatest.round(:ceiling).add_int(1), scale),
+    least: logarithm.scaled_exp(low, scale),
+    greatest: logarithm.scaled_exp(high, scale),
   }
 }
 

@@ -27,6 +27,10 @@ pub spec fn Ratio.times(self, factor: Int) -> Ratio {
   Ratio { numerator: @numerator * factor, denominator: @denominator }
 }
 
+pub spec fn Ratio.mul(self, other: Ratio) -> Ratio {
+  Ratio { numerator: @numerator * other.numerator, denominator: @denominator * other.denominator }
+}
+
 pub spec fn Ratio.over(self, divisor: Int) -> Ratio {
   Ratio { numerator: @numerator, denominator: @denominator * divisor }
 }
@@ -146,7 +150,11 @@ pub fn Fraction.div(self, divisor: Fraction) -> Fraction {
   }
 }
 
-pub fn Fraction.inverse(self) -> Fraction { Fraction.of(1).div(self) }
+pub fn Fraction.inverse(self) -> Fraction {
+  claim result.ratio() == @ratio().inverse()
+
+  Fraction.of(1).div(self)
+}
 
 pub fn Fraction.half(self) -> Fraction { @mul(Fraction.of(1, 2)) }
 

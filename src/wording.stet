@@ -175,8 +175,28 @@ fn slope_unit(table: Table, transformation: Transformation) -> Text {
 
 pub data Block { heading: Text, lines: List<Text> }
 
+// Each order that fits has a heading, which lacks "If" just when no other order fits.
+spec fn tells_the_orders(headings: [Text], analysis: Analysis) -> Bool {
+  match (analysis.fits(:plain), analysis.fits(:ln), analysis.fits(:reciprocal)) {
+    (true, true, true) => headings == ["If zero order", "If first order", "If second order"]
+    (true, true, false) => headings == ["If zero order", "If first order"]
+    (true, false, true) => headings == ["If zero order", "If second order"]
+    (false, true, true) => headings == ["If first order", "If second order"]
+    (true, false, false) => headings == ["Zero order"]
+    (false, true, false) => headings == ["First order"]
+    (false, false, true) => headings == ["Second order"]
+    (false, false, false) => headings == ["No order can be given."]
+  }
+}
+
 // Returns a block for each order that a reaction may have, and none for any other table.
 pub fn order_blocks(analysis: Analysis) -> List<Block> {
+  claim if analysis.table.is_reaction {
+    tells_the_orders(result.map(block => block.heading), analysis)
+  } else {
+    result.is_empty()
+  }
+
   if not analysis.table.is_reaction { return [] }
 
   orders = kinetics.orders(analysis)

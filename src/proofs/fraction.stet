@@ -66,3 +66,23 @@ pub proof fn errors_add_up(a: Ratio, u: Ratio, b: Ratio, v: Ratio) {
   claim a.minus(b).minus(u.plus(v)) == a.minus(u).minus(b.plus(v))
   claim a.minus(b).plus(u.plus(v)) == a.plus(u).minus(b.minus(v))
 }
+
+// If a <= b and 0 < c <= d, then a * c <= b * d, so long as b isn't negative or c is d.
+pub proof fn products_keep_order(a: Ratio, b: Ratio, c: Ratio, d: Ratio) {
+  require a.denominator > 0, b.denominator > 0, c.denominator > 0, d.denominator > 0
+  require a.is_at_most(b), c.is_at_most(d), c.numerator > 0, b.numerator >= 0 or c == d
+  claim a.mul(c).is_at_most(b.mul(d))
+
+  mul_monotonic(
+    a.numerator * b.denominator,
+    b.numerator * a.denominator,
+    c.numerator * d.denominator,
+  )
+  if c != d {
+    mul_monotonic(
+      c.numerator * d.denominator,
+      d.numerator * c.denominator,
+      b.numerator * a.denominator,
+    )
+  }
+}
