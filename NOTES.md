@@ -86,7 +86,8 @@
 - There's no rate constant if open bars leave the slope unlimited, or else if any line through every
   bar has the amount level or rising.
 - There's no starting value if it could be unlimited, or over 1,000 times the largest amount, not
-  counting that amount's uncertainty. Then only first order has a half-life.
+  counting that amount's uncertainty. Then only first order has a half-life. For first and second
+  order, an excess of under one part in 10¹⁵ is put down to the rounding of the bars.
 - `--kinetics` refuses the first reading in the table whose time is negative, or whose amount plus
   uncertainty isn't above zero. If both are so, the message is about its time.
 - `--final` takes two numbers joined by `+-` or `±`, with no spaces, % or decimal comma. Only the

@@ -4,6 +4,7 @@ A plotter for school lab measurements. It tries the plain readings, their logari
 reciprocals, carrying the error bars through each, and finds which a straight line can pass through.
 Its SVG chart shows the best fit, the steepest and shallowest lines that the bars allow, a slope
 triangle and a strip of the leftover errors. If no line fits, it names the readings that conflict.
+For a reaction, it can also give the order, the rate constant and the half-life.
 
 ## Running it
 
@@ -26,10 +27,45 @@ That saves the chart and prints:
 In examples/too-short.csv several transformations fit, and in examples/outlier.csv none does.
 
 - `--transform plain`, `ln` or `reciprocal` charts that one in place of the straightest.
+- `--kinetics` and `--final` are for reactions, as shown below.
 - With no file, it reads standard input. With no `--out`, it prints the SVG, and the report goes to
   standard error.
 - It exits with 0 if it made a chart, even one with a conflict. 1 means a table that can't be
   charted, 2 a wrong option or a file that can't be read, and 3 that the output couldn't be written.
+
+## The order, rate constant and half-life
+
+`--kinetics` takes x as time, and each reading as the amount left. If the readings level off at some
+other value than zero, as when you collect a gas, give that value and its uncertainty by `--final`,
+which turns on `--kinetics` too:
+
+    tmp/labgraph examples/gas.csv --final 48.0+-0.5 --out tmp/chart.svg
+
+That charts the gas that's still to come, and prints:
+
+    The logarithms give a straight line.
+    The final value is 48.0 ± 0.5 mL.
+
+      plain values  readings 1, 4 and 7 conflict, as do others
+      logarithms    a line touches every bar
+      reciprocals   readings 1, 5 and 7 conflict, as do others
+
+    ln((final − V) / mL) against time (s)
+      slope = −0.0199 ± 0.0015 per s
+      steepest line    −0.02149
+      shallowest line  −0.01849
+
+    First order
+      k = 0.0199 ± 0.0015 per s (0.01849 to 0.02149)
+      starting value = 48.0 ± 1.0 mL (47.00 to 49.00)
+      half-life = 35 ± 3 s (32.3 to 37.5)
+
+Plain values mean zero order, logarithms first, and reciprocals second. If several fit, each has a
+block, headed like "If first order". Each value is the best fit's, and the range in brackets runs
+from the least to the greatest that any line through every bar gives. The chart has the same blocks.
+
+A reading that's before time zero, or past the reaction's end by more than its uncertainty allows,
+is refused. NOTES.md says when a value can't be given.
 
 ## The table
 
@@ -41,7 +77,11 @@ In examples/too-short.csv several transformations fit, and in examples/outlier.c
 
 Each row has an x value, a reading and its uncertainty, separated by commas, tabs or semicolons.
 Rows may be in any order, and may repeat an x. Write a unit as `time (s)` or `time / s`.
-A relative error needs a %, in its cell or in a heading such as `relative error (%)`.
+
+A heading means a relative error if it has `relative error`, `relative uncertainty` or
+`relative uncertainties` in it, in capitals or not. A relative error needs a %, in its cell or in
+its heading, as in `relative error (%)`. No other wording counts, so under `rel. error` or
+`fractional uncertainty`, 0.02 is an amount in the readings' unit.
 
 A heading's last bracket is its unit, and the uncertainties' unit has to match the readings'. So
 `error (SD)` beside `c (M)` is refused, and `error (SD) (M)` works.
@@ -76,27 +116,42 @@ A reaction may be followed to its end. Among the logarithms and reciprocals, a r
   or zero if that gap is small enough to have come from rounding the bars. In `slope = … ± …`, both
   are correctly rounded to the same decimal place. An uncertainty that isn't zero keeps one or two
   figures.
-- **The command** writes the chart and the report from one analysis, of the table that it read.
+- **The amounts.** With `--final`, each amount is final − reading or reading − final, as the
+  earliest reading decides. Its uncertainty takes in every amount that the two uncertainties allow,
+  and its bars are made like any reading's. A reaction's table is refused just when a time is
+  negative or an amount plus its uncertainty isn't above zero, and for the first such reading.
+- **The orders.** Each transformation that fits has a block, and its heading lacks "If" just when no
+  other fits. Where the slope is limited, a rate constant is found just when every line through
+  every bar has the amount falling. No such line gives a k, starting value or half-life outside the
+  range that's found, before rounding.
+- **The command** writes the chart and the report from one analysis, of the table that it read or
+  of that table's amounts.
 
 **Where the proofs stop:**
 - A logarithm's bar is proved to end one grid unit beyond the logarithms that the program computes
   for the reading's two ends. That those are within a unit of the true ones, so that the bar
   covers its reading, is only tested, against separate bounds on eˣ.
+- Likewise, the ranges of a first-order starting value and half-life are proved to allow a grid unit
+  for the error in the eˣ and the ln 2 that the program computes. That this is enough is only tested.
 - The proofs cover runs that finish. Each candidate line or group is checked on every run, by checks
   that are proved right. That the searches always finish with an answer is only tested.
-- Apart from the headline, the advice and the slope's line, they cover what's found, and not how
-  it's worded. When just one transformation fits, that the headline names the right one is only
-  tested. So is that the advice does appear when none fits.
+- Apart from the headline, the advice, the slope's line and the blocks' headings, they cover what's
+  found, and not how it's worded. When just one transformation fits, that the headline names the
+  right one is only tested. So is that the advice does appear when none fits.
 
 **Only tested:** reading the table, χ² and that the best fit has the least, how fine the grid is,
 the other sentences and the reading numbers in them, the printed limits and powers of ten, saving
-the file, and all of the drawing. That includes that the headline and the slope's line show up in
-the chart and the report.
+the file, and all of the drawing. That includes that the headline, the slope's line and the blocks
+show up in the chart and the report. For a reaction, it also includes reading `--final`, the best
+fit's three values, that each range is no wider than it has to be, when a range counts as one value,
+when the readings begin too late, and the rounding and printing of all these.
 - Tests read the SVG back, on random tables. They see that the drawn lines touch the drawn bars,
   that the bars are where the axes say, that the red readings are the named ones, and that the
   triangle's Δy / Δx is the printed slope. In every panel, they see that an open bar has its closed
-  end and an arrow, and that a reading near zero doesn't squash the rest.
+  end and an arrow, and that a reading near zero doesn't squash the rest. They see that no bar or
+  line crosses the triangle's labels, and that the blocks are clear of the graphs.
 - A decay whose true curve is within every uncertainty is said to fit, on random tables.
 - test/reference.py compares the report with an independent model, on random tables with readings
   of either sign, and on reactions that run to zero. It checks the choice of chart, the headline,
-  the conflicts, the advice, the sentence about dots and the slopes.
+  the conflicts, the advice, the sentence about dots and the slopes. With `--kinetics` and
+  `--final`, it checks the refusals and every block, by trying each line that grazes two bars.

@@ -20,3 +20,6 @@ expect_both 'Several transformations fit: plain values, logarithms and reciproca
 
 "$PROGRAM" "$examples/outlier.csv" -o chart.svg > report
 expect_both 'No line touches the bars of readings 1, 4 and 7'
+
+"$PROGRAM" "$examples/gas.csv" --final 48.0+-0.5 -o chart.svg > report
+expect_both 'half-life = 35 ± 3 s (32.3 to 37.5)'
