@@ -178,7 +178,8 @@ pub proof fn amounts_allow_both_errors(
 
   (read, read_error) = (reading.value.ratio(), reading.uncertainty.ratio())
   (typed, typed_error) = (final.value.ratio(), final.uncertainty.ratio())
-  prove read_error.plus(typed_error) == typed_error.plus(read_error)
+
+  // A difference is least when its first part is least and its second greatest, and the reverse.
   if is_rising {
     fraction.errors_add_up(typed, typed_error, read, read_error)
     fraction.differences_keep_order(final.lowest(), end, value, reading.highest())

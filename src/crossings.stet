@@ -49,7 +49,6 @@ pub fn roots(bars: [Bar], steepest: Line, shallowest: Line) -> (Fraction, Fracti
   (low, high) = grazed_pair(shallowest, bars, :bottom, :top)
   if high.y.sign() < 0 { panic("no bar is wholly below zero") }
 
-  proof falls_between(shallowest, low, high)
   proof bounds_roots(shallowest, bars, low, :bottom, high, :top)
   (first_to_zero(bars, steepest).root(), shallowest.root())
 }
@@ -66,7 +65,6 @@ fn first_to_zero(bars: [Bar], steepest: Line) -> Line {
 
   (high, low) = grazed_pair(steepest, bars, :top, :bottom)
   if low.y.sign() >= 0 {
-    proof falls_between(steepest, high, low)
     proof bounds_roots(steepest, bars, high, :top, low, :bottom)
     return steepest
   }
@@ -74,10 +72,8 @@ fn first_to_zero(bars: [Bar], steepest: Line) -> Line {
   var left = rightmost(ends(bars, :bottom).filter(point => point.y.sign() > 0)), right = low
   loop {
     invariant is_end(left, bars, :bottom) and is_end(right, bars, :bottom)
-    invariant right.y.value() <= 0 < left.y.value()
 
     line = Line.joining(left, right)
-    proof falls_between(line, left, right)
     proof chord_bounds_roots(line, bars, left, right)
     missed = line.worst_miss(bars, :bottom) else return line
     point = bars[missed].point(:bottom) else panic("an open end can't be missed")

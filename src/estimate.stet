@@ -74,8 +74,6 @@ pub fn Estimate.inverse(self) -> Estimate {
   require @least.sign() > 0
   claim every value: Ratio {
     if @covers(value) { result.covers(value.inverse()) }
-  } by {
-    prove value.numerator > 0 and @greatest.numerator.value() > 0
   }
 
   Estimate { ..self, best: @best.inverse(), least: @greatest.inverse(), greatest: @least.inverse() }

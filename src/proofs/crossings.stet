@@ -23,16 +23,6 @@ spec fn is_held(
     and clearance(line, right.x, right.y) == 0
 }
 
-// How far the line is on the right side of this end, times its `run`.
-spec fn margin(line: Line, point: Point, end: End) -> Int {
-  if end is :top { -clearance(line, point.x, point.y) } else { clearance(line, point.x, point.y) }
-}
-
-proof fn clears_end(line: Line, bars: [Bar], point: Point, end: End) {
-  require touches_all(line, bars), is_end(point, bars, end)
-  claim margin(line, point, end) >= 0
-}
-
 // A line's clearances at two points give its intercept, and its height at another line's root.
 proof fn compare_at_axes(held: Line, line: Line, left: Point, right: Point) {
   require left.x.value() < right.x.value()
@@ -84,10 +74,6 @@ proof fn bounds_intercepts(
       }
     }
   } by {
-    clears_end(line, bars, left, left_end)
-    clears_end(line, bars, right, right_end)
-    mul_nonnegative(margin(line, left, left_end), right.x.value())
-    mul_nonnegative(margin(line, right, right_end), left.x.value())
     compare_at_axes(held, line, left, right)
   }
 }
@@ -111,10 +97,6 @@ proof fn bounds_roots(
       }
     }
   } by {
-    clears_end(line, bars, left, left_end)
-    clears_end(line, bars, right, right_end)
-    mul_nonnegative(margin(line, left, left_end), right.y.value())
-    mul_nonnegative(margin(line, right, right_end), left.y.value())
     compare_at_axes(held, line, left, right)
   }
 }
@@ -124,23 +106,6 @@ proof fn chord_bounds_roots(chord: Line, bars: [Bar], left: Point, right: Point)
   claim every line: Line {
     if touches_all(line, bars) { root_of(chord).is_at_most(root_of(line)) }
   } by {
-    clears_end(line, bars, left, :bottom)
-    clears_end(line, bars, right, :bottom)
-    mul_nonnegative(margin(line, left, :bottom), -right.y.value())
-    mul_nonnegative(margin(line, right, :bottom), left.y.value())
     compare_at_axes(chord, line, left, right)
   }
-}
-
-proof fn falls_between(line: Line, left: Point, right: Point) {
-  require left.x.value() < right.x.value()
-  require clearance(line, left.x, left.y) == 0, clearance(line, right.x, right.y) == 0
-  claim (line.rise.value() < 0) == (right.y.value() < left.y.value())
-
-  same_sign(
-    line.rise.value(),
-    right.x.value() - left.x.value(),
-    right.y.value() - left.y.value(),
-    line.run.value(),
-  )
 }

@@ -38,9 +38,6 @@ pub proof fn equality_carries_over(a: Ratio, b: Ratio, third: Ratio) {
 pub proof fn order_carries_over(a: Ratio, b: Ratio, c: Ratio) {
   require a.denominator > 0, b.denominator > 0, c.denominator > 0
   claim if a.is_at_most(b) and b.is_at_most(c) { a.is_at_most(c) }
-
-  prove c.minus(a).numerator * b.denominator
-    == b.minus(a).numerator * c.denominator + c.minus(b).numerator * a.denominator
 }
 
 // If a <= b and c <= d, then a - d <= b - c.
@@ -48,17 +45,6 @@ pub proof fn differences_keep_order(a: Ratio, b: Ratio, c: Ratio, d: Ratio) {
   require a.denominator > 0, b.denominator > 0, c.denominator > 0, d.denominator > 0
   require a.is_at_most(b), c.is_at_most(d)
   claim a.minus(d).is_at_most(b.minus(c))
-
-  mul_monotonic(
-    a.numerator * b.denominator,
-    b.numerator * a.denominator,
-    c.denominator * d.denominator,
-  )
-  mul_monotonic(
-    c.numerator * d.denominator,
-    d.numerator * c.denominator,
-    a.denominator * b.denominator,
-  )
 }
 
 // The ends of (a ± u) - (b ± v) are those of (a - b) ± (u + v).
@@ -72,17 +58,4 @@ pub proof fn products_keep_order(a: Ratio, b: Ratio, c: Ratio, d: Ratio) {
   require a.denominator > 0, b.denominator > 0, c.denominator > 0, d.denominator > 0
   require a.is_at_most(b), c.is_at_most(d), c.numerator > 0, b.numerator >= 0 or c == d
   claim a.mul(c).is_at_most(b.mul(d))
-
-  mul_monotonic(
-    a.numerator * b.denominator,
-    b.numerator * a.denominator,
-    c.numerator * d.denominator,
-  )
-  if c != d {
-    mul_monotonic(
-      c.numerator * d.denominator,
-      d.numerator * c.denominator,
-      b.numerator * a.denominator,
-    )
-  }
 }

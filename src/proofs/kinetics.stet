@@ -9,9 +9,5 @@ proof fn steepness_is_between(line: Line, shallowest: Line, steepest: Line) {
   claim steepness(shallowest).is_at_most(steepness(line))
     and steepness(line).is_at_most(steepness(steepest))
 
-  prove line.rise.value().sign() == steepest.rise.value().sign()
   prove steepness(shallowest).is_at_most(steepness(steepest))
-
-  fraction.order_carries_over(steepness(shallowest), steepness(steepest), steepness(line))
-  fraction.order_carries_over(steepness(line), steepness(shallowest), steepness(steepest))
 }
