@@ -92,8 +92,8 @@
   uncertainty isn't above zero. If both are so, the message is about its time.
 - `--final` takes two numbers joined by `+-` or `±`, with no spaces, % or decimal comma. Only the
   first may have a sign.
-- With `--final`, the amount is final − reading if the earliest reading (the table's first, on a tie)
-  is below the final value, and else reading − final. Its uncertainty is the sum of the two, and a
-  percentage is of the reading as written. All else goes as for a table of those amounts.
+- With `--final`, the amount is final − reading if the earliest reading (the table's first, on a
+  tie) is below the final value, and else reading − final. Its uncertainty is the sum of the two,
+  and a percentage is of the reading as written. All else goes as for a table of those amounts.
 - The amounts' column is named `final − V` or `V − final`, with brackets around a name that's a
   formula. The first sentence under the headline gives the final value as it was typed.

@@ -118,8 +118,8 @@ A reaction may be followed to its end. Among the logarithms and reciprocals, a r
   figures.
 - **The amounts.** With `--final`, each amount is final − reading or reading − final, as the
   earliest reading decides. Its uncertainty takes in every amount that the two uncertainties allow,
-  and its bars are made like any reading's. A reaction's table is refused just when a time is
-  negative or an amount plus its uncertainty isn't above zero, and for the first such reading.
+  and its bars are made like any reading's. The amounts are refused just when a time is negative, or
+  an amount plus its uncertainty isn't above zero. The check finds the first such reading.
 - **The orders.** Each transformation that fits has a block, and its heading lacks "If" just when no
   other fits. Where the slope is limited, a rate constant is found just when every line through
   every bar has the amount falling. No such line gives a k, starting value or half-life outside the
@@ -132,7 +132,8 @@ A reaction may be followed to its end. Among the logarithms and reciprocals, a r
   for the reading's two ends. That those are within a unit of the true ones, so that the bar
   covers its reading, is only tested, against separate bounds on eˣ.
 - Likewise, the ranges of a first-order starting value and half-life are proved to allow a grid unit
-  for the error in the eˣ and the ln 2 that the program computes. That this is enough is only tested.
+  for the error in the eˣ and the ln 2 that the program computes. It's only tested that a unit is
+  enough.
 - The proofs cover runs that finish. Each candidate line or group is checked on every run, by checks
   that are proved right. That the searches always finish with an answer is only tested.
 - Apart from the headline, the advice, the slope's line and the blocks' headings, they cover what's

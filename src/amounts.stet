@@ -43,7 +43,10 @@ pub fn of(written: Table, final: Final?) -> Table {
 
   claim if succeeds and final is none { result.readings == written.readings }
   claim if succeeds and final is some(end) { are_amounts(result.readings, written.readings, end) }
-  claim if final is none and (every reading in written.readings { is_usable(reading) }) { succeeds }
+  claim succeeds == match final {
+    some(end) => every amount in measured_from(end, written).readings { is_usable(amount) }
+    none => every reading in written.readings { is_usable(reading) }
+  }
 
   table = if final is some(end) { measured_from(end, written) } else { written }
   refuse_unusable(table.readings)
