@@ -1,11 +1,8 @@
 # Notes
 
 ## Open questions about the spec
-- **May a reading have no uncertainty of its own, with `--final`?** `0,0.0,2%` is still refused, as
-  2% of zero is zero. The alternative is to accept it when the final value's uncertainty isn't zero.
-- **Should a transformation that's skipped for a reading with no value put "If" before the others?**
-  It doesn't, just as the headline doesn't count it. So 1.00 ± 0.02 and then only 0.00 ± 0.02 give
-  "Zero order", though a fast first-order decay would read the same.
+- **Is a row with no uncertainty "well formed" enough to be set aside?** It isn't, so `0,0.0,2%` is
+  refused even if `--omit` names it. The alternative is to ask only for three numbers in such a row.
 
 ## Rules that must always hold
 1. Both limiting lines and the best fit touch every error bar, with or without a dot.
@@ -17,9 +14,11 @@
 7. I'm never told to check a reading when some transformation fits them all.
 8. No line through every bar gives a k, starting value or half-life outside its range, before
    rounding.
-9. An order is stated without "If" only when no other transformation fits.
+9. An order is stated without "If" only when no other transformation fits, and none is skipped.
 10. With `--final`, a bar covers every amount that the two uncertainties allow, on the true values'
     side of zero.
+11. A reading that's set aside has no effect on any line, slope or order.
+12. No reading is left out unless both the chart and the report say so.
 
 ## Other rules
 - The slope's uncertainty is half the gap between the two limiting slopes. The best fit needn't lie
@@ -55,9 +54,10 @@
 - Readings are numbered from 1 in the table's order. Up to three separate groups of two or three
   conflicting readings are named, and the chart says if there are more. They're named even when
   another transformation fits.
-- An uncertainty has to be above zero. `4%` means 4% of the reading, and so does `4` under a heading
-  that says % or percent, unless the readings' heading does too. A percentage with its own number, as
-  in `95% CI`, doesn't count. Any other unit must match the readings'.
+- A reading's own uncertainty has to be above zero, even with `--final`, so `0,0.0,2%` is refused.
+- `4%` means 4% of the reading, and so does `4` under a heading that says % or percent, unless the
+  readings' heading does too. A percentage with its own number, as in `95% CI`, doesn't count. Any
+  other unit must match the readings'.
 - Under a heading that means a relative error, a bare number is a percentage of the reading if that
   heading says % or percent, whatever the readings' heading says. Otherwise it's refused.
 - A heading's unit is its last bracket, if a space comes before that, or else what follows ` / `. So
@@ -97,3 +97,17 @@
   and a percentage is of the reading as written. All else goes as for a table of those amounts.
 - The amounts' column is named `final − V` or `V − final`, with brackets around a name that's a
   formula. The first sentence under the headline gives the final value as it was typed.
+- `--omit` takes readings' numbers, in digits, with commas between them and no spaces. A repeated
+  number counts once. Any other form, or a number that no reading has, exits with 2.
+- The whole table has to be well formed, and that's checked first. All else goes as if the rows that
+  are set aside weren't there, but every reading keeps its number. So they can't be refused by
+  `--kinetics`, and don't decide which way `--final` subtracts.
+- The sentence that names them, lowest number first, is the first under the headline, or the second
+  after a final value.
+- The main graph marks each with a grey cross and its number. An axis grows to take it in, by up to
+  the range of the rest at each end. If it's farther off, in x or in y, a grey arrow at the edge
+  points toward it. The strip shares the main graph's x axis, but it and the small graphs have no
+  such marks.
+- It also gets an arrow if it would have no dot on that graph, were it put back. That points down
+  among the logarithms. Among the reciprocals it points up, or down if no other reading is above
+  zero.
