@@ -61,8 +61,9 @@ That charts the gas that's still to come, and prints:
       half-life = 35 ± 3 s (32.3 to 37.5)
 
 Plain values mean zero order, logarithms first, and reciprocals second. If several fit, each has a
-block, headed like "If first order". Each value is the best fit's, and the range in brackets runs
-from the least to the greatest that any line through every bar gives. The chart has the same blocks.
+block, headed like "If first order". The heading also has "If" when any transformation is skipped.
+Each value is the best fit's, and the range in brackets runs from the least to the greatest that any
+line through every bar gives. The chart has the same blocks.
 
 A reading that's before time zero, or past the reaction's end by more than its uncertainty allows,
 is refused. NOTES.md says when a value can't be given.
@@ -121,9 +122,9 @@ A reaction may be followed to its end. Among the logarithms and reciprocals, a r
   and its bars are made like any reading's. The amounts are refused just when a time is negative, or
   an amount plus its uncertainty isn't above zero. The check finds the first such reading.
 - **The orders.** Each transformation that fits has a block, and its heading lacks "If" just when no
-  other fits. Where the slope is limited, a rate constant is found just when every line through
-  every bar has the amount falling. No such line gives a k, starting value or half-life outside the
-  range that's found, before rounding.
+  other fits and none is skipped. Where the slope is limited, a rate constant is found just when
+  every line through every bar has the amount falling. No such line gives a k, starting value or
+  half-life outside the range that's found, before rounding.
 - **The command** writes the chart and the report from one analysis, of the table that it read or
   of that table's amounts.
 

@@ -304,3 +304,33 @@ test "--final takes a negative value, and exits with 2 for another form" with sc
     expect run_command("in.csv --final {each("0.1", "0.1+-2%", "0.1+--1", "")}").exit_code == 2
   })
 }
+
+test "an order has its If when another transformation is skipped" with scenarios {
+  with_tool(() => {
+    input = """
+      time (s),c (M),uncertainty
+      0,1.00,0.02
+      10,0.00,0.02
+      """
+    report = """
+      The plain values give a straight line.
+
+        plain values  a line touches every bar
+        logarithms    skipped, as reading 2 has no logarithm
+        reciprocals   skipped, as reading 2 has no reciprocal
+
+      c (M) against time (s)
+        slope = −0.100 ± 0.004 M per s
+        steepest line    −0.1040
+        shallowest line  −0.0960
+
+      If zero order
+        k = 0.100 ± 0.004 M per s (0.0960 to 0.1040)
+        starting value = 1.00 ± 0.02 M (0.980 to 1.020)
+        first half-life = 5.00 ± 0.10 s (4.900 to 5.104)
+
+      """
+    expect run_command("--kinetics --out chart.svg", input: input)
+      == CommandResult { stdout: report }
+  })
+}

@@ -175,16 +175,19 @@ fn slope_unit(table: Table, transformation: Transformation) -> Text {
 
 pub data Block { heading: Text, lines: List<Text> }
 
-// Each order that fits has a heading, which lacks "If" just when no other order fits.
+// Each order that fits has a heading, which lacks "If" just when no other order fits and no
+// transformation is skipped.
 spec fn tells_the_orders(headings: [Text], analysis: Analysis) -> Bool {
+  has_skip = any trial in analysis.trials { trial.outcome is :skipped(_) }
   match (analysis.fits(:plain), analysis.fits(:ln), analysis.fits(:reciprocal)) {
     (true, true, true) => headings == ["If zero order", "If first order", "If second order"]
     (true, true, false) => headings == ["If zero order", "If first order"]
     (true, false, true) => headings == ["If zero order", "If second order"]
     (false, true, true) => headings == ["If first order", "If second order"]
-    (true, false, false) => headings == ["Zero order"]
-    (false, true, false) => headings == ["First order"]
-    (false, false, true) => headings == ["Second order"]
+    (true, false, false) => headings == if has_skip { ["If zero order"] } else { ["Zero order"] }
+    (false, true, false) => headings == if has_skip { ["If first order"] } else { ["First order"] }
+    (false, false, true) => headings
+      == if has_skip { ["If second order"] } else { ["Second order"] }
     (false, false, false) => headings == ["No order can be given."]
   }
 }
@@ -204,13 +207,15 @@ pub fn order_blocks(analysis: Analysis) -> List<Block> {
     return [Block { heading: "No order can be given.", lines: [] }]
   }
 
+  // A transformation that's skipped hasn't been ruled out.
+  is_certain = orders.size == 1 and analysis.trials.all(trial => trial.outcome is :graph(_))
   orders.map(order => Block {
-    heading: order_heading(order.transformation, is_alone: orders.size == 1),
+    heading: order_heading(order.transformation, is_certain),
     lines: order_lines(analysis.table, order),
   })
 }
 
-table order_heading(transformation: Transformation, is_alone: Bool) -> Str {
+table order_heading(transformation: Transformation, is_certain: Bool) -> Str {
   :plain      | true  => "Zero order"
   :ln         | true  => "First order"
   :reciprocal | true  => "Second order"

@@ -318,9 +318,9 @@ def check_reaction(rows, run):
         assert blocks == [["No order can be given."]]
         return ["no order"]
 
-    kinds = []
+    kinds, has_if = [], len(fits) > 1 or any(trial.skip for trial in trials)
     for trial, (heading, *lines) in zip(fits, blocks, strict=True):
-        assert heading == f"{'if ' * (len(fits) > 1)}{ORDERS[trial.name]} order".capitalize()
+        assert heading == f"{'if ' * has_if}{ORDERS[trial.name]} order".capitalize()
         kinds += check_order(trial, max(y for _, y, _ in rows), lines)
     return kinds
 
