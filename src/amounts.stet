@@ -25,13 +25,13 @@ pub Final is FromText {
   }
 }
 
-// Each case holds the index of a reading.
+// Each case holds the number of a reading.
 pub type Refusal = before_start(Size) | past_end(Size)
 
 pub fn Refusal.message(self) -> Text {
   match self {
-    :before_start(index) => "reading {index + 1} is before time zero"
-    :past_end(index) => "reading {index + 1} is past the reaction's end"
+    :before_start(number) => "reading {number} is before time zero"
+    :past_end(number) => "reading {number} is past the reaction's end"
   }
 }
 
@@ -55,17 +55,25 @@ pub fn of(written: Table, final: Final?) -> Table {
 
 fn refuse_unusable(amounts: [Reading]) {
   claim succeeds == every amount in amounts { is_usable(amount) }
-  claim if fails Refusal.before_start(index) {
-    is_first_unusable(index, amounts) and amounts[index].x.numerator.value() < 0
+  claim if fails Refusal.before_start(number) {
+    any index, amount in amounts {
+      amount.number == number
+        and is_first_unusable(index, amounts)
+        and amount.x.numerator.value() < 0
+    }
   }
 
-  claim if fails Refusal.past_end(index) {
-    is_first_unusable(index, amounts) and amounts[index].highest().numerator <= 0
+  claim if fails Refusal.past_end(number) {
+    any index, amount in amounts {
+      amount.number == number
+        and is_first_unusable(index, amounts)
+        and amount.highest().numerator <= 0
+    }
   }
 
-  for index, amount in amounts {
-    if amount.x.sign() < 0 { fail Refusal.before_start(index) }
-    if amount.value.add(amount.uncertainty).sign() <= 0 { fail Refusal.past_end(index) }
+  for amount in amounts {
+    if amount.x.sign() < 0 { fail Refusal.before_start(amount.number) }
+    if amount.value.add(amount.uncertainty).sign() <= 0 { fail Refusal.past_end(amount.number) }
   }
 }
 
@@ -152,7 +160,9 @@ spec fn are_amounts(amounts: [Reading], readings: [Reading], final: Final) -> Bo
 }
 
 spec fn is_amount(amount: Reading, reading: Reading, final: Final, is_rising: Bool) -> Bool {
-  amount.x == reading.x
+  amount.number == reading.number
+    and amount.x_text == reading.x_text
+    and amount.x == reading.x
     and amount.value.ratio() == distance(reading.value.ratio(), final.value.ratio(), is_rising)
     and amount.uncertainty.ratio() == reading.uncertainty.ratio().plus(final.uncertainty.ratio())
 }

@@ -39,7 +39,7 @@ pub fn draw(analysis: Analysis) -> Text {
   (table, graph) = (analysis.table, analysis.charted)
   transformation = graph.plot.transformation
   slope = if graph.verdict is :fits(limits) { Slope.of(graph, limits) } else { none }
-  figure = Figure.of(graph)
+  figure = Figure.of(graph, table.readings)
 
   var page = Page {}
   page.add_findings(analysis)
@@ -96,11 +96,12 @@ fn Page.add_previews(edit self, analysis: Analysis) {
       bottom: top + preview_height,
     }
 
-    @parts.push(preview(trial, frame, trial.transformation == analysis.charted.plot.transformation))
+    is_charted = trial.transformation == analysis.charted.plot.transformation
+    @parts.push(preview(analysis.table, trial, frame, is_charted))
   }
 }
 
-fn preview(trial: Trial, frame: Frame, is_charted: Bool) -> Html {
+fn preview(table: Table, trial: Trial, frame: Frame, is_charted: Bool) -> Html {
   title = "{trial.transformation.title}{if is_charted { " (charted)" } else { "" }}"
   var parts: List<Html> = [
     svg.text(frame.left, frame.top - 8.0, title, Font { is_bold: true }, frame.width()),
@@ -112,7 +113,7 @@ fn preview(trial: Trial, frame: Frame, is_charted: Bool) -> Html {
 
   var ink = Ink.muted
   if trial.outcome is :graph(graph) {
-    parts.push(Panel(Figure.of(graph), frame).contents(1.5))
+    parts.push(Panel(Figure.of(graph, table.readings), frame).contents(1.5))
     ink = match graph.verdict {
       :fits(_) => :green
       :conflicts(_) => :red
@@ -120,7 +121,7 @@ fn preview(trial: Trial, frame: Frame, is_charted: Bool) -> Html {
   }
 
   font = Font { size: 12.0, ink }
-  for index, row in font.wrap(wording.status(trial), frame.width()) {
+  for index, row in font.wrap(wording.status(table, trial), frame.width()) {
     parts.push(svg.text(frame.left, frame.bottom + 16.0 * F64(index + 1), row, font, frame.width()))
   }
 

@@ -249,7 +249,8 @@ const fast_decay = "0,1.00,0.03\n10,0.2,0.03\n20,0.11,0.03\n30,0.08,0.03"
 
 test "a far dot on an open bar is left out, so that it doesn't squash the chart" {
   analysis = analyzed("{fast_decay}\n60,0.001,0.04", :reciprocal)
-  main = Panel(Figure.of(analysis.charted), Frame { left: 0.0, top: 0.0, right: 1.0, bottom: 1.0 })
+  figure = Figure.of(analysis.charted, analysis.table.readings)
+  main = Panel(figure, Frame { left: 0.0, top: 0.0, right: 1.0, bottom: 1.0 })
   expect main.y.high.is_less(exact("60"))
   for panel in panels(draw(analysis), :reciprocal) {
     expect_open_bar(drawn_reading(panel, 5), runs_upward: true)

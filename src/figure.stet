@@ -3,6 +3,7 @@ import big { Integer }
 import ./analysis { Graph }
 import ./fraction { Fraction }
 import ./lines { Line }
+import ./readings { Reading }
 
 // `y` is the height of the dot, if there is one. `conflict_number` is the reading's number, if it's
 // one of those that are named as conflicting.
@@ -21,7 +22,8 @@ pub data Stroke { role: Role, from: Fraction, to: Fraction }
 
 pub data Figure { left: Fraction, right: Fraction, marks: List<Mark>, strokes: List<Stroke> }
 
-pub fn Figure.of(graph: Graph) -> Figure {
+// `readings` are those that the graph was made from.
+pub fn Figure.of(graph: Graph, readings: [Reading]) -> Figure {
   plot = graph.plot
   var shown = List<(Role, Line)>(), named = List<Size>()
   match graph.verdict {
@@ -39,7 +41,7 @@ pub fn Figure.of(graph: Graph) -> Figure {
       y: plot.samples[index].map(sample => off_grid(sample.point.y, plot.y_scale)),
       bottom: plot.bars[index].bottom.map(y => off_grid(y, plot.y_scale)),
       top: plot.bars[index].top.map(y => off_grid(y, plot.y_scale)),
-      conflict_number: if named.has(index) { index + 1 } else { none },
+      conflict_number: if named.has(index) { readings[index].number } else { none },
     }),
     strokes: shown.map(((role, line)) => Stroke {
       role,

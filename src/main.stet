@@ -105,7 +105,7 @@ fn run(options: Options) {
   findings = analysis.analyze(
     table, options.transform,
   ) catch Unavailable { transformation, reason } {
-    why = wording.skip_reason(transformation, reason)
+    why = wording.skip_reason(table, transformation, reason)
     fail Failure {
       trouble: :bad_table,
       message: "can't chart the {transformation.title}, as {why}",

@@ -7,7 +7,8 @@ const separators = ascii_set(",;\t")
 const digits = ascii_set("0123456789")
 const before_digits = ascii_set("+-., ")
 
-pub data Reading { x_text: Text, x: Fraction, value: Fraction, uncertainty: Fraction }
+// `number` counts the readings from 1, in the order that they were written.
+pub data Reading { number: Size, x_text: Text, x: Fraction, value: Fraction, uncertainty: Fraction }
   where uncertainty.sign() > 0
 
 // In a reaction's table, x is the time and each reading is the amount that's left. If the amounts
@@ -135,8 +136,8 @@ pub fn parse(input: [u8]) -> Table {
   }
 
   var readings = List<Reading>()
-  for row in rows {
-    readings.push(parse_reading(row.cells, separator, bar_unit) catch problem {
+  for index, row in rows {
+    readings.push(parse_reading(index + 1, row.cells, separator, bar_unit) catch problem {
       fail TableError.on_line(row.line, problem)
     })
   }
@@ -225,7 +226,12 @@ fn first_line_with(rows: [Row], mark: u8) -> Size? {
   rows.first_where(row => row.cells.any(cell => cell.has(mark)))?.line
 }
 
-fn parse_reading(cells: [Text], separator: csv.Separator, bar_unit: BarUnit) -> Reading {
+fn parse_reading(
+  position: Size,
+  cells: [Text],
+  separator: csv.Separator,
+  bar_unit: BarUnit,
+) -> Reading {
   x = number(cells[0], separator) else fail Problem.not_a_number(cells[0])
   value = number(cells[1], separator) else fail Problem.not_a_number(cells[1])
   amount = number(cells[2].trim_prefix("±").trim_suffix("%").trim(), separator)
@@ -239,7 +245,7 @@ fn parse_reading(cells: [Text], separator: csv.Separator, bar_unit: BarUnit) -> 
   }
 
   if uncertainty.sign() <= 0 { fail Problem.no_uncertainty }
-  Reading { x_text: cells[0], x, value, uncertainty }
+  Reading { number: position, x_text: cells[0], x, value, uncertainty }
 }
 
 // A comma is a decimal mark only between semicolons. Elsewhere, 1,200 could as well mean 1200.

@@ -315,3 +315,9 @@ test "a note that's taken for a unit gets a hint, and following the hint works" 
   expect complaint("t,c ({unit}),error ({note})\n{rows}").ends_with("; {unit_hint}")
   expect numbers("t,c{other_note} ({unit}),error ({note}) ({unit})\n{rows}") == numbers(rows)
 }
+
+test "readings are numbered from 1, without counting headings, comments or blank lines" {
+  table = parse("# run 2\nt,c,u\n5,1,1\n\n# topped up\n0,2,1\n9,3,1")
+  expect table.readings.map(reading => (reading.number, reading.x_text))
+    == [(1, "5"), (2, "0"), (3, "9")]
+}

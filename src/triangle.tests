@@ -3,10 +3,11 @@ import ./helpers { analyzed, exact }
 type Width = Int where 1 <= it <= 9_999
 
 fn triangle_of(text: Str) -> (Triangle, Slope) {
-  graph = analyzed(text, :plain).charted
+  analysis = analyzed(text, :plain)
+  graph = analysis.charted
   :fits(limits) = graph.verdict else panic("no line fits")
   slope = Slope.of(graph, limits)
-  (Triangle(Figure.of(graph), slope), slope)
+  (Triangle(Figure.of(graph, analysis.table.readings), slope), slope)
 }
 
 test "the triangle has a round run, and the rise that goes with it" {

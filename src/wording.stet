@@ -68,7 +68,7 @@ pub fn remarks(analysis: Analysis) -> List<Text> {
   match graph.verdict {
     :conflicts(conflicts) => {
       sentences.append(conflict_sentences(analysis.table, conflicts))
-      if fit_count == 0 and advice(conflicts.culprits) is some(sentence) {
+      if fit_count == 0 and advice(analysis.table, conflicts.culprits) is some(sentence) {
         sentences.push(sentence)
       }
     }
@@ -96,36 +96,38 @@ pub fn remarks(analysis: Analysis) -> List<Text> {
 fn conflict_sentences(table: Table, conflicts: Conflicts) -> List<Text> {
   var sentences = conflicts.groups.map(group => {
     positions = listed(group.sorted().map(index => table.readings[index].x_text))
-    "No line touches the bars of readings {numbers(group)} ({table.x.name} = {table.x.with_unit(positions)})."
+    "No line touches the bars of readings {numbers(table, group)} ({table.x.name} = {table.x.with_unit(positions)})."
   })
 
   if conflicts.has_more { sentences.push("Other readings conflict too.") }
   sentences
 }
 
-fn advice(culprits: [Size]) -> Text? {
+fn advice(table: Table, culprits: [Size]) -> Text? {
   match culprits {
     [] => none
-    [only] => "Check reading {only + 1}: without it, a line fits the rest."
-    several => "Check readings {numbers(several)}: without any one of them, a line fits the rest."
+    [only] => "Check reading {table.readings[only].number}: without it, a line fits the rest."
+    several =>
+      "Check readings {numbers(table, several)}: without any one of them, a line fits the rest."
   }
 }
 
 // Says in a few words how a transformation did.
-pub fn status(trial: Trial) -> Text {
+pub fn status(table: Table, trial: Trial) -> Text {
   match trial.outcome {
     :graph(Graph { verdict: :fits(_), .. }) => "a line touches every bar"
     :graph(Graph { verdict: :conflicts(conflicts), .. }) => {
       others = if conflicts.groups.size > 1 { ", as do others" } else { "" }
-      "readings {numbers(conflicts.groups[0])} conflict{others}"
+      "readings {numbers(table, conflicts.groups[0])} conflict{others}"
     }
-    :skipped(reason) => "skipped, as {skip_reason(trial.transformation, reason)}"
+    :skipped(reason) => "skipped, as {skip_reason(table, trial.transformation, reason)}"
   }
 }
 
-pub fn skip_reason(transformation: Transformation, reason: Skip) -> Text {
+pub fn skip_reason(table: Table, transformation: Transformation, reason: Skip) -> Text {
   match reason {
-    :undefined(index) => "reading {index + 1} has no {transformation.title.trim_suffix("s")}"
+    :undefined(index) =>
+      "reading {table.readings[index].number} has no {transformation.title.trim_suffix("s")}"
     :unlimited => "too many bars reach zero"
   }
 }
@@ -255,7 +257,7 @@ pub fn report(analysis: Analysis) -> Text {
   (table, graph) = (analysis.table, analysis.charted)
   var lines: List<Text> = ["{headline(analysis)}."] + remarks(analysis) + [""]
   for trial in analysis.trials {
-    lines.push("  {trial.transformation.title.pad_end(12)}  {status(trial)}")
+    lines.push("  {trial.transformation.title.pad_end(12)}  {status(table, trial)}")
   }
 
   if graph.verdict is :fits(limits) {
@@ -294,8 +296,9 @@ fn grouped(unit: Str) -> Text {
   if is_word(unit) { unit } else { "({unit})" }
 }
 
-// Readings are numbered from 1, in the order of the table.
-fn numbers(indexes: [Size]) -> Text { listed(indexes.sorted().map(index => "{index + 1}")) }
+fn numbers(table: Table, indexes: [Size]) -> Text {
+  listed(indexes.sorted().map(index => "{table.readings[index].number}"))
+}
 
 fn listed(items: [Text]) -> Text {
   require not items.is_empty()
