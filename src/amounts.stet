@@ -89,6 +89,7 @@ fn measured_from(final: Final, table: Table) -> Table {
       name: if is_rising { "final − {column}" } else { "{column} − final" },
     },
     readings: table.readings.map(reading => amount_left(reading, final, is_rising)),
+    set_aside: table.set_aside.map(reading => amount_left(reading, final, is_rising)),
     final: "{final.value_text} ± {final.uncertainty_text}",
   }
 }

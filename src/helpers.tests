@@ -2,6 +2,7 @@ import big { Integer }
 import ./amounts { Final }
 import ./analysis { Analysis }
 import ./fraction { Fraction }
+import ./omission
 import ./readings
 import ./transform { Transformation }
 
@@ -18,6 +19,10 @@ pub const one_outlier =
 
 pub fn analyzed(text: Str, requested: Transformation? = none) -> Analysis {
   analysis.analyze(readings.parse(text), requested)
+}
+
+pub fn omitting(text: Str, numbers: [Int], requested: Transformation? = none) -> Analysis {
+  analysis.analyze(omission.set_aside(readings.parse(text), numbers), requested)
 }
 
 pub fn reaction(text: Str, final: Str? = none) -> Analysis {

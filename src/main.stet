@@ -1,11 +1,13 @@
 // labgraph [FILE] [--out CHART.svg] [--transform plain|ln|reciprocal] [--kinetics] [--final V+-U]
+//   [--omit N,N]
 import cli
 import io
 import system
 import ./amounts { Final }
 import ./analysis { Unavailable }
 import ./chart
-import ./readings { Table }
+import ./omission { NoSuchReading, Omitted }
+import ./readings { Table, TableError }
 import ./transform { Transformation }
 import ./wording
 
@@ -18,11 +20,14 @@ data Options {
   transform: Transformation?,  // chart this one, and not the straightest
   kinetics: Bool,              // take x as time, and give the order, k and half-life
   final: Final?,               // the reading at the end, as in 48.0+-0.5; turns on --kinetics
+  omit: List<Omitted>,         // set these readings aside, as in 4 or 7,4
 }
 
 Options is cli.Cli {
   file as "FILE", out as "-o --out", transform as "-t --transform"
 }
+
+fn Options.omitted(self) -> List<Int> { @omit.flat_map(each => each.numbers) }
 
 table Trouble | exit_code: u8 {
   bad_table   | 1
@@ -80,7 +85,8 @@ fn run(options: Options) {
   claim before write_output(_, drawing, report) {
     any read_input returned contents {
       readings.parse(contents) returns parsed
-        and as_asked(parsed, options) returns table
+        and omission.set_aside(parsed, options.omitted()) returns kept
+        and as_asked(kept, options) returns table
         and analysis.analyze(table, options.transform) returns found
         and drawing == chart.draw(found)
         and report == wording.report(found)
@@ -98,7 +104,17 @@ fn run(options: Options) {
     fail Failure { trouble: :bad_table, message: e.message() }
   }
 
-  table = as_asked(written, options) catch e {
+  kept = omission.set_aside(written, options.omitted()) catch e {
+    fail match e {
+      NoSuchReading { number } => Failure {
+        trouble: :bad_request,
+        message: "there's no reading {number} to set aside",
+      }
+      TableError(error) => Failure { trouble: :bad_table, message: error.message() }
+    }
+  }
+
+  table = as_asked(kept, options) catch e {
     fail Failure { trouble: :bad_table, message: e.message() }
   }
 

@@ -12,11 +12,13 @@ pub data Reading { number: Size, x_text: Text, x: Fraction, value: Fraction, unc
   where uncertainty.sign() > 0
 
 // In a reaction's table, x is the time and each reading is the amount that's left. If the amounts
-// were measured from a final value, `final` quotes it, as in "48.0 ± 0.5".
+// were measured from a final value, `final` quotes it, as in "48.0 ± 0.5". Nothing is worked out
+// from the readings that are `set_aside`, which are only named and marked.
 pub data Table {
   x: Quantity,
   y: Quantity,
   readings: List<Reading>,
+  set_aside: List<Reading> = [],
   is_reaction: Bool = false,
   final: Text? = none,
 }
@@ -72,7 +74,7 @@ pub fn true_signs(readings: [Reading]) -> List<Int> {
   readings.map(reading => if is_above_zero { 1 } else { reading.value.sign() })
 }
 
-fn has_two_x_values(readings: [Reading]) -> Bool {
+pub fn has_two_x_values(readings: [Reading]) -> Bool {
   claim result == any a in readings {
     any b in readings { not a.has_x_of(b) }
   }

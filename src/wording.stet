@@ -2,7 +2,7 @@
 import printf
 import ./analysis { Analysis, Conflicts, Graph, Skip, Trial }
 import ./kinetics { Order, Rate }
-import ./readings { Table }
+import ./readings { Reading, Table }
 import ./rounding
 import ./slope { Slope }
 import ./transform { Transformation }
@@ -48,6 +48,7 @@ pub fn remarks(analysis: Analysis) -> List<Text> {
     sentences.push("The final value is {analysis.table.y.with_unit(final)}.")
   }
 
+  if not analysis.table.set_aside.is_empty() { sentences.push(set_aside_sentence(analysis.table)) }
   if fit_count > 1 { sentences.push("These error bars can't tell them apart.") }
 
   unlimited = analysis.trials
@@ -93,10 +94,20 @@ pub fn remarks(analysis: Analysis) -> List<Text> {
   sentences
 }
 
+fn set_aside_sentence(table: Table) -> Text {
+  named = listed(table.set_aside.map(reading => "{reading.number}"))
+  place = positions(table, table.set_aside)
+  if table.set_aside.size == 1 {
+    "Reading {named} is set aside ({place})."
+  } else {
+    "Readings {named} are set aside ({place})."
+  }
+}
+
 fn conflict_sentences(table: Table, conflicts: Conflicts) -> List<Text> {
   var sentences = conflicts.groups.map(group => {
-    positions = listed(group.sorted().map(index => table.readings[index].x_text))
-    "No line touches the bars of readings {numbers(table, group)} ({table.x.name} = {table.x.with_unit(positions)})."
+    place = positions(table, group.sorted().map(index => table.readings[index]))
+    "No line touches the bars of readings {numbers(table, group)} ({place})."
   })
 
   if conflicts.has_more { sentences.push("Other readings conflict too.") }
@@ -298,6 +309,11 @@ fn grouped(unit: Str) -> Text {
 
 fn numbers(table: Table, indexes: [Size]) -> Text {
   listed(indexes.sorted().map(index => "{table.readings[index].number}"))
+}
+
+// Says where the readings are, as in "time = 150 and 400 s".
+fn positions(table: Table, readings: [Reading]) -> Text {
+  "{table.x.name} = {table.x.with_unit(listed(readings.map(reading => reading.x_text)))}"
 }
 
 fn listed(items: [Text]) -> Text {

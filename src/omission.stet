@@ -1,0 +1,39 @@
+// Sets readings aside by their numbers, before anything is worked out.
+import ./readings { Table, TableError, has_two_x_values }
+
+// The numbers of some readings, as in 7,4.
+pub data Omitted { numbers: List<Int> }
+
+Omitted is Shown {
+  fn text(self) -> Text { @numbers.map(number => "{number}").join(",") }
+}
+
+pub Omitted is FromText {
+  misfit = "must be readings' numbers, such as 4 or 7,4"
+
+  fn read(text: Str) -> Omitted? {
+    var numbers = List<Int>()
+    for part in text.split(',') { numbers.push(try Int.of(try part.parse_digits(10))) }
+    Omitted { numbers }
+  }
+}
+
+pub data NoSuchReading { number: Int }
+
+// The table has to be as it was read, with nothing set aside yet.
+pub fn set_aside(table: Table, numbers: [Int]) -> Table {
+  known = Set.of(table.readings.map(reading => Int(reading.number)))
+  for number in numbers {
+    if not known.has(number) { fail NoSuchReading { number } }
+  }
+
+  omitted = Set.of(numbers)
+  kept = table.readings.filter(reading => not omitted.has(reading.number))
+  if not has_two_x_values(kept) { fail TableError.one_x_value }
+
+  Table {
+    ..table,
+    readings: kept,
+    set_aside: table.readings.filter(reading => omitted.has(reading.number)),
+  }
+}
