@@ -2,6 +2,7 @@
 import markup
 import ./analysis { Analysis, Trial }
 import ./figure { Figure, Role }
+import ./markers { Marker }
 import ./panel { Panel }
 import ./quantity { Quantity }
 import ./readings { Table }
@@ -40,6 +41,7 @@ pub fn draw(analysis: Analysis) -> Text {
   transformation = graph.plot.transformation
   slope = if graph.verdict is :fits(limits) { Slope.of(graph, limits) } else { none }
   figure = Figure.of(graph, table.readings)
+  set_aside = markers.of(table, graph.plot)
 
   var page = Page {}
   page.add_findings(analysis)
@@ -49,8 +51,8 @@ pub fn draw(analysis: Analysis) -> Text {
 
   page.add_legend(slope)
   page.add_previews(analysis)
-  page.add_graph(table, transformation, figure, slope)
-  strip = page.add_leftovers(figure, wording.y_unit(table, transformation))
+  page.add_graph(table, transformation, figure, set_aside, slope)
+  strip = page.add_leftovers(figure, set_aside, wording.y_unit(table, transformation))
   page.add_x_axis(strip, table.x.heading())
   page.add_orders(wording.order_blocks(analysis))
   svg.document(page_width, page.y + margin, wording.headline(analysis), page.parts)
@@ -133,33 +135,44 @@ fn Page.add_graph(
   table: Table,
   transformation: Transformation,
   figure: Figure,
+  set_aside: [Marker],
   slope: Slope?,
 ) {
   claim (old @parts).is_prefix_of(@parts)
 
-  main = Panel(figure, @next_frame(14.0, graph_height))
+  main = Panel(
+    figure,
+    @next_frame(14.0, graph_height),
+    set_aside.map(marker => marker.x),
+    set_aside.filter_map(marker => marker.y()),
+  )
+  taken = main.footprints(dot_radius)
+  (marks, marked) = markers.draw(set_aside, main, taken)
   var layers: List<Html> = [
     main.grid(10),
     y_heading(main, wording.y_heading(table, transformation)),
   ]
   if slope is some(known) {
     y = Quantity { ..table.y, unit: wording.y_unit(table, transformation) }
-    (drawing, bottom) = Triangle(figure, known).draw(main, main.footprints(dot_radius), table.x, y)
+    (drawing, bottom) = Triangle(figure, known).draw(main, taken + marked, table.x, y)
     layers.push(drawing)
     @y = bottom
   }
 
-  @parts.push(svg.group("graph", layers + [main.contents(dot_radius), main.conflict_numbers()]))
+  layers.append([main.contents(dot_radius), main.conflict_numbers(), marks])
+  @parts.push(svg.group("graph", layers))
 }
 
-fn Page.add_leftovers(edit self, figure: Figure, unit: Text?) -> Panel {
+// The strip has no markers, but it has to share the main graph's x axis.
+fn Page.add_leftovers(edit self, figure: Figure, set_aside: [Marker], unit: Text?) -> Panel {
   claim (old @parts).is_prefix_of(@parts)
 
   @y += 24.0
   caption = "Leftover errors: each reading minus the best fit"
   @parts.push(svg.text(graph_left, @y, caption, Font { ink: :muted }, graph_width))
 
-  strip = Panel(figure.leftovers(), @next_frame(8.0, strip_height))
+  strip =
+    Panel(figure.leftovers(), @next_frame(8.0, strip_height), set_aside.map(marker => marker.x))
   heading = y_heading(strip, Quantity { name: "leftover", unit }.heading())
   layers = [strip.grid(6), heading, strip.contents(dot_radius), strip.conflict_numbers()]
   @parts.push(svg.group("leftovers", layers))

@@ -1,6 +1,6 @@
 // These tests read the finished SVG, as a viewer would.
 import ./fraction { Fraction }
-import ./helpers { analyzed, exact }
+import ./helpers { analyzed, exact, omitting }
 import ./transform { Transformation }
 
 type Time = Int where 0 <= it <= 9
@@ -420,4 +420,135 @@ test "every transformation has a preview with its verdict" {
     and previews[1].contains(">a line touches every bar<")
   expect previews[2].contains(">skipped, as reading 3 has no<")
   expect previews[3].contains(">readings 1, 2 and 3 conflict<")
+}
+
+// Returns the lines and the number of each marker in the main graph.
+fn drawn_markers(drawing: Str) -> List<Text> {
+  graph = after(drawing, "<g class=\"graph\">").cut_text("<g class=\"leftovers\">").0
+  graph.split_text("<g class=\"set-aside\">")[1..].map(part => copy part.cut_text("</g>").0)
+}
+
+// Returns "cross", or else the way that the arrow points. It checks that its tip is at that edge.
+fn shape_of(marker: Str, drawing: Str) -> Text {
+  drawn = strokes(marker)
+  if drawn.size == 2 { return "cross" }
+
+  top = attribute(after(inside(drawing, "grid"), "<rect"), "y")
+  shaft = drawn[0]
+  var ways = List<Text>()
+  for (way, is_pointing, is_at_edge) in [
+    ("up", shaft.y1 < shaft.y2, shaft.y1 == top),
+    ("down", shaft.y1 > shaft.y2, shaft.y1 == top + graph_height),
+    ("left", shaft.x1 < shaft.x2, shaft.x1 == graph_left),
+    ("right", shaft.x1 > shaft.x2, shaft.x1 == graph_left + graph_width),
+  ] {
+    if not is_pointing { continue }
+    expect is_at_edge
+    ways.push(way)
+  }
+
+  expect drawn.size == 3
+  ways.join(" ")
+}
+
+test "a grey cross is where the axes say that its reading is, and only in the main graph" (
+  time: Time,
+  noise: Noise,
+  transformation: Transformation,
+) {
+  (x, y) = (2 * time - 4, 75 + 2 * noise)
+  drawing = draw(omitting("0,100,3\n{x},{y},1\n9,55,3", [2], transformation))
+  [marker] = drawn_markers(drawing) else panic("there isn't one marker")
+  expect drawing.count("set-aside") == 1 and drawing.count(Ink.grey.color) == 3
+  expect labels(marker).map(label => label.words) == ["2"]
+  expect drawing.count("<g class=\"reading\">") == 2 * 5
+
+  height = match transformation {
+    :plain => F64(y)
+    :ln => F64(y).ln()
+    :reciprocal => 1.0 / F64(y)
+  }
+
+  x_ticks = labels(inside(drawing, "x-labels")).map(label => (label.words, label.x))
+  y_ticks = labels(inside(drawing, "grid")).map(label => (label.words, label.y - 4.0))
+  expect shape_of(marker, drawing) == "cross"
+  for arm in strokes(marker) {
+    expect ((arm.x1 + arm.x2) / 2.0).is_near(pixel_of(F64(x), x_ticks), 0.03)
+    expect ((arm.y1 + arm.y2) / 2.0).is_near(pixel_of(height, y_ticks), 0.03)
+  }
+
+  // The x labels are under the strip, and serve both.
+  for panel in panels(drawing, transformation)[..2] {
+    expect segments(panel, "reading")[1].x1.is_near(pixel_of(9.0, x_ticks), 0.03)
+  }
+}
+
+test "an arrow replaces the cross of a reading that's far off or has no dot" {
+  (row, transformation, shape) = each(
+    ("20,70,1", Transformation.plain, "cross"),
+    ("20.1,70,1", Transformation.plain, "right"),
+    ("-10.1,70,1", Transformation.plain, "left"),
+    ("5,200,1", Transformation.plain, "cross"),
+    ("5,201,1", Transformation.plain, "up"),
+    ("5,-1e300,1", Transformation.plain, "down"),
+    ("1e300,1e300,1", Transformation.plain, "up right"),
+    ("5,0,1", Transformation.plain, "cross"),
+    ("5,0,1", Transformation.ln, "down"),
+    ("5,-70,1", Transformation.ln, "down"),
+    ("5,1e-300,1", Transformation.ln, "down"),
+    ("-99,0,1", Transformation.ln, "down left"),
+    ("5,0,1", Transformation.reciprocal, "up"),
+    ("5,-500,501", Transformation.reciprocal, "up"),
+    ("5,-500,500", Transformation.reciprocal, "cross"),
+    ("5,-1,1", Transformation.reciprocal, "down"),
+  )
+  drawing = draw(omitting("0,110,10\n10,50,10\n{row}", [3], transformation))
+  expect drawn_markers(drawing).map(marker => shape_of(marker, drawing)) == [shape]
+}
+
+test "a zero that's set aside is below the reciprocals of negative readings" {
+  drawing = draw(omitting("0,-9,1\n1,0,1\n2,-3,1", [2], :reciprocal))
+  expect shape_of(drawn_markers(drawing)[0], drawing) == "down"
+}
+
+test "a marker never squashes the rest, and leaves the small graphs as they were" (
+  others: [(i8, i8, Exponent); 2],
+  transformation: Transformation,
+) {
+  text = "0,100,3\n9,55,3"
+  rows = others.map(((x, y, power)) => "{x}e-1,{y}e{power},1").join("\n")
+  drawing = draw(omitting("{text}\n{rows}", [3, 4], transformation))
+  [first, second, ..] =
+    segments(after(drawing, "<g class=\"graph\">"), "reading") else panic("two bars")
+  expect second.x1 - first.x1 > 0.29 * graph_width
+  expect max(first.y1, second.y1) - min(first.y2, second.y2) > 0.29 * graph_height
+
+  // The sentence about them moves everything down by a row.
+  small = strokes(after(drawing, "<g class=\"preview\">").cut_text("<g class=\"graph\">").0)
+  for index, line in strokes(
+    after(draw(analyzed(text, transformation)), "<g class=\"preview\">")
+      .cut_text("<g class=\"graph\">").0
+  ) {
+    expect small[index].x1 == line.x1 and small[index].y1.is_near(line.y1 + 21.0, 0.03)
+  }
+}
+
+test "each marker has its number close by, clear of the other labels" (
+  others: [(Time, Noise); 3],
+  spacing: Time,
+  has_conflict: Bool,
+  transformation: Transformation,
+) {
+  rows = others.map(((x, y)) => "{x * spacing},{80 + y * spacing},1").join("\n")
+  text = "{rows}\n0,100,3\n9,55,3\n9,{if has_conflict { 75 } else { 55 }},3"
+  drawing = draw(omitting(text, [1, 2, 3], transformation))
+  texts = text_frames(after(drawing, "<g class=\"graph\">"))
+  expect drawn_markers(drawing).map(marker => labels(marker)[0].words) == ["1", "2", "3"]
+  for marker in drawn_markers(drawing) {
+    (number, line) = (text_frames(marker)[0], strokes(marker)[0])
+    expect (number.center_x() - line.x1).abs() < 70.0 and (number.center_y() - line.y1).abs() < 70.0
+    expect texts.count(other => other.overlaps(number)) == 1
+  }
+
+  if not has_conflict { _ = expect_clear_labels(drawing) }
 }

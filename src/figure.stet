@@ -98,7 +98,7 @@ fn Mark.needed_heights(self) -> List<Fraction> {
   }
 }
 
-fn extremes(values: [Fraction]) -> (Fraction, Fraction) {
+pub fn extremes(values: [Fraction]) -> (Fraction, Fraction) {
   var low = values[0], high = values[0]
   for value in values {
     low = low.min(value)

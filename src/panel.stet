@@ -18,14 +18,31 @@ pub type Panel {
   figure: Figure,
 }
 
-pub fn Panel.new(figure: Figure, frame: Frame) -> Panel {
-  (low, high) = figure.y_range()
+// The axes also take in any of `more_x` and `more_y` that are near the figure.
+pub fn Panel.new(
+  figure: Figure,
+  frame: Frame,
+  more_x: [Fraction] = [],
+  more_y: [Fraction] = [],
+) -> Panel {
+  (left, right) = widened((figure.left, figure.right), more_x)
+  (low, high) = widened(figure.y_range(), more_y)
   Panel {
     frame,
-    x: Axis.around(figure.left, figure.right, frame.left, frame.right),
+    x: Axis.around(left, right, frame.left, frame.right),
     y: Axis.around(low, high, frame.bottom, frame.top),
     figure,
   }
+}
+
+// A value that's farther from the range than the range is long would squash what's in it.
+fn widened(range: (Fraction, Fraction), values: [Fraction]) -> (Fraction, Fraction) {
+  (low, high) = range
+  reach = high.sub(low)
+  (floor, ceiling) = (low.sub(reach), high.add(reach))
+  figure.extremes(
+    [low, high] + values.filter(value => not value.is_less(floor) and not ceiling.is_less(value))
+  )
 }
 
 // The lines differ in their dashes too, for a printer that has only black.
@@ -97,7 +114,7 @@ fn Panel.reading(self, mark: Mark, radius: F64) -> Html {
   svg.group("reading", parts)
 }
 
-// Returns frames that cover all that `contents` draws with this radius.
+// Returns frames that cover all that `contents` draws with this radius, and the conflicts' numbers.
 pub fn Panel.footprints(self, radius: F64) -> List<Frame> {
   var frames = @figure.marks.map(mark => {
     (x, cap) = (@x.pixel(mark.x), radius * 2.0)
@@ -117,7 +134,7 @@ pub fn Panel.footprints(self, radius: F64) -> List<Frame> {
     }
   }
 
-  frames
+  frames + @conflict_labels().map(label => label.footprint())
 }
 
 fn Panel.pixel_in_frame(self, height: Fraction?) -> F64? {
@@ -125,16 +142,30 @@ fn Panel.pixel_in_frame(self, height: Fraction?) -> F64? {
   if @y.covers(value) { @y.pixel(value) } else { none }
 }
 
-// Puts each number above its bar, clear of the line, or beside the bar if there's no room there.
 pub fn Panel.conflict_numbers(self) -> Html {
+  svg.group("conflicts", @conflict_labels().map(label => {
+    svg.text(label.x, label.y, label.number, label.font, label_room)
+  }))
+}
+
+type Label { number: Text, x: F64, y: F64, font: Font }
+
+// Puts each number above its bar, clear of the line, or beside the bar if there's no room there.
+fn Panel.conflict_labels(self) -> List<Label> {
   font = Font { ink: :red, anchor: :middle, is_bold: true }
-  svg.group("conflicts", @figure.marks.filter_map(mark => {
+  @figure.marks.filter_map(mark => {
     number = "{try mark.conflict_number}"
     (x, top) = (@x.pixel(mark.x), @pixel_in_frame(mark.top) else @frame.top)
     if top - @frame.top > 18.0 {
-      svg.text(x, top - 6.0, number, font, label_room)
+      Label { number, x, y: top - 6.0, font }
     } else {
-      svg.text(x + 9.0, top + 13.0, number, Font { ..font, anchor: :start }, label_room)
+      Label { number, x: x + 9.0, y: top + 13.0, font: Font { ..font, anchor: :start } }
     }
-  }))
+  })
+}
+
+fn Label.footprint(self) -> Frame {
+  width = @font.measure(@number)
+  left = if @font.anchor is :start { @x } else { @x - width / 2.0 }
+  Frame.between(left, @y - @font.size, left + width, @y + 4.0)
 }

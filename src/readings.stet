@@ -69,10 +69,18 @@ pub fn true_signs(readings: [Reading]) -> List<Int> {
   claim result.size == readings.size
     and every index, reading in readings { result[index] == true_sign(reading, readings) }
 
-  is_above_zero = readings.all(reading => reading.value.add(reading.uncertainty).sign() > 0)
-    and has_two_x_values(readings.filter(reading => reading.value.sign() > 0))
-  readings.map(reading => if is_above_zero { 1 } else { reading.value.sign() })
+  is_positive = is_above_zero(readings)
+  readings.map(reading => if is_positive { 1 } else { reading.value.sign() })
 }
+
+pub fn is_above_zero(readings: [Reading]) -> Bool {
+  claim result == are_above_zero(readings)
+
+  readings.all(reading => reading.may_be_above_zero())
+    and has_two_x_values(readings.filter(reading => reading.value.sign() > 0))
+}
+
+pub fn Reading.may_be_above_zero(self) -> Bool { @value.add(@uncertainty).sign() > 0 }
 
 pub fn has_two_x_values(readings: [Reading]) -> Bool {
   claim result == any a in readings {

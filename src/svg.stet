@@ -5,6 +5,7 @@ import unicode/wrapping
 pub table Ink | color: Str {
   dark        | "#1c2733"
   muted       | "#5b6773"
+  grey        | "#767676"
   frame       | "#aab3bd"
   grid        | "#e9edf1"
   orange      | "#c85a00"
@@ -36,8 +37,17 @@ pub fn Frame.around(x: F64, y: F64, width: F64, height: F64) -> Frame {
   Frame.between(x - width / 2.0, y - height / 2.0, x + width / 2.0, y + height / 2.0)
 }
 
+// Returns the least frame that has this one and the point in it.
+pub fn Frame.reaching(self, x: F64, y: F64) -> Frame {
+  Frame.between(min(@left, x), min(@top, y), max(@right, x), max(@bottom, y))
+}
+
 pub fn Frame.overlaps(self, other: Frame) -> Bool {
   @left <= other.right and other.left <= @right and @top <= other.bottom and other.top <= @bottom
+}
+
+pub fn Frame.is_clear_of(self, others: [Frame]) -> Bool {
+  not others.any(other => @overlaps(other))
 }
 
 pub fn Frame.encloses(self, other: Frame) -> Bool {

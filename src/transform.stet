@@ -82,6 +82,14 @@ pub fn Plot.true_slope(self, slope: Fraction) -> Fraction {
 // Returns the samples of the readings that have one. They have at least two different x values.
 pub fn Plot.dots(self) -> List<Sample> { @samples.filter_map(sample => sample) }
 
+// Returns where another reading's dot would be, off the grid, if it would have one. `sign` is the
+// side of zero that its true value is on.
+pub fn Plot.height_of(self, value: Fraction, sign: Int) -> Fraction? {
+  if not @transformation.accepts(sign) { return none }
+
+  Fraction { numerator: try @transformation.carry(value, sign, @y_scale), denominator: @y_scale }
+}
+
 // Returns the least and the greatest x.
 pub fn Plot.x_range(self) -> (Integer, Integer) {
   var left = @bars[0].x, right = @bars[0].x

@@ -98,7 +98,7 @@ pub fn Triangle.draw(
 }
 
 fn is_free(spot: Frame, panel: Panel, taken: [Frame]) -> Bool {
-  panel.frame.encloses(spot) and not taken.any(frame => frame.overlaps(spot))
+  panel.frame.encloses(spot) and spot.is_clear_of(taken)
 }
 
 // `width` includes a margin at each end.
