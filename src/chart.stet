@@ -146,15 +146,18 @@ fn Page.add_graph(
     set_aside.map(marker => marker.x),
     set_aside.filter_map(marker => marker.y()),
   )
-  taken = main.footprints(dot_radius)
+  triangle = slope.map(known => Triangle(figure, known))
+  var taken = main.footprints(dot_radius)
+  if triangle?.short_sides(main) is some((level, upright)) { taken.append([level, upright]) }
+
   (marks, marked) = markers.draw(set_aside, main, taken)
   var layers: List<Html> = [
     main.grid(10),
     y_heading(main, wording.y_heading(table, transformation)),
   ]
-  if slope is some(known) {
+  if triangle is some(known) {
     y = Quantity { ..table.y, unit: wording.y_unit(table, transformation) }
-    (drawing, bottom) = Triangle(figure, known).draw(main, taken + marked, table.x, y)
+    (drawing, bottom) = known.draw(main, taken + marked, table.x, y)
     layers.push(drawing)
     @y = bottom
   }

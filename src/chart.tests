@@ -552,3 +552,14 @@ test "each marker has its number close by, clear of the other labels" (
 
   if not has_conflict { _ = expect_clear_labels(drawing) }
 }
+
+test "no line strikes through a marker's number, not even the triangle's" (
+  tenths: Uncertainty,
+  fall: Uncertainty,
+  transformation: Transformation,
+) {
+  drawing = draw(omitting("0,100,3\n9,55,3\n{tenths + 10}e-1,{110 - fall},1", [3], transformation))
+  number = text_frames(drawn_markers(drawing)[0])[0]
+  graph = after(drawing, "<g class=\"triangle\">").cut_text("<g class=\"leftovers\">").0
+  expect not strokes(graph).any(line => strikes(line, number))
+}

@@ -47,6 +47,14 @@ pub fn Triangle.new(figure: Figure, slope: Slope) -> Triangle {
   }
 }
 
+// Returns the level side and the upright one.
+pub fn Triangle.short_sides(self, panel: Panel) -> (Frame, Frame) {
+  (left, right) = (panel.x.pixel(@left), panel.x.pixel(@right))
+  (from, to) = (panel.y.pixel(@from), panel.y.pixel(@to))
+  (base, corner) = (max(from, to), if @from.is_less(@to) { right } else { left })
+  (Frame.between(left, base, right, base), Frame.between(corner, from, corner, to))
+}
+
 // Draws the two short sides under the best fit, and labels them where nothing in `taken` is in the
 // way. It also returns how far down the page it reaches, since a label with no room beside its side
 // goes under the panel.
@@ -57,17 +65,17 @@ pub fn Triangle.draw(
   x: Quantity,
   y: Quantity,
 ) -> (Html, F64) {
-  (left, right) = (panel.x.pixel(@left), panel.x.pixel(@right))
-  (from, to) = (panel.y.pixel(@from), panel.y.pixel(@to))
-  (base, peak) = (max(from, to), min(from, to))
-  (corner, inward) = if @from.is_less(@to) { (right, -1.0) } else { (left, 1.0) }
+  (level, upright) = @short_sides(panel)
+  (left, right) = (level.left, level.right)
+  (corner, base, peak) = (upright.left, upright.bottom, upright.top)
+  inward = if corner == right { -1.0 } else { 1.0 }
 
   pen = Pen { ink: :green, width: 1.3 }
   var parts: List<Html> = [
     svg.line(left, base, right, base, pen),
     svg.line(corner, base, corner, peak, pen),
   ]
-  taken.append([Frame.between(left, base, right, base), Frame.between(corner, base, corner, peak)])
+  taken.append([level, upright])
 
   room = (right - left) / 2.0
   run = Label("Δx = {x.with_unit(@run_text)}", room)
