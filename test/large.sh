@@ -10,6 +10,13 @@ awk 'BEGIN {
 grep -qF 'The logarithms give a straight line' report
 grep -qF 'slope = −0.002999 ± 0.000011' report
 
+# The same readings, with a spoiled copy after every fifth, which is set aside.
+awk -F, '{ print } NR % 5 == 0 { print $1 "," 2 * $2 "," $3 }' large.csv > spoiled.csv
+"$PROGRAM" spoiled.csv --omit "$(seq -s, 6 6 12000)" -o chart.svg > omitted
+sed 2d omitted | grep -v conflict > rest
+grep -v conflict report | cmp - rest
+test "$(grep -c '<g class="set-aside">' chart.svg)" = 2000
+
 # The same decay, followed until a sixth of its readings are at or below zero.
 awk 'BEGIN {
   for (i = 0; i < 10000; i++) printf "%.1f,%.5f,0.005\n", i * 0.3, exp(-0.0009 * i) + 0.004 * sin(i)

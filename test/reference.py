@@ -343,6 +343,42 @@ def check_kinetics(rows, final=None):
         raise AssertionError(f"{options}\n{table}{report}") from error
 
 
+def run_on(rows, options):
+    table = "".join(f"{x},{y},{u}\n" for x, y, u in rows)
+    command = [os.environ["PROGRAM"]] + options
+    return subprocess.run(command, input=table, capture_output=True, encoding="utf-8")
+
+
+def check_omitting(rows, strays, options):
+    """Mixes the strays in and sets them aside. Only the numbers and one sentence may change."""
+    everything = range(1, len(rows) + len(strays) + 1)
+    omitted = random.sample(everything, len(strays))
+    kept = [number for number in everything if number not in omitted]
+    by_number = dict(zip(kept + omitted, rows + strays))
+    omit = ["--omit", ",".join(map(str, omitted))]
+    run = run_on([by_number[number] for number in everything], options + omit)
+    deleted = run_on(rows, options)
+
+    def renumbered(named):
+        return re.sub(r"\d+", lambda number: str(kept[int(number[0]) - 1]), named[0])
+
+    lines = re.sub(r"readings? \d+(, \d+)*( and \d+)?", renumbered, deleted.stderr).split("\n")
+    if deleted.returncode == 0:
+        omitted.sort()
+        subject = f"Readings {listed(omitted)} are" if omitted[1:] else f"Reading {omitted[0]} is"
+        sentence = f"{subject} set aside (x = {listed(by_number[n][0] for n in omitted)})."
+        lines.insert(2 if "--final" in options else 1, sentence)
+        assert sentence in " ".join(re.findall(">([^<]*)</text>", run.stdout)), sentence
+        assert re.findall(r'"set-aside">.*?>(\d+)</text>', run.stdout) == list(map(str, omitted))
+        assert run.stdout.count('"reading"') == deleted.stdout.count('"reading"')
+        red = [re.findall(r'#c4122f">(\d+)<', each.stdout) for each in (run, deleted)]
+        assert list(map(int, red[0])) == [kept[int(number) - 1] for number in red[1]]
+
+    expected = deleted.returncode, "\n".join(lines)
+    assert (run.returncode, run.stderr) == expected, (options + omit, by_number, run.stderr)
+    return run.returncode
+
+
 def random_rows():
     x_power, y_power = random.choices([0, -2, -7, 5, -300, 300], [12, 6, 6, 6, 1, 1], k=2)
     curve = random.choice([lambda t: 100 - 9 * t, lambda t: 100 * 0.7**t, lambda t: 100 / (1 + t)])
@@ -434,3 +470,15 @@ assert kinds == {
     *[f"late {name}" for name in TITLES],
     "shortest half-life isn't the steepest line's",
 }, kinds
+
+# The strays come from other tables, so they may be early, negative or of quite another size.
+exit_codes = set()
+for rows in tables[::3] + reactions[::4]:
+    strays = random.choices(random.choice([rows, random.choice(tables)]), k=random.randint(1, 4))
+    readings, (value, uncertainty) = toward_a_final_value(rows)
+    exit_codes |= {
+        check_omitting(rows, strays, random.choice([[], ["-t", "ln"], ["-t", "reciprocal"]])),
+        check_omitting(rows, strays, ["--kinetics"]),
+        check_omitting(readings, strays, ["--final", f"{value}+-{uncertainty}"]),
+    }
+assert exit_codes == {0, 1}, exit_codes

@@ -23,3 +23,7 @@ expect_both 'No line touches the bars of readings 1, 4 and 7'
 
 "$PROGRAM" "$examples/gas.csv" --final 48.0+-0.5 -o chart.svg > report
 expect_both 'half-life = 35 ± 3 s (32.3 to 37.5)'
+
+"$PROGRAM" "$examples/outlier.csv" --omit 4 -o chart.svg > report
+expect_both 'Reading 4 is set aside (time = 150 s).'
+expect_both 'slope = 0.55 ± 0.03 L/mol per s'
