@@ -43,6 +43,7 @@ pub fn of(written: Table, final: Final?) -> Table {
 
   claim if succeeds and final is none { result.readings == written.readings }
   claim if succeeds and final is some(end) { are_amounts(result.readings, written.readings, end) }
+  claim if succeeds { are_named_alike(result.set_aside, written.set_aside) }
   claim succeeds == match final {
     some(end) => every amount in measured_from(end, written).readings { is_usable(amount) }
     none => every reading in written.readings { is_usable(reading) }
@@ -79,6 +80,7 @@ fn refuse_unusable(amounts: [Reading]) {
 
 fn measured_from(final: Final, table: Table) -> Table {
   claim are_amounts(result.readings, table.readings, final)
+  claim are_named_alike(result.set_aside, table.set_aside)
 
   is_rising = table.readings[earliest(table.readings)].value.is_less(final.value)
   column = table.y.operand()
@@ -125,6 +127,12 @@ fn amount_left(reading: Reading, final: Final, is_rising: Bool) -> Reading {
     ..reading,
     value: if is_rising { final.value.sub(reading.value) } else { reading.value.sub(final.value) },
     uncertainty: reading.uncertainty.add(final.uncertainty),
+  }
+}
+
+spec fn are_named_alike(amounts: [Reading], readings: [Reading]) -> Bool {
+  amounts.size == readings.size and every index, reading in readings {
+    amounts[index].number == reading.number and amounts[index].x_text == reading.x_text
   }
 }
 

@@ -22,6 +22,27 @@ pub data NoSuchReading { number: Int }
 
 // The table has to be as it was read, with nothing set aside yet.
 pub fn set_aside(table: Table, numbers: [Int]) -> Table {
+  claim if succeeds {
+    result.readings == table.readings.filter(reading => not numbers.has(reading.number))
+      and result.set_aside == table.readings.filter(reading => numbers.has(reading.number))
+      and result == Table { ..table, readings: result.readings, set_aside: result.set_aside }
+  }
+
+  // No reading just vanishes, and none that I named is used.
+  claim if succeeds {
+    (every reading in table.readings {
+      result.readings.has(reading) or result.set_aside.has(reading)
+    }) and every reading in result.readings { not numbers.has(reading.number) }
+  }
+
+  claim (fails NoSuchReading(_)) == any number in numbers {
+    every reading in table.readings { reading.number != number }
+  }
+
+  claim if fails TableError(_) {
+    not has_two_x_values(table.readings.filter(reading => not numbers.has(reading.number)))
+  }
+
   known = Set.of(table.readings.map(reading => Int(reading.number)))
   for number in numbers {
     if not known.has(number) { fail NoSuchReading { number } }

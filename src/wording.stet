@@ -40,6 +40,12 @@ pub fn remarks(analysis: Analysis) -> List<Text> {
     every sentence in result { not sentence.starts_with("Check") }
   }
 
+  // Readings that are set aside are named first, or else just after the final value.
+  claim if not analysis.table.set_aside.is_empty() {
+    result.get(if analysis.table.final is none { 0 } else { 1 })
+      == set_aside_sentence(analysis.table)
+  }
+
   graph = analysis.charted
   title = graph.plot.transformation.title
   fit_count = analysis.fitting().size
