@@ -75,6 +75,12 @@ pub fn analyze(table: Table, requested: Transformation?) -> Analysis {
     result.table == table and result.is_requested == (requested is not none)
   }
 
+  claim if succeeds {
+    every trial in result.trials {
+      trial.outcome == try_transformation(trial.transformation, table.readings)
+    }
+  }
+
   claim if succeeds and requested is some(wanted) { result.charted.plot.transformation == wanted }
   claim if fails Unavailable { transformation, reason } {
     requested == transformation and reason.applies(transformation, table.readings)
@@ -85,6 +91,10 @@ pub fn analyze(table: Table, requested: Transformation?) -> Analysis {
     invariant trials.size == index
     invariant every at, trial in trials {
       Int(trial.transformation) == at and trial.is_of(table.readings)
+    }
+
+    invariant every trial in trials {
+      trial.outcome == try_transformation(trial.transformation, table.readings)
     }
 
     invariant if charted is some(best) {
@@ -98,7 +108,7 @@ pub fn analyze(table: Table, requested: Transformation?) -> Analysis {
       requested is not none or every trial in trials { trial.outcome is :skipped(_) }
     }
 
-    outcome = try_transformation(transformation, table)
+    outcome = try_transformation(transformation, table.readings)
     match outcome {
       :graph(graph) if requested is some(wanted) => if wanted == transformation { charted = graph }
       :graph(graph) => if charted.map(best => graph.is_straighter_than(best)) else true {
@@ -142,10 +152,10 @@ pub fn Analysis.fitting(self) -> List<Transformation> {
   })
 }
 
-fn try_transformation(transformation: Transformation, table: Table) -> Outcome {
-  claim Trial { transformation, outcome: result }.is_of(table.readings)
+fn try_transformation(transformation: Transformation, readings: [Reading]) -> Outcome {
+  claim Trial { transformation, outcome: result }.is_of(readings)
 
-  plot = Plot(transformation, table.readings) catch Undefined { index } {
+  plot = Plot(transformation, readings) catch Undefined { index } {
     return :skipped(:undefined(index))
   }
 

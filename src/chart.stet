@@ -24,6 +24,7 @@ const preview_left = graph_left + graph_width + 26.0
 const preview_height = 150.0
 const preview_spacing = 226.0
 const headline_font = Font { size: 22.0, is_bold: true }
+const remark_font = Font { size: 14.0, ink: :muted }
 const heading_font = Font { size: 14.0, anchor: :middle }
 
 // The page is written from the top down, and `y` is how far it has got.
@@ -35,6 +36,11 @@ pub fn draw(analysis: Analysis) -> Text {
     result == drawing
       and wording.tells_what_fits(title, analysis)
       and parts.first() == svg.text(margin, margin + 16.0, title, headline_font, text_width)
+  }
+
+  // It also has every row of the remarks, which name any readings that are set aside.
+  claim any svg.document(_, _, _, parts) returned drawing {
+    result == drawing and shows_rows(parts, remark_rows(analysis))
   }
 
   (table, graph) = (analysis.table, analysis.charted)
@@ -64,18 +70,37 @@ fn Page.add_findings(edit self, analysis: Analysis) {
       == svg.text(margin, old @y + 16.0, wording.headline(analysis), headline_font, text_width)
   }
 
+  claim if (old @parts).is_empty() { shows_rows(@parts, remark_rows(analysis)) }
+
   @y += 16.0
   headline = wording.headline(analysis)
   @parts.push(svg.text(margin, @y, headline, headline_font, text_width))
   @y += 4.0
 
-  font = Font { size: 14.0, ink: :muted }
-  for row in wording.remarks(analysis).flat_map(sentence => font.wrap(sentence, text_width)) {
+  rows = remark_rows(analysis)
+  for index, row in rows {
+    invariant if (old @parts).is_empty() {
+      @parts.size == index + 1 and shows_rows(@parts, rows[..index])
+    }
+
     @y += 21.0
-    @parts.push(svg.text(margin, @y, row, font, text_width))
+    @parts.push(svg.text(margin, @y, row, remark_font, text_width))
   }
 
   @y += 10.0
+}
+
+fn remark_rows(analysis: Analysis) -> List<Text> {
+  wording.remarks(analysis).flat_map(sentence => remark_font.wrap(sentence, text_width))
+}
+
+// The rows come just after the headline.
+spec fn shows_rows(parts: [Html], rows: [Text]) -> Bool {
+  every index, row in rows {
+    any y: F64 {
+      parts.get(index + 1) == svg.text(margin, y, row, remark_font, text_width)
+    }
+  }
 }
 
 fn Page.add_slope(edit self, words: Str) {

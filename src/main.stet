@@ -4,7 +4,7 @@ import cli
 import io
 import system
 import ./amounts { Final }
-import ./analysis { Unavailable }
+import ./analysis { Analysis, Unavailable }
 import ./chart
 import ./omission { NoSuchReading, Omitted }
 import ./readings { Table, TableError }
@@ -80,24 +80,13 @@ fn as_asked(table: Table, options: Options) -> Table {
   }
 }
 
-fn run(options: Options) {
-  // The chart and the report are of one analysis, of the table that was read, as it was asked for.
-  claim before write_output(_, drawing, report) {
-    any read_input returned contents {
-      readings.parse(contents) returns parsed
-        and omission.set_aside(parsed, options.omitted()) returns kept
-        and as_asked(kept, options) returns table
-        and analysis.analyze(table, options.transform) returns found
-        and drawing == chart.draw(found)
-        and report == wording.report(found)
-    }
-  }
-
-  claim if succeeds { write_output returned _ }
-
-  out = options.out?.path()
-  input = read_input(options.file?.path(), out) catch io.Error(e) {
-    fail Failure { trouble: :bad_request, message: "{e}" }
+fn findings_of(input: [u8], options: Options) -> Analysis {
+  claim if succeeds {
+    readings.parse(input) returns parsed
+      and omission.set_aside(parsed, options.omitted()) returns rest
+      and as_asked(rest, options) returns asked
+      and analysis.analyze(asked, options.transform) returns found
+      and result == found
   }
 
   written = readings.parse(input) catch e {
@@ -118,16 +107,33 @@ fn run(options: Options) {
     fail Failure { trouble: :bad_table, message: e.message() }
   }
 
-  findings = analysis.analyze(
-    table, options.transform,
-  ) catch Unavailable { transformation, reason } {
+  analysis.analyze(table, options.transform) catch Unavailable { transformation, reason } {
     why = wording.skip_reason(table, transformation, reason)
     fail Failure {
       trouble: :bad_table,
       message: "can't chart the {transformation.title}, as {why}",
     }
   }
+}
 
+fn run(options: Options) {
+  // The chart and the report are of one analysis, of the table that was read, as it was asked for.
+  claim before write_output(_, drawing, report) {
+    any read_input returned contents {
+      findings_of(contents, options) returns found
+        and drawing == chart.draw(found)
+        and report == wording.report(found)
+    }
+  }
+
+  claim if succeeds { write_output returned _ }
+
+  out = options.out?.path()
+  input = read_input(options.file?.path(), out) catch io.Error(e) {
+    fail Failure { trouble: :bad_request, message: "{e}" }
+  }
+
+  findings = findings_of(input, options)
   write_output(out, chart.draw(findings), wording.report(findings)) catch e {
     fail Failure { trouble: :lost_output, message: "{e}" }
   }

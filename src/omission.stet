@@ -1,5 +1,9 @@
 // Sets readings aside by their numbers, before anything is worked out.
+import ./amounts { Final }
+import ./analysis
+import ./kinetics
 import ./readings { Table, TableError, has_two_x_values }
+import ./transform { Transformation }
 
 // The numbers of some readings, as in 7,4.
 pub data Omitted { numbers: List<Int> }
@@ -56,5 +60,24 @@ pub fn set_aside(table: Table, numbers: [Int]) -> Table {
     ..table,
     readings: kept,
     set_aside: table.readings.filter(reading => omitted.has(reading.number)),
+  }
+}
+
+// Two tables that keep the same readings have the same amounts, whatever they set aside.
+pub proof fn amounts_ignore_set_aside(a: Table, b: Table, final: Final?) {
+  require a.readings == b.readings
+  claim if amounts.of(a, final) returns one and amounts.of(b, final) returns other {
+    one.readings == other.readings
+  }
+}
+
+// They also have the same lines, the same charted graph and the same orders.
+pub proof fn findings_ignore_set_aside(a: Table, b: Table, requested: Transformation?) {
+  require a.readings == b.readings
+  claim if analysis.analyze(a, requested) returns one
+      and analysis.analyze(b, requested) returns other {
+    one.trials == other.trials
+      and one.charted == other.charted
+      and kinetics.orders(one) == kinetics.orders(other)
   }
 }

@@ -271,6 +271,14 @@ fn rate_lines(table: Table, transformation: Transformation, rate: Rate) -> List<
 
 // Returns the findings as plain text.
 pub fn report(analysis: Analysis) -> Text {
+  // Headings come from the file, so they mustn't be able to send commands to a terminal.
+  report_lines(analysis).map(line => "{printf.replace_control_chars(line)}\n").join("")
+}
+
+fn report_lines(analysis: Analysis) -> List<Text> {
+  // Every remark is under the headline, so any readings that are set aside are named there.
+  claim every index, sentence in remarks(analysis) { result.get(index + 1) == sentence }
+
   (table, graph) = (analysis.table, analysis.charted)
   var lines: List<Text> = ["{headline(analysis)}."] + remarks(analysis) + [""]
   for trial in analysis.trials {
@@ -292,8 +300,7 @@ pub fn report(analysis: Analysis) -> Text {
     lines.append(["", block.heading] + block.lines.map(line => "  {line}"))
   }
 
-  // Headings come from the file, so they mustn't be able to send commands to a terminal.
-  lines.map(line => "{printf.replace_control_chars(line)}\n").join("")
+  lines
 }
 
 // Turns mol/L into L/mol, and anything less simple into a power.
