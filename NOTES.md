@@ -98,7 +98,8 @@
 - The amounts' column is named `final − V` or `V − final`, with brackets around a name that's a
   formula. The first sentence under the headline gives the final value as it was typed.
 - `--omit` takes readings' numbers, in digits, with commas between them and no spaces. A repeated
-  number counts once. Any other form, or a number that no reading has, exits with 2.
+  number counts once, and a second `--omit` adds to the first. Any other form, or a number that no
+  reading has, exits with 2.
 - The whole table has to be well formed, and that's checked first. All else goes as if the rows that
   are set aside weren't there, but every reading keeps its number. So they can't be refused by
   `--kinetics`, and don't decide which way `--final` subtracts.
@@ -111,3 +112,5 @@
 - It also gets an arrow if it would have no dot on that graph, were it put back. That points down
   among the logarithms. Among the reciprocals it points up, or down if no other reading is above
   zero.
+- A grey number goes beside its marker, clear of bars, lines and other numbers if there's room
+  nearby. The triangle's labels keep clear of both.

@@ -27,11 +27,38 @@ That saves the chart and prints:
 In examples/too-short.csv several transformations fit, and in examples/outlier.csv none does.
 
 - `--transform plain`, `ln` or `reciprocal` charts that one in place of the straightest.
+- `--omit 4` or `--omit 7,4` sets readings aside, as shown below.
 - `--kinetics` and `--final` are for reactions, as shown below.
 - With no file, it reads standard input. With no `--out`, it prints the SVG, and the report goes to
   standard error.
 - It exits with 0 if it made a chart, even one with a conflict. 1 means a table that can't be
   charted, 2 a wrong option or a file that can't be read, and 3 that the output couldn't be written.
+
+## Setting a reading aside
+
+For examples/outlier.csv, the report says "Check reading 4: without it, a line fits the rest." If
+you find that it was copied down wrongly, keep its row and give its number:
+
+    tmp/labgraph examples/outlier.csv --omit 4 --out tmp/chart.svg
+
+That prints:
+
+    The reciprocals give a straight line.
+    Reading 4 is set aside (time = 150 s).
+
+      plain values  readings 3, 5 and 7 conflict, as do others
+      logarithms    readings 1, 3 and 7 conflict
+      reciprocals   a line touches every bar
+
+    1 / [NO₂] (L/mol) against time (s)
+      slope = 0.55 ± 0.03 L/mol per s
+      steepest line    0.577
+      shallowest line  0.524
+
+The row still has to be well formed. All else is worked out as if it weren't there, but the other
+readings keep their numbers. The chart has the same sentence, and its main graph marks the reading
+with a grey cross and its number. If the reading is far off, or would have no dot there, a grey
+arrow at the edge replaces the cross.
 
 ## The order, rate constant and half-life
 
@@ -125,8 +152,13 @@ A reaction may be followed to its end. Among the logarithms and reciprocals, a r
   other fits and none is skipped. Where the slope is limited, a rate constant is found just when
   every line through every bar has the amount falling. No such line gives a k, starting value or
   half-life outside the range that's found, before rounding.
-- **The command** writes the chart and the report from one analysis, of the table that it read or
-  of that table's amounts.
+- **Setting aside.** Just the readings whose numbers are given are set aside, and a number is
+  refused just when no reading has it. The amounts, the lines, the conflicts, the choice of chart
+  and what's found for each order depend only on the readings that are kept. If any are set aside,
+  the sentence about them is the first under the headline, or the second after a final value. Every
+  sentence under the headline is among the report's lines, and is handed to the SVG once wrapped.
+- **The command** writes the chart and the report from one analysis, of the readings that it read
+  and kept, or of their amounts.
 
 **Where the proofs stop:**
 - A logarithm's bar is proved to end one grid unit beyond the logarithms that the program computes
@@ -146,14 +178,20 @@ the other sentences and the reading numbers in them, the printed limits and powe
 the file, and all of the drawing. That includes that the headline, the slope's line and the blocks
 show up in the chart and the report. For a reaction, it also includes reading `--final`, the best
 fit's three values, that each range is no wider than it has to be, when a range counts as one value,
-when the readings begin too late, and the rounding and printing of all these.
+when the readings begin too late, and the rounding and printing of all these. For `--omit`, it
+includes reading the option, the words and numbers in its sentence, wrapping that, the markers, and
+that a reading that's set aside changes nothing else in the wording.
 - Tests read the SVG back, on random tables. They see that the drawn lines touch the drawn bars,
   that the bars are where the axes say, that the red readings are the named ones, and that the
   triangle's Δy / Δx is the printed slope. In every panel, they see that an open bar has its closed
   end and an arrow, and that a reading near zero doesn't squash the rest. They see that no bar or
-  line crosses the triangle's labels, and that the blocks are clear of the graphs.
+  line crosses the triangle's labels, and that the blocks are clear of the graphs. They see that
+  a grey cross is where the axes say, that an arrow points the right way, and that neither squashes
+  the rest.
 - A decay whose true curve is within every uncertainty is said to fit, on random tables.
 - test/reference.py compares the report with an independent model, on random tables with readings
   of either sign, and on reactions that run to zero. It checks the choice of chart, the headline,
   the conflicts, the advice, the sentence about dots and the slopes. With `--kinetics` and
-  `--final`, it checks the refusals and every block, by trying each line that grazes two bars.
+  `--final`, it checks the refusals and every block, by trying each line that grazes two bars. With
+  `--omit`, it checks that the report is the one for the table without those rows, but for the
+  readings' numbers and the sentence, and that the chart names and marks each.
