@@ -129,17 +129,20 @@ A reaction may be followed to its end. Among the logarithms and reciprocals, a r
   every bar. No line through every bar has a slope outside the two limiting slopes, and the steepest
   is at least as steep as the shallowest.
 - **Conflicts.** If no line touches every bar, at least one group of readings is found, and no line
-  touches all the bars of such a group. Other readings are found to conflict just when they do. The
-  readings to check are just those without which a line fits the rest.
+  touches all the bars of such a group. Other readings are found to conflict just when they do.
 - **Skips.** A transformation is skipped only if lines fit but open bars leave their slope
   unlimited, or if the true values aren't taken to be above zero and a reading has no value under
   it.
 - **The choice.** The charted graph is the one that you asked for. Otherwise it's the one that
   NOTES.md prefers, going by the χ² that was worked out for each.
 - **The headline** says that no line fits just when none does, and that several transformations fit
-  just when two or more do, and names those. A transformation that's skipped for a reading with
-  no value doesn't count. The headline is handed to the SVG as its title and first text.
+  just when two or more do, and names those. A transformation that's skipped because a reading has
+  no logarithm or reciprocal never counts as fitting, even if the true values would fit it.
 - **The advice.** When some transformation fits, no sentence under the headline starts with "Check".
+  The readings to check are just those without which a line fits the rest. That's proved only for
+  the charted graph, with its other bars as they are. Another transformation may point to another
+  reading, which could be the miscopied one. And if some readings are at or below zero, `--omit` may
+  not give the line that the advice promised.
 - **The slope** is the best fit's, and its uncertainty is half the gap between the limiting slopes,
   or zero if that gap is small enough to have come from rounding the bars. In `slope = … ± …`, both
   are correctly rounded to the same decimal place. An uncertainty that isn't zero keeps one or two
@@ -155,32 +158,37 @@ A reaction may be followed to its end. Among the logarithms and reciprocals, a r
 - **Setting aside.** Just the readings whose numbers are given are set aside, and a number is
   refused just when no reading has it. The amounts, the lines, the conflicts, the choice of chart
   and what's found for each order depend only on the readings that are kept. If any are set aside,
-  the sentence about them is the first under the headline, or the second after a final value. Every
-  sentence under the headline is among the report's lines, and is handed to the SVG once wrapped.
+  the sentence about them is the first under the headline, or the second after a final value.
 - **The command** writes the chart and the report from one analysis, of the readings that it read
   and kept, or of their amounts.
 
 **Where the proofs stop:**
-- A logarithm's bar is proved to end one grid unit beyond the logarithms that the program computes
-  for the reading's two ends. That those are within a unit of the true ones, so that the bar
-  covers its reading, is only tested, against separate bounds on eˣ.
-- Likewise, the ranges of a first-order starting value and half-life are proved to allow a grid unit
-  for the error in the eˣ and the ln 2 that the program computes. It's only tested that a unit is
-  enough.
+- Reading the table is only tested. That includes which rows count as readings, and whether an
+  uncertainty is an amount or a percentage.
+- The headline and the sentences under it are proved to reach the code that draws the chart, and the
+  sentences to reach the code that prints the report. That they then show up, and that the slope's
+  line and the blocks do, is only tested.
+- Logarithms and eˣ can't be exact, so the program rounds them to a very fine grid. A logarithm's
+  bar, and the ranges of a first-order starting value and half-life, are proved to allow one step of
+  that grid for the error. That one step is enough, so that they cover the true values, is only
+  tested.
 - The proofs cover runs that finish. Each candidate line or group is checked on every run, by checks
   that are proved right. That the searches always finish with an answer is only tested.
 - Apart from the headline, the advice, the slope's line and the blocks' headings, they cover what's
   found, and not how it's worded. When just one transformation fits, that the headline names the
   right one is only tested. So is that the advice does appear when none fits.
 
-**Only tested:** reading the table, χ² and that the best fit has the least, how fine the grid is,
-the other sentences and the reading numbers in them, the printed limits and powers of ten, saving
-the file, and all of the drawing. That includes that the headline, the slope's line and the blocks
-show up in the chart and the report. For a reaction, it also includes reading `--final`, the best
-fit's three values, that each range is no wider than it has to be, when a range counts as one value,
-when the readings begin too late, and the rounding and printing of all these. For `--omit`, it
-includes reading the option, the words and numbers in its sentence, wrapping that, the markers, and
-that a reading that's set aside changes nothing else in the wording.
+**Also only tested:**
+- χ², that the best fit has the least, and how fine the grid is.
+- The other sentences and the reading numbers in them, the printed limits and powers of ten, saving
+  the file, and all of the drawing.
+- For a reaction: reading `--final`, the best fit's three values, that each range is no wider than
+  it has to be, when a range counts as one value, when the readings begin too late, and the rounding
+  and printing of all these.
+- For `--omit`: reading the option, the words and numbers in its sentence, the markers, and that a
+  reading that's set aside changes nothing else in the wording.
+
+**How it's tested:**
 - Tests read the SVG back, on random tables. They see that the drawn lines touch the drawn bars,
   that the bars are where the axes say, that the red readings are the named ones, and that the
   triangle's Δy / Δx is the printed slope. In every panel, they see that an open bar has its closed
