@@ -96,3 +96,91 @@ These follow NOTES.md, but could mislead a student.
   number is an amount and isn't refused. With one before `(M)`, the slope loses its unit.
 - **A first row with several slips becomes the headings.** With no headings, `0 s,1 M,n/a` is left
   out, and the graph is called "1 M against 0 s".
+
+## 2027-01-08, a second review, at 150b8eb
+
+The code is the same as above, so bugs 1 to 5 still stand, and the numbers go on from there.
+
+**Tried.** 12,000 random tables: many ties, bars that just graze a curve, sizes from 10⁻¹² to 10¹⁴,
+and short school runs. None panicked. Shuffling the rows changed no slope, order or choice of chart,
+and nor did doubling the table or shifting x, where there was a slope. By hand, I tried about 120
+headings, comments, byte-order marks, separators and spellings of numbers. I also tried pipes, a
+full disk and a save that's cut short, which kept the old chart. I looked at five charts, with
+repeated x values, timestamps and a late reading of zero. 100,000 rows took 25 s and 785 MB, and
+setting aside 10,001 of 20,000 took 6 s.
+
+### Bugs, worst first
+
+**6. A percentage with its own number still counts, unless it's written like `10%` or `10 %`.**
+NOTES.md says that such a percentage doesn't count. It goes wrong in either heading, with exit 0 and
+no warning.
+
+    t (s),c with 10 mol% catalyst (M),% error
+    0,0.80,2
+    100,0.62,2
+    200,0.49,2
+    300,0.38,2
+    400,0.29,2
+    600,0.18,2
+
+- Right: the logarithms, and −0.00250 ± 0.00006 per s, as with `10% catalyst`. The readings are in
+  M, and the third column is plainly in percent.
+- Seen: each 2% is read as ± 2 M. It prints "Several transformations fit", and −0.001 ± 0.007 M per
+  s. `5 wt% HCl` and `5 vol% HCl` do the same, and so does `10 % HCl` with a no-break space.
+
+Now write 0.02 for each 2, under `t (s),c (M),CI95%`.
+- Right: the logarithms, and −0.0025 ± 0.0002 per s, as under `95% CI` or `CI 95%`.
+- Seen: each 0.02 M is read as 0.02%, so "No straight line passes through every error bar". With
+  just the first two rows, the slope is −0.001800 ± 0.000003, and not −0.0018 ± 0.0004.
+  `95 % CI` with a no-break space (U+00A0 or U+202F) does the same, and so do `95-percent CI`,
+  `95-%-KI` and `CI95% (M)`, though that one gives its unit.
+
+**7. Some units that differ only by a prefix aren't refused.**
+
+    t (s),p [hPa],u [Pa]
+    0,800,2000
+    100,620,2000
+    200,490,2000
+    300,380,2000
+    400,290,2000
+    600,180,2000
+
+- Right: a refusal, as there is for `p [kPa],u [Pa]`. NOTES.md refuses a table "if the
+  uncertainties' heading has that unit with another prefix".
+- Seen: exit 0, with bars 100 times too long, "Several transformations fit" and −1 ± 7. In one unit,
+  it's the logarithms, and −0.0025 ± 0.0002. `p [hPa],u [kPa]`, `p/MPa,u/kPa` and `R [kΩ],u [Ω]`
+  aren't refused either.
+
+**8. With repeated readings, the conflicts' red numbers are printed on top of each other.**
+
+    t (s),c (M),u
+    0,0.80,0.02
+    0,0.80,0.02
+    100,0.62,0.02
+    100,0.62,0.02
+    200,0.30,0.02
+    200,0.30,0.02
+
+- Right: each of the six numbers can be read. README.md lets rows repeat an x, and duplicate runs
+  are common.
+- Seen: 1 and 2, 3 and 4, and 5 and 6 are each drawn at the very same point, in the graph and in the
+  strip, so they can't be read. The sentences above the graph are right.
+
+### For the owner to decide
+
+These follow NOTES.md, but could mislead a student.
+- **The final value's error is counted afresh for each reading,** though it's one error that they
+  all share. Take 0.0, 5.0, 10.0 and 15.0 mL, each ± 0.1, at 0, 10, 20 and 30 s. `--final 48+-0` and
+  `--final 52+-0` each give "Zero order" and k = 0.500 ± 0.007. But `--final 50+-2` offers all three
+  orders, and k = 0.50 ± 0.14 for zero order, whose k doesn't depend on the final value.
+- **A half-life can be printed as zero.** 1.00, 0.96, 0.93 and 0.89, each ± 0.05, at 0, 30, 60 and
+  90 s give "first half-life = (0 ± 2) × 10³ s (2 × 10² to 4.3 × 10³)". The best fit's is 416 s.
+- **A thousands mark is read as a decimal point if no number has the other mark.** The rows
+  `1.000;80;2`, `2.000;62;2` and `3.000;49;2` give a slope that's 1,000 times too large.
+- **A % in a comment can still be lost.** Bug 6's rows are read as ± 2 under `# t c error(%)`, and
+  under `t,c,error` with a line of units, `# s,M,%`, below it.
+- **One late reading of zero flattens the strip,** since every panel shows its bar's closed end.
+  Take 1.00, 0.50, 0.25, 0.12, 0.06 and 0.03 every 30 s, and 0.00 at 3600 s, each ± 0.02. The strip
+  runs up to 80, so the other leftover errors can't be seen.
+- **Numbers near the limits are slow,** though no lab would have them. One reading with 4,900 digits
+  among 100 plain ones took 44 s, and 10,000 rows that fall to 10⁻³⁰⁰ took 41 s.
