@@ -525,3 +525,80 @@ test "a refusal gives a reading's own number, whatever is set aside before it" w
       == "labgraph: can't chart the logarithms, as reading 3 has no logarithm\n"
   })
 }
+
+test "the advice names a reading that spoils a graph which isn't charted" with scenarios {
+  with_tool(() => {
+    input = """
+      time (s),c (M),uncertainty
+      0,0.89,0.02
+      60,0.52,0.02
+      120,0.42,0.02
+      180,0.29,0.02
+      240,0.20,0.02
+      """
+    report = """
+      No straight line passes through every error bar.
+      The chart shows the reciprocals, which come closest to a line.
+      No line touches the bars of readings 1, 3 and 5 (time = 0, 120 and 240 s).
+      Check readings 1, 2 and 3: without any one of them, a line fits the rest.
+
+        plain values  readings 1, 2 and 5 conflict
+        logarithms    readings 1, 2 and 4 conflict
+        reciprocals   readings 1, 3 and 5 conflict
+
+      """
+    expect run_command("--out chart.svg", input: input) == CommandResult { stdout: report }
+  })
+}
+
+test "the advice names a reading that has no logarithm, if the rest fit" with scenarios {
+  with_tool(() => {
+    input = """
+      time (s),c (M),uncertainty
+      0,0.80,0.02
+      100,0.62,0.02
+      200,0.49,0.02
+      300,-0.38,0.02
+      400,0.29,0.02
+      600,0.18,0.02
+      """
+    report = """
+      No straight line passes through every error bar.
+      The chart shows the plain values, as you asked.
+      No line touches the bars of readings 1, 4 and 6 (time = 0, 300 and 600 s).
+      Check reading 4: without it, a line fits the rest.
+
+        plain values  readings 1, 4 and 6 conflict
+        logarithms    skipped, as reading 4 has no logarithm
+        reciprocals   readings 1, 4 and 6 conflict
+
+      """
+    expect run_command("--transform plain --out chart.svg", input: input)
+      == CommandResult { stdout: report }
+  })
+}
+
+test "the advice names no reading that the logarithms can't do without" with scenarios {
+  with_tool(() => {
+    input = """
+      time (s),c (M),uncertainty
+      0,1.00,0.02
+      30,0.51,0.02
+      60,0.00,0.02
+      90,0.00,0.02
+      120,0.00,0.02
+      """
+    report = """
+      No straight line passes through every error bar.
+      The chart shows the logarithms, which come closest to a line.
+      No line touches the bars of readings 1, 2 and 3 (time = 0, 30 and 60 s).
+      Readings at or below zero have a bar but no dot.
+
+        plain values  readings 1, 3 and 5 conflict
+        logarithms    readings 1, 2 and 3 conflict
+        reciprocals   readings 1, 2 and 3 conflict
+
+      """
+    expect run_command("--out chart.svg", input: input) == CommandResult { stdout: report }
+  })
+}
