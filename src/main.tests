@@ -602,3 +602,57 @@ test "the advice names no reading that the logarithms can't do without" with sce
     expect run_command("--out chart.svg", input: input) == CommandResult { stdout: report }
   })
 }
+
+type Time = Int where 0 <= it <= 4
+type Value = Int where -4 <= it <= 12
+type Tenths = Int where 1 <= it <= 15
+
+// Returns the report's lines, or none if the command would refuse.
+fn report_of(input: Str, options: Options) -> List<Text>? {
+  findings = findings_of(input, options) catch _ { return none }
+  wording.report(findings).lines().map(line => copy line)
+}
+
+// Checks the advice by following it, and by setting aside each reading that it doesn't name.
+fn expect_good_advice(input: Str, options: Options) {
+  report = report_of(input, options) else return
+  advice = report.first_where(line => line.starts_with("Check")) else ""
+  named = advice.replace(",", "").replace(":", "").words().filter_map(word => word.to_int())
+
+  var helpful = List<Int>()
+  for number in 1..=input.lines().size {
+    omit = options.omit + [Omitted { numbers: [number] }]
+    after = report_of(input, Options { ..options, omit, transform: none }) else continue
+    if report[0].starts_with("No ") and not after[0].starts_with("No ") { helpful.push(number) }
+  }
+
+  expect named == helpful
+}
+
+test "a reading is to be checked just when nothing fits, and setting it aside lets something fit" (
+  rows: [(Time, Value, Tenths); 6],
+  transform: Transformation?,
+  kinetics: Bool,
+  end: Value?,
+  is_one_aside: Bool,
+) {
+  input = rows[..each(3..=6)].map(((x, y, u)) => "{x},{y},{u}e-1").join("\n")
+  final = if end is some(value) { Final.read("{value}+-2") } else { none }
+  omit = if is_one_aside { [Omitted { numbers: [2] }] } else { List<Omitted>() }
+  expect_good_advice(input, Options { file: none, out: none, transform, kinetics, final, omit })
+}
+
+test "the advice allows for all else that changes when a reading is set aside" {
+  (rows, end) = each(
+    ("0,-4,1 4,-1,2 3,10,1 1,1,2", ""),  // Without reading 1, the true values are above zero.
+    ("0,0,2 2,2,1 0,-2,1 3,7,1", ""),    // And here, without reading 3.
+    ("0,-4,5 4,6,2 3,9,2 2,0,1", ""),    // Without reading 2, they no longer are.
+    ("0,-2,2 1,8,1 3,2,5 1,0,2", ""),    // Without reading 4, there are reciprocals.
+    ("0,-3,1 2,4,5 3,-3,1", "0+-0"),     // Without reading 1, reading 3 is past the end.
+  )
+  final = Final.read(end)
+  options = Options { file: none, out: none, transform: none, kinetics: false, final, omit: [] }
+  expect report_of(rows.replace(" ", "\n"), options) is some([headline, ..])
+    and headline.starts_with("No ")
+  expect_good_advice(rows.replace(" ", "\n"), options)
+}

@@ -81,13 +81,18 @@ def without(bars, numbers):
     return [bar for number, bar in enumerate(bars, 1) if number not in numbers]
 
 
+def lacking(name, rows):
+    """Returns the numbers of the readings that don't have this transformation."""
+    lacks = {"plain": lambda y: False, "ln": lambda y: y <= 0, "reciprocal": lambda y: y == 0}
+    return [number for number, (_, y, _) in enumerate(rows, 1) if lacks[name](y)]
+
+
 class Trial:
     """What one transformation should make of a table."""
 
     def __init__(self, name, rows):
         self.name, self.title = name, TITLES[name]
-        lacking = {"plain": lambda y: False, "ln": lambda y: y <= 0, "reciprocal": lambda y: y == 0}
-        undefined = [number for number, (_, y, _) in enumerate(rows, 1) if lacking[name](y)]
+        undefined = lacking(name, rows)
         above_zero = are_above_zero(rows)
         if undefined and not above_zero:
             self.outcome = "undefined"
@@ -145,7 +150,35 @@ def numbers(text):
     return [int(number) for number in re.findall(r"\d+", text)]
 
 
-def check_conflicts(trial, trials, report):
+def amounts(rows, final):
+    if not final:
+        return rows
+    value, uncertainty = final
+    sign = -1 if min(rows, key=lambda row: row[0])[1] < value else 1
+    return [(x, sign * (y - value), u + uncertainty) for x, y, u in rows]
+
+
+def some_line_fits(rows):
+    if len({x for x, _, _ in rows}) < 2:
+        return False
+    above_zero = are_above_zero(rows)
+    names = [name for name in TITLES if above_zero or not lacking(name, rows)]
+    return any(slope_range([bar(name, *row, above_zero) for row in rows]) for name in names)
+
+
+def readings_to_check(rows, final=None):
+    """Deletes each row in turn, and starts again from the rest as they were written."""
+    if some_line_fits(amounts(rows, final)):
+        return []
+    rests = [amounts(without(rows, [number]), final) for number in range(1, len(rows) + 1)]
+    return [
+        number
+        for number, rest in enumerate(rests, 1)
+        if some_line_fits(rest) and not (final and any(y + u <= 0 for _, y, u in rest))
+    ]
+
+
+def check_conflicts(trial, trials, to_check, report):
     groups = list(map(numbers, re.findall(r"No line touches the bars of readings ([^(]*)", report)))
     named = sum(groups, [])
     assert 1 <= len(groups) <= 3 and len(named) == len(set(named))
@@ -156,10 +189,10 @@ def check_conflicts(trial, trials, report):
     assert ("Other readings conflict too." in report) == has_more
     assert len(groups) == 3 or not has_more
     advice = re.findall(r"Check readings? ([^:]*): without .*, a line fits the rest", report)
-    culprits = [] if fitting(trials) else trial.culprits
-    assert advice == ([listed(culprits)] if culprits else [])
+    assert advice == ([listed(to_check)] if to_check else [])
     assert "slope" not in report
-    kind = f"{min(len(culprits), 2)} to check" if culprits == trial.culprits else "another fits"
+    is_excused = fitting(trials) and trial.culprits
+    kind = "another fits" if is_excused else f"{min(len(to_check), 2)} to check"
     return kind, "more" if has_more else "conflict"
 
 
@@ -180,7 +213,7 @@ def check_slope(trial, report):
     return ["fit"]
 
 
-def check(trials, requested, run):
+def check(trials, to_check, requested, run):
     """Returns the kinds of case that this run was."""
     report = run.stderr
     if requested and requested.skip:
@@ -208,7 +241,7 @@ def check(trials, requested, run):
     if charted.limits:
         kinds = check_slope(charted, report)
     else:
-        kinds = check_conflicts(charted, trials, report)
+        kinds = check_conflicts(charted, trials, to_check, report)
     if charted.lacks_dots:
         kinds = [*kinds, f"{charted.name} without dots for a {charted.outcome}"]
     return [*kinds, "requested" if requested else f"{charted.name} for a {charted.outcome}"]
@@ -217,11 +250,12 @@ def check(trials, requested, run):
 def check_table(rows):
     table = "".join(f"{x},{y},{u}\n" for x, y, u in rows)
     trials = [Trial(name, rows) for name in TITLES]
+    to_check = readings_to_check(rows)
     for requested in trials + [None]:
         command = [os.environ["PROGRAM"]] + (["-t", requested.name] if requested else [])
         run = subprocess.run(command, input=table, capture_output=True, encoding="utf-8")
         try:
-            yield from check(trials, requested, run)
+            yield from check(trials, to_check, requested, run)
         except AssertionError as error:
             raise AssertionError(f"{command[1:]}\n{table}{run.stderr}") from error
 
@@ -297,7 +331,7 @@ def check_order(trial, largest, lines):
     return kinds
 
 
-def check_reaction(rows, run):
+def check_reaction(rows, to_check, run):
     """Returns the kinds of case that this run was. The rows are the amounts."""
     for number, (x, y, u) in enumerate(rows, 1):
         if x < 0 or y + u <= 0:
@@ -309,7 +343,7 @@ def check_reaction(rows, run):
     parts = run.stderr.rstrip("\n").split("\n\n")
     count = 3 if "slope = " in run.stderr else 2
     run.stderr, blocks = "\n\n".join(parts[:count]), [part.split("\n") for part in parts[count:]]
-    check(trials, None, run)
+    check(trials, to_check, None, run)
     for line in sum(blocks, []):
         assert f">{line.strip()}</text>" in run.stdout
 
@@ -327,18 +361,12 @@ def check_reaction(rows, run):
 
 def check_kinetics(rows, final=None):
     table = "".join(f"{x},{y},{u}\n" for x, y, u in rows)
-    options = ["--kinetics"]
-    if final:
-        value, uncertainty = final
-        sign = -1 if min(rows, key=lambda row: row[0])[1] < value else 1
-        rows = [(x, sign * (y - value), u + uncertainty) for x, y, u in rows]
-        options = ["--final", f"{value}+-{uncertainty}"]
-
+    options = ["--final", f"{final[0]}+-{final[1]}"] if final else ["--kinetics"]
     command = [os.environ["PROGRAM"]] + options
     run = subprocess.run(command, input=table, capture_output=True, encoding="utf-8")
     report = run.stderr
     try:
-        return check_reaction(rows, run)
+        return check_reaction(amounts(rows, final), readings_to_check(rows, final), run)
     except AssertionError as error:
         raise AssertionError(f"{options}\n{table}{report}") from error
 
