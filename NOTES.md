@@ -19,6 +19,8 @@
     side of zero.
 11. A reading that's set aside has no effect on any line, slope or order.
 12. No reading is left out unless both the chart and the report say so.
+13. When nothing fits, I'm told to check a reading just when setting it aside lets some
+    transformation fit.
 
 ## Other rules
 - The slope's uncertainty is half the gap between the two limiting slopes. The best fit needn't lie
@@ -54,6 +56,9 @@
 - Readings are numbered from 1 in the table's order. Up to three separate groups of two or three
   conflicting readings are named, and the chart says if there are more. They're named even when
   another transformation fits.
+- The advice is the same whichever graph is charted, so it may name a reading that isn't red. It
+  leaves out a reading if the table would be refused without it, as when `--final` then subtracts
+  the other way. A `--transform` that would be skipped doesn't count as such a refusal.
 - A reading's own uncertainty has to be above zero, even with `--final`, so `0,0.0,2%` is refused.
 - `4%` means 4% of the reading, and so does `4` under a heading that says % or percent, unless the
   readings' heading does too. A percentage with its own number, as in `95% CI`, doesn't count. Any

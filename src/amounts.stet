@@ -25,6 +25,9 @@ pub Final is FromText {
   }
 }
 
+// What some amounts were worked out from.
+pub data Measurement { final: Final, written: List<Reading> }
+
 // Each case holds the number of a reading.
 pub type Refusal = before_start(Size) | past_end(Size)
 
@@ -92,7 +95,7 @@ fn measured_from(final: Final, table: Table) -> Table {
     },
     readings: table.readings.map(reading => amount_left(reading, final, is_rising)),
     set_aside: table.set_aside.map(reading => amount_left(reading, final, is_rising)),
-    final: "{final.value_text} ± {final.uncertainty_text}",
+    measurement: Measurement { final, written: table.readings },
   }
 }
 

@@ -1,4 +1,5 @@
 // Tries each transformation on a table, and chooses the one to chart.
+import ./advice
 import ./best_fit { Weighted }
 import ./fraction { Fraction }
 import ./lines {
@@ -14,17 +15,20 @@ const max_groups = 3
 // The grid's rounding shows in about the 20th figure of χ², and mustn't be what settles a tie.
 const scatter_figures = 12
 
+// `to_check` has the numbers of the readings that the advice names.
 pub type Analysis {
   pub readonly table: Table,
   pub readonly trials: List<Trial>,
   pub readonly charted: Graph,
   pub readonly is_requested: Bool,
+  pub readonly to_check: List<Size>,
 }
   // Each transformation is tried once, on this table's readings, and one of those is charted.
   claim @trials.map(trial => trial.transformation) == [:plain, :ln, :reciprocal]
   claim every trial in @trials { trial.is_of(@table.readings) }
   claim any trial in @trials { trial.outcome == :graph(@charted) }
   claim @is_requested or is_preferred(@charted, @trials)
+  claim if @trials.any(trial => trial.fits()) { @to_check.is_empty() }
 
 pub data Trial { transformation: Transformation, outcome: Outcome }
 
@@ -122,11 +126,13 @@ pub fn analyze(table: Table, requested: Transformation?) -> Analysis {
     trials.push(Trial { transformation, outcome })
   }
 
+  some_fit = trials.any(trial => trial.fits())
   Analysis {
     table,
     trials,
     charted: charted else panic("plain values can always be charted"),
     is_requested: requested is not none,
+    to_check: if some_fit { [] } else { advice.readings_to_check(table, trials) },
   }
 }
 
@@ -146,10 +152,11 @@ pub fn Analysis.fitting(self) -> List<Transformation> {
       + (if @fits(:ln) { [Transformation.ln] } else { [] })
       + (if @fits(:reciprocal) { [Transformation.reciprocal] } else { [] })
 
-  @trials.filter_map(trial => match trial.outcome {
-    :graph(Graph { verdict: :fits(_), .. }) | :skipped(:unlimited) => trial.transformation
-    else => none
-  })
+  @trials.filter_map(trial => if trial.fits() { trial.transformation } else { none })
+}
+
+fn Trial.fits(self) -> Bool {
+  @outcome is :graph(Graph { verdict: :fits(_), .. }) | :skipped(:unlimited)
 }
 
 fn try_transformation(transformation: Transformation, readings: [Reading]) -> Outcome {

@@ -2,7 +2,7 @@
 import ./amounts { Final }
 import ./analysis
 import ./kinetics
-import ./readings { Table, TableError, has_two_x_values }
+import ./readings { Reading, Table, TableError, has_two_x_values }
 import ./transform { Transformation }
 
 // The numbers of some readings, as in 7,4.
@@ -61,6 +61,18 @@ pub fn set_aside(table: Table, numbers: [Int]) -> Table {
     readings: kept,
     set_aside: table.readings.filter(reading => omitted.has(reading.number)),
   }
+}
+
+// Returns what would be analyzed if this reading were set aside too, or none if that's refused.
+pub fn readings_without(table: Table, number: Int) -> List<Reading>? {
+  written = table.measurement?.written else table.readings
+  rest = set_aside(Table { x: table.x, y: table.y, readings: written }, [number]) catch _ {
+    return none
+  }
+
+  measurement = table.measurement else return rest.readings
+  measured = amounts.of(rest, measurement.final) catch _ { return none }
+  measured.readings
 }
 
 // Two tables that keep the same readings have the same amounts, whatever they set aside.

@@ -1,5 +1,6 @@
 // Reads a student's table, whose rows have an x value, a reading and its uncertainty.
 import csv
+import ./amounts { Measurement }
 import ./fraction { Fraction, Ratio }
 import ./quantity { BarUnit, Quantity }
 
@@ -11,16 +12,16 @@ const before_digits = ascii_set("+-., ")
 pub data Reading { number: Size, x_text: Text, x: Fraction, value: Fraction, uncertainty: Fraction }
   where uncertainty.sign() > 0
 
-// In a reaction's table, x is the time and each reading is the amount that's left. If the amounts
-// were measured from a final value, `final` quotes it, as in "48.0 ± 0.5". Nothing is worked out
-// from the readings that are `set_aside`, which are only named and marked.
+// In a reaction's table, x is the time and each reading is the amount that's left. There's a
+// `measurement` if the amounts were measured from a final value. Nothing is worked out from the
+// readings that are `set_aside`, which are only named and marked.
 pub data Table {
   x: Quantity,
   y: Quantity,
   readings: List<Reading>,
   set_aside: List<Reading> = [],
   is_reaction: Bool = false,
-  final: Text? = none,
+  measurement: Measurement? = none,
 }
 
 pub type TableError = not_text | one_x_value | on_line(Size, Problem)

@@ -42,7 +42,7 @@ pub fn remarks(analysis: Analysis) -> List<Text> {
 
   // Readings that are set aside are named first, or else just after the final value.
   claim if not analysis.table.set_aside.is_empty() {
-    result.get(if analysis.table.final is none { 0 } else { 1 })
+    result.get(if analysis.table.measurement is none { 0 } else { 1 })
       == set_aside_sentence(analysis.table)
   }
 
@@ -50,8 +50,9 @@ pub fn remarks(analysis: Analysis) -> List<Text> {
   title = graph.plot.transformation.title
   fit_count = analysis.fitting().size
   var sentences = List<Text>()
-  if analysis.table.final is some(final) {
-    sentences.push("The final value is {analysis.table.y.with_unit(final)}.")
+  if analysis.table.measurement?.final is some(final) {
+    typed = "{final.value_text} ± {final.uncertainty_text}"
+    sentences.push("The final value is {analysis.table.y.with_unit(typed)}.")
   }
 
   if not analysis.table.set_aside.is_empty() { sentences.push(set_aside_sentence(analysis.table)) }
@@ -75,9 +76,7 @@ pub fn remarks(analysis: Analysis) -> List<Text> {
   match graph.verdict {
     :conflicts(conflicts) => {
       sentences.append(conflict_sentences(analysis.table, conflicts))
-      if fit_count == 0 and advice(analysis.table, conflicts.culprits) is some(sentence) {
-        sentences.push(sentence)
-      }
+      if advice(analysis.to_check) is some(sentence) { sentences.push(sentence) }
     }
     :fits(limits) => {
       slope = Slope.of(graph, limits)
@@ -120,12 +119,11 @@ fn conflict_sentences(table: Table, conflicts: Conflicts) -> List<Text> {
   sentences
 }
 
-fn advice(table: Table, culprits: [Size]) -> Text? {
-  match culprits {
+fn advice(to_check: [Size]) -> Text? {
+  match to_check.map(number => "{number}") {
     [] => none
-    [only] => "Check reading {table.readings[only].number}: without it, a line fits the rest."
-    several =>
-      "Check readings {numbers(table, several)}: without any one of them, a line fits the rest."
+    [only] => "Check reading {only}: without it, a line fits the rest."
+    several => "Check readings {listed(several)}: without any one of them, a line fits the rest."
   }
 }
 
