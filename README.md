@@ -139,10 +139,8 @@ A reaction may be followed to its end. Among the logarithms and reciprocals, a r
   just when two or more do, and names those. A transformation that's skipped because a reading has
   no logarithm or reciprocal never counts as fitting, even if the true values would fit it.
 - **The advice.** When some transformation fits, no sentence under the headline starts with "Check".
-  The readings to check are just those without which a line fits the rest. That's proved only for
-  the charted graph, with its other bars as they are. Another transformation may point to another
-  reading, which could be the miscopied one. And if some readings are at or below zero, `--omit` may
-  not give the line that the advice promised.
+  If a reading is found to be worth checking, and you add it to `--omit` and get a chart, then some
+  transformation fits, with `--final` or without.
 - **The slope** is the best fit's, and its uncertainty is half the gap between the limiting slopes,
   or zero if that gap is small enough to have come from rounding the bars. In `slope = … ± …`, both
   are correctly rounded to the same decimal place. An uncertainty that isn't zero keeps one or two
@@ -176,7 +174,10 @@ A reaction may be followed to its end. Among the logarithms and reciprocals, a r
   that are proved right. That the searches always finish with an answer is only tested.
 - Apart from the headline, the advice, the slope's line and the blocks' headings, they cover what's
   found, and not how it's worded. When just one transformation fits, that the headline names the
-  right one is only tested. So is that the advice does appear when none fits.
+  right one is only tested.
+- That the advice appears, that it names every reading whose setting aside would help, and that the
+  table isn't refused without one that it names, are only tested. It goes by the rounded bars, so it
+  could miss a reading where a conflict is narrower than 10⁻¹⁹ of a bar's length.
 
 **Also only tested:**
 - χ², that the best fit has the least, and how fine the grid is.
@@ -196,6 +197,8 @@ A reaction may be followed to its end. Among the logarithms and reciprocals, a r
   line crosses the triangle's labels, and that the blocks are clear of the graphs. They see that
   a grey cross is where the axes say, that an arrow points the right way, and that neither squashes
   the rest.
+- On random tables, each reading is set aside in turn, and the advice has to have named just those
+  that let something fit.
 - A decay whose true curve is within every uncertainty is said to fit, on random tables.
 - test/reference.py compares the report with an independent model, on random tables with readings
   of either sign, and on reactions that run to zero. It checks the choice of chart, the headline,

@@ -1,5 +1,5 @@
 // Finds the readings that are worth checking when no transformation fits.
-import ./analysis { Graph, Trial }
+import ./analysis { Analysis, Graph, Trial }
 import ./lines
 import ./omission
 import ./readings { Reading, Table }
@@ -10,6 +10,8 @@ import ./transform { Plot, Transformation }
 //
 // Setting a reading aside can move the other bars, so each suspect is tried afresh.
 pub fn readings_to_check(table: Table, trials: [Trial]) -> List<Size> {
+  claim every number in result { helps_to_omit(table, number) }
+
   suspected = suspects(table.readings, trials)
   table.readings
     .map(reading => reading.number)
@@ -36,11 +38,37 @@ fn suspects(readings: [Reading], trials: [Trial]) -> List<Size> {
 }
 
 fn fits_without(table: Table, number: Size) -> Bool {
+  claim if result { helps_to_omit(table, number) }
+
   rest = omission.readings_without(table, number) else return false
   fits(:plain, rest) or fits(:ln, rest) or fits(:reciprocal, rest)
 }
 
 fn fits(transformation: Transformation, readings: [Reading]) -> Bool {
+  claim if result { has_line(transformation, readings) }
+
   plot = Plot(transformation, readings) catch _ { return false }
   lines.limits(plot.bars) is not :conflict(_)
+}
+
+pub spec fn helps_to_omit(table: Table, number: Size) -> Bool {
+  omission.readings_without(table, number) returns _
+    and omission.readings_without(table, number) is some(rest)
+    and (has_line(:plain, rest) or has_line(:ln, rest) or has_line(:reciprocal, rest))
+}
+
+pub spec fn has_line(transformation: Transformation, readings: [Reading]) -> Bool {
+  not readings.is_empty()
+    and Plot(transformation, readings) returns plot
+    and lines.limits(plot.bars) returns _
+    and lines.limits(plot.bars) is not :conflict(_)
+}
+
+// Wherever the rest of the readings are analyzed, something fits them.
+pub proof fn advice_is_good(found: Analysis, number: Size, table: Table, asked: Transformation?) {
+  require found.to_check.has(number)
+  claim if omission.readings_without(found.table, number) == table.readings
+      and analysis.analyze(table, asked) returns after {
+    after.fits(:plain) or after.fits(:ln) or after.fits(:reciprocal)
+  }
 }

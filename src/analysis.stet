@@ -29,6 +29,7 @@ pub type Analysis {
   claim any trial in @trials { trial.outcome == :graph(@charted) }
   claim @is_requested or is_preferred(@charted, @trials)
   claim if @trials.any(trial => trial.fits()) { @to_check.is_empty() }
+  claim every number in @to_check { advice.helps_to_omit(@table, number) }
 
 pub data Trial { transformation: Transformation, outcome: Outcome }
 
@@ -85,6 +86,12 @@ pub fn analyze(table: Table, requested: Transformation?) -> Analysis {
     }
   }
 
+  claim if succeeds {
+    every transformation: Transformation {
+      if advice.has_line(transformation, table.readings) { result.fits(transformation) }
+    }
+  }
+
   claim if succeeds and requested is some(wanted) { result.charted.plot.transformation == wanted }
   claim if fails Unavailable { transformation, reason } {
     requested == transformation and reason.applies(transformation, table.readings)
@@ -99,6 +106,10 @@ pub fn analyze(table: Table, requested: Transformation?) -> Analysis {
 
     invariant every trial in trials {
       trial.outcome == try_transformation(trial.transformation, table.readings)
+    }
+
+    invariant every trial in trials {
+      if advice.has_line(trial.transformation, table.readings) { trial.fits() }
     }
 
     invariant if charted is some(best) {
@@ -161,6 +172,9 @@ fn Trial.fits(self) -> Bool {
 
 fn try_transformation(transformation: Transformation, readings: [Reading]) -> Outcome {
   claim Trial { transformation, outcome: result }.is_of(readings)
+  claim if advice.has_line(transformation, readings) {
+    Trial { transformation, outcome: result }.fits()
+  }
 
   plot = Plot(transformation, readings) catch Undefined { index } {
     return :skipped(:undefined(index))
@@ -229,6 +243,7 @@ fn Graph.of(plot: Plot) -> Graph? {
 
   claim if result is none { can_fit(plot.bars) }
   claim if result is some(graph) { graph.plot == plot }
+  claim if result is some(graph) { graph.fits() or lines.limits(plot.bars) is :conflict(_) }
 
   weighted = Weighted(plot.dots())
   (best, verdict) = match lines.limits(plot.bars) {

@@ -93,3 +93,36 @@ pub proof fn findings_ignore_set_aside(a: Table, b: Table, requested: Transforma
       and kinetics.orders(one) == kinetics.orders(other)
   }
 }
+
+// `readings_without` gives just what a run would analyze if it added the number to `--omit`.
+pub proof fn foresees_the_next_run(
+  written: Table,
+  numbers: [Int],
+  more: [Int],
+  number: Int,
+  final: Final?,
+) {
+  require written.measurement is none, more == numbers + [number]
+  claim if set_aside(written, numbers) returns kept and set_aside(written, more) returns next {
+    (if readings_without(kept, number) is some(rest) { rest == next.readings })
+      and if amounts.of(kept, final) returns table
+          and amounts.of(next, final) returns next_table
+          and readings_without(table, number) is some(rest) {
+            rest == next_table.readings
+          }
+  }
+
+  filters_add_up(written.readings, numbers, more, number)
+}
+
+proof fn filters_add_up(readings: [Reading], numbers: [Int], more: [Int], number: Int) {
+  require more == numbers + [number]
+  claim readings.filter(reading => not more.has(reading.number))
+    == readings
+      .filter(reading => not numbers.has(reading.number))
+      .filter(reading => not [number].has(reading.number))
+
+  if not readings.is_empty() {
+    filters_add_up(readings[..readings.size - 1], numbers, more, number)
+  }
+}

@@ -17,6 +17,11 @@ sed 2d omitted | grep -v conflict > rest
 grep -v conflict report | cmp - rest
 test "$(grep -c '<g class="set-aside">' chart.svg)" = 2000
 
+# One of them is miscopied. Finding it mustn't take a run for each reading.
+awk -F, 'NR == 5001 { $2 *= 2 } { print $1 "," $2 "," $3 }' large.csv > miscopied.csv
+"$PROGRAM" miscopied.csv -t plain -o chart.svg > report
+grep -qF 'Check reading 5001: without it' report
+
 # The same decay, followed until a sixth of its readings are at or below zero.
 awk 'BEGIN {
   for (i = 0; i < 10000; i++) printf "%.1f,%.5f,0.005\n", i * 0.3, exp(-0.0009 * i) + 0.004 * sin(i)
