@@ -656,3 +656,49 @@ test "the advice allows for all else that changes when a reading is set aside" {
     and headline.starts_with("No ")
   expect_good_advice(rows.replace(" ", "\n"), options)
 }
+
+test "a catalyst's mol% doesn't put the readings in percent" with scenarios {
+  with_tool(() => {
+    input = """
+      t (s),c with 10 mol% catalyst (M),% error
+      0,0.80,2
+      100,0.62,2
+      200,0.49,2
+      300,0.38,2
+      400,0.29,2
+      600,0.18,2
+      """
+    report = """
+      The logarithms give a straight line.
+
+        plain values  readings 4, 5 and 6 conflict
+        logarithms    a line touches every bar
+        reciprocals   readings 4, 5 and 6 conflict
+
+      ln(c with 10 mol% catalyst / M) against t (s)
+        slope = −0.00250 ± 0.00006 per s
+        steepest line    −0.002553
+        shallowest line  −0.002437
+
+      """
+    expect run_command("--out chart.svg", input: input) == CommandResult { stdout: report }
+  })
+}
+
+test "a % that may or may not be the uncertainties' unit is refused" with scenarios {
+  with_tool(() => {
+    input = """
+      t (s),c (M),CI95%
+      0,0.80,0.02
+      100,0.62,0.02
+      200,0.49,0.02
+      300,0.38,0.02
+      400,0.29,0.02
+      600,0.18,0.02
+      """
+    expect run_command("--out chart.svg", input: input) == CommandResult {
+      exit_code: 1,
+      stderr: "labgraph: line 1: a % in the headings is unclear; end its heading with a unit, such as (%) or (M)\n",
+    }
+  })
+}
