@@ -1,5 +1,8 @@
 const unit_hint = "a heading's last bracket is its unit"
 
+const unclear_percent =
+  "a % in the headings is unclear; end its heading with a unit, such as (%) or (M)"
+
 fn numbers(text: Str) -> List<(F64?, F64?, F64?)> {
   parse(text).readings.map(r => (r.x.to_float(), r.value.to_float(), r.uncertainty.to_float()))
 }
@@ -58,37 +61,98 @@ test "percent can be spelled out" {
   expect numbers("t,c (M),percent error\n0,2,5\n1,4,5") == [(0.0, 2.0, 0.1), (1.0, 4.0, 0.2)]
 }
 
-// What a person means by each of these headings.
-table ValueHeading | text: Str                 | is_percent: Bool {
-  blank            | ""                        | false
-  molar            | "c (M)"                   | false
-  solution         | "mass of 5% acid"         | false
-  spaced           | "c in 0.9 % saline (M)"   | false
-  spelled_out      | "c in 5 percent acid (M)" | false
-  yield            | "yield (%)"               | true
-  sign_first       | "%T"                      | true
-  formula          | "H2O2 %"                  | true
-  word             | "Percentage yield"        | true
+// What a person means by each of these headings, or none if they could mean either.
+table ValueHeading | text: Str                     | is_percent: Bool? {
+  blank            | ""                            | false
+  molar            | "c (M)"                       | false
+  solution         | "mass of 5% acid"             | false
+  spaced           | "c in 0.9 % saline (M)"       | false
+  spelled_out      | "c in 5 percent acid (M)"     | false
+  yield            | "yield (%)"                   | true
+  sign_first       | "%T"                          | true
+  formula          | "H2O2 %"                      | none
+  subscripts       | "H₂O₂ %"                      | true
+  catalyst         | "c with 10 mol% catalyst (M)" | false
+  by_weight        | "mass of 5 wt% HCl"           | none
+  settled          | "H2O2 % (%)"                  | true
+  word             | "Percentage yield"            | true
 }
 
-table BarHeading | text: Str       | is_percent: Bool {
-  plain          | "uncertainty"   | false
-  interval       | "95% CI"        | false
-  spaced         | "u at 99.7 %"   | false
-  worked_out     | "2% of reading" | false
-  sign_first     | "% error"       | true
-  sign_last      | "error%"        | true
-  bracketed      | "u (%)"         | true
-  slashed        | "u / %"         | true
-  both           | "95% CI (%)"    | true
-  word           | "Percent error" | true
-  two_words      | "u in per cent" | true
+table BarHeading | text: Str                 | is_percent: Bool? {
+  plain          | "uncertainty"             | false
+  interval       | "95% CI"                  | false
+  spaced         | "u at 99.7 %"             | none
+  decimal        | "u at 99.7%"              | false
+  joined         | "CI95%"                   | none
+  trial          | "Trial 1 % error"         | none
+  later          | "Trial 1 error %"         | true
+  square         | "u1 [%]"                  | true
+  listed         | "1) u1 (%)"               | true
+  noted          | "u (95 % CI) in all"      | false
+  no_break       | "u (95\u{a0}% CI) in all" | false
+  sure_too       | "% error at 95 %"         | true
+  worked_out     | "2% of reading"           | false
+  sign_first     | "% error"                 | true
+  sign_last      | "error%"                  | true
+  bracketed      | "u (%)"                   | true
+  slashed        | "u / %"                   | true
+  both           | "95% CI (%)"              | true
+  word           | "Percent error"           | true
+  two_words      | "u in per cent"           | true
 }
 
 test "an uncertainty is a share of its reading just when it alone is in percent" {
   (value, bar) = (each(ValueHeading.all), each(BarHeading.all))
-  expect numbers("t,{value.text},{bar.text}\n0,40,5\n1,40,5")[0].2
-    == if bar.is_percent and not value.is_percent { 2.0 } else { 5.0 }
+  text = "t,{value.text},{bar.text}\n0,40,5\n1,40,5"
+  if bar.is_percent == false or value.is_percent == true {
+    expect numbers(text)[0].2 == 5.0
+  } else if bar.is_percent == true and value.is_percent == false {
+    expect numbers(text)[0].2 == 2.0
+  } else {
+    expect complaint(text) == "line 1: {unclear_percent}"
+  }
+
+  // With a % in every cell, there's nothing for the headings to decide.
+  expect numbers(text.replace(",40,5", ",40,5%"))[0].2 == 2.0
+}
+
+// Each _ is a space, and each @ is a % or the word for it.
+fn each_doubtful_phrase() -> Text {
+  each("CI95@", "95@CI", "95-@-KI", "95_@", "10_mol@", "Trial_1__@", "H2O2_@", "(a)_5_@", "(5_@")
+    .replace("_", each(" ", "\u{a0}", "\u{202f}"))
+    .replace("@", each("%", "Percent"))
+}
+
+test "a doubtful % never decides what the uncertainties mean" {
+  (value, bar) = each(
+    ("c (M)", "? u"),
+    ("c (M)", "? relative error"),
+    ("yield (%)", "? u"),
+    ("? c", "u"),
+    ("? c", "% error"),
+    ("? c", "relative error (%)"),
+  )
+  text = "# run 2\nt,{value},{bar}\n0,40,5\n1,40,5%"
+  (counted, ignored) = (text.replace("?", "%"), text.replace("?", "any"))
+  doubtful = text.replace("?", each_doubtful_phrase())
+  if numbers_unless_refused(counted) == numbers_unless_refused(ignored) {
+    expect numbers(doubtful) == numbers(ignored)
+  } else {
+    expect complaint(doubtful) == "line 2: {unclear_percent}"
+  }
+}
+
+test "a unit settles a heading that has a doubtful %" {
+  (headings, uncertainty) =
+    each(("c (M),? (M)", 5.0), ("c (M),? (%)", 2.0), ("? (M),% error", 2.0), ("? (%),% error", 5.0))
+  expect numbers("t,{headings.replace("?", each_doubtful_phrase())}\n0,40,5\n1,40,5")[0].2
+    == uncertainty
+  expect numbers("t,c / M,CI95% / M\n0,40,5\n1,40,5")[0].2 == 5.0
+}
+
+test "a word that's just a number and % isn't doubtful, whatever spaces are around it" {
+  bar = "run 1 {each("95", "99,7", ".5")}% CI".replace(" ", each(" ", "\u{a0}", "\u{2009}", "\n"))
+  expect numbers("t,c (M),\"{bar}\"\n0,40,5\n1,40,5")[0].2 == 5.0
 }
 
 test "a heading's name or unit can have a slash or brackets in it" {
@@ -291,7 +355,7 @@ test "a relative error is a share of its reading or is refused, and is never an 
   text = "t,{value.text},{bar.text}\n0,40,5%\n1,-40,{cell}"
   if not bar.is_percent and cell != "5%" {
     expect complaint(text) == "line 3: a relative error needs a %, in its cell or its heading"
-  } else if value is :yield and bar is :molar {
+  } else if value is :yield | :settled and bar is :molar {
     expect parse(text) fails :on_line(1, :different_units("%", "M"))
   } else {
     expect numbers(text) == [(0.0, 40.0, 2.0), (1.0, -40.0, 2.0)]
