@@ -21,6 +21,7 @@
 12. No reading is left out unless both the chart and the report say so.
 13. When nothing fits, I'm told to check a reading just when setting it aside lets some
     transformation fit.
+14. A doubtful % never decides what my uncertainties mean.
 
 ## Other rules
 - The slope's uncertainty is half the gap between the two limiting slopes. The best fit needn't lie
@@ -61,8 +62,10 @@
   the other way. A `--transform` that would be skipped doesn't count as such a refusal.
 - A reading's own uncertainty has to be above zero, even with `--final`, so `0,0.0,2%` is refused.
 - `4%` means 4% of the reading, and so does `4` under a heading that says % or percent, unless the
-  readings' heading does too. A percentage with its own number, as in `95% CI`, doesn't count. Any
-  other unit must match the readings'.
+  readings' heading does too. README.md says which % counts, and which is doubtful. Any other unit
+  must match the readings'.
+- A doubtful % is refused only if some uncertainty has no % in its own cell. If both headings have
+  one, the table is refused if counting either would matter.
 - Under a heading that means a relative error, a bare number is a percentage of the reading if that
   heading says % or percent, whatever the readings' heading says. Otherwise it's refused.
 - A heading's unit is its last bracket, if a space comes before that, or else what follows ` / `. So

@@ -114,6 +114,22 @@ its heading, as in `relative error (%)`. No other wording counts, so under `rel.
 A heading's last bracket is its unit, and the uncertainties' unit has to match the readings'. So
 `error (SD)` beside `c (M)` is refused, and `error (SD) (M)` works.
 
+A bare `4` means 4% under a heading that says % or percent, unless the readings' heading does too.
+But a % can also be part of a name:
+- A word that's just a number and %, as in `95% CI`, doesn't count.
+- Any other % or "percent" is doubtful if it's outside brackets, round or square, and there's a
+  digit in its own word or the word before. Any kind of space separates words.
+- In a heading that has a unit, a doubtful one doesn't count. Elsewhere the table is refused if
+  counting it would change what a bare uncertainty means. So beside `c (M)`, `CI95%` and
+  `Trial 1 % error` are refused, and `CI95% (M)` and `Trial 1 error (%)` work. The unit needs a
+  plain space before it, and `[M]` won't do.
+
+That rule goes only by digits and brackets, so it can still misread a heading without warning.
+A % that has no digit near it always counts, as in `c with ten percent acid (M)`. One in brackets
+counts unless it follows a number, so it does in `c (10 mol% catalyst) (M)`. Beside either of
+those, a `% error` of 2 is ± 2 M. And under `Trial 1 % error (M)` or `Trial 1% error`, it is too.
+A % in the cell itself is never misread.
+
 A reaction may be followed to its end. Among the logarithms and reciprocals, a reading such as
 0.00 ± 0.01 or −0.002 ± 0.01 has a bar but no dot. NOTES.md says just when.
 

@@ -1,4 +1,6 @@
 // What a column measures, and in what unit, as its heading tells it.
+import unicode
+import ./fraction { Fraction }
 
 const digits = ascii_set("0123456789")
 
@@ -18,7 +20,8 @@ pub data Quantity { name: Text, unit: Text? = none }
 pub type BarUnit =
   | same
   | percent
-  | unclear  // A relative error with no %, so 0.02 could be 2% or 0.02%.
+  | unclear   // A relative error with no %, so 0.02 could be 2% or 0.02%.
+  | doubtful  // It hangs on a % that may be only part of a name.
   | different(readings: Text, uncertainties: Text)
 
 // Splits a heading of the form "time (s)" or "time / s".
@@ -70,10 +73,11 @@ fn cut_last_bracket(text: Str) -> (Str, Str)? {
 // that has no % in its own cell.
 pub fn BarUnit.of(readings: Str, uncertainties: Str, has_bare_numbers: Bool) -> BarUnit {
   is_relative = relative_names.any(name => uncertainties.lower_ascii().contains(name))
-  if is_in_percent(uncertainties) and (is_relative or not is_in_percent(readings)) {
-    return :percent
-  }
-
+  (value, bar) = (may_be_in_percent(readings), may_be_in_percent(uncertainties))
+  may_be_share = bar.has(true) and (is_relative or value.has(false))
+  may_be_other = bar.has(false) or (not is_relative and value.has(true))
+  if not may_be_other { return :percent }
+  if may_be_share and has_bare_numbers { return :doubtful }
   if is_relative and has_bare_numbers { return :unclear }
 
   (unit, other) = different_units(readings, uncertainties) else return :same
@@ -120,11 +124,52 @@ fn without_prefixes(unit: Str) -> List<Char> {
   kept
 }
 
-// A % that follows a number, as in "95% CI" or "5% acid", is part of the name and not its unit.
-fn is_in_percent(heading: Str) -> Bool {
-  text = heading.lower_ascii().replace("per cent", "%").replace("percent", "%")
-  pieces = text.split_text("%")
-  pieces[..pieces.size - 1].any(before => not ends_with_number(before.trim_end()))
+// Returns what a heading could mean: [true] if it's in percent, [false] if it isn't, and both if
+// that hangs on a doubtful %.
+fn may_be_in_percent(heading: Str) -> List<Bool> {
+  text = unicode.words(heading.lower_ascii()).join(" ").replace("per cent", "percent")
+  var signs = List<Sign>()
+  for (at, _) in unicode.char_indices(text) {
+    (before, rest) = (text[..at], text[at..])
+    if rest.starts_with("%") or rest.starts_with("percent") { signs.push(Sign.of(before, rest)) }
+  }
+
+  if signs.has(:counts) { return [true] }
+  if signs.has(:doubtful) and Quantity.parse(heading, "").unit is none { return [false, true] }
+  [false]
+}
+
+// A % or "percent" in a heading.
+type Sign =
+  | counts    // As in "% error" or "u (%)".
+  | in_name   // As in "95% CI" or "5% acid".
+  | doubtful  // "CI95%" and "Trial 1 % error" could be either.
+
+// `rest` starts with the sign. Words have one plain space between them.
+fn Sign.of(before: Str, rest: Str) -> Sign {
+  if is_in_brackets(before, rest) {
+    return if ends_with_number(before.trim_end()) { :in_name } else { :counts }
+  }
+
+  (earlier, start) = unicode.split_suffix_where(before, char => char != ' ')
+  word = "{start}{rest.cut(' ').0}"
+  if word.strip_suffix("%") is some(number)
+      and Fraction.parse(number.replace(",", ".")) is not none {
+    return :in_name
+  }
+
+  previous = earlier.words().last() else ""
+  if "{previous} {word}".chars.any(char => unicode.is_digit(char)) { :doubtful } else { :counts }
+}
+
+fn is_in_brackets(before: Str, rest: Str) -> Bool {
+  var depth = 0
+  for byte in before.bytes {
+    if byte is '(' | '[' { depth += 1 }
+    if byte is ')' | ']' and depth > 0 { depth -= 1 }
+  }
+
+  depth > 0 and (rest.has(')') or rest.has(']'))
 }
 
 // The 2 of H2O2 isn't a number by itself.

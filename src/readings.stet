@@ -32,6 +32,7 @@ pub type Problem =
   | not_a_number(Text)
   | no_uncertainty
   | no_percent_sign
+  | doubtful_percent
   | different_units(Text, Text)
   | hidden_headings
   | two_decimal_marks
@@ -114,6 +115,8 @@ fn Problem.message(self) -> Text {
     :not_a_number(cell) => "expected a number such as 0.25 or 2.5e-3, but found \"{cell}\""
     :no_uncertainty => "the uncertainty has to be above zero"
     :no_percent_sign => "a relative error needs a %, in its cell or its heading"
+    :doubtful_percent =>
+      "a % in the headings is unclear; end its heading with a unit, such as (%) or (M)"
     :different_units(y, bar) => "the readings are in {y}, but their uncertainties are in {bar}; "
       + "a heading's last bracket is its unit"
     :two_decimal_marks =>
@@ -142,6 +145,7 @@ pub fn parse(input: [u8]) -> Table {
   }
 
   bar_unit = BarUnit.of(headings[1], headings[2], has_bare_numbers(rows))
+  if bar_unit is :doubtful { fail TableError.on_line(header_line, :doubtful_percent) }
   if bar_unit is :different(unit, other) {
     fail TableError.on_line(header_line, :different_units(unit, other))
   }
