@@ -702,3 +702,19 @@ test "a % that may or may not be the uncertainties' unit is refused" with scenar
     }
   })
 }
+
+test "a row whose time is a German spreadsheet's #NV is refused" with scenarios {
+  with_tool(() => {
+    input = """
+      t (s);c (M);u
+      0;0,80;0,02
+      100;0,62;0,02
+      #NV;0,49;0,02
+      300;0,38;0,02
+      """
+    expect run_command("--out chart.svg", input: input) == CommandResult {
+      exit_code: 1,
+      stderr: "labgraph: line 4: expected a number such as 0.25 or 2.5e-3, but found \"#NV\"\n",
+    }
+  })
+}
