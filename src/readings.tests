@@ -216,6 +216,11 @@ table Slip     | before: Str | after: Str | keeps_number: Bool {
   missing      | "#N/A"      | ""         | false
   unknown_name | "#NAME?"    | ""         | false
   translated   | "#WERT!"    | ""         | false
+  german       | "#NV"       | ""         | false
+  spanish      | "#N/D"      | ""         | false
+  dutch        | "#N/B"      | ""         | false
+  russian      | "#Н/Д"      | ""         | false
+  padded       | "#N/A"      | " "        | false
 }
 
 test "a row with slips in any of its cells is refused, wherever it is" {
@@ -231,8 +236,44 @@ test "a row with slips in any of its cells is refused, wherever it is" {
     .starts_with("line {line}: expected a number")
 }
 
+table Letter  | text: Str | fits_an_error: Bool {
+  capital     | "N"       | true
+  accented    | "Á"       | true
+  greek       | "Δ"       | true
+  slash       | "/"       | true
+  small       | "v"       | false
+  small_greek | "δ"       | false
+  digit       | "2"       | false
+  dash        | "-"       | false
+}
+
+test "a row is refused if its first cell is # and only capitals and slashes, and else is a comment" (
+  first: Letter,
+  others: List<Letter>,
+) {
+  letters = [first] + others
+  cell = "#{letters.map(letter => copy letter.text).join("")}"
+  text = "0,2,1\n{cell}{each("", " ")},3,1\n1,2,1".replace(",", each(",", ";", "\t"))
+  expect complaint(text)
+    == if letters.all(letter => letter.fits_an_error) {
+      "line 2: expected a number such as 0.25 or 2.5e-3, but found \"{cell}\""
+    } else {
+      "none"
+    }
+}
+
 test "comments and headings can look a little like readings" {
-  first = each("#5,0.6,0.01", "# CHECK THIS!", "#WOW!", "#Really?, yes", "1/[S],1 / v,95% CI")
+  first = each(
+    "#5,0.6,0.01",
+    "#200,0.49,0.02",
+    "# CHECK THIS!",
+    "# CHECK, please",
+    "#WOW!",
+    "#TODO",
+    "#,,",
+    "#Really?, yes",
+    "1/[S],1 / v,95% CI",
+  )
   expect numbers("{first}\n0,2,1\n1,2,1").size == 2
 }
 
