@@ -106,6 +106,12 @@ is refused. NOTES.md says when a value can't be given.
 Each row has an x value, a reading and its uncertainty, separated by commas, tabs or semicolons.
 Rows may be in any order, and may repeat an x. Write a unit as `time (s)` or `time / s`.
 
+A line that starts with # is a comment, unless it has more than one cell and the first is a
+spreadsheet's error, which is refused. That's # and then only capital letters and slashes, as in
+`#N/A` or `#NV`, or else a word with no small letters that ends in ! or ?, as in `#DIV/0!`. So
+`#TODO, ask` is refused too, and needs a space after its #. Any other error, such as `#GETTING_DATA` or
+`#n/a`, is taken for a comment, as are `#200,0.49,0.02` and `# CHECK, please`.
+
 A heading means a relative error if it has `relative error`, `relative uncertainty` or
 `relative uncertainties` in it, in capitals or not. A relative error needs a %, in its cell or in
 its heading, as in `relative error (%)`. No other wording counts, so under `rel. error` or

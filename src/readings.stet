@@ -1,5 +1,6 @@
 // Reads a student's table, whose rows have an x value, a reading and its uncertainty.
 import csv
+import unicode
 import ./amounts { Measurement }
 import ./fraction { Fraction, Ratio }
 import ./quantity { BarUnit, Quantity }
@@ -193,15 +194,17 @@ fn refuse_hidden_headings(preamble: [Text], separator: csv.Separator) {
 
 fn is_comment(line: Str) -> Bool {
   (first_cell, rest) = line.cut_in(separators)
-  line.starts_with("#") and not (rest is not none and is_spreadsheet_error(first_cell))
+  line.starts_with("#") and not (rest is not none and is_spreadsheet_error(first_cell.trim()))
 }
 
-// A formula that went wrong leaves #N/A, or a word such as #REF! in the spreadsheet's language.
+// A formula that went wrong leaves a word such as #N/A or #REF!, in the spreadsheet's language.
 fn is_spreadsheet_error(cell: Str) -> Bool {
-  cell.starts_with("#")
-    and not cell.has(' ')
-    and cell == cell.upper_ascii()
-    and (cell == "#N/A" or cell.ends_with("!") or cell.ends_with("?"))
+  word = cell.strip_prefix("#") else return false
+  if word.ends_with("!") or word.ends_with("?") {
+    not word.has(' ') and word == word.upper_ascii()
+  } else {
+    not word.is_empty() and word.chars.all(char => char == '/' or unicode.is_upper(char))
+  }
 }
 
 // A first row with a slip in it has to be refused like any other, and not taken for the headings.
