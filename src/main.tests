@@ -718,3 +718,21 @@ test "a row whose time is a German spreadsheet's #NV is refused" with scenarios 
     }
   })
 }
+
+test "readings in hPa with uncertainties in Pa are refused" with scenarios {
+  with_tool(() => {
+    input = """
+      t (s),p [hPa],u [Pa]
+      0,800,2000
+      100,620,2000
+      200,490,2000
+      300,380,2000
+      400,290,2000
+      600,180,2000
+      """
+    expect run_command("--out chart.svg", input: input) == CommandResult {
+      exit_code: 1,
+      stderr: "labgraph: line 1: the readings are in hPa, but their uncertainties are in Pa; a heading's last bracket is its unit\n",
+    }
+  })
+}
