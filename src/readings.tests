@@ -192,6 +192,22 @@ test "a unit matches itself and not a multiple of itself, however each is writte
     }
 }
 
+fn each_prefix() -> Text {
+  each("", "p", "n", "µ", "μ", "u", "m", "c", "d", "da", "h", "k", "M", "G")
+}
+
+test "units are refused just when their prefixes differ, from pico to giga and before any letter" {
+  base = each("Pa", "m", "M", "atm", "mol/L", "Ω", "\u{2126}", "Å")
+  (unit, other) = ("{each_prefix()}{base}", "{each_prefix()}{base}")
+  headings = each("p [{unit}],u [{other}]", "p/{unit},u/{other}")
+  expect complaint("t,{headings}\n0,2,1\n1,2,1")
+    == if other == unit {
+      "none"
+    } else {
+      "line 1: the readings are in {unit}, but their uncertainties are in {other}; {unit_hint}"
+    }
+}
+
 test "a formula or a symbol in a heading isn't taken for a unit that differs" {
   headings =
     each("c(HCl),u (M)", "initial [HCl],u / M", "d (cm),u(d)", "A/A0,u(A)", "c in water,u (M)")
