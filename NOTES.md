@@ -70,7 +70,8 @@
   heading says % or percent, whatever the readings' heading says. Otherwise it's refused.
 - A heading's unit is its last bracket, if a space comes before that, or else what follows ` / `. So
   `c(HCl)` and `1 / T` are just names. So are `c(M)`, `c [M]`, `c in M`, `c, M` and `c/M`, but the
-  table is refused if the uncertainties' heading has that unit with another prefix, such as mM.
+  table is refused if the uncertainties' heading has that unit with another prefix, from pico to
+  giga.
 - The first row is a reading if any cell is a number, or if each starts with one or is a
   spreadsheet's error.
 - A table with no headings is refused if a comment above it would, as its headings, change what the

@@ -120,6 +120,12 @@ its heading, as in `relative error (%)`. No other wording counts, so under `rel.
 A heading's last bracket is its unit, and the uncertainties' unit has to match the readings'. So
 `error (SD)` beside `c (M)` is refused, and `error (SD) (M)` works.
 
+In `p [hPa]`, `p/hPa`, `p(hPa)`, `p in hPa` or `p, hPa`, the ending only may be a unit. Then the
+table is refused just when the two differ by SI prefixes from pico to giga, before any letter, as
+with `u [Pa]`. Other differences pass without warning, and are read as one unit: `fM` beside `M`,
+`atm` beside `Pa`, or `mol/L` beside `mM`. A name can look like a prefixed unit, so `m(Mg)` beside
+`u (g)` is refused, and `m(Mg) (g)` works.
+
 A bare `4` means 4% under a heading that says % or percent, unless the readings' heading does too.
 But a % can also be part of a name:
 - A word that's just a number and %, as in `95% CI`, doesn't count.

@@ -4,8 +4,9 @@ import ./fraction { Fraction }
 
 const digits = ascii_set("0123456789")
 
-// Micro has three spellings: the micro sign, the Greek letter and u.
-const prefixes = "kdcmµμunp"
+// All from pico to giga but deca, which has two letters. Micro has three spellings: the micro sign,
+// the Greek letter and u.
+const prefixes = "pnµμumcdhkMG"
 
 const relative_names: List<Text> = [
   "relative error",
@@ -91,11 +92,7 @@ fn different_units(readings: Str, uncertainties: Str) -> (Text, Text)? {
 
   // What only may be a unit has to look like a multiple of the other one.
   is_certain = value.unit is not none and bar.unit is not none
-  if unit != other and (is_certain or without_prefixes(unit) == without_prefixes(other)) {
-    (unit, other)
-  } else {
-    none
-  }
+  if unit != other and (is_certain or may_be_multiples(unit, other)) { (unit, other) } else { none }
 }
 
 // "c(M)", "c [M]", "c in M", "c, M" and "c/M" have units, but so seem "c(HCl)", "initial [HCl]",
@@ -112,12 +109,21 @@ fn Quantity.possible_unit(self) -> Text? {
   ending.trim()
 }
 
+fn may_be_multiples(unit: Str, other: Str) -> Bool {
+  stems(unit).any(stem => stems(other).has(stem))
+}
+
+// "da" may be deca, as in daN, or deci and the start of a unit, as in datm. So both are tried.
+fn stems(unit: Str) -> List<List<Char>> {
+  [without_prefixes(unit), without_prefixes(unit.replace("da", "d"))]
+}
+
 // Drops each letter that could be a prefix, so mmol/L and mol/mL come out the same.
 fn without_prefixes(unit: Str) -> List<Char> {
   chars = unit.char_list()
   var kept = List<Char>()
   for at, char in chars {
-    is_before_letter = chars.get(at + 1) is some('a'..='z' | 'A'..='Z')
+    is_before_letter = chars.get(at + 1) is some(next) and unicode.is_letter(next)
     if not (is_before_letter and prefixes.contains("{char}")) { kept.push(char) }
   }
 
