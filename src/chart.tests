@@ -563,3 +563,19 @@ test "no line strikes through a marker's number, not even the triangle's" (
   graph = after(drawing, "<g class=\"triangle\">").cut_text("<g class=\"leftovers\">").0
   expect not strokes(graph).any(line => strikes(line, number))
 }
+
+// Returns the main graph and the strip.
+fn numbered_panels(drawing: Str) -> List<Text> {
+  (graph, some(strip)) =
+    after(drawing, "<g class=\"graph\">").cut_text("<g class=\"leftovers\">") else panic("no strip")
+  [graph, strip]
+}
+
+test "the red numbers of repeated readings can each be read" {
+  text = "0,0.80,0.02\n0,0.80,0.02\n100,0.62,0.02\n100,0.62,0.02\n200,0.30,0.02\n200,0.30,0.02"
+  for panel in numbered_panels(draw(analyzed(text))) {
+    numbers = text_frames(inside(panel, "conflicts"))
+    expect numbers.size == 6
+    expect numbers.all(number => numbers.count(other => other.overlaps(number)) == 1)
+  }
+}
