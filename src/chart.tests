@@ -579,3 +579,32 @@ test "the red numbers of repeated readings can each be read" {
     expect numbers.all(number => numbers.count(other => other.overlaps(number)) == 1)
   }
 }
+
+// The two wide bars conflict with nothing. They set the axes, so that the nine readings in conflict
+// may be spread out, or all at one point in the middle, at an edge or in a corner.
+test "each red number is near its bar and overlaps no other number, however crowded they are" (
+  reach: [Bool; 4],
+  spacing: Time,
+  fillers: Time,
+  has_markers: Bool,
+) {
+  [left, right, down, up] = reach.map(is_far => if is_far { 9000 } else { 20 }) else panic("four")
+  (middle, arm) = ((up - down) / 2, (up + down) / 2)
+  wide = "{-left},{middle},{arm}\n{right},{middle},{arm}\n".repeat(1 + fillers * fillers)
+  crowd = "0,0,1\n{1 + spacing},9,1\n{2 + 2 * spacing},0,1\n".repeat(3)
+
+  // With this many markers at one place, their numbers can't all be clear of each other.
+  omitted = if has_markers { List.filled_by(30, index => Int(index) + 1) } else { List<Int>() }
+  drawing = draw(omitting("{"0,0,1\n".repeat(omitted.size)}{wide}{crowd}", omitted, :plain))
+  for panel in numbered_panels(drawing) {
+    red = inside(panel, "conflicts")
+    (texts, bars) = (text_frames(panel), segments(panel, "reading"))
+    expect labels(red).size == 9
+    for index, number in text_frames(red) {
+      expect texts.count(other => other.overlaps(number)) == 1
+
+      bar = bars[whole_numbers(labels(red)[index].words)[0] - 1 - omitted.size]
+      expect (number.center_x() - bar.x2).abs() < 70.0 and (number.center_y() - bar.y2).abs() < 70.0
+    }
+  }
+}
