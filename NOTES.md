@@ -22,6 +22,7 @@
 13. When nothing fits, I'm told to check a reading just when setting it aside lets some
     transformation fit.
 14. A doubtful % never decides what my uncertainties mean.
+15. No red number covers another.
 
 ## Other rules
 - The slope's uncertainty is half the gap between the two limiting slopes. The best fit needn't lie
@@ -121,5 +122,7 @@
 - It also gets an arrow if it would have no dot on that graph, were it put back. That points down
   among the logarithms. Among the reciprocals it points up, or down if no other reading is above
   zero.
+- A red number goes above its bar, or beside it at the top of a panel. If another is in the way, it
+  goes to the nearest free place.
 - A grey number goes beside its marker, clear of bars, lines and other numbers if there's room
-  nearby. The triangle's labels keep clear of both.
+  nearby, and never over a red one. The triangle's labels keep clear of both.

@@ -199,7 +199,8 @@ A reaction may be followed to its end. Among the logarithms and reciprocals, a r
   that grid for the error. That one step is enough, so that they cover the true values, is only
   tested.
 - The proofs cover runs that finish. Each candidate line or group is checked on every run, by checks
-  that are proved right. That the searches always finish with an answer is only tested.
+  that are proved right. So is each red number's place, against those of the other red numbers.
+  That the searches always finish with an answer is only tested.
 - Apart from the headline, the advice, the slope's line and the blocks' headings, they cover what's
   found, and not how it's worded. When just one transformation fits, that the headline names the
   right one is only tested.
@@ -224,7 +225,7 @@ A reaction may be followed to its end. Among the logarithms and reciprocals, a r
   end and an arrow, and that a reading near zero doesn't squash the rest. They see that no bar or
   line crosses the triangle's labels, and that the blocks are clear of the graphs. They see that
   a grey cross is where the axes say, that an arrow points the right way, and that neither squashes
-  the rest.
+  the rest. They see that each red number is near its bar, and overlaps no other text.
 - On random tables, each reading is set aside in turn, and the advice has to have named just those
   that let something fit.
 - A decay whose true curve is within every uncertainty is said to fit, on random tables.

@@ -241,7 +241,7 @@ fn Page.next_frame(edit self, gap: F64, height: F64) -> Frame {
 
 fn y_heading(target: Panel, words: Str) -> Html {
   frame = target.frame
-  svg.upright_text(margin + 12.0, frame.center_y(), words, heading_font, frame.bottom - frame.top)
+  svg.upright_text(margin + 12.0, frame.center_y(), words, heading_font, frame.height())
 }
 
 fn Page.add_legend(edit self, slope: Slope?) {

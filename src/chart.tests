@@ -131,9 +131,14 @@ test "the readings that are red and numbered are just those that are named" (
     shown = labels(inside(part, "conflicts"))
     expect shown.map(label => label.words) == named.map(number => "{number}")
     for index, label in shown {
-      // A number is over the top of its own bar, or else beside that.
+      // A number is over the top of its own bar, or else beside that, unless another was there
+      // first.
       bar = segments(part, "reading")[named[index] - 1]
-      expect (label.x - bar.x2).abs() < 10.0 and (label.y - bar.y2).abs() < 14.0
+      is_crowded = shown[..index].any(
+        other => (other.x - bar.x2).abs() < 54.0 and (other.y - bar.y2).abs() < 32.0
+      )
+      (across, down) = if is_crowded { (70.0, 70.0) } else { (10.0, 14.0) }
+      expect (label.x - bar.x2).abs() < across and (label.y - bar.y2).abs() < down
     }
   }
 }

@@ -58,18 +58,21 @@ pub fn Marker.y(self) -> Fraction? {
   if @height is :at(y) { y } else { none }
 }
 
-// Puts each number where nothing in `taken` is in the way, if there's such a place nearby. It also
-// returns frames that cover what it drew.
+// Puts each number where nothing in `taken` is in the way, if there's such a place nearby, and
+// never over a red number. It also returns frames that cover what it drew.
 pub fn draw(markers: [Marker], panel: Panel, taken: [Frame]) -> (Html, List<Frame>) {
   shapes = markers.map(marker => Shape.of(marker, panel))
+  red = panel.conflict_footprints()
   var parts = List<Html>(), drawn = shapes.map(shape => shape.frame)
   for index, shape in shapes {
     number = "{markers[index].number}"
     width = number_font.measure(number)
-    spots = spots_around(shape.frame, width).filter(spot => panel.frame.encloses(spot))
+    nearby = spots_around(shape.frame, width)
+    spots = nearby.filter(spot => panel.frame.encloses(spot) and spot.is_clear_of(red))
     spot = spots.first_where(spot => spot.is_clear_of(drawn) and spot.is_clear_of(taken))
       else spots.first_where(spot => spot.is_clear_of(drawn))
-      else spots[0]
+      else spots.first()
+      else nearby[0].moved_near(shape.frame.center_x(), shape.frame.center_y(), panel.frame, red)
     label = svg.text(spot.center_x(), spot.bottom - 4.0, number, number_font, width)
     parts.push(svg.group("set-aside", shape.lines + [label]))
     drawn.push(spot)
@@ -83,8 +86,7 @@ fn spots_around(shape: Frame, width: F64) -> List<Frame> {
   var spots = List<Frame>()
   for step in 0..max_steps {
     across = (shape.width() + width) / 2.0 + 3.0 + F64(step) * (width + 6.0)
-    down =
-      (shape.bottom - shape.top + number_height) / 2.0 + 1.0 + F64(step) * (number_height + 1.0)
+    down = (shape.height() + number_height) / 2.0 + 1.0 + F64(step) * (number_height + 1.0)
     for (dx, dy) in ways {
       (x, y) = (shape.center_x() + dx * across, shape.center_y() + dy * down)
       spots.push(Frame.around(x, y, width, number_height))

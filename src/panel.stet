@@ -3,10 +3,15 @@ import markup
 import ./axis { Axis }
 import ./figure { Figure, Mark, Role }
 import ./fraction { Fraction }
-import ./svg { Font, Frame, Ink, Pen }
+import ./svg { Anchor, Font, Frame, Ink, Pen }
 
 // The space for the labels of the vertical axis.
 const label_room = 70.0
+
+const number_font = Font { ink: :red, is_bold: true }
+
+// Without a gap, two numbers side by side would be read as one.
+const number_margin = 4.0
 
 // A sloping line's footprint is a staircase with this many steps.
 const footprint_steps = 200
@@ -116,13 +121,7 @@ fn Panel.reading(self, mark: Mark, radius: F64) -> Html {
 
 // Returns frames that cover all that `contents` draws with this radius, and the conflicts' numbers.
 pub fn Panel.footprints(self, radius: F64) -> List<Frame> {
-  var frames = @figure.marks.map(mark => {
-    (x, cap) = (@x.pixel(mark.x), radius * 2.0)
-    bottom = @pixel_in_frame(mark.bottom) else @frame.bottom
-    top = @pixel_in_frame(mark.top) else @frame.top
-    Frame.between(x - cap, top - radius, x + cap, bottom + radius)
-  })
-
+  var frames = @figure.marks.map(mark => @bar_footprint(mark, radius))
   left = @x.pixel(@figure.left)
   run = (@x.pixel(@figure.right) - left) / F64(footprint_steps)
   for stroke in @figure.strokes {
@@ -134,7 +133,14 @@ pub fn Panel.footprints(self, radius: F64) -> List<Frame> {
     }
   }
 
-  frames + @conflict_labels().map(label => label.footprint())
+  frames + @conflict_footprints()
+}
+
+fn Panel.bar_footprint(self, mark: Mark, radius: F64) -> Frame {
+  (x, cap) = (@x.pixel(mark.x), radius * 2.0)
+  bottom = @pixel_in_frame(mark.bottom) else @frame.bottom
+  top = @pixel_in_frame(mark.top) else @frame.top
+  Frame.between(x - cap, top - radius, x + cap, bottom + radius)
 }
 
 fn Panel.pixel_in_frame(self, height: Fraction?) -> F64? {
@@ -143,29 +149,54 @@ fn Panel.pixel_in_frame(self, height: Fraction?) -> F64? {
 }
 
 pub fn Panel.conflict_numbers(self) -> Html {
-  svg.group("conflicts", @conflict_labels().map(label => {
-    svg.text(label.x, label.y, label.number, label.font, label_room)
-  }))
+  svg.group("conflicts", @conflict_labels().map(label => label.draw()))
 }
 
-type Label { number: Text, x: F64, y: F64, font: Font }
+pub fn Panel.conflict_footprints(self) -> List<Frame> {
+  @conflict_labels().map(label => label.spot)
+}
 
-// Puts each number above its bar, clear of the line, or beside the bar if there's no room there.
+// `spot` includes a margin at each end.
+type Label { number: Text, spot: Frame, anchor: Anchor }
+
+// A number whose own place is taken goes to the nearest that's free, and off its bar.
 fn Panel.conflict_labels(self) -> List<Label> {
-  font = Font { ink: :red, anchor: :middle, is_bold: true }
-  @figure.marks.filter_map(mark => {
-    number = "{try mark.conflict_number}"
-    (x, top) = (@x.pixel(mark.x), @pixel_in_frame(mark.top) else @frame.top)
-    if top - @frame.top > 18.0 {
-      Label { number, x, y: top - 6.0, font }
-    } else {
-      Label { number, x: x + 9.0, y: top + 13.0, font: Font { ..font, anchor: :start } }
+  // No number covers another.
+  claim every index, label in result {
+    every earlier in result[..index] { not label.spot.overlaps(earlier.spot) }
+  }
+
+  var labels = List<Label>()
+  for mark in @figure.marks {
+    number = mark.conflict_number else continue
+    bar = @bar_footprint(mark, 0.0)
+    taken = labels.map(label => label.spot)
+    var label = Label.by_top(bar, "{number}", @frame)
+    if not label.spot.is_clear_of(taken) {
+      label.spot = label.spot.moved_near(bar.left, bar.top, @frame, taken + [bar])
     }
-  })
+
+    labels.push(label)
+  }
+
+  labels
 }
 
-fn Label.footprint(self) -> Frame {
-  width = @font.measure(@number)
-  left = if @font.anchor is :start { @x } else { @x - width / 2.0 }
-  Frame.between(left, @y - @font.size, left + width, @y + 4.0)
+// Puts a number above its bar, clear of the line, or beside the bar if there's no room there.
+fn Label.by_top(bar: Frame, number: Str, frame: Frame) -> Label {
+  width = number_font.measure(number)
+  (left, y, anchor) = if bar.top - frame.top > 18.0 {
+    (bar.left - width / 2.0, bar.top - 6.0, Anchor.middle)
+  } else {
+    (bar.left + 9.0, bar.top + 13.0, Anchor.start)
+  }
+
+  spot =
+    Frame.between(left - number_margin, y - number_font.size, left + width + number_margin, y + 4.0)
+  Label { number, spot, anchor }
+}
+
+fn Label.draw(self) -> Html {
+  x = if @anchor is :start { @spot.left + number_margin } else { @spot.center_x() }
+  svg.text(x, @spot.bottom - 4.0, @number, Font { ..number_font, anchor: @anchor }, label_room)
 }

@@ -24,6 +24,8 @@ pub data Frame { left: F64, top: F64, right: F64, bottom: F64 }
 
 pub fn Frame.width(self) -> F64 { @right - @left }
 
+pub fn Frame.height(self) -> F64 { @bottom - @top }
+
 pub fn Frame.center_x(self) -> F64 { (@left + @right) / 2.0 }
 
 pub fn Frame.center_y(self) -> F64 { (@top + @bottom) / 2.0 }
@@ -52,6 +54,27 @@ pub fn Frame.is_clear_of(self, others: [Frame]) -> Bool {
 
 pub fn Frame.encloses(self, other: Frame) -> Bool {
   @left < other.left and other.right < @right and @top < other.top and other.bottom < @bottom
+}
+
+// Moves this frame as near to the point as it can be, in `room` and clear of `taken`.
+pub fn Frame.moved_near(self, x: F64, y: F64, room: Frame, taken: [Frame]) -> Frame {
+  claim result.is_clear_of(taken)
+
+  step = 6.0
+  columns = (room.width() / step).to_int() else panic("the room is on the page")
+  rows = (room.height() / step).to_int() else panic("the room is on the page")
+  var spots = List<Frame>()
+  for row in -rows..=rows {
+    for column in -columns..=columns {
+      (dx, dy) = (F64(column) * step, F64(row) * step)
+      spots.push(Frame.between(@left + dx, @top + dy, @right + dx, @bottom + dy))
+    }
+  }
+
+  spots
+      .filter(spot => room.encloses(spot) and spot.is_clear_of(taken))
+      .min_by(spot => (spot.center_x() - x).hypot(spot.center_y() - y))
+    else panic("the few frames that are taken leave most of the room free")
 }
 
 // A generous guess, since the viewer chooses the font.
@@ -92,7 +115,7 @@ pub fn dot(x: F64, y: F64, radius: F64, ink: Ink) -> Html {
 
 pub fn outline(frame: Frame, pen: Pen) -> Html {
   """
-    <rect x="{px(frame.left)}" y="{px(frame.top)}" width="{px(frame.width())}" height="{px(frame.bottom - frame.top)}" fill="none" stroke="{pen.ink.color}" stroke-width="{pen.width}"/>
+    <rect x="{px(frame.left)}" y="{px(frame.top)}" width="{px(frame.width())}" height="{px(frame.height())}" fill="none" stroke="{pen.ink.color}" stroke-width="{pen.width}"/>
 
     """
 }
@@ -100,7 +123,7 @@ pub fn outline(frame: Frame, pen: Pen) -> Html {
 // Paints over what has been drawn in the frame.
 pub fn blank(frame: Frame) -> Html {
   """
-    <rect x="{px(frame.left)}" y="{px(frame.top)}" width="{px(frame.width())}" height="{px(frame.bottom - frame.top)}" fill="white"/>
+    <rect x="{px(frame.left)}" y="{px(frame.top)}" width="{px(frame.width())}" height="{px(frame.height())}" fill="white"/>
 
     """
 }
