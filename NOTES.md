@@ -73,6 +73,8 @@
   `c(HCl)` and `1 / T` are just names. So are `c(M)`, `c [M]`, `c in M`, `c, M` and `c/M`, but the
   table is refused if the uncertainties' heading has that unit with another prefix, from pico to
   giga.
+- A bracket before a last `(aq)` or `(±)` is part of the name too, as in `Fe (III) (aq)`, but is
+  checked for a prefix as `c(M)` is. `c / M (aq)` is `c (aq)`, in M.
 - The first row is a reading if any cell is a number, or if each starts with one or is a
   spreadsheet's error.
 - A table with no headings is refused if a comment above it would, as its headings, change what the

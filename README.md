@@ -118,7 +118,8 @@ its heading, as in `relative error (%)`. No other wording counts, so under `rel.
 `fractional uncertainty`, 0.02 is an amount in the readings' unit.
 
 A heading's last bracket is its unit, and the uncertainties' unit has to match the readings'. So
-`error (SD)` beside `c (M)` is refused, and `error (SD) (M)` works.
+`error (SD)` beside `c (M)` is refused, and `error (SD) (M)` works. A last bracket that holds just
+`aq` or `±` is part of the name, so `HCl (aq)` and `uncertainty (±)` have no unit.
 
 In `p [hPa]`, `p/hPa`, `p(hPa)`, `p in hPa` or `p, hPa`, the ending only may be a unit. Then the
 table is refused just when the two differ by SI prefixes from pico to giga, before any letter, as

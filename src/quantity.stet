@@ -14,6 +14,9 @@ const relative_names: List<Text> = [
   "relative uncertainties",
 ]
 
+// These brackets say that a substance is dissolved, or that a column has uncertainties.
+const notes: List<Text> = ["aq", "±"]
+
 // A column's heading, such as "time (s)".
 pub data Quantity { name: Text, unit: Text? = none }
 
@@ -27,17 +30,30 @@ pub type BarUnit =
 
 // Splits a heading of the form "time (s)" or "time / s".
 pub fn Quantity.parse(heading: Str, fallback: Str) -> Quantity {
+  (rest, note) = cut_note(heading)
   (name, unit) = split_at_bracket(heading)
-    else split_at_slash(heading)
+    else split_at_slash(rest)
     else return Quantity { name: if heading.is_empty() { fallback } else { heading } }
-  Quantity { name, unit: unit.replace(" / ", "/") }
+  Quantity { name: "{name}{note}", unit: unit.replace(" / ", "/") }
 }
+
+// Cuts off a last bracket that's one of the `notes`, with the spaces before it.
+fn cut_note(heading: Str) -> (Str, Str) {
+  if cut_last_bracket(heading) is some((before, inside)) and is_note(inside) {
+    rest = before.trim_end()
+    return (rest, heading[rest.size..])
+  }
+
+  (heading, "")
+}
+
+fn is_note(inside: Str) -> Bool { notes.any(note => note == inside.trim()) }
 
 // Without the space, as in c(HCl), the bracket is part of the name.
 fn split_at_bracket(heading: Str) -> (Str, Str)? {
   (before, inside) = try cut_last_bracket(heading)
   name = try before.strip_suffix(" ")
-  if name.ends_with("/") { none } else { (name, inside) }
+  if name.ends_with("/") or is_note(inside) { none } else { (name, inside) }
 }
 
 // A slash in brackets, or after a number as in 1 / T, is part of the name.
@@ -100,7 +116,8 @@ fn different_units(readings: Str, uncertainties: Str) -> (Text, Text)? {
 fn Quantity.possible_unit(self) -> Text? {
   if @unit is some(unit) { return unit }
 
-  name = @name.replace("[", "(").replace("]", ")")
+  rounded = @name.replace("[", "(").replace("]", ")")
+  (name, _) = cut_note(rounded)
   ending = cut_last_bracket(name)?.1
     else name.cut_last_text(" in ").1
     else name.cut_last(',').1

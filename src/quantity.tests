@@ -13,6 +13,15 @@ test "any name and any unit are read back, in each way of writing them" {
   expect Quantity.parse(heading, "y") == Quantity { name, unit }
 }
 
+test "a last bracket with just aq or ± in it is part of the name" {
+  note = each("(aq)", "(±)", "( aq )")
+  name = each("HCl {note}", "HCl{note}", "Fe (III) {note}", "c / {note}")
+  expect Quantity.parse(name, "y") == Quantity { name }
+  expect Quantity.parse("HCl {note} (M)", "y") == Quantity { name: "HCl {note}", unit: "M" }
+  expect Quantity.parse("HCl / M {note}", "y") == Quantity { name: "HCl {note}", unit: "M" }
+  expect Quantity.parse("u (± M)", "y").unit == "± M"
+}
+
 test "any text is a heading, and one with no unit is kept whole" (pieces: List<Piece>) {
   heading = pieces.map(piece => copy piece.text).join("")
   quantity = Quantity.parse(heading, "")

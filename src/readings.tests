@@ -214,6 +214,14 @@ test "a formula or a symbol in a heading isn't taken for a unit that differs" {
   expect complaint("t,{headings}\n0,2,1\n1,2,1") == "none"
 }
 
+test "(aq) and (±) aren't units, and don't hide one that differs" {
+  expect complaint("t,{each("c (M)", "HCl (aq)")},{each("uncertainty (±)", "u (M)")}\n0,2,1\n1,2,1")
+    == "none"
+  expect complaint("t,c (M),{each("u (mM)", "u [mM]", "u / mM", "u/mM")} (±)\n0,2,1\n1,2,1")
+    == "line 1: the readings are in M, but their uncertainties are in mM; {unit_hint}"
+  expect complaint("t,c (M),CI95% (±)\n0,2,1\n1,2,1") == "line 1: {unclear_percent}"
+}
+
 test "a spoiled row isn't passed over as a comment, or as the headings" {
   expect complaint("0,0.8,0.01\n#REF!,0.9,0.01\n20,0.2,0.01")
     == "line 2: expected a number such as 0.25 or 2.5e-3, but found \"#REF!\""
