@@ -1,8 +1,7 @@
 # Notes
 
 ## Open questions about the spec
-- **Is a row with no uncertainty "well formed" enough to be set aside?** It isn't, so `0,0.0,2%` is
-  refused even if `--omit` names it. The alternative is to ask only for three numbers in such a row.
+There are none.
 
 ## Rules that must always hold
 1. Both limiting lines and the best fit touch every error bar, with or without a dot.
@@ -61,7 +60,8 @@
 - The advice is the same whichever graph is charted, so it may name a reading that isn't red. It
   leaves out a reading if the table would be refused without it, as when `--final` then subtracts
   the other way. A `--transform` that would be skipped doesn't count as such a refusal.
-- A reading's own uncertainty has to be above zero, even with `--final`, so `0,0.0,2%` is refused.
+- A reading's own uncertainty has to be above zero, even with `--final`, so `0,0.0,2%` is refused
+  unless it's set aside. A negative one is refused even then.
 - `4%` means 4% of the reading, and so does `4` under a heading that says % or percent, unless the
   readings' heading does too. README.md says which % counts, and which is doubtful. Any other unit
   must match the readings'.

@@ -55,10 +55,10 @@ That prints:
       steepest line    0.577
       shallowest line  0.524
 
-The row still has to be well formed. All else is worked out as if it weren't there, but the other
-readings keep their numbers. The chart has the same sentence, and its main graph marks the reading
-with a grey cross and its number. If the reading is far off, or would have no dot there, a grey
-arrow at the edge replaces the cross.
+The row still has to be well formed, though its uncertainty may be zero, as in `0,0.0,2%`. All else
+is worked out as if it weren't there, but the other readings keep their numbers. The chart has the
+same sentence, and its main graph marks the reading with a grey cross and its number. If the reading
+is far off, or would have no dot there, a grey arrow at the edge replaces the cross.
 
 ## The order, rate constant and half-life
 
@@ -185,7 +185,8 @@ A reaction may be followed to its end. Among the logarithms and reciprocals, a r
 - **Setting aside.** Just the readings whose numbers are given are set aside, and a number is
   refused just when no reading has it. The amounts, the lines, the conflicts, the choice of chart
   and what's found for each order depend only on the readings that are kept. If any are set aside,
-  the sentence about them is the first under the headline, or the second after a final value.
+  the sentence about them is the first under the headline, or the second after a final value. No
+  reading that's kept has an uncertainty of zero.
 - **The command** writes the chart and the report from one analysis, of the readings that it read
   and kept, or of their amounts.
 

@@ -22,7 +22,7 @@ pub fn analyzed(text: Str, requested: Transformation? = none) -> Analysis {
 }
 
 pub fn omitting(text: Str, numbers: [Int], requested: Transformation? = none) -> Analysis {
-  analysis.analyze(omission.set_aside(readings.parse(text), numbers), requested)
+  analysis.analyze(omission.set_aside(readings.parse(text, numbers), numbers), requested)
 }
 
 pub fn reaction(text: Str, final: Str? = none) -> Analysis {

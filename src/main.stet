@@ -82,14 +82,15 @@ fn as_asked(table: Table, options: Options) -> Table {
 
 fn findings_of(input: [u8], options: Options) -> Analysis {
   claim if succeeds {
-    readings.parse(input) returns parsed
+    readings.parse(input, options.omitted()) returns parsed
       and omission.set_aside(parsed, options.omitted()) returns rest
+      and (every reading in rest.readings { reading.uncertainty.sign() > 0 })
       and as_asked(rest, options) returns asked
       and analysis.analyze(asked, options.transform) returns found
       and result == found
   }
 
-  written = readings.parse(input) catch e {
+  written = readings.parse(input, options.omitted()) catch e {
     fail Failure { trouble: :bad_table, message: e.message() }
   }
 

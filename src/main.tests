@@ -502,7 +502,7 @@ test "a second --omit adds to the first" with scenarios {
 
 test "a row that's set aside still has to be well formed" with scenarios {
   with_tool(() => {
-    input = "{each("0,O.5,1", "0,5", "0,0.0,2%")}\n1,4,1\n2,3,1"
+    input = "{each("0,O.5,1", "0,5", "0,5,-1", "0,0.0,-2%")}\n1,4,1\n2,3,1"
     refused = run_command("--final 9+-1", input: input)
     expect refused.exit_code == 1 and refused.stderr.starts_with("labgraph: line 1: ")
     expect run_command("--final 9+-1 --omit 1", input: input) == refused
@@ -734,5 +734,50 @@ test "readings in hPa with uncertainties in Pa are refused" with scenarios {
       exit_code: 1,
       stderr: "labgraph: line 1: the readings are in hPa, but their uncertainties are in Pa; a heading's last bracket is its unit\n",
     }
+  })
+}
+
+test "a reading with no uncertainty may be set aside" with scenarios {
+  with_tool(() => {
+    input = """
+      t (s),HCl (aq),uncertainty (±)
+      0,0.0,2%
+      10,5.1,2%
+      20,9.9,2%
+      30,15.0,2%
+      40,20.1,2%
+      """
+    report = """
+      The plain values give a straight line.
+      Reading 1 is set aside (t = 0 s).
+
+        plain values  a line touches every bar
+        logarithms    readings 2, 3 and 5 conflict
+        reciprocals   readings 3, 4 and 5 conflict
+
+      HCl (aq) against t (s)
+        slope = 0.495 ± 0.013 per s
+        steepest line    0.5100
+        shallowest line  0.4832
+
+      """
+    expect run_command("--omit 1 --out chart.svg", input: input) == CommandResult { stdout: report }
+  })
+}
+
+test "an uncertainty of zero is refused unless its own reading is set aside" with scenarios {
+  with_tool(() => {
+    input = "1,4,1\n{each("0,0.0,2%", "0,5,0", "0,5,0%")}\n2,3,1\n3,2,1"
+    options = each("", "-t ln", "-t reciprocal", "--kinetics", "--final 9+-1", "--final 9+-0")
+    expect run_command("{options} {each("", "--omit 1", "--omit 9")}", input: input)
+      == CommandResult {
+        exit_code: 1,
+        stderr: "labgraph: line 2: the uncertainty has to be above zero\n",
+      }
+
+    result = run_command("{options} --omit 2", input: input)
+    expect result.stdout.contains("<g class=\"set-aside\">")
+    expect result.stderr
+      == run_command("{options} --omit 2", input: "1,4,1\n0,5,1\n2,3,1\n3,2,1").stderr
   })
 }

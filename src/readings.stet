@@ -9,9 +9,10 @@ const separators = ascii_set(",;\t")
 const digits = ascii_set("0123456789")
 const before_digits = ascii_set("+-., ")
 
-// `number` counts the readings from 1, in the order that they were written.
+// `number` counts the readings from 1, in the order that they were written. Only one that's set
+// aside may have an uncertainty of zero.
 pub data Reading { number: Size, x_text: Text, x: Fraction, value: Fraction, uncertainty: Fraction }
-  where uncertainty.sign() > 0
+  where uncertainty.sign() >= 0
 
 // In a reaction's table, x is the time and each reading is the amount that's left. There's a
 // `measurement` if the amounts were measured from a final value. Nothing is worked out from the
@@ -127,7 +128,14 @@ fn Problem.message(self) -> Text {
   }
 }
 
-pub fn parse(input: [u8]) -> Table {
+// `omitted` has the numbers of the readings that are going to be set aside.
+pub fn parse(input: [u8], omitted: [Int] = []) -> Table {
+  claim if succeeds {
+    every reading in result.readings {
+      reading.uncertainty.sign() > 0 or omitted.has(reading.number)
+    }
+  }
+
   lines = split_lines(input.utf8() else fail TableError.not_text)
 
   // Comments are blanked in place, so that the other lines keep their numbers.
@@ -153,9 +161,15 @@ pub fn parse(input: [u8]) -> Table {
 
   var readings = List<Reading>()
   for index, row in rows {
-    readings.push(parse_reading(index + 1, row.cells, separator, bar_unit) catch problem {
+    reading = parse_reading(index + 1, row.cells, separator, bar_unit) catch problem {
       fail TableError.on_line(row.line, problem)
-    })
+    }
+
+    if reading.uncertainty.sign() == 0 and not omitted.has(reading.number) {
+      fail TableError.on_line(row.line, :no_uncertainty)
+    }
+
+    readings.push(reading)
   }
 
   // Next to 0,8, the point in 1.200 marks thousands.
@@ -262,7 +276,7 @@ fn parse_reading(
     amount
   }
 
-  if uncertainty.sign() <= 0 { fail Problem.no_uncertainty }
+  if amount.sign() < 0 { fail Problem.no_uncertainty }
   Reading { number: position, x_text: cells[0], x, value, uncertainty }
 }
 
