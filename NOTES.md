@@ -50,6 +50,9 @@ There are none.
   and then the logarithms.
 - An uncertainty is rounded to one significant figure, or two if the first is a 1. Ties round away
   from zero. The limiting slopes are printed with one more digit.
+- Among the logarithms and reciprocals, the values and bars have been rounded already, so an exact
+  tie in a slope, its uncertainty or its limits may go either way. The reciprocals of `29,8,2`,
+  `30,5,2` and `30,0,4` give 0.12 for exactly 0.125.
 - If only one line fits, the uncertainty is printed as zero, with a warning.
 - If the limiting lines slope in opposite directions, the less steep is still called the shallowest,
   and the chart says that a flat line fits.
