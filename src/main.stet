@@ -135,6 +135,7 @@ fn run(options: Options) {
   }
 
   findings = findings_of(input, options)
+  prove findings_of(input, options) returns found and identical(found, findings)
   write_output(out, chart.draw(findings), wording.report(findings)) catch e {
     fail Failure { trouble: :lost_output, message: "{e}" }
   }
