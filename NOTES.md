@@ -1,7 +1,7 @@
 # Notes
 
 ## Open questions about the spec
-There are none.
+None but the cases that REVIEWS.md lists for the owner to decide.
 
 ## Rules that must always hold
 1. Both limiting lines and the best fit touch every error bar, with or without a dot.

@@ -109,8 +109,8 @@ Rows may be in any order, and may repeat an x. Write a unit as `time (s)` or `ti
 A line that starts with # is a comment, unless it has more than one cell and the first is a
 spreadsheet's error, which is refused. That's # and then only capital letters and slashes, as in
 `#N/A` or `#NV`, or else a word with no small letters that ends in ! or ?, as in `#DIV/0!`. So
-`#TODO, ask` is refused too, and needs a space after its #. Any other error, such as `#GETTING_DATA` or
-`#n/a`, is taken for a comment, as are `#200,0.49,0.02` and `# CHECK, please`.
+`#TODO, ask` is refused too, and needs a space after its #. Any other error, such as `#GETTING_DATA`
+or `#n/a`, is taken for a comment, as are `#200,0.49,0.02` and `# CHECK, please`.
 
 A heading means a relative error if it has `relative error`, `relative uncertainty` or
 `relative uncertainties` in it, in capitals or not. A relative error needs a %, in its cell or in
@@ -122,7 +122,7 @@ A heading's last bracket is its unit, and the uncertainties' unit has to match t
 `aq` or `±` is part of the name, so `HCl (aq)` and `uncertainty (±)` have no unit.
 
 In `p [hPa]`, `p/hPa`, `p(hPa)`, `p in hPa` or `p, hPa`, the ending only may be a unit. Then the
-table is refused just when the two differ by SI prefixes from pico to giga, before any letter, as
+table is refused only if the two differ by SI prefixes from pico to giga, before any letter, as
 with `u [Pa]`. Other differences pass without warning, and are read as one unit: `fM` beside `M`,
 `atm` beside `Pa`, or `mol/L` beside `mM`. A name can look like a prefixed unit, so `m(Mg)` beside
 `u (g)` is refused, and `m(Mg) (g)` works.
@@ -134,14 +134,14 @@ But a % can also be part of a name:
   digit in its own word or the word before. Any kind of space separates words.
 - In a heading that has a unit, a doubtful one doesn't count. Elsewhere the table is refused if
   counting it would change what a bare uncertainty means. So beside `c (M)`, `CI95%` and
-  `Trial 1 % error` are refused, and `CI95% (M)` and `Trial 1 error (%)` work. The unit needs a
-  plain space before it, and `[M]` won't do.
+  `Trial 1 % error` are refused, and `CI95% (M)` and `Trial 1 error (%)` work. The unit has to be
+  written as `(M)` or `/ M`, with a plain space before it.
 
 That rule goes only by digits and brackets, so it can still misread a heading without warning.
 A % that has no digit near it always counts, as in `c with ten percent acid (M)`. One in brackets
 counts unless it follows a number, so it does in `c (10 mol% catalyst) (M)`. Beside either of
-those, a `% error` of 2 is ± 2 M. And under `Trial 1 % error (M)` or `Trial 1% error`, it is too.
-A % in the cell itself is never misread.
+those, a `% error` of 2 is ± 2 M, and so is a 2 under `Trial 1% error`. A % in the cell itself
+always means a share of the reading.
 
 A reaction may be followed to its end. Among the logarithms and reciprocals, a reading such as
 0.00 ± 0.01 or −0.002 ± 0.01 has a bar but no dot. NOTES.md says just when.

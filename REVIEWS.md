@@ -1,5 +1,7 @@
 # Reviews
 
+Of the bugs below, only 2 is still open.
+
 ## 2027-01-08, at c99a6c5
 
 **Tried.** About 65,000 small random tables, against test/reference.py's model, and with `--omit`,
