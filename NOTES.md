@@ -109,7 +109,8 @@ None but the cases that REVIEWS.md lists for the owner to decide.
   first may have a sign.
 - With `--final`, the amount is final − reading if the earliest reading (the table's first, on a
   tie) is below the final value, and else reading − final. Its uncertainty is the sum of the two,
-  and a percentage is of the reading as written. All else goes as for a table of those amounts.
+  and a percentage is of the reading as written. All else but the advice goes as for a table of
+  those amounts.
 - The amounts' column is named `final − V` or `V − final`, with brackets around a name that's a
   formula. The first sentence under the headline gives the final value as it was typed.
 - `--omit` takes readings' numbers, in digits, with commas between them and no spaces. A repeated

@@ -83,6 +83,10 @@ test "the final value is the first sentence under the headline, as it was typed"
     .contains(">The final value is 4.80e1 ± .50 mL.<")
 }
 
+fn without_advice(report: Str) -> Text {
+  report.lines().filter(line => not line.starts_with("Check")).join("\n")
+}
+
 test "all else goes as for a table of the amounts" (
   rows: List<(Time, Amount, Uncertainty)>,
   final: (i8, FinalUncertainty),
@@ -97,6 +101,14 @@ test "all else goes as for a table of the amounts" (
   }
 
   report = wording.report(reaction(written, "{end}+-{doubt}"))
-  expect report.replace("The final value is {end} ± {doubt}.\n", "")
-    == wording.report(reaction(worked_out))
+    .replace("The final value is {end} ± {doubt}.\n", "")
+  expected = wording.report(reaction(worked_out))
+
+  // If the next earliest reading is at the final value, setting the first aside turns the
+  // subtraction around. The advice allows for that, and a table of amounts has no such thing.
+  if is_rising and ([(9, 0, 3)] + rows).min_by(row => row.0) is some((_, 0, _)) {
+    expect without_advice(report) == without_advice(expected)
+  } else {
+    expect report == expected
+  }
 }

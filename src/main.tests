@@ -644,11 +644,12 @@ test "a reading is to be checked just when nothing fits, and setting it aside le
 
 test "the advice allows for all else that changes when a reading is set aside" {
   (rows, end) = each(
-    ("0,-4,1 4,-1,2 3,10,1 1,1,2", ""),  // Without reading 1, the true values are above zero.
-    ("0,0,2 2,2,1 0,-2,1 3,7,1", ""),    // And here, without reading 3.
-    ("0,-4,5 4,6,2 3,9,2 2,0,1", ""),    // Without reading 2, they no longer are.
-    ("0,-2,2 1,8,1 3,2,5 1,0,2", ""),    // Without reading 4, there are reciprocals.
-    ("0,-3,1 2,4,5 3,-3,1", "0+-0"),     // Without reading 1, reading 3 is past the end.
+    ("0,-4,1 4,-1,2 3,10,1 1,1,2", ""),      // Without reading 1, the true values are above zero.
+    ("0,0,2 2,2,1 0,-2,1 3,7,1", ""),        // And here, without reading 3.
+    ("0,-4,5 4,6,2 3,9,2 2,0,1", ""),        // Without reading 2, they no longer are.
+    ("0,-2,2 1,8,1 3,2,5 1,0,2", ""),        // Without reading 4, there are reciprocals.
+    ("0,-3,1 2,4,5 3,-3,1", "0+-0"),         // Without reading 1, reading 3 is past the end.
+    ("0,-60,3 9,0,3 0,0,1 0,-1,1", "0+-0"),  // And here, reading 4.
   )
   final = Final.read(end)
   options = Options { file: none, out: none, transform: none, kinetics: false, final, omit: [] }
