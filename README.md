@@ -1,17 +1,32 @@
 # labgraph
 
-A plotter for school lab measurements. It tries the plain readings, their logarithms and their
-reciprocals, carrying the error bars through each, and finds which a straight line can pass through.
-Its SVG chart shows the best fit, the steepest and shallowest lines that the bars allow, a slope
-triangle and a strip of the leftover errors. If no line fits, it names the readings that conflict.
-For a reaction, it can also give the order, the rate constant and the half-life.
+labgraph is a plotter for school lab measurements. You give it a table of readings and their
+uncertainties. It tries the plain values, their logarithms and their reciprocals, and finds which of
+them a straight line can fit by passing through every error bar. It prints that line's slope with an
+uncertainty, and draws a chart. If no line fits, it names the readings that conflict. For a
+reaction, it can also give the order, the rate constant and the half-life.
 
-## Running it
+## A first run
+
+This table is in examples/first-order.csv. Each row has a time, a reading and its uncertainty.
+
+    # Hydrogen peroxide decomposing over an iodide catalyst.
+    time (s),[H₂O₂] (mol/L),uncertainty
+    0,0.88,0.04
+    60,0.70,0.03
+    120,0.58,0.03
+    180,0.44,0.02
+    240,0.37,0.02
+    300,0.28,0.02
+    420,0.19,0.015
+    540,0.115,0.015
+
+From the project's top folder, build the program and run it on the table:
 
     stet build -o tmp/labgraph
     tmp/labgraph examples/first-order.csv --out tmp/chart.svg
 
-That saves the chart and prints:
+The second command prints:
 
     The logarithms give a straight line.
 
@@ -24,17 +39,28 @@ That saves the chart and prints:
       steepest line    −0.00395
       shallowest line  −0.00346
 
-In examples/too-short.csv several transformations fit, and in examples/outlier.csv none does.
+Readings conflict when no straight line can touch all of their bars. The steepest and the shallowest
+line that touch every bar are called the limiting lines, and the slope's uncertainty is half the gap
+between their slopes.
 
-- `--transform plain`, `ln` or `reciprocal` charts that one in place of the straightest.
-- `--omit 4` or `--omit 7,4` sets readings aside, as shown below.
-- `--kinetics` and `--final` are for reactions, as shown below.
-- With no file, it reads standard input. With no `--out`, it prints the SVG, and the report goes to
+Open tmp/chart.svg in a browser to see the best fit, both limiting lines, a slope triangle and a
+strip of the leftover errors. Then try examples/too-short.csv, where several transformations fit,
+and examples/outlier.csv, where none does.
+
+## Options
+
+- `--out chart.svg` saves the chart. Without it, the program prints the SVG, and the report goes to
   standard error.
-- It exits with 0 if it made a chart, even one with a conflict. 1 means a table that can't be
-  charted, 2 a wrong option or a file that can't be read, and 3 that the output couldn't be written.
+- `--transform plain`, `ln` or `reciprocal` charts that transformation in place of the straightest.
+- `--omit 4` or `--omit 7,4` sets those readings aside.
+- `--kinetics` adds a reaction's order, rate constant and half-life.
+- `--final 48.0+-0.5` does that for readings that level off at this value, and not at zero.
 
-## Setting a reading aside
+If you name no file, the program reads standard input. It exits with 0 if it made a chart, even one
+with a conflict. It exits with 1 for a table that can't be charted, with 2 for a wrong option or a
+file that can't be read, and with 3 if the output couldn't be written.
+
+### Setting a reading aside
 
 For examples/outlier.csv, the report says "Check reading 4: without it, a line fits the rest." If
 you find that it was copied down wrongly, keep its row and give its number:
@@ -60,7 +86,7 @@ is worked out as if it weren't there, but the other readings keep their numbers.
 same sentence, and its main graph marks the reading with a grey cross and its number. If the reading
 is far off, or would have no dot there, a grey arrow at the edge replaces the cross.
 
-## The order, rate constant and half-life
+### The order, rate constant and half-life
 
 `--kinetics` takes x as time, and each reading as the amount left. If the readings level off at some
 other value than zero, as when you collect a gas, give that value and its uncertainty by `--final`,
@@ -87,15 +113,19 @@ That charts the gas that's still to come, and prints:
       starting value = 48.0 ± 1.0 mL (47.00 to 49.00)
       half-life = 35 ± 3 s (32.3 to 37.5)
 
-Plain values mean zero order, logarithms first, and reciprocals second. If several fit, each has a
-block, headed like "If first order". The heading also has "If" when any transformation is skipped.
-Each value is the best fit's, and the range in brackets runs from the least to the greatest that any
-line through every bar gives. The chart has the same blocks.
+If the plain values fit, the reaction is zero order. The logarithms mean first order, and the
+reciprocals mean second order. If several fit, each has a block of its own, with a heading such as
+"If first order". The heading also has "If" when any transformation had to be skipped. Each value is
+the best fit's, and the range in brackets runs from the least to the greatest that any line through
+every bar gives. The chart has the same blocks.
+
+A reaction may be followed to its end. Among the logarithms and reciprocals, a reading such as
+0.00 ± 0.01 or −0.002 ± 0.01 has a bar but no dot. NOTES.md says just when.
 
 A reading that's before time zero, or past the reaction's end by more than its uncertainty allows,
 is refused. NOTES.md says when a value can't be given.
 
-## The table
+## Writing your own table
 
     # Comments and the row of headings are optional.
     time (s),[H₂O₂] (mol/L),uncertainty
@@ -104,31 +134,31 @@ is refused. NOTES.md says when a value can't be given.
     120,5.8e-1,±0.03
 
 Each row has an x value, a reading and its uncertainty, separated by commas, tabs or semicolons.
-Rows may be in any order, and may repeat an x. Write a unit as `time (s)` or `time / s`.
+Rows may be in any order, and may repeat an x. Write a unit as `time (s)` or `time / s`. Give each
+uncertainty in the readings' own unit, or else put a % in its cell, which always means a percentage
+of the reading. If you do that, you'll seldom need the fine points.
 
-A line that starts with # is a comment, unless it has more than one cell and the first is a
-spreadsheet's error, which is refused. That's # and then only capital letters and slashes, as in
-`#N/A` or `#NV`, or else a word with no small letters that ends in ! or ?, as in `#DIV/0!`. So
-`#TODO, ask` is refused too, and needs a space after its #. Any other error, such as `#GETTING_DATA`
-or `#n/a`, is taken for a comment, as are `#200,0.49,0.02` and `# CHECK, please`.
+### Fine points of comments and headings
 
-A heading means a relative error if it has `relative error`, `relative uncertainty` or
-`relative uncertainties` in it, in capitals or not. A relative error needs a %, in its cell or in
-its heading, as in `relative error (%)`. No other wording counts, so under `rel. error` or
-`fractional uncertainty`, 0.02 is an amount in the readings' unit.
+**Comments.** A line that starts with # is a comment, unless it has more than one cell and the first
+is a spreadsheet's error. Such a line is refused. An error is a # followed by only capital letters
+and slashes, as in `#N/A` or `#NV`, or by a word with no small letters that ends in ! or ?, as in
+`#DIV/0!`. So `#TODO, ask` is refused too, and needs a space after its #. Any other error, such as
+`#GETTING_DATA` or `#n/a`, is taken for a comment, as are `#200,0.49,0.02` and `# CHECK, please`.
 
-A heading's last bracket is its unit, and the uncertainties' unit has to match the readings'. So
-`error (SD)` beside `c (M)` is refused, and `error (SD) (M)` works. A last bracket that holds just
-`aq` or `±` is part of the name, so `HCl (aq)` and `uncertainty (±)` have no unit.
+**Units.** A heading's last bracket is its unit, and the uncertainties' unit has to match the
+readings'. So `error (SD)` beside `c (M)` is refused, and `error (SD) (M)` works. A last bracket
+that holds just `aq` or `±` is part of the name, so `HCl (aq)` and `uncertainty (±)` have no unit.
 
-In `p [hPa]`, `p/hPa`, `p(hPa)`, `p in hPa` or `p, hPa`, the ending only may be a unit. Then the
-table is refused only if the two differ by SI prefixes from pico to giga, before any letter, as
-with `u [Pa]`. Other differences pass without warning, and are read as one unit: `fM` beside `M`,
-`atm` beside `Pa`, or `mol/L` beside `mM`. A name can look like a prefixed unit, so `m(Mg)` beside
-`u (g)` is refused, and `m(Mg) (g)` works.
+In `p [hPa]`, `p/hPa`, `p(hPa)`, `p in hPa` or `p, hPa`, the program can't be sure that the ending
+is a unit, so it keeps it as part of the name. It refuses the table only if the two headings' units
+differ by SI prefixes from pico to giga, before any letter, as they do beside `u [Pa]`. Other
+differences pass without warning, and are read as one unit: `fM` beside `M`, `atm` beside `Pa`, or
+`mol/L` beside `mM`. A name can look like a prefixed unit, so `m(Mg)` beside `u (g)` is refused, and
+`m(Mg) (g)` works.
 
-A bare `4` means 4% under a heading that says % or percent, unless the readings' heading does too.
-But a % can also be part of a name:
+**Percentages.** A bare `4`, with no % in its cell, means 4% of the reading under a heading that
+says % or percent, unless the readings' heading does too. But a % can also be part of a name.
 - A word that's just a number and %, as in `95% CI`, doesn't count.
 - Any other % or "percent" is doubtful if it's outside brackets, round or square, and there's a
   digit in its own word or the word before. Any kind of space separates words.
@@ -140,15 +170,39 @@ But a % can also be part of a name:
 That rule goes only by digits and brackets, so it can still misread a heading without warning.
 A % that has no digit near it always counts, as in `c with ten percent acid (M)`. One in brackets
 counts unless it follows a number, so it does in `c (10 mol% catalyst) (M)`. Beside either of
-those, a `% error` of 2 is ± 2 M, and so is a 2 under `Trial 1% error`. A % in the cell itself
-always means a share of the reading.
+those, a `% error` of 2 is ± 2 M, and so is a 2 under `Trial 1% error`.
 
-A reaction may be followed to its end. Among the logarithms and reciprocals, a reading such as
-0.00 ± 0.01 or −0.002 ± 0.01 has a bar but no dot. NOTES.md says just when.
+**Relative errors.** A heading means a relative error if it has `relative error`,
+`relative uncertainty` or `relative uncertainties` in it, in capitals or not. A relative error is
+refused unless it has a %, in its cell or in its heading, as in `relative error (%)`. No other
+wording counts, so under `rel. error` or `fractional uncertainty`, 0.02 is an amount in the
+readings' unit.
 
 ## How sure is it?
 
-**Proved,** in exact arithmetic, for any readings once the table has been read:
+A test tries some tables, but a proof covers them all. Once your table has been read, these things
+are **proved** of the program's answers:
+- The best fit and both limiting lines touch every error bar, and no line that touches them all has
+  a slope outside the two limits.
+- If no line touches every bar, the program finds readings that really do conflict.
+- The headline says that nothing fits, or that several transformations do, just when that's so.
+- The slope and its uncertainty are correctly rounded to the same decimal place.
+- No line through every bar gives a rate constant, starting value or half-life outside the range
+  that's found.
+- A reading that you set aside has no effect on any line, slope or order.
+
+These things are **only tested**:
+- Your table and its headings are read as you meant them.
+- Logarithms and eˣ are worked out closely enough, and the best fit is the best of the lines that
+  touch every bar.
+- The program always finishes with an answer.
+- The drawing, and most of the report's wording, show what was found.
+
+## The proofs and tests in detail
+
+### What's proved
+
+These hold in exact arithmetic, for any readings, once the table has been read.
 - **The bars.** Each transformation that isn't skipped has one bar for each reading, at exactly its
   x. A plain bar is exactly the reading ± its uncertainty. A reciprocal's bar covers the reciprocal
   of every allowed value on the true values' side of zero, which is the side that NOTES.md gives. An
@@ -190,7 +244,8 @@ A reaction may be followed to its end. Among the logarithms and reciprocals, a r
 - **The command** writes the chart and the report from one analysis, of the readings that it read
   and kept, or of their amounts.
 
-**Where the proofs stop:**
+### Where the proofs stop
+
 - Reading the table is only tested. That includes which rows count as readings, and whether an
   uncertainty is an amount or a percentage.
 - The headline and the sentences under it are proved to reach the code that draws the chart, and the
@@ -210,17 +265,20 @@ A reaction may be followed to its end. Among the logarithms and reciprocals, a r
   table isn't refused without one that it names, are only tested. It goes by the rounded bars, so it
   could miss a reading where a conflict is narrower than 10⁻¹⁹ of a bar's length.
 
-**Also only tested:**
-- χ², that the best fit has the least, and how fine the grid is.
-- The other sentences and the reading numbers in them, the printed limits and powers of ten, saving
-  the file, and all of the drawing.
-- For a reaction: reading `--final`, the best fit's three values, that each range is no wider than
-  it has to be, when a range counts as one value, when the readings begin too late, and the rounding
-  and printing of all these.
-- For `--omit`: reading the option, the words and numbers in its sentence, the markers, and that a
-  reading that's set aside changes nothing else in the wording.
+### What else is only tested
 
-**How it's tested:**
+- No proof covers χ², that the best fit has the least, or how fine the grid is.
+- None covers the other sentences and the reading numbers in them, the printed limits and powers of
+  ten, saving the file, or the rest of the drawing.
+- For a reaction, only tests cover reading `--final`, the best fit's three values, that each range
+  is no wider than it has to be, when a range counts as one value, when the readings begin too late,
+  and the rounding and printing of all these.
+- For `--omit`, only tests cover reading the option, the words and numbers in its sentence, the
+  markers, and that a reading that's set aside changes nothing else in the wording.
+
+### How it's tested
+
+`stet prove --thorough` checks the proofs, and `stet test --thorough --scripts` runs the tests.
 - Tests read the SVG back, on random tables. They see that the drawn lines touch the drawn bars,
   that the bars are where the axes say, that the red readings are the named ones, and that the
   triangle's Δy / Δx is the printed slope. In every panel, they see that an open bar has its closed
