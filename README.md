@@ -198,6 +198,32 @@ These things are **only tested**:
 - The program always finishes with an answer.
 - The drawing, and most of the report's wording, show what was found.
 
+## Known limits
+
+These can give **a wrong slope or uncertainty without warning.**
+- **A thousands mark can be read as a decimal mark,** if no number has the other mark. Times of
+  `1.000`, `2.000` and `3.000` then give a slope that's 1,000 times too large.
+- **A % or a unit in a comment can be lost,** so that 2% is read as ± 2. That happens with
+  `# t c error(%)`, with `# s,M,%` under the headings, and with headings that start with # and have
+  quotes further on, as in `# of drops,"c, M",error (%)`. Put quotes around `# of drops` too.
+- **Units that differ can be read as one.** `c (mol/L)` beside `u [mM]`, or `V (L)` beside `± mL`,
+  makes the bars 1,000 times too long. The fine points above give other headings that are misread.
+- **A line break in a heading changes its meaning.** One between `relative` and `error` makes a bare
+  number an amount, and one before `(M)` loses the slope's unit.
+- **A first row with several slips can become the headings.** In a table that has none,
+  `0 s,1 M,n/a` is left out, and the graph is called "1 M against 0 s".
+- **The final value's error is counted afresh for each reading,** though they all share it. So an
+  uncertain `--final` can widen k, and let more orders fit, than it should.
+
+These can mislead you or slow you down.
+- **A reaction that's over by the second reading isn't offered as first order.** Readings of 1.00,
+  0.00 and 0.00, each ± 0.02, are said to fit no line, though a fast decay fits them. If the later
+  ones are just below zero, "If second order" may be the only block.
+- **A very uncertain half-life can be printed as zero,** as in `(0 ± 2) × 10³ s`. Go by its range.
+- **One very late reading of zero flattens the strip,** so the other leftover errors can't be seen.
+- **Extreme numbers are slow.** One reading with 4,900 digits, or 10,000 rows that fall to 10⁻³⁰⁰,
+  can take over half a minute.
+
 ## The proofs and tests in detail
 
 ### What's proved
