@@ -1,9 +1,26 @@
-// These tests run the real main on a simulated machine.
+// These tests run the real main on a simulated machine. Other modules' tests borrow the helpers.
 import server/scenarios { CommandResult, read_file, run_command }
 import ./helpers
 
-fn with_tool(scene: fn()) {
+pub fn with_tool(scene: fn()) {
   scenarios.run(main, autostart: false, files: [("in.csv", helpers.first_order)], scene)
+}
+
+// Checks that the command saves a chart of this table, and prints just this report.
+pub fn expect_report(options: Str, input: Str, report: Str) {
+  with_tool(() => {
+    expect run_command("{options} --out chart.svg", input: input)
+      == CommandResult { stdout: report }
+  })
+}
+
+// Checks that the command stops with just this message, and saves no chart.
+pub fn expect_refusal(options: Str, input: Str, message: Str, exit_code: u8 = 1) {
+  with_tool(() => {
+    expect run_command("{options} --out chart.svg", input: input)
+      == CommandResult { exit_code, stderr: "labgraph: {message}\n" }
+    expect read_file("chart.svg") is none
+  })
 }
 
 test "a table comes from a file or from standard input" with scenarios {
@@ -93,209 +110,184 @@ test "a damaged table is charted or refused, and never crashes" (changes: [(u8, 
 }
 
 test "a first-order decay has its rate constant, starting value and half-life" with scenarios {
-  with_tool(() => {
-    input = "t (s),c (M),uncertainty\n0,0.80,0.03\n200,0.49,0.03\n400,0.30,0.03\n700,0.14,0.03\n"
-    report = """
-      The logarithms give a straight line.
+  input = "t (s),c (M),uncertainty\n0,0.80,0.03\n200,0.49,0.03\n400,0.30,0.03\n700,0.14,0.03\n"
+  report = """
+    The logarithms give a straight line.
 
-        plain values  readings 1, 2 and 4 conflict
-        logarithms    a line touches every bar
-        reciprocals   readings 1, 2 and 4 conflict
+      plain values  readings 1, 2 and 4 conflict
+      logarithms    a line touches every bar
+      reciprocals   readings 1, 2 and 4 conflict
 
-      ln(c / M) against t (s)
-        slope = −0.0025 ± 0.0003 per s
-        steepest line    −0.00281
-        shallowest line  −0.00216
+    ln(c / M) against t (s)
+      slope = −0.0025 ± 0.0003 per s
+      steepest line    −0.00281
+      shallowest line  −0.00216
 
-      First order
-        k = 0.0025 ± 0.0003 per s (0.00216 to 0.00281)
-        starting value = 0.80 ± 0.03 M (0.770 to 0.830)
-        half-life = (2.8 ± 0.4) × 10² s (247 to 321)
+    First order
+      k = 0.0025 ± 0.0003 per s (0.00216 to 0.00281)
+      starting value = 0.80 ± 0.03 M (0.770 to 0.830)
+      half-life = (2.8 ± 0.4) × 10² s (247 to 321)
 
-      """
-    expect run_command("--kinetics --out chart.svg", input: input)
-      == CommandResult { stdout: report }
-  })
+    """
+  expect_report("--kinetics", input, report)
 }
 
 test "a zero-order run that reaches zero has a first half-life" with scenarios {
-  with_tool(() => {
-    input = "t (s),c (M),uncertainty\n0,1.0,0.2\n10,0.52,0.05\n16,0.20,0.05\n20,0.00,0.04\n"
-    report = """
-      The plain values give a straight line.
+  input = "t (s),c (M),uncertainty\n0,1.0,0.2\n10,0.52,0.05\n16,0.20,0.05\n20,0.00,0.04\n"
+  report = """
+    The plain values give a straight line.
 
-        plain values  a line touches every bar
-        logarithms    readings 1, 3 and 4 conflict
-        reciprocals   readings 1, 3 and 4 conflict
+      plain values  a line touches every bar
+      logarithms    readings 1, 3 and 4 conflict
+      reciprocals   readings 1, 3 and 4 conflict
 
-      c (M) against t (s)
-        slope = −0.052 ± 0.009 M per s
-        steepest line    −0.0610
-        shallowest line  −0.0430
+    c (M) against t (s)
+      slope = −0.052 ± 0.009 M per s
+      steepest line    −0.0610
+      shallowest line  −0.0430
 
-      Zero order
-        k = 0.052 ± 0.009 M per s (0.0430 to 0.0610)
-        starting value = 1.03 ± 0.14 M (0.900 to 1.180)
-        first half-life = 10.0 ± 0.4 s (9.61 to 10.47)
+    Zero order
+      k = 0.052 ± 0.009 M per s (0.0430 to 0.0610)
+      starting value = 1.03 ± 0.14 M (0.900 to 1.180)
+      first half-life = 10.0 ± 0.4 s (9.61 to 10.47)
 
-      """
-    expect run_command("--kinetics --out chart.svg", input: input)
-      == CommandResult { stdout: report }
-  })
+    """
+  expect_report("--kinetics", input, report)
 }
 
 test "every order that fits is given, whichever is charted" with scenarios {
-  with_tool(() => {
-    input = "t (s),c (M),uncertainty\n100,0.50,0.03\n110,0.40,0.03\n120,0.33,0.03\n"
-    report = """
-      Several transformations fit: plain values, logarithms and reciprocals.
-      These error bars can't tell them apart.
-      The chart shows the plain values, as you asked.
+  input = "t (s),c (M),uncertainty\n100,0.50,0.03\n110,0.40,0.03\n120,0.33,0.03\n"
+  report = """
+    Several transformations fit: plain values, logarithms and reciprocals.
+    These error bars can't tell them apart.
+    The chart shows the plain values, as you asked.
 
-        plain values  a line touches every bar
-        logarithms    a line touches every bar
-        reciprocals   a line touches every bar
+      plain values  a line touches every bar
+      logarithms    a line touches every bar
+      reciprocals   a line touches every bar
 
-      c (M) against t (s)
-        slope = −0.009 ± 0.003 M per s
-        steepest line    −0.0115
-        shallowest line  −0.0055
+    c (M) against t (s)
+      slope = −0.009 ± 0.003 M per s
+      steepest line    −0.0115
+      shallowest line  −0.0055
 
-      If zero order
-        k = 0.009 ± 0.003 M per s (0.0055 to 0.0115)
-        starting value = 1.3 ± 0.3 M (1.02 to 1.68)
-        first half-life = 79 ± 10 s (73.0 to 92.7)
+    If zero order
+      k = 0.009 ± 0.003 M per s (0.0055 to 0.0115)
+      starting value = 1.3 ± 0.3 M (1.02 to 1.68)
+      first half-life = 79 ± 10 s (73.0 to 92.7)
 
-      If first order
-        k = 0.021 ± 0.008 per s (0.0133 to 0.0285)
-        starting value = 4 ± 4 M (1.8 to 9.1)
-        half-life = 33 ± 14 s (24.4 to 52.0)
+    If first order
+      k = 0.021 ± 0.008 per s (0.0133 to 0.0285)
+      starting value = 4 ± 4 M (1.8 to 9.1)
+      half-life = 33 ± 14 s (24.4 to 52.0)
 
-      If second order
-        k = 0.051 ± 0.020 M⁻¹ per s (0.0325 to 0.0723)
-        no starting value, as the readings begin too late
+    If second order
+      k = 0.051 ± 0.020 M⁻¹ per s (0.0325 to 0.0723)
+      no starting value, as the readings begin too late
 
-      """
-    expect run_command("--kinetics --transform plain --out chart.svg", input: input)
-      == CommandResult { stdout: report }
-  })
+    """
+  expect_report("--kinetics --transform plain", input, report)
 }
 
 test "a rising reading has no rate constant" with scenarios {
-  with_tool(() => {
-    input = "t (s),V (mL),uncertainty\n0,0.0,0.5\n10,5.1,0.5\n20,9.9,0.5\n"
-    report = """
-      The plain values give a straight line.
+  input = "t (s),V (mL),uncertainty\n0,0.0,0.5\n10,5.1,0.5\n20,9.9,0.5\n"
+  report = """
+    The plain values give a straight line.
 
-        plain values  a line touches every bar
-        logarithms    readings 1, 2 and 3 conflict
-        reciprocals   readings 1, 2 and 3 conflict
+      plain values  a line touches every bar
+      logarithms    readings 1, 2 and 3 conflict
+      reciprocals   readings 1, 2 and 3 conflict
 
-      V (mL) against t (s)
-        slope = 0.50 ± 0.05 mL per s
-        steepest line    0.545
-        shallowest line  0.445
+    V (mL) against t (s)
+      slope = 0.50 ± 0.05 mL per s
+      steepest line    0.545
+      shallowest line  0.445
 
-      Zero order
-        no rate constant, as the amount may not be falling
+    Zero order
+      no rate constant, as the amount may not be falling
 
-      """
-    expect run_command("--kinetics --out chart.svg", input: input)
-      == CommandResult { stdout: report }
-  })
+    """
+  expect_report("--kinetics", input, report)
 }
 
 test "a reaction that's over at once has no rate constant" with scenarios {
-  with_tool(() => {
-    input = "t (s),c (M),uncertainty\n0,1.00,0.02\n10,0.03,0.03\n20,0.01,0.03\n"
-    report = """
-      Several transformations fit: logarithms and reciprocals.
-      These error bars can't tell them apart.
-      The logarithms and reciprocals can't be charted, as too many bars reach zero.
-      The chart shows the plain values.
-      No line touches the bars of readings 1, 2 and 3 (t = 0, 10 and 20 s).
+  input = "t (s),c (M),uncertainty\n0,1.00,0.02\n10,0.03,0.03\n20,0.01,0.03\n"
+  report = """
+    Several transformations fit: logarithms and reciprocals.
+    These error bars can't tell them apart.
+    The logarithms and reciprocals can't be charted, as too many bars reach zero.
+    The chart shows the plain values.
+    No line touches the bars of readings 1, 2 and 3 (t = 0, 10 and 20 s).
 
-        plain values  readings 1, 2 and 3 conflict
-        logarithms    skipped, as too many bars reach zero
-        reciprocals   skipped, as too many bars reach zero
+      plain values  readings 1, 2 and 3 conflict
+      logarithms    skipped, as too many bars reach zero
+      reciprocals   skipped, as too many bars reach zero
 
-      If first order
-        no rate constant, as too many bars reach zero
+    If first order
+      no rate constant, as too many bars reach zero
 
-      If second order
-        no rate constant, as too many bars reach zero
+    If second order
+      no rate constant, as too many bars reach zero
 
-      """
-    expect run_command("--kinetics --out chart.svg", input: input)
-      == CommandResult { stdout: report }
-  })
+    """
+  expect_report("--kinetics", input, report)
 }
 
 test "a run that collects gas is charted by what's still to come" with scenarios {
-  with_tool(() => {
-    input =
-      "t (s),V (mL),uncertainty\n0,0.0,0.5\n30,21.5,0.5\n60,33.5,2%\n120,43.5,2%\n400,48.3,0.5\n"
-    report = """
-      The logarithms give a straight line.
-      The final value is 48.0 ± 0.5 mL.
-      Readings at or below zero have a bar but no dot.
+  input =
+    "t (s),V (mL),uncertainty\n0,0.0,0.5\n30,21.5,0.5\n60,33.5,2%\n120,43.5,2%\n400,48.3,0.5\n"
+  report = """
+    The logarithms give a straight line.
+    The final value is 48.0 ± 0.5 mL.
+    Readings at or below zero have a bar but no dot.
 
-        plain values  readings 1, 4 and 5 conflict
-        logarithms    a line touches every bar
-        reciprocals   readings 1, 3 and 5 conflict
+      plain values  readings 1, 4 and 5 conflict
+      logarithms    a line touches every bar
+      reciprocals   readings 1, 3 and 5 conflict
 
-      ln((final − V) / mL) against t (s)
-        slope = −0.0199 ± 0.0017 per s
-        steepest line    −0.02170
-        shallowest line  −0.01831
+    ln((final − V) / mL) against t (s)
+      slope = −0.0199 ± 0.0017 per s
+      steepest line    −0.02170
+      shallowest line  −0.01831
 
-      First order
-        k = 0.0199 ± 0.0017 per s (0.01831 to 0.02170)
-        starting value = 48.0 ± 1.0 mL (47.00 to 49.00)
-        half-life = 35 ± 3 s (31.9 to 37.9)
+    First order
+      k = 0.0199 ± 0.0017 per s (0.01831 to 0.02170)
+      starting value = 48.0 ± 1.0 mL (47.00 to 49.00)
+      half-life = 35 ± 3 s (31.9 to 37.9)
 
-      """
-    expect run_command("--final 48.0+-0.5 --out chart.svg", input: input)
-      == CommandResult { stdout: report }
-  })
+    """
+  expect_report("--final 48.0+-0.5", input, report)
 }
 
 test "a flask's mass is charted by what it has still to lose" with scenarios {
-  with_tool(() => {
-    input =
-      "t (s),m (g),uncertainty\n60,151.60,0.01\n0,152.40,0.01\n15,151.90,0.01\n135,151.50,0.01\n"
-    report = """
-      The reciprocals give a straight line.
-      The final value is 151.40 ± 0 g.
+  input =
+    "t (s),m (g),uncertainty\n60,151.60,0.01\n0,152.40,0.01\n15,151.90,0.01\n135,151.50,0.01\n"
+  report = """
+    The reciprocals give a straight line.
+    The final value is 151.40 ± 0 g.
 
-        plain values  readings 1, 3 and 4 conflict
-        logarithms    readings 1, 2 and 4 conflict
-        reciprocals   a line touches every bar
+      plain values  readings 1, 3 and 4 conflict
+      logarithms    readings 1, 2 and 4 conflict
+      reciprocals   a line touches every bar
 
-      1 / (m − final) (g⁻¹) against t (s)
-        slope = 0.067 ± 0.003 g⁻¹ per s
-        steepest line    0.0700
-        shallowest line  0.0634
+    1 / (m − final) (g⁻¹) against t (s)
+      slope = 0.067 ± 0.003 g⁻¹ per s
+      steepest line    0.0700
+      shallowest line  0.0634
 
-      Second order
-        k = 0.067 ± 0.003 g⁻¹ per s (0.0634 to 0.0700)
-        starting value = 1.000 ± 0.010 g (0.9900 to 1.0100)
-        first half-life = 15.0 ± 0.9 s (14.13 to 15.94)
+    Second order
+      k = 0.067 ± 0.003 g⁻¹ per s (0.0634 to 0.0700)
+      starting value = 1.000 ± 0.010 g (0.9900 to 1.0100)
+      first half-life = 15.0 ± 0.9 s (14.13 to 15.94)
 
-      """
-    expect run_command("--final 151.40±0 --out chart.svg", input: input)
-      == CommandResult { stdout: report }
-  })
+    """
+  expect_report("--final 151.40±0", input, report)
 }
 
 test "a reading beyond the final value is refused" with scenarios {
-  with_tool(() => {
-    input =
-      "t (s),V (mL),uncertainty\n0,0.0,0.5\n30,21.5,0.5\n60,33.5,0.5\n120,43.5,0.5\n400,48.3,0.5\n"
-    expect run_command("--final 42.5+-0.5 --out chart.svg", input: input)
-      == CommandResult { exit_code: 1, stderr: "labgraph: reading 4 is past the reaction's end\n" }
-    expect read_file("chart.svg") is none
-  })
+  input =
+    "t (s),V (mL),uncertainty\n0,0.0,0.5\n30,21.5,0.5\n60,33.5,0.5\n120,43.5,0.5\n400,48.3,0.5\n"
+  expect_refusal("--final 42.5+-0.5", input, "reading 4 is past the reaction's end")
 }
 
 test "--final takes a negative value, and exits with 2 for another form" with scenarios {
@@ -306,175 +298,162 @@ test "--final takes a negative value, and exits with 2 for another form" with sc
 }
 
 test "an order has its If when another transformation is skipped" with scenarios {
-  with_tool(() => {
-    input = """
-      time (s),c (M),uncertainty
-      0,1.00,0.02
-      10,0.00,0.02
-      """
-    report = """
-      The plain values give a straight line.
+  input = """
+    time (s),c (M),uncertainty
+    0,1.00,0.02
+    10,0.00,0.02
+    """
+  report = """
+    The plain values give a straight line.
 
-        plain values  a line touches every bar
-        logarithms    skipped, as reading 2 has no logarithm
-        reciprocals   skipped, as reading 2 has no reciprocal
+      plain values  a line touches every bar
+      logarithms    skipped, as reading 2 has no logarithm
+      reciprocals   skipped, as reading 2 has no reciprocal
 
-      c (M) against time (s)
-        slope = −0.100 ± 0.004 M per s
-        steepest line    −0.1040
-        shallowest line  −0.0960
+    c (M) against time (s)
+      slope = −0.100 ± 0.004 M per s
+      steepest line    −0.1040
+      shallowest line  −0.0960
 
-      If zero order
-        k = 0.100 ± 0.004 M per s (0.0960 to 0.1040)
-        starting value = 1.00 ± 0.02 M (0.980 to 1.020)
-        first half-life = 5.00 ± 0.10 s (4.900 to 5.104)
+    If zero order
+      k = 0.100 ± 0.004 M per s (0.0960 to 0.1040)
+      starting value = 1.00 ± 0.02 M (0.980 to 1.020)
+      first half-life = 5.00 ± 0.10 s (4.900 to 5.104)
 
-      """
-    expect run_command("--kinetics --out chart.svg", input: input)
-      == CommandResult { stdout: report }
-  })
+    """
+  expect_report("--kinetics", input, report)
 }
 
 test "a miscopied reading is set aside, and the rest give a slope" with scenarios {
-  with_tool(() => {
-    input = """
-      time (s),c (M),uncertainty
-      0,0.80,0.02
-      100,0.62,0.02
-      200,0.49,0.02
-      300,0.38,0.02
-      400,0.29,0.02
-      600,0.18,0.02
-      800,0.31,0.02
-      """
-    report = """
-      The logarithms give a straight line.
-      Reading 7 is set aside (time = 800 s).
+  input = """
+    time (s),c (M),uncertainty
+    0,0.80,0.02
+    100,0.62,0.02
+    200,0.49,0.02
+    300,0.38,0.02
+    400,0.29,0.02
+    600,0.18,0.02
+    800,0.31,0.02
+    """
+  report = """
+    The logarithms give a straight line.
+    Reading 7 is set aside (time = 800 s).
 
-        plain values  readings 3, 5 and 6 conflict
-        logarithms    a line touches every bar
-        reciprocals   readings 1, 3 and 6 conflict
+      plain values  readings 3, 5 and 6 conflict
+      logarithms    a line touches every bar
+      reciprocals   readings 1, 3 and 6 conflict
 
-      ln(c / M) against time (s)
-        slope = −0.0025 ± 0.0002 per s
-        steepest line    −0.00272
-        shallowest line  −0.00231
+    ln(c / M) against time (s)
+      slope = −0.0025 ± 0.0002 per s
+      steepest line    −0.00272
+      shallowest line  −0.00231
 
-      """
-    expect run_command("--omit 7 --out chart.svg", input: input) == CommandResult { stdout: report }
-  })
+    """
+  expect_report("--omit 7", input, report)
 }
 
 test "a reading that's set aside has no part in any order" with scenarios {
-  with_tool(() => {
-    input = """
-      time (min),c (M),uncertainty
-      0,0.50,0.02
-      5,0.45,0.02
-      10,0.14,0.02
-      15,0.36,0.02
-      20,0.32,0.02
-      """
-    report = """
-      Several transformations fit: plain values, logarithms and reciprocals.
-      Reading 3 is set aside (time = 10 min).
-      These error bars can't tell them apart.
-      The chart shows the logarithms, which come closest to a line.
+  input = """
+    time (min),c (M),uncertainty
+    0,0.50,0.02
+    5,0.45,0.02
+    10,0.14,0.02
+    15,0.36,0.02
+    20,0.32,0.02
+    """
+  report = """
+    Several transformations fit: plain values, logarithms and reciprocals.
+    Reading 3 is set aside (time = 10 min).
+    These error bars can't tell them apart.
+    The chart shows the logarithms, which come closest to a line.
 
-        plain values  a line touches every bar
-        logarithms    a line touches every bar
-        reciprocals   a line touches every bar
+      plain values  a line touches every bar
+      logarithms    a line touches every bar
+      reciprocals   a line touches every bar
 
-      ln(c / M) against time (min)
-        slope = −0.022 ± 0.005 per min
-        steepest line    −0.0275
-        shallowest line  −0.0172
+    ln(c / M) against time (min)
+      slope = −0.022 ± 0.005 per min
+      steepest line    −0.0275
+      shallowest line  −0.0172
 
-      If zero order
-        k = 0.009 ± 0.002 M per min (0.0070 to 0.0110)
-        starting value = 0.50 ± 0.02 M (0.480 to 0.520)
-        first half-life = 28 ± 5 min (23.6 to 34.3)
+    If zero order
+      k = 0.009 ± 0.002 M per min (0.0070 to 0.0110)
+      starting value = 0.50 ± 0.02 M (0.480 to 0.520)
+      first half-life = 28 ± 5 min (23.6 to 34.3)
 
-      If first order
-        k = 0.022 ± 0.005 per min (0.0172 to 0.0275)
-        starting value = 0.50 ± 0.02 M (0.480 to 0.520)
-        half-life = 31 ± 7 min (25.2 to 40.2)
+    If first order
+      k = 0.022 ± 0.005 per min (0.0172 to 0.0275)
+      starting value = 0.50 ± 0.02 M (0.480 to 0.520)
+      half-life = 31 ± 7 min (25.2 to 40.2)
 
-      If second order
-        k = 0.054 ± 0.012 M⁻¹ per min (0.0429 to 0.0679)
-        starting value = 0.50 ± 0.02 M (0.480 to 0.520)
-        first half-life = 36 ± 10 min (28.3 to 48.6)
+    If second order
+      k = 0.054 ± 0.012 M⁻¹ per min (0.0429 to 0.0679)
+      starting value = 0.50 ± 0.02 M (0.480 to 0.520)
+      first half-life = 36 ± 10 min (28.3 to 48.6)
 
-      """
-    expect run_command("--omit 3 --kinetics --out chart.svg", input: input)
-      == CommandResult { stdout: report }
-  })
+    """
+  expect_report("--omit 3 --kinetics", input, report)
 }
 
 test "readings that are set aside come after the final value, and may be past the end"
     with scenarios {
-  with_tool(() => {
-    input = """
-      time (s),V (mL),uncertainty
-      0,0.0,0.5
-      15,12.5,0.5
-      30,21.5,0.5
-      45,28.5,0.5
-      60,33.5,0.5
-      90,40.0,0.5
-      120,34.5,0.5
-      150,54.5,0.5
-      """
-    report = """
-      The logarithms give a straight line.
-      The final value is 48.0 ± 0.5 mL.
-      Readings 7 and 8 are set aside (time = 120 and 150 s).
+  input = """
+    time (s),V (mL),uncertainty
+    0,0.0,0.5
+    15,12.5,0.5
+    30,21.5,0.5
+    45,28.5,0.5
+    60,33.5,0.5
+    90,40.0,0.5
+    120,34.5,0.5
+    150,54.5,0.5
+    """
+  report = """
+    The logarithms give a straight line.
+    The final value is 48.0 ± 0.5 mL.
+    Readings 7 and 8 are set aside (time = 120 and 150 s).
 
-        plain values  readings 3, 4 and 6 conflict, as do others
-        logarithms    a line touches every bar
-        reciprocals   readings 1, 4 and 6 conflict, as do others
+      plain values  readings 3, 4 and 6 conflict, as do others
+      logarithms    a line touches every bar
+      reciprocals   readings 1, 4 and 6 conflict, as do others
 
-      ln((final − V) / mL) against time (s)
-        slope = −0.0199 ± 0.0015 per s
-        steepest line    −0.02149
-        shallowest line  −0.01849
+    ln((final − V) / mL) against time (s)
+      slope = −0.0199 ± 0.0015 per s
+      steepest line    −0.02149
+      shallowest line  −0.01849
 
-      First order
-        k = 0.0199 ± 0.0015 per s (0.01849 to 0.02149)
-        starting value = 48.0 ± 1.0 mL (47.00 to 49.00)
-        half-life = 35 ± 3 s (32.3 to 37.5)
+    First order
+      k = 0.0199 ± 0.0015 per s (0.01849 to 0.02149)
+      starting value = 48.0 ± 1.0 mL (47.00 to 49.00)
+      half-life = 35 ± 3 s (32.3 to 37.5)
 
-      """
-    expect run_command("--omit 8,7,8 --final 48.0+-0.5 --out chart.svg", input: input)
-      == CommandResult { stdout: report }
-  })
+    """
+  expect_report("--omit 8,7,8 --final 48.0+-0.5", input, report)
 }
 
 test "a conflict among the rest is still named" with scenarios {
-  with_tool(() => {
-    input = """
-      time (s),c (M),uncertainty
-      0,1.00,0.02
-      10,0.90,0.02
-      20,0.68,0.02
-      30,0.70,0.02
-      40,0.60,0.02
-      50,0.05,0.02
-      """
-    report = """
-      No straight line passes through every error bar.
-      Reading 6 is set aside (time = 50 s).
-      The chart shows the logarithms, which come closest to a line.
-      No line touches the bars of readings 3, 4 and 5 (time = 20, 30 and 40 s).
-      Check reading 3: without it, a line fits the rest.
+  input = """
+    time (s),c (M),uncertainty
+    0,1.00,0.02
+    10,0.90,0.02
+    20,0.68,0.02
+    30,0.70,0.02
+    40,0.60,0.02
+    50,0.05,0.02
+    """
+  report = """
+    No straight line passes through every error bar.
+    Reading 6 is set aside (time = 50 s).
+    The chart shows the logarithms, which come closest to a line.
+    No line touches the bars of readings 3, 4 and 5 (time = 20, 30 and 40 s).
+    Check reading 3: without it, a line fits the rest.
 
-        plain values  readings 1, 3 and 5 conflict
-        logarithms    readings 3, 4 and 5 conflict
-        reciprocals   readings 2, 3 and 5 conflict
+      plain values  readings 1, 3 and 5 conflict
+      logarithms    readings 3, 4 and 5 conflict
+      reciprocals   readings 2, 3 and 5 conflict
 
-      """
-    expect run_command("--omit 6 --out chart.svg", input: input) == CommandResult { stdout: report }
-  })
+    """
+  expect_report("--omit 6", input, report)
 }
 
 test "--omit needs readings that exist, and has to leave two x values" with scenarios {
@@ -527,80 +506,73 @@ test "a refusal gives a reading's own number, whatever is set aside before it" w
 }
 
 test "the advice names a reading that spoils a graph which isn't charted" with scenarios {
-  with_tool(() => {
-    input = """
-      time (s),c (M),uncertainty
-      0,0.89,0.02
-      60,0.52,0.02
-      120,0.42,0.02
-      180,0.29,0.02
-      240,0.20,0.02
-      """
-    report = """
-      No straight line passes through every error bar.
-      The chart shows the reciprocals, which come closest to a line.
-      No line touches the bars of readings 1, 3 and 5 (time = 0, 120 and 240 s).
-      Check readings 1, 2 and 3: without any one of them, a line fits the rest.
+  input = """
+    time (s),c (M),uncertainty
+    0,0.89,0.02
+    60,0.52,0.02
+    120,0.42,0.02
+    180,0.29,0.02
+    240,0.20,0.02
+    """
+  report = """
+    No straight line passes through every error bar.
+    The chart shows the reciprocals, which come closest to a line.
+    No line touches the bars of readings 1, 3 and 5 (time = 0, 120 and 240 s).
+    Check readings 1, 2 and 3: without any one of them, a line fits the rest.
 
-        plain values  readings 1, 2 and 5 conflict
-        logarithms    readings 1, 2 and 4 conflict
-        reciprocals   readings 1, 3 and 5 conflict
+      plain values  readings 1, 2 and 5 conflict
+      logarithms    readings 1, 2 and 4 conflict
+      reciprocals   readings 1, 3 and 5 conflict
 
-      """
-    expect run_command("--out chart.svg", input: input) == CommandResult { stdout: report }
-  })
+    """
+  expect_report("", input, report)
 }
 
 test "the advice names a reading that has no logarithm, if the rest fit" with scenarios {
-  with_tool(() => {
-    input = """
-      time (s),c (M),uncertainty
-      0,0.80,0.02
-      100,0.62,0.02
-      200,0.49,0.02
-      300,-0.38,0.02
-      400,0.29,0.02
-      600,0.18,0.02
-      """
-    report = """
-      No straight line passes through every error bar.
-      The chart shows the plain values, as you asked.
-      No line touches the bars of readings 1, 4 and 6 (time = 0, 300 and 600 s).
-      Check reading 4: without it, a line fits the rest.
+  input = """
+    time (s),c (M),uncertainty
+    0,0.80,0.02
+    100,0.62,0.02
+    200,0.49,0.02
+    300,-0.38,0.02
+    400,0.29,0.02
+    600,0.18,0.02
+    """
+  report = """
+    No straight line passes through every error bar.
+    The chart shows the plain values, as you asked.
+    No line touches the bars of readings 1, 4 and 6 (time = 0, 300 and 600 s).
+    Check reading 4: without it, a line fits the rest.
 
-        plain values  readings 1, 4 and 6 conflict
-        logarithms    skipped, as reading 4 has no logarithm
-        reciprocals   readings 1, 4 and 6 conflict
+      plain values  readings 1, 4 and 6 conflict
+      logarithms    skipped, as reading 4 has no logarithm
+      reciprocals   readings 1, 4 and 6 conflict
 
-      """
-    expect run_command("--transform plain --out chart.svg", input: input)
-      == CommandResult { stdout: report }
-  })
+    """
+  expect_report("--transform plain", input, report)
 }
 
 test "the advice names no reading that the logarithms can't do without" with scenarios {
-  with_tool(() => {
-    input = """
-      time (s),c (M),uncertainty
-      0,1.00,0.02
-      30,0.51,0.02
-      60,0.00,0.02
-      90,0.00,0.02
-      120,0.00,0.02
-      """
-    report = """
-      No straight line passes through every error bar.
-      The chart shows the logarithms, which come closest to a line.
-      No line touches the bars of readings 1, 2 and 3 (time = 0, 30 and 60 s).
-      Readings at or below zero have a bar but no dot.
+  input = """
+    time (s),c (M),uncertainty
+    0,1.00,0.02
+    30,0.51,0.02
+    60,0.00,0.02
+    90,0.00,0.02
+    120,0.00,0.02
+    """
+  report = """
+    No straight line passes through every error bar.
+    The chart shows the logarithms, which come closest to a line.
+    No line touches the bars of readings 1, 2 and 3 (time = 0, 30 and 60 s).
+    Readings at or below zero have a bar but no dot.
 
-        plain values  readings 1, 3 and 5 conflict
-        logarithms    readings 1, 2 and 3 conflict
-        reciprocals   readings 1, 2 and 3 conflict
+      plain values  readings 1, 3 and 5 conflict
+      logarithms    readings 1, 2 and 3 conflict
+      reciprocals   readings 1, 2 and 3 conflict
 
-      """
-    expect run_command("--out chart.svg", input: input) == CommandResult { stdout: report }
-  })
+    """
+  expect_report("", input, report)
 }
 
 type Time = Int where 0 <= it <= 4
@@ -659,111 +631,100 @@ test "the advice allows for all else that changes when a reading is set aside" {
 }
 
 test "a catalyst's mol% doesn't put the readings in percent" with scenarios {
-  with_tool(() => {
-    input = """
-      t (s),c with 10 mol% catalyst (M),% error
-      0,0.80,2
-      100,0.62,2
-      200,0.49,2
-      300,0.38,2
-      400,0.29,2
-      600,0.18,2
-      """
-    report = """
-      The logarithms give a straight line.
+  input = """
+    t (s),c with 10 mol% catalyst (M),% error
+    0,0.80,2
+    100,0.62,2
+    200,0.49,2
+    300,0.38,2
+    400,0.29,2
+    600,0.18,2
+    """
+  report = """
+    The logarithms give a straight line.
 
-        plain values  readings 4, 5 and 6 conflict
-        logarithms    a line touches every bar
-        reciprocals   readings 4, 5 and 6 conflict
+      plain values  readings 4, 5 and 6 conflict
+      logarithms    a line touches every bar
+      reciprocals   readings 4, 5 and 6 conflict
 
-      ln(c with 10 mol% catalyst / M) against t (s)
-        slope = −0.00250 ± 0.00006 per s
-        steepest line    −0.002553
-        shallowest line  −0.002437
+    ln(c with 10 mol% catalyst / M) against t (s)
+      slope = −0.00250 ± 0.00006 per s
+      steepest line    −0.002553
+      shallowest line  −0.002437
 
-      """
-    expect run_command("--out chart.svg", input: input) == CommandResult { stdout: report }
-  })
+    """
+  expect_report("", input, report)
 }
 
 test "a % that may or may not be the uncertainties' unit is refused" with scenarios {
-  with_tool(() => {
-    input = """
-      t (s),c (M),CI95%
-      0,0.80,0.02
-      100,0.62,0.02
-      200,0.49,0.02
-      300,0.38,0.02
-      400,0.29,0.02
-      600,0.18,0.02
-      """
-    expect run_command("--out chart.svg", input: input) == CommandResult {
-      exit_code: 1,
-      stderr: "labgraph: line 1: a % in the headings is unclear; end its heading with a unit, such as (%) or (M)\n",
-    }
-  })
+  input = """
+    t (s),c (M),CI95%
+    0,0.80,0.02
+    100,0.62,0.02
+    200,0.49,0.02
+    300,0.38,0.02
+    400,0.29,0.02
+    600,0.18,0.02
+    """
+  expect_refusal(
+    "",
+    input,
+    "line 1: a % in the headings is unclear; end its heading with a unit, such as (%) or (M)",
+  )
 }
 
 test "a row whose time is a German spreadsheet's #NV is refused" with scenarios {
-  with_tool(() => {
-    input = """
-      t (s);c (M);u
-      0;0,80;0,02
-      100;0,62;0,02
-      #NV;0,49;0,02
-      300;0,38;0,02
-      """
-    expect run_command("--out chart.svg", input: input) == CommandResult {
-      exit_code: 1,
-      stderr: "labgraph: line 4: expected a number such as 0.25 or 2.5e-3, but found \"#NV\"\n",
-    }
-  })
+  input = """
+    t (s);c (M);u
+    0;0,80;0,02
+    100;0,62;0,02
+    #NV;0,49;0,02
+    300;0,38;0,02
+    """
+  expect_refusal("", input, "line 4: expected a number such as 0.25 or 2.5e-3, but found \"#NV\"")
 }
 
 test "readings in hPa with uncertainties in Pa are refused" with scenarios {
-  with_tool(() => {
-    input = """
-      t (s),p [hPa],u [Pa]
-      0,800,2000
-      100,620,2000
-      200,490,2000
-      300,380,2000
-      400,290,2000
-      600,180,2000
-      """
-    expect run_command("--out chart.svg", input: input) == CommandResult {
-      exit_code: 1,
-      stderr: "labgraph: line 1: the readings are in hPa, but their uncertainties are in Pa; a heading's last bracket is its unit\n",
-    }
-  })
+  input = """
+    t (s),p [hPa],u [Pa]
+    0,800,2000
+    100,620,2000
+    200,490,2000
+    300,380,2000
+    400,290,2000
+    600,180,2000
+    """
+  expect_refusal(
+    "",
+    input,
+    "line 1: the readings are in hPa, but their uncertainties are in Pa; a heading's last bracket is its unit",
+  )
 }
 
 test "a reading with no uncertainty may be set aside" with scenarios {
-  with_tool(() => {
-    input = """
-      t (s),HCl (aq),uncertainty (±)
-      0,0.0,2%
-      10,5.1,2%
-      20,9.9,2%
-      30,15.0,2%
-      40,20.1,2%
-      """
-    report = """
-      The plain values give a straight line.
-      Reading 1 is set aside (t = 0 s).
+  input = """
+    t (s),HCl (aq),uncertainty (±)
+    0,0.0,2%
+    10,5.1,2%
+    20,9.9,2%
+    30,15.0,2%
+    40,20.1,2%
+    """
+  report = """
+    The plain values give a straight line.
+    Reading 1 is set aside (t = 0 s).
 
-        plain values  a line touches every bar
-        logarithms    readings 2, 3 and 5 conflict
-        reciprocals   readings 3, 4 and 5 conflict
+      plain values  a line touches every bar
+      logarithms    readings 2, 3 and 5 conflict
+      reciprocals   readings 3, 4 and 5 conflict
 
-      HCl (aq) against t (s)
-        slope = 0.495 ± 0.013 per s
-        steepest line    0.5100
-        shallowest line  0.4832
+    HCl (aq) against t (s)
+      slope = 0.495 ± 0.013 per s
+      steepest line    0.5100
+      shallowest line  0.4832
 
-      """
-    expect run_command("--omit 1 --out chart.svg", input: input) == CommandResult { stdout: report }
-  })
+    """
+  expect_report("--omit 1", input, report)
 }
 
 test "an uncertainty of zero is refused unless its own reading is set aside" with scenarios {
