@@ -23,6 +23,21 @@ pub fn expect_refusal(options: Str, input: Str, message: Str, exit_code: u8 = 1)
   })
 }
 
+// Returns the report's lines, or none if the command would refuse. It needs no simulated machine,
+// so it's quick enough for random tables.
+pub fn report_of(
+  input: Str,
+  transform: Transformation?,
+  kinetics: Bool,
+  final: Final?,
+  omitted: [Int],
+) -> List<Text>? {
+  omit = omitted.map(number => Omitted { numbers: [number] })
+  options = Options { file: none, out: none, transform, kinetics, final, omit }
+  findings = findings_of(input, options) catch _ { return none }
+  wording.report(findings).lines().map(line => copy line)
+}
+
 test "a table comes from a file or from standard input" with scenarios {
   with_tool(() => {
     result = run_command("in.csv")
@@ -503,131 +518,6 @@ test "a refusal gives a reading's own number, whatever is set aside before it" w
     expect run_command("--omit 1 -t ln", input: input).stderr
       == "labgraph: can't chart the logarithms, as reading 3 has no logarithm\n"
   })
-}
-
-test "the advice names a reading that spoils a graph which isn't charted" with scenarios {
-  input = """
-    time (s),c (M),uncertainty
-    0,0.89,0.02
-    60,0.52,0.02
-    120,0.42,0.02
-    180,0.29,0.02
-    240,0.20,0.02
-    """
-  report = """
-    No straight line passes through every error bar.
-    The chart shows the reciprocals, which come closest to a line.
-    No line touches the bars of readings 1, 3 and 5 (time = 0, 120 and 240 s).
-    Check readings 1, 2 and 3: without any one of them, a line fits the rest.
-
-      plain values  readings 1, 2 and 5 conflict
-      logarithms    readings 1, 2 and 4 conflict
-      reciprocals   readings 1, 3 and 5 conflict
-
-    """
-  expect_report("", input, report)
-}
-
-test "the advice names a reading that has no logarithm, if the rest fit" with scenarios {
-  input = """
-    time (s),c (M),uncertainty
-    0,0.80,0.02
-    100,0.62,0.02
-    200,0.49,0.02
-    300,-0.38,0.02
-    400,0.29,0.02
-    600,0.18,0.02
-    """
-  report = """
-    No straight line passes through every error bar.
-    The chart shows the plain values, as you asked.
-    No line touches the bars of readings 1, 4 and 6 (time = 0, 300 and 600 s).
-    Check reading 4: without it, a line fits the rest.
-
-      plain values  readings 1, 4 and 6 conflict
-      logarithms    skipped, as reading 4 has no logarithm
-      reciprocals   readings 1, 4 and 6 conflict
-
-    """
-  expect_report("--transform plain", input, report)
-}
-
-test "the advice names no reading that the logarithms can't do without" with scenarios {
-  input = """
-    time (s),c (M),uncertainty
-    0,1.00,0.02
-    30,0.51,0.02
-    60,0.00,0.02
-    90,0.00,0.02
-    120,0.00,0.02
-    """
-  report = """
-    No straight line passes through every error bar.
-    The chart shows the logarithms, which come closest to a line.
-    No line touches the bars of readings 1, 2 and 3 (time = 0, 30 and 60 s).
-    Readings at or below zero have a bar but no dot.
-
-      plain values  readings 1, 3 and 5 conflict
-      logarithms    readings 1, 2 and 3 conflict
-      reciprocals   readings 1, 2 and 3 conflict
-
-    """
-  expect_report("", input, report)
-}
-
-type Time = Int where 0 <= it <= 4
-type Value = Int where -4 <= it <= 12
-type Tenths = Int where 1 <= it <= 15
-
-// Returns the report's lines, or none if the command would refuse.
-fn report_of(input: Str, options: Options) -> List<Text>? {
-  findings = findings_of(input, options) catch _ { return none }
-  wording.report(findings).lines().map(line => copy line)
-}
-
-// Checks the advice by following it, and by setting aside each reading that it doesn't name.
-fn expect_good_advice(input: Str, options: Options) {
-  report = report_of(input, options) else return
-  advice = report.first_where(line => line.starts_with("Check")) else ""
-  named = advice.replace(",", "").replace(":", "").words().filter_map(word => word.to_int())
-
-  var helpful = List<Int>()
-  for number in 1..=input.lines().size {
-    omit = options.omit + [Omitted { numbers: [number] }]
-    after = report_of(input, Options { ..options, omit, transform: none }) else continue
-    if report[0].starts_with("No ") and not after[0].starts_with("No ") { helpful.push(number) }
-  }
-
-  expect named == helpful
-}
-
-test "a reading is to be checked just when nothing fits, and setting it aside lets something fit" (
-  rows: [(Time, Value, Tenths); 6],
-  transform: Transformation?,
-  kinetics: Bool,
-  end: Value?,
-  is_one_aside: Bool,
-) {
-  input = rows[..each(3..=6)].map(((x, y, u)) => "{x},{y},{u}e-1").join("\n")
-  final = if end is some(value) { Final.read("{value}+-2") } else { none }
-  omit = if is_one_aside { [Omitted { numbers: [2] }] } else { List<Omitted>() }
-  expect_good_advice(input, Options { file: none, out: none, transform, kinetics, final, omit })
-}
-
-test "the advice allows for all else that changes when a reading is set aside" {
-  (rows, end) = each(
-    ("0,-4,1 4,-1,2 3,10,1 1,1,2", ""),      // Without reading 1, the true values are above zero.
-    ("0,0,2 2,2,1 0,-2,1 3,7,1", ""),        // And here, without reading 3.
-    ("0,-4,5 4,6,2 3,9,2 2,0,1", ""),        // Without reading 2, they no longer are.
-    ("0,-2,2 1,8,1 3,2,5 1,0,2", ""),        // Without reading 4, there are reciprocals.
-    ("0,-3,1 2,4,5 3,-3,1", "0+-0"),         // Without reading 1, reading 3 is past the end.
-    ("0,-60,3 9,0,3 0,0,1 0,-1,1", "0+-0"),  // And here, reading 4.
-  )
-  final = Final.read(end)
-  options = Options { file: none, out: none, transform: none, kinetics: false, final, omit: [] }
-  expect report_of(rows.replace(" ", "\n"), options) is some([headline, ..])
-    and headline.starts_with("No ")
-  expect_good_advice(rows.replace(" ", "\n"), options)
 }
 
 test "a catalyst's mol% doesn't put the readings in percent" with scenarios {

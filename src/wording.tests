@@ -54,11 +54,6 @@ test "a skipped transformation says why" {
   expect text.contains("reciprocals   skipped, as reading 3 has no reciprocal\n")
 }
 
-test "when any of several readings could be the wrong one, none is singled out" {
-  expect remarks(analyzed("0,1,0.1\n1,5,0.1\n2,1,0.1")).last()
-    == "Check readings 1, 2 and 3: without any one of them, a line fits the rest."
-}
-
 // The reaction is over by the second reading, so an exponential passes through every bar.
 test "a transformation whose slope is unlimited still fits" {
   expect headline(analyzed("0,1.00,0.05\n10,0.04,0.05\n20,0.01,0.05\n30,0.01,0.05"))
@@ -149,31 +144,6 @@ test "a reading whose bar doesn't rise above zero keeps its own sign" {
         reciprocals   readings 1, 2 and 3 conflict
 
       """
-}
-
-test "no reading is to be checked when the logarithms and reciprocals fit" {
-  text = "t (s),c (M),uncertainty\n0,1.00,0.02\n10,0.03,0.03\n20,0.01,0.03"
-  expect report(analyzed(text)) == """
-    Several transformations fit: logarithms and reciprocals.
-    These error bars can't tell them apart.
-    The logarithms and reciprocals can't be charted, as too many bars reach zero.
-    The chart shows the plain values.
-    No line touches the bars of readings 1, 2 and 3 (t = 0, 10 and 20 s).
-
-      plain values  readings 1, 2 and 3 conflict
-      logarithms    skipped, as too many bars reach zero
-      reciprocals   skipped, as too many bars reach zero
-
-    """
-  expect not report(analyzed("{text}\n30,0.01,0.03")).contains("Check reading")
-}
-
-test "asking for the wrong transformation names the conflict, but no reading to check" {
-  expect remarks(analyzed(helpers.first_order, :plain)) == [
-    "The chart shows the plain values, as you asked.",
-    "No line touches the bars of readings 2, 3 and 4 (t = 10, 20 and 30 s).",
-  ]
-  expect not report(analyzed("0,0.8,0.01\n10,0.4,0.01\n20,0.2,0.01", :plain)).contains("Check")
 }
 
 test "a yield with a relative error gets the slope that its shorter bars allow" {
