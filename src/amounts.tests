@@ -1,5 +1,7 @@
+import server/scenarios { run_command }
 import ./chart
 import ./helpers { reaction }
+import ./main { expect_refusal, expect_report, with_tool }
 import ./wording
 
 type Time = Int where 0 <= it <= 9
@@ -111,4 +113,68 @@ test "all else goes as for a table of the amounts" (
   } else {
     expect report == expected
   }
+}
+
+test "a run that collects gas is charted by what's still to come" with scenarios {
+  input =
+    "t (s),V (mL),uncertainty\n0,0.0,0.5\n30,21.5,0.5\n60,33.5,2%\n120,43.5,2%\n400,48.3,0.5\n"
+  report = """
+    The logarithms give a straight line.
+    The final value is 48.0 ± 0.5 mL.
+    Readings at or below zero have a bar but no dot.
+
+      plain values  readings 1, 4 and 5 conflict
+      logarithms    a line touches every bar
+      reciprocals   readings 1, 3 and 5 conflict
+
+    ln((final − V) / mL) against t (s)
+      slope = −0.0199 ± 0.0017 per s
+      steepest line    −0.02170
+      shallowest line  −0.01831
+
+    First order
+      k = 0.0199 ± 0.0017 per s (0.01831 to 0.02170)
+      starting value = 48.0 ± 1.0 mL (47.00 to 49.00)
+      half-life = 35 ± 3 s (31.9 to 37.9)
+
+    """
+  expect_report("--final 48.0+-0.5", input, report)
+}
+
+test "a flask's mass is charted by what it has still to lose" with scenarios {
+  input =
+    "t (s),m (g),uncertainty\n60,151.60,0.01\n0,152.40,0.01\n15,151.90,0.01\n135,151.50,0.01\n"
+  report = """
+    The reciprocals give a straight line.
+    The final value is 151.40 ± 0 g.
+
+      plain values  readings 1, 3 and 4 conflict
+      logarithms    readings 1, 2 and 4 conflict
+      reciprocals   a line touches every bar
+
+    1 / (m − final) (g⁻¹) against t (s)
+      slope = 0.067 ± 0.003 g⁻¹ per s
+      steepest line    0.0700
+      shallowest line  0.0634
+
+    Second order
+      k = 0.067 ± 0.003 g⁻¹ per s (0.0634 to 0.0700)
+      starting value = 1.000 ± 0.010 g (0.9900 to 1.0100)
+      first half-life = 15.0 ± 0.9 s (14.13 to 15.94)
+
+    """
+  expect_report("--final 151.40±0", input, report)
+}
+
+test "a reading beyond the final value is refused" with scenarios {
+  input =
+    "t (s),V (mL),uncertainty\n0,0.0,0.5\n30,21.5,0.5\n60,33.5,0.5\n120,43.5,0.5\n400,48.3,0.5\n"
+  expect_refusal("--final 42.5+-0.5", input, "reading 4 is past the reaction's end")
+}
+
+test "--final takes a negative value, and exits with 2 for another form" with scenarios {
+  with_tool(() => {
+    expect run_command("in.csv --final -0.1+-0").stderr.contains("The final value is -0.1 ± 0 M.\n")
+    expect run_command("in.csv --final {each("0.1", "0.1+-2%", "0.1+--1", "")}").exit_code == 2
+  })
 }

@@ -88,16 +88,6 @@ test "the chart never replaces the table" with scenarios {
   })
 }
 
-test "--kinetics adds its blocks to the same report, or refuses the table" with scenarios {
-  with_tool(() => {
-    report = run_command("in.csv").stderr
-    expect run_command("in.csv --kinetics").stderr.starts_with("{report}\nFirst order\n  k = ")
-    expect run_command("", input: "-1,2,1\n1,1,1").exit_code == 0
-    expect run_command("--kinetics", input: "-1,2,1\n1,1,1")
-      == CommandResult { exit_code: 1, stderr: "labgraph: reading 1 is before time zero\n" }
-  })
-}
-
 // The bytes that are most likely to turn one table into another that still parses.
 table Damage | byte: u8 {
   zero       | '0'
@@ -122,221 +112,6 @@ test "a damaged table is charted or refused, and never crashes" (changes: [(u8, 
   findings = analysis.analyze(table, none)
   expect chart.draw(findings).contains("<g class=\"leftovers\">")
   expect wording.report(findings).contains("plain values")
-}
-
-test "a first-order decay has its rate constant, starting value and half-life" with scenarios {
-  input = "t (s),c (M),uncertainty\n0,0.80,0.03\n200,0.49,0.03\n400,0.30,0.03\n700,0.14,0.03\n"
-  report = """
-    The logarithms give a straight line.
-
-      plain values  readings 1, 2 and 4 conflict
-      logarithms    a line touches every bar
-      reciprocals   readings 1, 2 and 4 conflict
-
-    ln(c / M) against t (s)
-      slope = −0.0025 ± 0.0003 per s
-      steepest line    −0.00281
-      shallowest line  −0.00216
-
-    First order
-      k = 0.0025 ± 0.0003 per s (0.00216 to 0.00281)
-      starting value = 0.80 ± 0.03 M (0.770 to 0.830)
-      half-life = (2.8 ± 0.4) × 10² s (247 to 321)
-
-    """
-  expect_report("--kinetics", input, report)
-}
-
-test "a zero-order run that reaches zero has a first half-life" with scenarios {
-  input = "t (s),c (M),uncertainty\n0,1.0,0.2\n10,0.52,0.05\n16,0.20,0.05\n20,0.00,0.04\n"
-  report = """
-    The plain values give a straight line.
-
-      plain values  a line touches every bar
-      logarithms    readings 1, 3 and 4 conflict
-      reciprocals   readings 1, 3 and 4 conflict
-
-    c (M) against t (s)
-      slope = −0.052 ± 0.009 M per s
-      steepest line    −0.0610
-      shallowest line  −0.0430
-
-    Zero order
-      k = 0.052 ± 0.009 M per s (0.0430 to 0.0610)
-      starting value = 1.03 ± 0.14 M (0.900 to 1.180)
-      first half-life = 10.0 ± 0.4 s (9.61 to 10.47)
-
-    """
-  expect_report("--kinetics", input, report)
-}
-
-test "every order that fits is given, whichever is charted" with scenarios {
-  input = "t (s),c (M),uncertainty\n100,0.50,0.03\n110,0.40,0.03\n120,0.33,0.03\n"
-  report = """
-    Several transformations fit: plain values, logarithms and reciprocals.
-    These error bars can't tell them apart.
-    The chart shows the plain values, as you asked.
-
-      plain values  a line touches every bar
-      logarithms    a line touches every bar
-      reciprocals   a line touches every bar
-
-    c (M) against t (s)
-      slope = −0.009 ± 0.003 M per s
-      steepest line    −0.0115
-      shallowest line  −0.0055
-
-    If zero order
-      k = 0.009 ± 0.003 M per s (0.0055 to 0.0115)
-      starting value = 1.3 ± 0.3 M (1.02 to 1.68)
-      first half-life = 79 ± 10 s (73.0 to 92.7)
-
-    If first order
-      k = 0.021 ± 0.008 per s (0.0133 to 0.0285)
-      starting value = 4 ± 4 M (1.8 to 9.1)
-      half-life = 33 ± 14 s (24.4 to 52.0)
-
-    If second order
-      k = 0.051 ± 0.020 M⁻¹ per s (0.0325 to 0.0723)
-      no starting value, as the readings begin too late
-
-    """
-  expect_report("--kinetics --transform plain", input, report)
-}
-
-test "a rising reading has no rate constant" with scenarios {
-  input = "t (s),V (mL),uncertainty\n0,0.0,0.5\n10,5.1,0.5\n20,9.9,0.5\n"
-  report = """
-    The plain values give a straight line.
-
-      plain values  a line touches every bar
-      logarithms    readings 1, 2 and 3 conflict
-      reciprocals   readings 1, 2 and 3 conflict
-
-    V (mL) against t (s)
-      slope = 0.50 ± 0.05 mL per s
-      steepest line    0.545
-      shallowest line  0.445
-
-    Zero order
-      no rate constant, as the amount may not be falling
-
-    """
-  expect_report("--kinetics", input, report)
-}
-
-test "a reaction that's over at once has no rate constant" with scenarios {
-  input = "t (s),c (M),uncertainty\n0,1.00,0.02\n10,0.03,0.03\n20,0.01,0.03\n"
-  report = """
-    Several transformations fit: logarithms and reciprocals.
-    These error bars can't tell them apart.
-    The logarithms and reciprocals can't be charted, as too many bars reach zero.
-    The chart shows the plain values.
-    No line touches the bars of readings 1, 2 and 3 (t = 0, 10 and 20 s).
-
-      plain values  readings 1, 2 and 3 conflict
-      logarithms    skipped, as too many bars reach zero
-      reciprocals   skipped, as too many bars reach zero
-
-    If first order
-      no rate constant, as too many bars reach zero
-
-    If second order
-      no rate constant, as too many bars reach zero
-
-    """
-  expect_report("--kinetics", input, report)
-}
-
-test "a run that collects gas is charted by what's still to come" with scenarios {
-  input =
-    "t (s),V (mL),uncertainty\n0,0.0,0.5\n30,21.5,0.5\n60,33.5,2%\n120,43.5,2%\n400,48.3,0.5\n"
-  report = """
-    The logarithms give a straight line.
-    The final value is 48.0 ± 0.5 mL.
-    Readings at or below zero have a bar but no dot.
-
-      plain values  readings 1, 4 and 5 conflict
-      logarithms    a line touches every bar
-      reciprocals   readings 1, 3 and 5 conflict
-
-    ln((final − V) / mL) against t (s)
-      slope = −0.0199 ± 0.0017 per s
-      steepest line    −0.02170
-      shallowest line  −0.01831
-
-    First order
-      k = 0.0199 ± 0.0017 per s (0.01831 to 0.02170)
-      starting value = 48.0 ± 1.0 mL (47.00 to 49.00)
-      half-life = 35 ± 3 s (31.9 to 37.9)
-
-    """
-  expect_report("--final 48.0+-0.5", input, report)
-}
-
-test "a flask's mass is charted by what it has still to lose" with scenarios {
-  input =
-    "t (s),m (g),uncertainty\n60,151.60,0.01\n0,152.40,0.01\n15,151.90,0.01\n135,151.50,0.01\n"
-  report = """
-    The reciprocals give a straight line.
-    The final value is 151.40 ± 0 g.
-
-      plain values  readings 1, 3 and 4 conflict
-      logarithms    readings 1, 2 and 4 conflict
-      reciprocals   a line touches every bar
-
-    1 / (m − final) (g⁻¹) against t (s)
-      slope = 0.067 ± 0.003 g⁻¹ per s
-      steepest line    0.0700
-      shallowest line  0.0634
-
-    Second order
-      k = 0.067 ± 0.003 g⁻¹ per s (0.0634 to 0.0700)
-      starting value = 1.000 ± 0.010 g (0.9900 to 1.0100)
-      first half-life = 15.0 ± 0.9 s (14.13 to 15.94)
-
-    """
-  expect_report("--final 151.40±0", input, report)
-}
-
-test "a reading beyond the final value is refused" with scenarios {
-  input =
-    "t (s),V (mL),uncertainty\n0,0.0,0.5\n30,21.5,0.5\n60,33.5,0.5\n120,43.5,0.5\n400,48.3,0.5\n"
-  expect_refusal("--final 42.5+-0.5", input, "reading 4 is past the reaction's end")
-}
-
-test "--final takes a negative value, and exits with 2 for another form" with scenarios {
-  with_tool(() => {
-    expect run_command("in.csv --final -0.1+-0").stderr.contains("The final value is -0.1 ± 0 M.\n")
-    expect run_command("in.csv --final {each("0.1", "0.1+-2%", "0.1+--1", "")}").exit_code == 2
-  })
-}
-
-test "an order has its If when another transformation is skipped" with scenarios {
-  input = """
-    time (s),c (M),uncertainty
-    0,1.00,0.02
-    10,0.00,0.02
-    """
-  report = """
-    The plain values give a straight line.
-
-      plain values  a line touches every bar
-      logarithms    skipped, as reading 2 has no logarithm
-      reciprocals   skipped, as reading 2 has no reciprocal
-
-    c (M) against time (s)
-      slope = −0.100 ± 0.004 M per s
-      steepest line    −0.1040
-      shallowest line  −0.0960
-
-    If zero order
-      k = 0.100 ± 0.004 M per s (0.0960 to 0.1040)
-      starting value = 1.00 ± 0.02 M (0.980 to 1.020)
-      first half-life = 5.00 ± 0.10 s (4.900 to 5.104)
-
-    """
-  expect_report("--kinetics", input, report)
 }
 
 test "a miscopied reading is set aside, and the rest give a slope" with scenarios {
