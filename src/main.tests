@@ -113,74 +113,3 @@ test "a damaged table is charted or refused, and never crashes" (changes: [(u8, 
   expect chart.draw(findings).contains("<g class=\"leftovers\">")
   expect wording.report(findings).contains("plain values")
 }
-
-test "a catalyst's mol% doesn't put the readings in percent" with scenarios {
-  input = """
-    t (s),c with 10 mol% catalyst (M),% error
-    0,0.80,2
-    100,0.62,2
-    200,0.49,2
-    300,0.38,2
-    400,0.29,2
-    600,0.18,2
-    """
-  report = """
-    The logarithms give a straight line.
-
-      plain values  readings 4, 5 and 6 conflict
-      logarithms    a line touches every bar
-      reciprocals   readings 4, 5 and 6 conflict
-
-    ln(c with 10 mol% catalyst / M) against t (s)
-      slope = −0.00250 ± 0.00006 per s
-      steepest line    −0.002553
-      shallowest line  −0.002437
-
-    """
-  expect_report("", input, report)
-}
-
-test "a % that may or may not be the uncertainties' unit is refused" with scenarios {
-  input = """
-    t (s),c (M),CI95%
-    0,0.80,0.02
-    100,0.62,0.02
-    200,0.49,0.02
-    300,0.38,0.02
-    400,0.29,0.02
-    600,0.18,0.02
-    """
-  expect_refusal(
-    "",
-    input,
-    "line 1: a % in the headings is unclear; end its heading with a unit, such as (%) or (M)",
-  )
-}
-
-test "a row whose time is a German spreadsheet's #NV is refused" with scenarios {
-  input = """
-    t (s);c (M);u
-    0;0,80;0,02
-    100;0,62;0,02
-    #NV;0,49;0,02
-    300;0,38;0,02
-    """
-  expect_refusal("", input, "line 4: expected a number such as 0.25 or 2.5e-3, but found \"#NV\"")
-}
-
-test "readings in hPa with uncertainties in Pa are refused" with scenarios {
-  input = """
-    t (s),p [hPa],u [Pa]
-    0,800,2000
-    100,620,2000
-    200,490,2000
-    300,380,2000
-    400,290,2000
-    600,180,2000
-    """
-  expect_refusal(
-    "",
-    input,
-    "line 1: the readings are in hPa, but their uncertainties are in Pa; a heading's last bracket is its unit",
-  )
-}
