@@ -157,3 +157,23 @@ test "the advice allows for all else that changes when a reading is set aside" {
     and headline.starts_with("No ")
   expect_good_advice(input, none, kinetics: false, final: final, omitted: [])
 }
+
+test "the advice leaves out a reading without which --final would refuse the table" with scenarios {
+  input = "time (s),c (M),uncertainty\n4,14,4\n1,16,1\n2,11,1\n2,14,1\n1,5,1\n"
+  report = """
+    No straight line passes through every error bar.
+    The final value is 7 ± 4 M.
+    The chart shows the reciprocals, which come closest to a line.
+    No line touches the bars of readings 2 and 5 (time = 1 and 1 s).
+    Check reading 5: without it, a line fits the rest.
+    Readings at or below zero have a bar but no dot.
+
+      plain values  readings 2 and 5 conflict
+      logarithms    readings 2 and 5 conflict
+      reciprocals   readings 2 and 5 conflict
+
+    No order can be given.
+
+    """
+  expect_report("--final 7+-4", input, report)
+}

@@ -262,3 +262,27 @@ test "a reaction that's over at once has no rate constant" with scenarios {
     """
   expect_report("--kinetics", input, report)
 }
+
+test "when only one line fits, the report warns of it and gives no ranges" with scenarios {
+  input = "time (s),c (M),uncertainty\n0,0.90,0.01\n10,0.62,0.01\n20,0.30,0.01\n"
+  report = """
+    The plain values give a straight line.
+    Only one line touches every bar, so the uncertainties are probably too small.
+
+      plain values  a line touches every bar
+      logarithms    readings 1, 2 and 3 conflict
+      reciprocals   readings 1, 2 and 3 conflict
+
+    c (M) against time (s)
+      slope = −0.0300 ± 0.0000 M per s
+      steepest line    −0.03000
+      shallowest line  −0.03000
+
+    Zero order
+      k = 0.0300 M per s
+      starting value = 0.910 M
+      first half-life = 15.2 s
+
+    """
+  expect_report("--kinetics", input, report)
+}

@@ -1,7 +1,7 @@
 import server/scenarios { CommandResult, read_file, run_command }
 import ./chart
 import ./helpers { omitting }
-import ./main { expect_report, with_tool }
+import ./main { expect_refusal, expect_report, with_tool }
 import ./wording
 
 test "readings are given by their numbers, with commas between" {
@@ -274,4 +274,9 @@ test "an uncertainty of zero is refused unless its own reading is set aside" wit
     expect result.stderr
       == run_command("{options} --omit 2", input: "1,4,1\n0,5,1\n2,3,1\n3,2,1").stderr
   })
+}
+
+test "an uncertainty of zero is refused before a later mistake, or a wrong number" with scenarios {
+  input = "time (s),c (M),uncertainty\n0,0.0,2%\n10,5.1,0\n20,9.9,2%\n30,n/a,2%\n"
+  expect_refusal("--omit 1,9", input, "line 3: the uncertainty has to be above zero")
 }

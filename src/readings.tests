@@ -1,5 +1,5 @@
 import server/scenarios
-import ./main { expect_refusal }
+import ./main { expect_refusal, expect_report }
 import ./quantity { BarHeading, RelativeHeading, ValueHeading, unit_hint }
 
 pub fn numbers(text: Str) -> List<(F64?, F64?, F64?)> {
@@ -229,4 +229,23 @@ test "readings are numbered from 1, without counting headings, comments or blank
   table = parse("# run 2\nt,c,u\n5,1,1\n\n# topped up\n0,2,1\n9,3,1")
   expect table.readings.map(reading => (reading.number, reading.x_text))
     == [(1, "5"), (2, "0"), (3, "9")]
+}
+
+test "a German spreadsheet's table is read with its comment, units and percentages" with scenarios {
+  input = "# Run 2, at 25 °C\r\nt / s;c / (mol/L);error (%)\r\n"
+    + "0;8,0e-4;3\r\n600;6,9e-4;3\r\n;;\r\n1200;5,6e-4;3\r\n2400;3,2e-4;3\r\n"
+  report = """
+    The plain values give a straight line.
+
+      plain values  a line touches every bar
+      logarithms    readings 1, 3 and 4 conflict
+      reciprocals   readings 1, 3 and 4 conflict
+
+    c (mol/L) against t (s)
+      slope = (−2.02 ± 0.13) × 10⁻⁷ mol/L per s
+      steepest line    −2.140 × 10⁻⁷
+      shallowest line  −1.887 × 10⁻⁷
+
+    """
+  expect_report("", input, report)
 }

@@ -1,4 +1,6 @@
+import server/scenarios
 import ./helpers { analyzed }
+import ./main { expect_report }
 
 test "the report gives each transformation's verdict, and the slope" {
   expect report(analyzed(helpers.first_order)) == """
@@ -160,4 +162,68 @@ test "a yield with a relative error gets the slope that its shorter bars allow" 
       shallowest line  −0.0673
 
     """
+}
+
+test "a transformation that's asked for and doesn't fit has its conflict named" with scenarios {
+  input = "time (s),c (M),uncertainty\n0,0.80,0.02\n100,0.40,0.02\n200,0.20,0.02\n"
+  report = """
+    The plain values don't give a straight line, but the logarithms do.
+    The chart shows the plain values, as you asked.
+    No line touches the bars of readings 1, 2 and 3 (time = 0, 100 and 200 s).
+
+      plain values  readings 1, 2 and 3 conflict
+      logarithms    a line touches every bar
+      reciprocals   readings 1, 2 and 3 conflict
+
+    """
+  expect_report("--transform plain", input, report)
+}
+
+test "the report says when the slope may be zero" with scenarios {
+  input = "time (s),c (M),uncertainty\n0,0.50,0.02\n60,0.49,0.02\n120,0.48,0.02\n"
+  report = """
+    Several transformations fit: plain values, logarithms and reciprocals.
+    These error bars can't tell them apart.
+    The chart shows the plain values, as you asked.
+    A flat line touches every bar, so the slope may be zero.
+
+      plain values  a line touches every bar
+      logarithms    a line touches every bar
+      reciprocals   a line touches every bar
+
+    c (M) against time (s)
+      slope = −0.0002 ± 0.0003 M per s
+      steepest line    −0.00050
+      shallowest line  0.00017
+
+    """
+  expect_report("--transform plain", input, report)
+}
+
+test "three conflicts are named, and the report says that there are more" with scenarios {
+  input = """
+    time (s),c (M),uncertainty
+    0,0.80,0.01
+    0,0.90,0.01
+    60,0.60,0.01
+    60,0.69,0.01
+    120,0.40,0.01
+    120,0.48,0.01
+    180,0.20,0.01
+    180,0.27,0.01
+    """
+  report = """
+    No straight line passes through every error bar.
+    The chart shows the plain values, as you asked.
+    No line touches the bars of readings 1 and 2 (time = 0 and 0 s).
+    No line touches the bars of readings 3 and 4 (time = 60 and 60 s).
+    No line touches the bars of readings 7 and 8 (time = 180 and 180 s).
+    Other readings conflict too.
+
+      plain values  readings 1 and 2 conflict, as do others
+      logarithms    readings 1, 6 and 7 conflict, as do others
+      reciprocals   readings 7 and 8 conflict, as do others
+
+    """
+  expect_report("--transform plain", input, report)
 }
