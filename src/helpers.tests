@@ -3,7 +3,7 @@ import ./amounts { Final }
 import ./analysis { Analysis }
 import ./fraction { Fraction }
 import ./omission
-import ./readings
+import ./parsing
 import ./transform { Transformation }
 
 pub fn exact(text: Str) -> Fraction { Fraction.parse(text) else panic("{text} isn't a number") }
@@ -17,17 +17,33 @@ pub const short_run = "0,1.00,0.03\n10,0.90,0.03\n20,0.81,0.03\n30,0.729,0.03"
 pub const one_outlier =
   "t (s),c (M),u\n0,1.6,0.01\n10,0.8,0.01\n20,0.6,0.01\n30,0.2,0.01\n40,0.1,0.01"
 
+// Returns each reading's x, value and uncertainty.
+pub fn numbers(text: Str) -> List<(F64?, F64?, F64?)> {
+  parsing.parse(text).readings
+    .map(r => (r.x.to_float(), r.value.to_float(), r.uncertainty.to_float()))
+}
+
+pub fn numbers_unless_refused(text: Str) -> List<(F64?, F64?, F64?)>? {
+  numbers(text) catch _ { return none }
+}
+
+// Returns the message that a table is refused with, or "none".
+pub fn complaint(input: [u8]) -> Text {
+  _ = parsing.parse(input) catch e { return e.message() }
+  "none"
+}
+
 pub fn analyzed(text: Str, requested: Transformation? = none) -> Analysis {
-  analysis.analyze(readings.parse(text), requested)
+  analysis.analyze(parsing.parse(text), requested)
 }
 
 pub fn omitting(text: Str, numbers: [Int], requested: Transformation? = none) -> Analysis {
-  analysis.analyze(omission.set_aside(readings.parse(text, numbers), numbers), requested)
+  analysis.analyze(omission.set_aside(parsing.parse(text, numbers), numbers), requested)
 }
 
 pub fn reaction(text: Str, final: Str? = none) -> Analysis {
   end = final.map(typed => Final.read(typed) else panic("{typed} isn't a final value"))
-  analysis.analyze(amounts.of(readings.parse(text), end), none)
+  analysis.analyze(amounts.of(parsing.parse(text), end), none)
 }
 
 // Returns true if e^(y / scale) is surely below the value, so that y / scale is below its

@@ -7,7 +7,8 @@ import ./amounts { Final }
 import ./analysis { Analysis, Unavailable }
 import ./chart
 import ./omission { NoSuchReading, Omitted }
-import ./readings { Table, TableError }
+import ./parsing { TableError }
+import ./readings { Table }
 import ./transform { Transformation }
 import ./wording
 
@@ -82,7 +83,7 @@ fn as_asked(table: Table, options: Options) -> Table {
 
 fn findings_of(input: [u8], options: Options) -> Analysis {
   claim if succeeds {
-    readings.parse(input, options.omitted()) returns parsed
+    parsing.parse(input, options.omitted()) returns parsed
       and omission.set_aside(parsed, options.omitted()) returns rest
       and (every reading in rest.readings { reading.uncertainty.sign() > 0 })
       and as_asked(rest, options) returns asked
@@ -90,7 +91,7 @@ fn findings_of(input: [u8], options: Options) -> Analysis {
       and result == found
   }
 
-  written = readings.parse(input, options.omitted()) catch e {
+  written = parsing.parse(input, options.omitted()) catch e {
     fail Failure { trouble: :bad_table, message: e.message() }
   }
 

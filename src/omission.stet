@@ -2,7 +2,8 @@
 import ./amounts { Final }
 import ./analysis
 import ./kinetics
-import ./readings { Reading, Table, TableError, has_two_x_values }
+import ./parsing { TableError }
+import ./readings { Reading, Table, has_two_x_values }
 import ./transform { Transformation }
 
 // The numbers of some readings, as in 7,4.

@@ -1,6 +1,7 @@
 import server/scenarios
+import ./helpers { complaint, numbers, numbers_unless_refused }
 import ./main { expect_refusal, expect_report }
-import ./readings { complaint, numbers, numbers_unless_refused, parse }
+import ./parsing { parse }
 
 pub const unit_hint = "a heading's last bracket is its unit"
 

@@ -1,19 +1,7 @@
 import server/scenarios
+import ./helpers { complaint, numbers, numbers_unless_refused }
 import ./main { expect_refusal, expect_report }
 import ./quantity { BarHeading, RelativeHeading, ValueHeading, unit_hint }
-
-pub fn numbers(text: Str) -> List<(F64?, F64?, F64?)> {
-  parse(text).readings.map(r => (r.x.to_float(), r.value.to_float(), r.uncertainty.to_float()))
-}
-
-pub fn numbers_unless_refused(text: Str) -> List<(F64?, F64?, F64?)>? {
-  numbers(text) catch _ { return none }
-}
-
-pub fn complaint(input: [u8]) -> Text {
-  _ = parse(input) catch e { return e.message() }
-  "none"
-}
 
 test "the same table can be written in several ways" {
   text = each(
