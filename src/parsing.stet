@@ -24,6 +24,9 @@ pub type Problem =
 
 data Row { line: Size, cells: List<Text> }
 
+// A table that's cut into cells, before its numbers are read. Missing headings are blank.
+data Sheet { separator: csv.Separator, headings: Row, rows: List<Row> }
+
 pub fn TableError.message(self) -> Text {
   match self {
     :not_text => "the table isn't UTF-8 text; save it as \"CSV UTF-8\""
@@ -58,32 +61,12 @@ pub fn parse(input: [u8], omitted: [Int] = []) -> Table {
     }
   }
 
-  lines = split_lines(input.utf8() else fail TableError.not_text)
-
-  // Comments are blanked in place, so that the other lines keep their numbers.
-  text = lines.map(line => if is_comment(line.trim()) { "" } else { line }).join("\n")
-  separator = guess_separator(text)
-  var rows = split_rows(text, separator)
-
-  var headings: List<Text> = ["", "", ""]
-  var header_line = 0
-  if rows.first() is some(first) and not is_meant_as_reading(first.cells, separator) {
-    Row { line, cells } = rows.remove(0)
-    header_line = line
-    headings = cells
-  } else if has_bare_numbers(rows) {
-    refuse_hidden_headings(lines[..rows[0].line - 1], separator)
-  }
-
-  bar_unit = BarUnit.of(headings[1], headings[2], has_bare_numbers(rows))
-  if bar_unit is :doubtful { fail TableError.on_line(header_line, :doubtful_percent) }
-  if bar_unit is :different(unit, other) {
-    fail TableError.on_line(header_line, :different_units(unit, other))
-  }
+  sheet = Sheet.of(input.utf8() else fail TableError.not_text)
+  bar_unit = sheet.bar_unit()
 
   var readings = List<Reading>()
-  for index, row in rows {
-    reading = parse_reading(index + 1, row.cells, separator, bar_unit) catch problem {
+  for index, row in sheet.rows {
+    reading = parse_reading(index + 1, row.cells, sheet.separator, bar_unit) catch problem {
       fail TableError.on_line(row.line, problem)
     }
 
@@ -94,14 +77,36 @@ pub fn parse(input: [u8], omitted: [Int] = []) -> Table {
     readings.push(reading)
   }
 
-  // Next to 0,8, the point in 1.200 marks thousands.
-  if first_line_with(rows, ',') is some(comma) and first_line_with(rows, '.') is some(point) {
-    fail TableError.on_line(max(comma, point), :two_decimal_marks)
-  }
-
+  refuse_two_decimal_marks(sheet.rows)
   if not has_two_x_values(readings) { fail TableError.one_x_value }
 
+  headings = sheet.headings.cells
   Table { x: Quantity.parse(headings[0], "x"), y: Quantity.parse(headings[1], "y"), readings }
+}
+
+fn Sheet.of(written: Str) -> Sheet {
+  lines = split_lines(written)
+  text = without_comments(lines)
+  separator = guess_separator(text)
+  var rows = split_rows(text, separator)
+  if rows.first() is some(first) and not is_meant_as_reading(first.cells, separator) {
+    headings = rows.remove(0)
+    return Sheet { separator, headings, rows }
+  }
+
+  if has_bare_numbers(rows) { refuse_hidden_headings(lines[..rows[0].line - 1], separator) }
+  Sheet { separator, headings: Row { line: 0, cells: ["", "", ""] }, rows }
+}
+
+// Refuses headings that leave in doubt what the uncertainties are measured in.
+fn Sheet.bar_unit(self) -> BarUnit {
+  (line, cells) = (@headings.line, @headings.cells)
+  bar_unit = BarUnit.of(cells[1], cells[2], has_bare_numbers(@rows))
+  match bar_unit {
+    :doubtful => fail TableError.on_line(line, :doubtful_percent)
+    :different(unit, other) => fail TableError.on_line(line, :different_units(unit, other))
+    :same | :percent | :unclear => bar_unit
+  }
 }
 
 // Old Macs end a line with CR, and Python on Windows with CR CR LF.
@@ -126,6 +131,11 @@ fn refuse_hidden_headings(preamble: [Text], separator: csv.Separator) {
       fail TableError.on_line(index + 1, :hidden_headings)
     }
   }
+}
+
+// Comments are blanked in place, so that the other lines keep their numbers.
+fn without_comments(lines: [Text]) -> Text {
+  lines.map(line => if is_comment(line.trim()) { "" } else { line }).join("\n")
 }
 
 fn is_comment(line: Str) -> Bool {
@@ -175,6 +185,13 @@ fn split_rows(text: Str, separator: csv.Separator) -> List<Row> {
 }
 
 fn has_bare_numbers(rows: [Row]) -> Bool { rows.any(row => not row.cells[2].ends_with("%")) }
+
+// Next to 0,8, the point in 1.200 marks thousands.
+fn refuse_two_decimal_marks(rows: [Row]) {
+  if first_line_with(rows, ',') is some(comma) and first_line_with(rows, '.') is some(point) {
+    fail TableError.on_line(max(comma, point), :two_decimal_marks)
+  }
+}
 
 fn first_line_with(rows: [Row], mark: u8) -> Size? {
   rows.first_where(row => row.cells.any(cell => cell.has(mark)))?.line
