@@ -1,11 +1,11 @@
-import ./parsing
+import ./helpers { table_of }
 import ./transform { Plot }
 
 type Position = Int where 0 <= it <= 5
 type Height = Int where 0 <= it <= 8
 type Uncertainty = Int where 1 <= it <= 5
 
-fn plot_of(text: Str) -> Plot { Plot(:plain, parsing.parse(text).readings) }
+fn plot_of(text: Str) -> Plot { Plot(:plain, table_of(text).readings) }
 
 fn slope(plot: Plot, line: Line) -> F64 {
   plot.true_slope(line.slope()).to_float() else panic("a small slope")

@@ -2,8 +2,8 @@ import big { Integer }
 import ./amounts { Final }
 import ./analysis { Analysis }
 import ./fraction { Fraction }
-import ./omission
-import ./parsing
+import ./omission { NoSuchReading }
+import ./readings { Table }
 import ./transform { Transformation }
 
 pub fn exact(text: Str) -> Fraction { Fraction.parse(text) else panic("{text} isn't a number") }
@@ -17,10 +17,14 @@ pub const short_run = "0,1.00,0.03\n10,0.90,0.03\n20,0.81,0.03\n30,0.729,0.03"
 pub const one_outlier =
   "t (s),c (M),u\n0,1.6,0.01\n10,0.8,0.01\n20,0.6,0.01\n30,0.2,0.01\n40,0.1,0.01"
 
+// Reads a table as the command does when nothing is to be set aside.
+pub fn table_of(input: [u8]) -> Table {
+  omission.read_table(input, []) catch NoSuchReading(_) { panic("no number was given") }
+}
+
 // Returns each reading's x, value and uncertainty.
 pub fn numbers(text: Str) -> List<(F64?, F64?, F64?)> {
-  parsing.parse(text).readings
-    .map(r => (r.x.to_float(), r.value.to_float(), r.uncertainty.to_float()))
+  table_of(text).readings.map(r => (r.x.to_float(), r.value.to_float(), r.uncertainty.to_float()))
 }
 
 pub fn numbers_unless_refused(text: Str) -> List<(F64?, F64?, F64?)>? {
@@ -29,21 +33,21 @@ pub fn numbers_unless_refused(text: Str) -> List<(F64?, F64?, F64?)>? {
 
 // Returns the message that a table is refused with, or "none".
 pub fn complaint(input: [u8]) -> Text {
-  _ = parsing.parse(input) catch e { return e.message() }
+  _ = table_of(input) catch e { return e.message() }
   "none"
 }
 
 pub fn analyzed(text: Str, requested: Transformation? = none) -> Analysis {
-  analysis.analyze(parsing.parse(text), requested)
+  analysis.analyze(table_of(text), requested)
 }
 
 pub fn omitting(text: Str, numbers: [Int], requested: Transformation? = none) -> Analysis {
-  analysis.analyze(omission.set_aside(parsing.parse(text, numbers), numbers), requested)
+  analysis.analyze(omission.read_table(text, numbers), requested)
 }
 
 pub fn reaction(text: Str, final: Str? = none) -> Analysis {
   end = final.map(typed => Final.read(typed) else panic("{typed} isn't a final value"))
-  analysis.analyze(amounts.of(parsing.parse(text), end), none)
+  analysis.analyze(amounts.of(table_of(text), end), none)
 }
 
 // Returns true if e^(y / scale) is surely below the value, so that y / scale is below its

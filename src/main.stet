@@ -83,19 +83,14 @@ fn as_asked(table: Table, options: Options) -> Table {
 
 fn findings_of(input: [u8], options: Options) -> Analysis {
   claim if succeeds {
-    parsing.parse(input, options.omitted()) returns parsed
-      and omission.set_aside(parsed, options.omitted()) returns rest
+    omission.read_table(input, options.omitted()) returns rest
       and (every reading in rest.readings { reading.uncertainty.sign() > 0 })
       and as_asked(rest, options) returns asked
       and analysis.analyze(asked, options.transform) returns found
       and result == found
   }
 
-  written = parsing.parse(input, options.omitted()) catch e {
-    fail Failure { trouble: :bad_table, message: e.message() }
-  }
-
-  kept = omission.set_aside(written, options.omitted()) catch e {
+  kept = omission.read_table(input, options.omitted()) catch e {
     fail match e {
       NoSuchReading { number } => Failure {
         trouble: :bad_request,

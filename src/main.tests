@@ -108,7 +108,7 @@ test "a damaged table is charted or refused, and never crashes" (changes: [(u8, 
   var input = copy "t (s),c / M,u\n0,0.80,0.01\n10,0.40,5%\n10,0.41,0.02\n30,1e-1,0.20".bytes
   for (position, damage) in changes { input[Int(position) % input.size] = damage.byte }
 
-  table = parsing.parse(input) catch _ { return }
+  table = helpers.table_of(input) catch _ { return }
   findings = analysis.analyze(table, none)
   expect chart.draw(findings).contains("<g class=\"leftovers\">")
   expect wording.report(findings).contains("plain values")

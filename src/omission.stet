@@ -2,7 +2,7 @@
 import ./amounts { Final }
 import ./analysis
 import ./kinetics
-import ./parsing { TableError }
+import ./parsing { Problem, TableError }
 import ./readings { Reading, Table, has_two_x_values }
 import ./transform { Transformation }
 
@@ -25,8 +25,38 @@ pub Omitted is FromText {
 
 pub data NoSuchReading { number: Int }
 
+// Reads a table, and sets aside the readings that have these numbers.
+pub fn read_table(input: [u8], numbers: [Int]) -> Table {
+  claim if succeeds {
+    as_written(input, numbers) returns written
+      and set_aside(written, numbers) returns rest
+      and result == rest
+  }
+
+  claim if succeeds {
+    every reading in result.readings { reading.uncertainty.sign() > 0 }
+  }
+
+  set_aside(as_written(input, numbers), numbers)
+}
+
+// Only a reading that's going to be set aside may have an uncertainty of zero.
+fn as_written(input: [u8], numbers: [Int]) -> Table {
+  claim if succeeds {
+    every reading in result.readings {
+      reading.uncertainty.sign() > 0 or numbers.has(reading.number)
+    }
+  }
+
+  parsing.parse(input, reading => {
+    if reading.uncertainty.sign() == 0 and not numbers.has(reading.number) {
+      fail Problem.no_uncertainty
+    }
+  })
+}
+
 // The table has to be as it was read, with nothing set aside yet.
-pub fn set_aside(table: Table, numbers: [Int]) -> Table {
+fn set_aside(table: Table, numbers: [Int]) -> Table {
   claim if succeeds {
     result.readings == table.readings.filter(reading => not numbers.has(reading.number))
       and result.set_aside == table.readings.filter(reading => numbers.has(reading.number))

@@ -53,28 +53,21 @@ fn Problem.message(self) -> Text {
   }
 }
 
-// `omitted` has the numbers of the readings that are going to be set aside.
-pub fn parse(input: [u8], omitted: [Int] = []) -> Table {
-  claim if succeeds {
-    every reading in result.readings {
-      reading.uncertainty.sign() > 0 or omitted.has(reading.number)
-    }
-  }
-
+// `vet` may refuse a reading for a reason of the caller's. It sees each one as soon as it's read,
+// so that the mistake that's reported is the first in the table.
+pub fn parse(input: [u8], vet: fn(Reading) fails Problem) -> Table {
   sheet = Sheet.of(input.utf8() else fail TableError.not_text)
   bar_unit = sheet.bar_unit()
 
   var readings = List<Reading>()
   for index, row in sheet.rows {
-    reading = parse_reading(index + 1, row.cells, sheet.separator, bar_unit) catch problem {
+    {
+      reading = parse_reading(index + 1, row.cells, sheet.separator, bar_unit)
+      vet(reading)
+      readings.push(reading)
+    } catch problem {
       fail TableError.on_line(row.line, problem)
     }
-
-    if reading.uncertainty.sign() == 0 and not omitted.has(reading.number) {
-      fail TableError.on_line(row.line, :no_uncertainty)
-    }
-
-    readings.push(reading)
   }
 
   refuse_two_decimal_marks(sheet.rows)

@@ -1,5 +1,5 @@
 import server/scenarios
-import ./helpers { complaint, numbers, numbers_unless_refused }
+import ./helpers { complaint, numbers, numbers_unless_refused, table_of }
 import ./main { expect_refusal, expect_report }
 import ./quantity { BarHeading, RelativeHeading, ValueHeading, unit_hint }
 
@@ -31,10 +31,10 @@ test "a mistake is reported with its line" {
 }
 
 test "a table needs two x values" {
-  expect parse(each("", "t,c,u", "1,2,1", "1,2,1\n1.0,3,1")) fails :one_x_value
+  expect table_of(each("", "t,c,u", "1,2,1", "1,2,1\n1.0,3,1")) fails :one_x_value
 }
 
-test "bytes that aren't text are refused" { expect parse([0xff]) fails :not_text }
+test "bytes that aren't text are refused" { expect table_of([0xff]) fails :not_text }
 
 test "a spoiled row isn't passed over as a comment, or as the headings" {
   expect complaint("0,0.8,0.01\n#REF!,0.9,0.01\n20,0.2,0.01")
@@ -158,7 +158,7 @@ test "a table has one decimal mark, whichever cells show it" {
   cells[small] = "0{decimal}5"
   cells[large] = "1{thousands}200"
   text = "t;c, approx.;u\n{cells[..3].join(";")}\n{cells[3..].join(";")}"
-  expect parse(text) fails :on_line(_, _)
+  expect table_of(text) fails :on_line(_, _)
   expect numbers(text.replace("{thousands}200", "200")).size == 2
 }
 
@@ -187,7 +187,7 @@ test "a table is read the same in every layout" {
     .replace("|", separator)
     .replace("_", mark)
   expect numbers(text) == [(0.0, 0.8, 0.01), (-1.5, 0.4, 0.01)]
-  expect parse("{text}1{separator}1{separator}0") fails :on_line(6, :no_uncertainty)
+  expect table_of("{text}1{separator}1{separator}0") fails :on_line(6, :no_uncertainty)
 }
 
 test "decimal commas and padding don't hide the semicolons" {
@@ -214,7 +214,7 @@ table Cell | text: Str {
 }
 
 test "readings are numbered from 1, without counting headings, comments or blank lines" {
-  table = parse("# run 2\nt,c,u\n5,1,1\n\n# topped up\n0,2,1\n9,3,1")
+  table = table_of("# run 2\nt,c,u\n5,1,1\n\n# topped up\n0,2,1\n9,3,1")
   expect table.readings.map(reading => (reading.number, reading.x_text))
     == [(1, "5"), (2, "0"), (3, "9")]
 }

@@ -1,7 +1,6 @@
 import server/scenarios
-import ./helpers { complaint, numbers, numbers_unless_refused }
+import ./helpers { complaint, numbers, numbers_unless_refused, table_of }
 import ./main { expect_refusal, expect_report }
-import ./parsing { parse }
 
 pub const unit_hint = "a heading's last bracket is its unit"
 
@@ -52,14 +51,14 @@ table Piece | text: Str {
 }
 
 test "headings give names and units" {
-  table = parse("time / s,c(HCl) (mol/L),error (± mol/L)\n0,2,1\n1,2,1")
+  table = table_of("time / s,c(HCl) (mol/L),error (± mol/L)\n0,2,1\n1,2,1")
   expect table.x == Quantity { name: "time", unit: "s" }
   expect table.y == Quantity { name: "c(HCl)", unit: "mol/L" }
-  expect parse("0,2,1\n1,2,1").y == Quantity { name: "y" }
+  expect table_of("0,2,1\n1,2,1").y == Quantity { name: "y" }
 }
 
 test "a heading's name or unit can have a slash or brackets in it" {
-  table = parse("1 / T (1/K),c (mol / L),u\n0,2,1\n1,2,1")
+  table = table_of("1 / T (1/K),c (mol / L),u\n0,2,1\n1,2,1")
   expect table.x == Quantity { name: "1 / T", unit: "1/K" }
   expect table.y == Quantity { name: "c", unit: "mol/L" }
   expect complaint(each("t,c (mol / L),u (mmol / L)", "t,Fe (III) (mol/L),u (mmol/L)"))
@@ -330,7 +329,7 @@ test "a relative error is a share of its reading or is refused, and is never an 
   if not bar.is_percent and cell != "5%" {
     expect complaint(text) == "line 3: a relative error needs a %, in its cell or its heading"
   } else if value is :yield | :settled and bar is :molar {
-    expect parse(text) fails :on_line(1, :different_units("%", "M"))
+    expect table_of(text) fails :on_line(1, :different_units("%", "M"))
   } else {
     expect numbers(text) == [(0.0, 40.0, 2.0), (1.0, -40.0, 2.0)]
   }

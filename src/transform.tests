@@ -1,5 +1,4 @@
-import ./helpers { exact, is_above_ln, is_below_ln }
-import ./parsing
+import ./helpers { exact, is_above_ln, is_below_ln, table_of }
 
 type Hundredths = Int where 1 <= it <= 500
 type SignedHundredths = Int where -500 <= it <= 500
@@ -8,7 +7,7 @@ type Share = Int where -10 <= it <= 10
 
 // Returns the first row's bar, in true units.
 fn ends(transformation: Transformation, row: Str) -> (F64?, F64?) {
-  plot = Plot(transformation, parsing.parse("{row}\n9,1,0.5").readings)
+  plot = Plot(transformation, table_of("{row}\n9,1,0.5").readings)
   bar = plot.bars[0]
   (bar.bottom?.divide_to_float(plot.y_scale), bar.top?.divide_to_float(plot.y_scale))
 }
@@ -28,7 +27,7 @@ test "an end that reaches zero is open" {
 }
 
 test "a reading with no logarithm or reciprocal is named" {
-  rows = parsing.parse("0,1,1\n1,-1,1\n2,0,1").readings
+  rows = table_of("0,1,1\n1,-1,1\n2,0,1").readings
   expect Plot(:ln, rows) fails Undefined { index: 1 }
   expect Plot(:reciprocal, rows) fails Undefined { index: 2 }
 }
@@ -49,7 +48,7 @@ test "a bar covers every value that the reading allows" (
   has_two_others: Bool,
 ) {
   others = if has_two_others { "0.5,1,1\n1,1,1" } else { "0.5,1,1" }
-  rows = parsing.parse("0,{value}e-2,{uncertainty}e-2\n{others}").readings
+  rows = table_of("0,{value}e-2,{uncertainty}e-2\n{others}").readings
   sign = if has_two_others and value + uncertainty > 0 { 1 } else { value.sign() }
   if transformation is :ln and sign <= 0 or transformation is :reciprocal and sign == 0 {
     expect Plot(transformation, rows) fails Undefined { index: 0 }
@@ -78,7 +77,7 @@ test "a negative reading's bar is the mirror image of a positive one's" (
   value: Hundredths,
   uncertainty: Hundredths,
 ) {
-  rows = parsing.parse("0,{value}e-2,{uncertainty}e-2\n1,-{value}e-2,{uncertainty}e-2").readings
+  rows = table_of("0,{value}e-2,{uncertainty}e-2\n1,-{value}e-2,{uncertainty}e-2").readings
   for transformation in [Transformation.plain, :reciprocal] {
     bars = Plot(transformation, rows).bars
     expect bars[1].bottom == bars[0].top?.neg() and bars[1].top == bars[0].bottom?.neg()
@@ -91,7 +90,7 @@ test "every bar is at least 10^20 units long" (
   rows: [(Hundredths, Exponent, Hundredths, Exponent); 2],
 ) {
   text = rows.map(((value, power, uncertainty, other)) => "{value}e{power},{uncertainty}e{other}")
-  for bar in Plot(transformation, parsing.parse("0,{text[0]}\n1,{text[1]}").readings).bars {
+  for bar in Plot(transformation, table_of("0,{text[0]}\n1,{text[1]}").readings).bars {
     if bar.bottom is some(bottom) and bar.top is some(top) {
       expect top.sub(bottom).compare(Integer.from_int(10).pow(20)) >= 0
     }
@@ -99,7 +98,7 @@ test "every bar is at least 10^20 units long" (
 }
 
 test "a slope converts back from the grid" {
-  plot = Plot(:plain, parsing.parse("0.25,1,0.1\n0.75,2.5,0.1").readings)
+  plot = Plot(:plain, table_of("0.25,1,0.1\n0.75,2.5,0.1").readings)
   line = lines.Line.joining(plot.dots()[0].point, plot.dots()[1].point)
   expect plot.true_slope(line.slope()).sub(exact("3")).sign() == 0
 }

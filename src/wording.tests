@@ -1,7 +1,6 @@
 import server/scenarios
-import ./helpers { analyzed }
+import ./helpers { analyzed, table_of }
 import ./main { expect_report }
-import ./parsing
 
 test "the report gives each transformation's verdict, and the slope" {
   expect report(analyzed(helpers.first_order)) == """
@@ -74,7 +73,7 @@ test "the remarks say why a transformation that fits isn't charted" {
 }
 
 test "a name that's a formula is transformed as a whole" {
-  table = parsing.parse("t,V∞ − V (mL),u\n0,2,1\n1,2,1")
+  table = table_of("t,V∞ − V (mL),u\n0,2,1\n1,2,1")
   expect y_heading(table, :reciprocal) == "1 / (V∞ − V) (mL⁻¹)"
   expect y_heading(table, :ln) == "ln((V∞ − V) / mL)"
 }
