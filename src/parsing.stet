@@ -17,7 +17,7 @@ pub type Problem =
   | not_a_number(Text)
   | no_uncertainty
   | no_percent_sign
-  | doubtful_percent
+  | unclear_percent
   | different_units(Text, Text)
   | hidden_headings
   | two_decimal_marks
@@ -42,7 +42,7 @@ fn Problem.message(self) -> Text {
     :not_a_number(cell) => "expected a number such as 0.25 or 2.5e-3, but found \"{cell}\""
     :no_uncertainty => "the uncertainty has to be above zero"
     :no_percent_sign => "a relative error needs a %, in its cell or its heading"
-    :doubtful_percent =>
+    :unclear_percent =>
       "a % in the headings is unclear; end its heading with a unit, such as (%) or (M)"
     :different_units(y, bar) => "the readings are in {y}, but their uncertainties are in {bar}; "
       + "a heading's last bracket is its unit"
@@ -96,9 +96,9 @@ fn Sheet.bar_unit(self) -> BarUnit {
   (line, cells) = (@headings.line, @headings.cells)
   bar_unit = BarUnit.of(cells[1], cells[2], has_bare_numbers(@rows))
   match bar_unit {
-    :doubtful => fail TableError.on_line(line, :doubtful_percent)
+    :unclear_percent => fail TableError.on_line(line, :unclear_percent)
     :different(unit, other) => fail TableError.on_line(line, :different_units(unit, other))
-    :same | :percent | :unclear => bar_unit
+    :same | :percent | :no_percent_sign => bar_unit
   }
 }
 
@@ -202,7 +202,7 @@ fn parse_reading(
     else fail Problem.not_a_number(cells[2])
   uncertainty = if bar_unit is :percent or cells[2].ends_with("%") {
     value.abs().mul(amount).mul(Fraction.of(1, 100))
-  } else if bar_unit is :unclear {
+  } else if bar_unit is :no_percent_sign {
     fail Problem.no_percent_sign
   } else {
     amount

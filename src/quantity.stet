@@ -24,8 +24,8 @@ pub data Quantity { name: Text, unit: Text? = none }
 pub type BarUnit =
   | same
   | percent
-  | unclear   // A relative error with no %, so 0.02 could be 2% or 0.02%.
-  | doubtful  // It hangs on a % that may be only part of a name.
+  | no_percent_sign  // A relative error with no %, so 0.02 could be 2% or 0.02%.
+  | unclear_percent  // It hangs on a doubtful %, which may be only part of a name.
   | different(readings: Text, uncertainties: Text)
 
 // Splits a heading of the form "time (s)" or "time / s".
@@ -90,15 +90,26 @@ fn cut_last_bracket(text: Str) -> (Str, Str)? {
 // that has no % in its own cell.
 pub fn BarUnit.of(readings: Str, uncertainties: Str, has_bare_numbers: Bool) -> BarUnit {
   is_relative = relative_names.any(name => uncertainties.lower_ascii().contains(name))
-  (value, bar) = (may_be_in_percent(readings), may_be_in_percent(uncertainties))
-  may_be_share = bar.has(true) and (is_relative or value.has(false))
-  may_be_other = bar.has(false) or (not is_relative and value.has(true))
-  if not may_be_other { return :percent }
-  if may_be_share and has_bare_numbers { return :doubtful }
-  if is_relative and has_bare_numbers { return :unclear }
+  match is_share(is_in_percent(uncertainties), is_in_percent(readings), is_relative) {
+    :yes => return :percent
+    :maybe => if has_bare_numbers { return :unclear_percent }
+    :no => if is_relative and has_bare_numbers { return :no_percent_sign }
+  }
 
   (unit, other) = different_units(readings, uncertainties) else return :same
   :different(unit, other)
+}
+
+type Answer = yes | no | maybe
+
+// Says whether a bare uncertainty is a percentage of its reading. If the readings are in percent
+// too, it's just an amount in their unit, unless it's called a relative error.
+table is_share(bar_in_percent: Answer, value_in_percent: Answer, is_relative: Bool) -> Answer {
+  :no  | _    | _     => :no
+  _    | :yes | false => :no
+  :yes | :no  | _     => :yes
+  :yes | _    | true  => :yes
+  _    | _    | _     => :maybe
 }
 
 fn different_units(readings: Str, uncertainties: Str) -> (Text, Text)? {
@@ -147,9 +158,8 @@ fn without_prefixes(unit: Str) -> List<Char> {
   kept
 }
 
-// Returns what a heading could mean: [true] if it's in percent, [false] if it isn't, and both if
-// that hangs on a doubtful %.
-fn may_be_in_percent(heading: Str) -> List<Bool> {
+// The answer is maybe if it hangs on a doubtful %.
+fn is_in_percent(heading: Str) -> Answer {
   text = unicode.words(heading.lower_ascii()).join(" ").replace("per cent", "percent")
   var signs = List<Sign>()
   for (at, _) in unicode.char_indices(text) {
@@ -157,9 +167,8 @@ fn may_be_in_percent(heading: Str) -> List<Bool> {
     if rest.starts_with("%") or rest.starts_with("percent") { signs.push(Sign.of(before, rest)) }
   }
 
-  if signs.has(:counts) { return [true] }
-  if signs.has(:doubtful) and Quantity.parse(heading, "").unit is none { return [false, true] }
-  [false]
+  if signs.has(:counts) { return :yes }
+  if signs.has(:doubtful) and Quantity.parse(heading, "").unit is none { :maybe } else { :no }
 }
 
 // A % or "percent" in a heading.
