@@ -6,7 +6,9 @@ import ./markers { Marker }
 import ./panel { Panel }
 import ./quantity { Quantity }
 import ./readings { Table }
+import ./red_numbers
 import ./slope { Slope }
+import ./space { Space }
 import ./svg { Font, Frame, Ink, Pen }
 import ./transform { Transformation }
 import ./triangle { Triangle }
@@ -172,22 +174,25 @@ fn Page.add_graph(
     set_aside.filter_map(marker => marker.y()),
   )
   triangle = slope.map(known => Triangle(figure, known))
-  var taken = main.footprints(dot_radius)
-  if triangle?.short_sides(main) is some((level, upright)) { taken.append([level, upright]) }
+  var space = Space(main.frame)
+  space.reserve(:stroke, main.footprints(dot_radius))
+  if triangle is some(known) { known.reserve_sides(main, edit space) }
 
-  (marks, marked) = markers.draw(set_aside, main, taken)
+  // The red numbers have first choice of place, then the grey ones, and then the triangle's labels.
+  red = red_numbers.draw(main, edit space)
+  grey = markers.draw(set_aside, main, edit space)
   var layers: List<Html> = [
     main.grid(10),
     y_heading(main, wording.y_heading(table, transformation)),
   ]
   if triangle is some(known) {
     y = Quantity { ..table.y, unit: wording.y_unit(table, transformation) }
-    (drawing, bottom) = known.draw(main, taken + marked, table.x, y)
+    (drawing, bottom) = known.draw(main, edit space, table.x, y)
     layers.push(drawing)
     @y = bottom
   }
 
-  layers.append([main.contents(dot_radius), main.conflict_numbers(), marks])
+  layers.append([main.contents(dot_radius), red, grey])
   @parts.push(svg.group("graph", layers))
 }
 
@@ -202,7 +207,8 @@ fn Page.add_leftovers(edit self, figure: Figure, set_aside: [Marker], unit: Text
   strip =
     Panel(figure.leftovers(), @next_frame(8.0, strip_height), set_aside.map(marker => marker.x))
   heading = y_heading(strip, Quantity { name: "leftover", unit }.heading())
-  layers = [strip.grid(6), heading, strip.contents(dot_radius), strip.conflict_numbers()]
+  var space = Space(strip.frame)
+  layers = [strip.grid(6), heading, strip.contents(dot_radius), red_numbers.draw(strip, edit space)]
   @parts.push(svg.group("leftovers", layers))
   strip
 }

@@ -5,6 +5,7 @@ import ./axis { Axis }
 import ./fraction { Fraction }
 import ./panel { Panel }
 import ./readings { Table }
+import ./space { Space }
 import ./svg { Font, Frame, Pen }
 import ./transform { Plot }
 
@@ -58,27 +59,27 @@ pub fn Marker.y(self) -> Fraction? {
   if @height is :at(y) { y } else { none }
 }
 
-// Puts each number where nothing in `taken` is in the way, if there's such a place nearby, and
-// never over a red number. It also returns frames that cover what it drew.
-pub fn draw(markers: [Marker], panel: Panel, taken: [Frame]) -> (Html, List<Frame>) {
+// Puts each number where nothing is in the way, if there's such a place nearby, and never over a
+// red number.
+pub fn draw(markers: [Marker], panel: Panel, edit space: Space) -> Html {
   shapes = markers.map(marker => Shape.of(marker, panel))
-  red = panel.conflict_footprints()
-  var parts = List<Html>(), drawn = shapes.map(shape => shape.frame)
+  space.reserve(:mark, shapes.map(shape => shape.frame))
+
+  var parts = List<Html>()
   for index, shape in shapes {
     number = "{markers[index].number}"
     width = number_font.measure(number)
     nearby = spots_around(shape.frame, width)
-    spots = nearby.filter(spot => panel.frame.encloses(spot) and spot.is_clear_of(red))
-    spot = spots.first_where(spot => spot.is_clear_of(drawn) and spot.is_clear_of(taken))
-      else spots.first_where(spot => spot.is_clear_of(drawn))
-      else spots.first()
-      else nearby[0].moved_near(shape.frame.center_x(), shape.frame.center_y(), panel.frame, red)
+    spot = space.first_free(nearby)
+      else space.first_free(nearby, lowest: :mark)
+      else space.first_free(nearby, lowest: :red_number)
+      else space.nearest_free(nearby[0], shape.frame.center_x(), shape.frame.center_y())
     label = svg.text(spot.center_x(), spot.bottom - 4.0, number, number_font, width)
     parts.push(svg.group("set-aside", shape.lines + [label]))
-    drawn.push(spot)
+    space.reserve(:mark, [spot])
   }
 
-  (Html.join(parts), drawn)
+  Html.join(parts)
 }
 
 // Returns places for a number of this width, the nearest first.

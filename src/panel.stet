@@ -3,15 +3,10 @@ import markup
 import ./axis { Axis }
 import ./figure { Figure, Mark, Role }
 import ./fraction { Fraction }
-import ./svg { Anchor, Font, Frame, Ink, Pen }
+import ./svg { Font, Frame, Ink, Pen }
 
 // The space for the labels of the vertical axis.
 const label_room = 70.0
-
-const number_font = Font { ink: :red, is_bold: true }
-
-// Without a gap, two numbers side by side would be read as one.
-const number_margin = 4.0
 
 // A sloping line's footprint is a staircase with this many steps.
 const footprint_steps = 200
@@ -119,7 +114,7 @@ fn Panel.reading(self, mark: Mark, radius: F64) -> Html {
   svg.group("reading", parts)
 }
 
-// Returns frames that cover all that `contents` draws with this radius, and the conflicts' numbers.
+// Returns frames that cover all that `contents` draws with this radius.
 pub fn Panel.footprints(self, radius: F64) -> List<Frame> {
   var frames = @figure.marks.map(mark => @bar_footprint(mark, radius))
   left = @x.pixel(@figure.left)
@@ -133,7 +128,12 @@ pub fn Panel.footprints(self, radius: F64) -> List<Frame> {
     }
   }
 
-  frames + @conflict_footprints()
+  frames
+}
+
+// Returns the number of each reading that's named as conflicting, and its bar without the caps.
+pub fn Panel.conflicting_bars(self) -> List<(Int, Frame)> {
+  @figure.marks.filter_map(mark => (try mark.conflict_number, @bar_footprint(mark, 0.0)))
 }
 
 fn Panel.bar_footprint(self, mark: Mark, radius: F64) -> Frame {
@@ -146,57 +146,4 @@ fn Panel.bar_footprint(self, mark: Mark, radius: F64) -> Frame {
 fn Panel.pixel_in_frame(self, height: Fraction?) -> F64? {
   value = try height
   if @y.covers(value) { @y.pixel(value) } else { none }
-}
-
-pub fn Panel.conflict_numbers(self) -> Html {
-  svg.group("conflicts", @conflict_labels().map(label => label.draw()))
-}
-
-pub fn Panel.conflict_footprints(self) -> List<Frame> {
-  @conflict_labels().map(label => label.spot)
-}
-
-// `spot` includes a margin at each end.
-type Label { number: Text, spot: Frame, anchor: Anchor }
-
-// A number whose own place is taken goes to the nearest that's free, and off its bar.
-fn Panel.conflict_labels(self) -> List<Label> {
-  // No number covers another.
-  claim every index, label in result {
-    every earlier in result[..index] { not label.spot.overlaps(earlier.spot) }
-  }
-
-  var labels = List<Label>()
-  for mark in @figure.marks {
-    number = mark.conflict_number else continue
-    bar = @bar_footprint(mark, 0.0)
-    taken = labels.map(label => label.spot)
-    var label = Label.by_top(bar, "{number}", @frame)
-    if not label.spot.is_clear_of(taken) {
-      label.spot = label.spot.moved_near(bar.left, bar.top, @frame, taken + [bar])
-    }
-
-    labels.push(label)
-  }
-
-  labels
-}
-
-// Puts a number above its bar, clear of the line, or beside the bar if there's no room there.
-fn Label.by_top(bar: Frame, number: Str, frame: Frame) -> Label {
-  width = number_font.measure(number)
-  (left, y, anchor) = if bar.top - frame.top > 18.0 {
-    (bar.left - width / 2.0, bar.top - 6.0, Anchor.middle)
-  } else {
-    (bar.left + 9.0, bar.top + 13.0, Anchor.start)
-  }
-
-  spot =
-    Frame.between(left - number_margin, y - number_font.size, left + width + number_margin, y + 4.0)
-  Label { number, spot, anchor }
-}
-
-fn Label.draw(self) -> Html {
-  x = if @anchor is :start { @spot.left + number_margin } else { @spot.center_x() }
-  svg.text(x, @spot.bottom - 4.0, @number, Font { ..number_font, anchor: @anchor }, label_room)
 }

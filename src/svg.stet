@@ -39,6 +39,10 @@ pub fn Frame.around(x: F64, y: F64, width: F64, height: F64) -> Frame {
   Frame.between(x - width / 2.0, y - height / 2.0, x + width / 2.0, y + height / 2.0)
 }
 
+pub fn Frame.shifted(self, dx: F64, dy: F64) -> Frame {
+  Frame.between(@left + dx, @top + dy, @right + dx, @bottom + dy)
+}
+
 // Returns the least frame that has this one and the point in it.
 pub fn Frame.reaching(self, x: F64, y: F64) -> Frame {
   Frame.between(min(@left, x), min(@top, y), max(@right, x), max(@bottom, y))
@@ -54,27 +58,6 @@ pub fn Frame.is_clear_of(self, others: [Frame]) -> Bool {
 
 pub fn Frame.encloses(self, other: Frame) -> Bool {
   @left < other.left and other.right < @right and @top < other.top and other.bottom < @bottom
-}
-
-// Moves this frame as near to the point as it can be, in `room` and clear of `taken`.
-pub fn Frame.moved_near(self, x: F64, y: F64, room: Frame, taken: [Frame]) -> Frame {
-  claim result.is_clear_of(taken)
-
-  step = 6.0
-  columns = (room.width() / step).to_int() else panic("the room is on the page")
-  rows = (room.height() / step).to_int() else panic("the room is on the page")
-  var spots = List<Frame>()
-  for row in -rows..=rows {
-    for column in -columns..=columns {
-      (dx, dy) = (F64(column) * step, F64(row) * step)
-      spots.push(Frame.between(@left + dx, @top + dy, @right + dx, @bottom + dy))
-    }
-  }
-
-  spots
-      .filter(spot => room.encloses(spot) and spot.is_clear_of(taken))
-      .min_by(spot => (spot.center_x() - x).hypot(spot.center_y() - y))
-    else panic("the few frames that are taken leave most of the room free")
 }
 
 // A generous guess, since the viewer chooses the font.

@@ -7,6 +7,7 @@ import ./panel { Panel }
 import ./quantity { Quantity }
 import ./rounding
 import ./slope { Slope }
+import ./space { Space }
 import ./svg { Font, Frame, Pen }
 
 const label_font = Font { ink: :green, is_bold: true, anchor: :middle }
@@ -47,21 +48,27 @@ pub fn Triangle.new(figure: Figure, slope: Slope) -> Triangle {
   }
 }
 
+// This is apart from `draw` so that other labels can keep off the sides, and still be placed first.
+pub fn Triangle.reserve_sides(self, panel: Panel, edit space: Space) {
+  (level, upright) = @short_sides(panel)
+  space.reserve(:stroke, [level, upright])
+}
+
 // Returns the level side and the upright one.
-pub fn Triangle.short_sides(self, panel: Panel) -> (Frame, Frame) {
+fn Triangle.short_sides(self, panel: Panel) -> (Frame, Frame) {
   (left, right) = (panel.x.pixel(@left), panel.x.pixel(@right))
   (from, to) = (panel.y.pixel(@from), panel.y.pixel(@to))
   (base, corner) = (max(from, to), if @from.is_less(@to) { right } else { left })
   (Frame.between(left, base, right, base), Frame.between(corner, from, corner, to))
 }
 
-// Draws the two short sides under the best fit, and labels them where nothing in `taken` is in the
-// way. It also returns how far down the page it reaches, since a label with no room beside its side
-// goes under the panel.
+// Draws the two short sides under the best fit, after `reserve_sides`, and labels them where
+// nothing is in the way. It also returns how far down the page it reaches, since a label with no
+// room beside its side goes under the panel.
 pub fn Triangle.draw(
   self,
   panel: Panel,
-  take taken: List<Frame>,
+  edit space: Space,
   x: Quantity,
   y: Quantity,
 ) -> (Html, F64) {
@@ -75,7 +82,6 @@ pub fn Triangle.draw(
     svg.line(left, base, right, base, pen),
     svg.line(corner, base, corner, peak, pen),
   ]
-  taken.append([level, upright])
 
   room = (right - left) / 2.0
   run = Label("Δx = {x.with_unit(@run_text)}", room)
@@ -95,18 +101,14 @@ pub fn Triangle.draw(
 
   var bottom = panel.frame.bottom
   for (label, spots) in [(run, run_spots), (rise, rise_spots)] {
-    spot = spots.first_where(frame => is_free(frame, panel, taken))
+    spot = space.first_free(spots)
       else label.at(panel.frame.center_x(), bottom + label_gap + label_height / 2.0)
     parts.push(label.draw(spot))
-    taken.push(spot)
+    space.reserve(:mark, [spot])
     bottom = max(bottom, spot.bottom)
   }
 
   (svg.group("triangle", parts), bottom)
-}
-
-fn is_free(spot: Frame, panel: Panel, taken: [Frame]) -> Bool {
-  panel.frame.encloses(spot) and spot.is_clear_of(taken)
 }
 
 // `width` includes a margin at each end.
