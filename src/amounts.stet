@@ -25,9 +25,6 @@ pub Final is FromText {
   }
 }
 
-// What some amounts were worked out from.
-pub data Measurement { final: Final, written: List<Reading> }
-
 // Each case holds the number of a reading.
 pub type Refusal = before_start(Size) | past_end(Size)
 
@@ -41,7 +38,7 @@ pub fn Refusal.message(self) -> Text {
 // Without a final value, the readings are the amounts.
 pub fn of(written: Table, final: Final?) -> Table {
   claim if succeeds {
-    result.is_reaction and every amount in result.readings { is_usable(amount) }
+    result.reaction is not none and every amount in result.readings { is_usable(amount) }
   }
 
   claim if succeeds and final is none { result.readings == written.readings }
@@ -52,9 +49,13 @@ pub fn of(written: Table, final: Final?) -> Table {
     none => every reading in written.readings { is_usable(reading) }
   }
 
-  table = if final is some(end) { measured_from(end, written) } else { written }
+  table = match final {
+    some(end) => measured_from(end, written)
+    none => Table { ..written, reaction: :as_written }
+  }
+
   refuse_unusable(table.readings)
-  Table { ..table, is_reaction: true }
+  table
 }
 
 fn refuse_unusable(amounts: [Reading]) {
@@ -95,7 +96,7 @@ fn measured_from(final: Final, table: Table) -> Table {
     },
     readings: table.readings.map(reading => amount_left(reading, final, is_rising)),
     set_aside: table.set_aside.map(reading => amount_left(reading, final, is_rising)),
-    measurement: Measurement { final, written: table.readings },
+    reaction: :from_final(final, table.readings),
   }
 }
 

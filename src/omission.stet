@@ -96,13 +96,13 @@ fn set_aside(table: Table, numbers: [Int]) -> Table {
 
 // Returns what would be analyzed if this reading were set aside too, or none if that's refused.
 pub fn readings_without(table: Table, number: Int) -> List<Reading>? {
-  written = table.measurement?.written else table.readings
+  written = if table.reaction is some(:from_final(_, all)) { all } else { table.readings }
   rest = set_aside(Table { x: table.x, y: table.y, readings: written }, [number]) catch _ {
     return none
   }
 
-  measurement = table.measurement else return rest.readings
-  measured = amounts.of(rest, measurement.final) catch _ { return none }
+  final = table.final() else return rest.readings
+  measured = amounts.of(rest, final) catch _ { return none }
   measured.readings
 }
 
@@ -133,7 +133,7 @@ pub proof fn foresees_the_next_run(
   number: Int,
   final: Final?,
 ) {
-  require written.measurement is none, more == numbers + [number]
+  require written.final() is none, more == numbers + [number]
   claim if set_aside(written, numbers) returns kept and set_aside(written, more) returns next {
     (if readings_without(kept, number) is some(rest) { rest == next.readings })
       and if amounts.of(kept, final) returns table

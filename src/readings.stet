@@ -1,5 +1,5 @@
 // A table of readings, and which side of zero their true values are taken to be on.
-import ./amounts { Measurement }
+import ./amounts { Final }
 import ./fraction { Fraction, Ratio }
 import ./quantity { Quantity }
 
@@ -8,16 +8,21 @@ import ./quantity { Quantity }
 pub data Reading { number: Size, x_text: Text, x: Fraction, value: Fraction, uncertainty: Fraction }
   where uncertainty.sign() >= 0
 
-// In a reaction's table, x is the time and each reading is the amount that's left. There's a
-// `measurement` if the amounts were measured from a final value. Nothing is worked out from the
-// readings that are `set_aside`, which are only named and marked.
+// Nothing is worked out from the readings that are `set_aside`, which are only named and marked.
 pub data Table {
   x: Quantity,
   y: Quantity,
   readings: List<Reading>,
   set_aside: List<Reading> = [],
-  is_reaction: Bool = false,
-  measurement: Measurement? = none,
+  reaction: Reaction? = none,
+}
+
+// In a reaction's table, x is the time and each reading is the amount that's left. Either they were
+// written so, or they were worked out from a final value and the readings that are kept.
+pub type Reaction = as_written | from_final(final: Final, written: List<Reading>)
+
+pub fn Table.final(self) -> Final? {
+  if @reaction is some(:from_final(final, _)) { final } else { none }
 }
 
 pub spec fn Reading.lowest(self) -> Ratio { @value.ratio().minus(@uncertainty.ratio()) }

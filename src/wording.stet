@@ -42,7 +42,7 @@ pub fn remarks(analysis: Analysis) -> List<Text> {
 
   // Readings that are set aside are named first, or else just after the final value.
   claim if not analysis.table.set_aside.is_empty() {
-    result.get(if analysis.table.measurement is none { 0 } else { 1 })
+    result.get(if analysis.table.final() is none { 0 } else { 1 })
       == set_aside_sentence(analysis.table)
   }
 
@@ -50,7 +50,7 @@ pub fn remarks(analysis: Analysis) -> List<Text> {
   title = graph.plot.transformation.title
   fit_count = analysis.fitting().size
   var sentences = List<Text>()
-  if analysis.table.measurement?.final is some(final) {
+  if analysis.table.final() is some(final) {
     typed = "{final.value_text} ± {final.uncertainty_text}"
     sentences.push("The final value is {analysis.table.y.with_unit(typed)}.")
   }
@@ -211,13 +211,13 @@ spec fn tells_the_orders(headings: [Text], analysis: Analysis) -> Bool {
 
 // Returns a block for each order that a reaction may have, and none for any other table.
 pub fn order_blocks(analysis: Analysis) -> List<Block> {
-  claim if analysis.table.is_reaction {
+  claim if analysis.table.reaction is not none {
     tells_the_orders(result.map(block => block.heading), analysis)
   } else {
     result.is_empty()
   }
 
-  if not analysis.table.is_reaction { return [] }
+  if analysis.table.reaction is none { return [] }
 
   orders = kinetics.orders(analysis)
   if orders.is_empty() {
