@@ -58,6 +58,14 @@ pub fn of(written: Table, final: Final?) -> Table {
   table
 }
 
+// Gives just the amounts that `of` would for these readings and this final value, or its refusal.
+pub fn left_of(readings: [Reading], final: Final) -> List<Reading> {
+  is_rising = rises_to(final, readings)
+  amounts = readings.map(reading => amount_left(reading, final, is_rising))
+  refuse_unusable(amounts)
+  amounts
+}
+
 fn refuse_unusable(amounts: [Reading]) {
   claim succeeds == every amount in amounts { is_usable(amount) }
   claim if fails Refusal.before_start(number) {
@@ -86,7 +94,7 @@ fn measured_from(final: Final, table: Table) -> Table {
   claim are_amounts(result.readings, table.readings, final)
   claim are_named_alike(result.set_aside, table.set_aside)
 
-  is_rising = table.readings[earliest(table.readings)].value.is_less(final.value)
+  is_rising = rises_to(final, table.readings)
   column = table.y.operand()
   Table {
     ..table,
@@ -98,6 +106,10 @@ fn measured_from(final: Final, table: Table) -> Table {
     set_aside: table.set_aside.map(reading => amount_left(reading, final, is_rising)),
     reaction: :from_final(final, table.readings),
   }
+}
+
+fn rises_to(final: Final, readings: [Reading]) -> Bool {
+  readings[earliest(readings)].value.is_less(final.value)
 }
 
 // Returns the index of the first reading that has the least time.

@@ -78,32 +78,43 @@ fn set_aside(table: Table, numbers: [Int]) -> Table {
     not has_two_x_values(table.readings.filter(reading => not numbers.has(reading.number)))
   }
 
-  known = Set.of(table.readings.map(reading => Int(reading.number)))
+  omitted = Set.of(numbers)
+  Table {
+    ..table,
+    readings: all_but(table.readings, numbers),
+    set_aside: table.readings.filter(reading => omitted.has(reading.number)),
+  }
+}
+
+fn all_but(readings: [Reading], numbers: [Int]) -> List<Reading> {
+  claim if succeeds {
+    result == readings.filter(reading => not numbers.has(reading.number))
+  }
+
+  known = Set.of(readings.map(reading => Int(reading.number)))
   for number in numbers {
     if not known.has(number) { fail NoSuchReading { number } }
   }
 
   omitted = Set.of(numbers)
-  kept = table.readings.filter(reading => not omitted.has(reading.number))
+  kept = readings.filter(reading => not omitted.has(reading.number))
   if not has_two_x_values(kept) { fail TableError.one_x_value }
-
-  Table {
-    ..table,
-    readings: kept,
-    set_aside: table.readings.filter(reading => omitted.has(reading.number)),
-  }
+  kept
 }
 
 // Returns what would be analyzed if this reading were set aside too, or none if that's refused.
 pub fn readings_without(table: Table, number: Int) -> List<Reading>? {
-  written = if table.reaction is some(:from_final(_, all)) { all } else { table.readings }
-  rest = set_aside(Table { x: table.x, y: table.y, readings: written }, [number]) catch _ {
-    return none
-  }
+  {
+    match table.reaction {
+      // The subtraction may turn around, so the amounts have to be worked out and checked again.
+      some(:from_final(final, written)) => amounts.left_of(all_but(written, [number]), final)
 
-  final = table.final() else return rest.readings
-  measured = amounts.of(rest, final) catch _ { return none }
-  measured.readings
+      // `--kinetics` judges each reading by itself, and has accepted all of these already.
+      some(:as_written) | none => all_but(table.readings, [number])
+    }
+  } catch _ {
+    none
+  }
 }
 
 // Two tables that keep the same readings have the same amounts, whatever they set aside.
@@ -135,15 +146,26 @@ pub proof fn foresees_the_next_run(
 ) {
   require written.final() is none, more == numbers + [number]
   claim if set_aside(written, numbers) returns kept and set_aside(written, more) returns next {
-    (if readings_without(kept, number) is some(rest) { rest == next.readings })
-      and if amounts.of(kept, final) returns table
-          and amounts.of(next, final) returns next_table
-          and readings_without(table, number) is some(rest) {
-            rest == next_table.readings
-          }
+    if readings_without(kept, number) is some(rest) { rest == next.readings }
+  }
+
+  claim if set_aside(written, numbers) returns kept and set_aside(written, more) returns next {
+    if amounts.of(kept, final) returns table
+        and amounts.of(next, final) returns next_table
+        and readings_without(table, number) is some(rest) {
+      rest == next_table.readings
+    }
   }
 
   filters_add_up(written.readings, numbers, more, number)
+}
+
+// So `readings_without` needn't check a reaction again unless it has a final value.
+pub proof fn kinetics_accepts_the_rest(table: Table, number: Int, next: Table) {
+  claim if amounts.of(table, none) returns accepted
+      and readings_without(accepted, number) == next.readings {
+    not (amounts.of(next, none) fails _)
+  }
 }
 
 proof fn filters_add_up(readings: [Reading], numbers: [Int], more: [Int], number: Int) {
