@@ -43,10 +43,10 @@ pub fn of(table: Table, plot: Plot) -> List<Marker> {
   // Toward zero, logarithms run off downward, and reciprocals away from it on the readings' side.
   runs_upward =
     plot.transformation is :reciprocal and table.readings.any(reading => reading.value.sign() > 0)
-  is_above_zero = readings.is_above_zero(table.readings)
-  table.set_aside.map(reading => {
-    sign = if is_above_zero and reading.may_be_above_zero() { 1 } else { reading.value.sign() }
-    height: Height = match plot.height_of(reading.value, sign) {
+  signs = readings.true_signs_among(table.set_aside, table.readings)
+  List.filled_by(signs.size, index => {
+    reading = table.set_aside[index]
+    height: Height = match plot.height_of(reading.value, signs[index]) {
       some(y) => :at(y)
       none => if runs_upward { :above } else { :below }
     }

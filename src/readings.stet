@@ -57,11 +57,22 @@ pub fn true_signs(readings: [Reading]) -> List<Int> {
   claim result.size == readings.size
     and every index, reading in readings { result[index] == true_sign(reading, readings) }
 
-  is_positive = is_above_zero(readings)
-  readings.map(reading => if is_positive { 1 } else { reading.value.sign() })
+  true_signs_among(readings, readings)
 }
 
-pub fn is_above_zero(readings: [Reading]) -> Bool {
+// Returns the true sign that each of `others` would have, were it alone added to the `kept` ones.
+pub fn true_signs_among(others: [Reading], kept: [Reading]) -> List<Int> {
+  claim result.size == others.size
+    and every index, other in others { result[index] == true_sign(other, kept + [other]) }
+
+  is_positive = is_above_zero(kept)
+  others.map(other => {
+    sign = other.value.sign()
+    if is_positive and sign <= 0 and other.may_be_above_zero() { 1 } else { sign }
+  })
+}
+
+fn is_above_zero(readings: [Reading]) -> Bool {
   claim result == are_above_zero(readings)
 
   readings.all(reading => reading.may_be_above_zero())
