@@ -2,14 +2,14 @@
 import ./analysis { Analysis, Graph, Trial }
 import ./lines
 import ./omission
-import ./readings { Reading, Table }
+import ./readings { Reading, ReadingNumber, Table }
 import ./transform { Plot, Transformation }
 
 // Returns the numbers of the readings without any one of which some transformation would fit,
 // lowest first. `trials` are the table's, and none of them fits.
 //
 // Setting a reading aside can move the other bars, so each suspect is tried afresh.
-pub fn readings_to_check(table: Table, trials: [Trial]) -> List<Size> {
+pub fn readings_to_check(table: Table, trials: [Trial]) -> List<ReadingNumber> {
   claim every number in result { helps_to_omit(table, number) }
 
   suspected = suspects(table.readings, trials)
@@ -24,8 +24,8 @@ pub fn readings_to_check(table: Table, trials: [Trial]) -> List<Size> {
 // Setting one aside can also turn `--final`'s subtraction around, or stop the true values from
 // being above zero. But where a line then fits, the reading spoiled a graph too: the plain values
 // in the first case, since the other bars all reach zero, and the reciprocals in the second.
-fn suspects(readings: [Reading], trials: [Trial]) -> List<Size> {
-  var numbers = List<Size>()
+fn suspects(readings: [Reading], trials: [Trial]) -> List<ReadingNumber> {
+  var numbers = List<ReadingNumber>()
   for trial in trials {
     if trial.outcome is :graph(Graph { verdict: :conflicts(conflicts), .. }) {
       numbers.append(conflicts.culprits.map(index => readings[index].number))
@@ -37,7 +37,7 @@ fn suspects(readings: [Reading], trials: [Trial]) -> List<Size> {
   numbers
 }
 
-fn fits_without(table: Table, number: Size) -> Bool {
+fn fits_without(table: Table, number: ReadingNumber) -> Bool {
   claim if result { helps_to_omit(table, number) }
 
   rest = omission.readings_without(table, number) else return false
@@ -51,7 +51,7 @@ fn fits(transformation: Transformation, readings: [Reading]) -> Bool {
   lines.limits(plot.bars) is not :conflict(_)
 }
 
-pub spec fn helps_to_omit(table: Table, number: Size) -> Bool {
+pub spec fn helps_to_omit(table: Table, number: ReadingNumber) -> Bool {
   omission.readings_without(table, number) returns _
     and omission.readings_without(table, number) is some(rest)
     and (has_line(:plain, rest) or has_line(:ln, rest) or has_line(:reciprocal, rest))
@@ -65,7 +65,12 @@ pub spec fn has_line(transformation: Transformation, readings: [Reading]) -> Boo
 }
 
 // Wherever the rest of the readings are analyzed, something fits them.
-pub proof fn advice_is_good(found: Analysis, number: Size, table: Table, asked: Transformation?) {
+pub proof fn advice_is_good(
+  found: Analysis,
+  number: ReadingNumber,
+  table: Table,
+  asked: Transformation?,
+) {
   require found.to_check.has(number)
   claim if omission.readings_without(found.table, number) == table.readings
       and analysis.analyze(table, asked) returns after {

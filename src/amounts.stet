@@ -1,7 +1,7 @@
 // Takes a table as a reaction's, where x is the time and each reading gives the amount that's left.
 import ./fraction { Fraction, Ratio }
 import ./quantity { Quantity }
-import ./readings { Reading, Table }
+import ./readings { Reading, ReadingNumber, Table }
 
 // The reading at the reaction's end, with its two numbers as they were typed.
 pub data Final { value: Fraction, uncertainty: Fraction, value_text: Text, uncertainty_text: Text }
@@ -25,8 +25,7 @@ pub Final is FromText {
   }
 }
 
-// Each case holds the number of a reading.
-pub type Refusal = before_start(Size) | past_end(Size)
+pub type Refusal = before_start(ReadingNumber) | past_end(ReadingNumber)
 
 pub fn Refusal.message(self) -> Text {
   match self {

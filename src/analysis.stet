@@ -6,7 +6,7 @@ import ./lines {
   Bar, Line, can_fit, can_fit_without, conflict_without, has_pair, is_conflict, slope_at_most,
   touches_all,
 }
-import ./readings { Reading, Table, true_sign }
+import ./readings { Reading, ReadingNumber, Table, true_sign }
 import ./transform { Plot, Transformation, Undefined }
 
 // A curve conflicts with itself nearly everywhere, and naming every group would only bury the news.
@@ -15,13 +15,13 @@ const max_groups = 3
 // The grid's rounding shows in about the 20th figure of χ², and mustn't be what settles a tie.
 const scatter_figures = 12
 
-// `to_check` has the numbers of the readings that the advice names.
+// `to_check` has the readings that the advice names.
 pub type Analysis {
   pub readonly table: Table,
   pub readonly trials: List<Trial>,
   pub readonly charted: Graph,
   pub readonly is_requested: Bool,
-  pub readonly to_check: List<Size>,
+  pub readonly to_check: List<ReadingNumber>,
 }
   // Each transformation is tried once, on this table's readings, and one of those is charted.
   claim @trials.map(trial => trial.transformation) == [:plain, :ln, :reciprocal]
@@ -35,7 +35,7 @@ pub data Trial { transformation: Transformation, outcome: Outcome }
 
 pub type Outcome = graph(Graph) | skipped(Skip)
 
-pub type Skip = undefined(Size) | unlimited
+pub type Skip = undefined(index: Size) | unlimited
 
 pub type Graph {
   pub readonly plot: Plot,
@@ -69,7 +69,8 @@ pub type Verdict = fits(Limits) | conflicts(Conflicts)
 
 pub data Limits { steepest: Line, shallowest: Line }
 
-// `groups` have no reading in common. Leaving out any one of the `culprits` lets a line through.
+// These hold indexes of bars. `groups` have no reading in common, and leaving out any one of the
+// `culprits` lets a line through.
 pub data Conflicts { groups: List<List<Size>>, has_more: Bool, culprits: List<Size> }
 
 // The transformation that was asked for can't be charted.

@@ -3,7 +3,7 @@ import big { Integer }
 import ./analysis { Graph }
 import ./fraction { Fraction }
 import ./lines { Line }
-import ./readings { Reading }
+import ./readings { Reading, ReadingNumber }
 
 // `y` is the height of the dot, if there is one. `conflict_number` is the reading's number, if it's
 // one of those that are named as conflicting.
@@ -12,7 +12,7 @@ pub data Mark {
   y: Fraction?,
   bottom: Fraction?,
   top: Fraction?,
-  conflict_number: Int?,
+  conflict_number: ReadingNumber?,
 }
 
 pub type Role = steepest | shallowest | best

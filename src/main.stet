@@ -8,7 +8,7 @@ import ./analysis { Analysis, Unavailable }
 import ./chart
 import ./omission { NoSuchReading, Omitted }
 import ./parsing { TableError }
-import ./readings { Table }
+import ./readings { ReadingNumber, Table }
 import ./transform { Transformation }
 import ./wording
 
@@ -28,7 +28,7 @@ Options is cli.Cli {
   file as "FILE", out as "-o --out", transform as "-t --transform"
 }
 
-fn Options.omitted(self) -> List<Int> { @omit.flat_map(each => each.numbers) }
+fn Options.omitted(self) -> List<ReadingNumber> { @omit.flat_map(each => each.numbers) }
 
 table Trouble | exit_code: u8 {
   bad_table   | 1

@@ -4,7 +4,7 @@ import markup
 import ./axis { Axis }
 import ./fraction { Fraction }
 import ./panel { Panel }
-import ./readings { Table }
+import ./readings { ReadingNumber, Table }
 import ./space { Space }
 import ./svg { Font, Frame, Pen }
 import ./transform { Plot }
@@ -31,7 +31,7 @@ const ways: List<(F64, F64)> = [
 
 const max_steps = 3
 
-pub data Marker { number: Size, x: Fraction, height: Height }
+pub data Marker { number: ReadingNumber, x: Fraction, height: Height }
 
 // A reading with no dot is `above` or `below` everything.
 pub type Height = at(Fraction) | above | below

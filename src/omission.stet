@@ -3,11 +3,11 @@ import ./amounts { Final }
 import ./analysis
 import ./kinetics
 import ./parsing { Problem, TableError }
-import ./readings { Reading, Table, has_two_x_values }
+import ./readings { Reading, ReadingNumber, Table, has_two_x_values }
 import ./transform { Transformation }
 
 // The numbers of some readings, as in 7,4.
-pub data Omitted { numbers: List<Int> }
+pub data Omitted { numbers: List<ReadingNumber> }
 
 Omitted is Shown {
   fn text(self) -> Text { @numbers.map(number => "{number}").join(",") }
@@ -17,16 +17,16 @@ pub Omitted is FromText {
   misfit = "must be readings' numbers, such as 4 or 7,4"
 
   fn read(text: Str) -> Omitted? {
-    var numbers = List<Int>()
+    var numbers = List<ReadingNumber>()
     for part in text.split(',') { numbers.push(try Int.of(try part.parse_digits(10))) }
     Omitted { numbers }
   }
 }
 
-pub data NoSuchReading { number: Int }
+pub data NoSuchReading { number: ReadingNumber }
 
 // Reads a table, and sets aside the readings that have these numbers.
-pub fn read_table(input: [u8], numbers: [Int]) -> Table {
+pub fn read_table(input: [u8], numbers: [ReadingNumber]) -> Table {
   claim if succeeds {
     as_written(input, numbers) returns written
       and set_aside(written, numbers) returns rest
@@ -41,7 +41,7 @@ pub fn read_table(input: [u8], numbers: [Int]) -> Table {
 }
 
 // Only a reading that's going to be set aside may have an uncertainty of zero.
-fn as_written(input: [u8], numbers: [Int]) -> Table {
+fn as_written(input: [u8], numbers: [ReadingNumber]) -> Table {
   claim if succeeds {
     every reading in result.readings {
       reading.uncertainty.sign() > 0 or numbers.has(reading.number)
@@ -56,7 +56,7 @@ fn as_written(input: [u8], numbers: [Int]) -> Table {
 }
 
 // The table has to be as it was read, with nothing set aside yet.
-fn set_aside(table: Table, numbers: [Int]) -> Table {
+fn set_aside(table: Table, numbers: [ReadingNumber]) -> Table {
   claim if succeeds {
     result.readings == table.readings.filter(reading => not numbers.has(reading.number))
       and result.set_aside == table.readings.filter(reading => numbers.has(reading.number))
@@ -86,12 +86,12 @@ fn set_aside(table: Table, numbers: [Int]) -> Table {
   }
 }
 
-fn all_but(readings: [Reading], numbers: [Int]) -> List<Reading> {
+fn all_but(readings: [Reading], numbers: [ReadingNumber]) -> List<Reading> {
   claim if succeeds {
     result == readings.filter(reading => not numbers.has(reading.number))
   }
 
-  known = Set.of(readings.map(reading => Int(reading.number)))
+  known = Set.of(readings.map(reading => reading.number))
   for number in numbers {
     if not known.has(number) { fail NoSuchReading { number } }
   }
@@ -103,7 +103,7 @@ fn all_but(readings: [Reading], numbers: [Int]) -> List<Reading> {
 }
 
 // Returns what would be analyzed if this reading were set aside too, or none if that's refused.
-pub fn readings_without(table: Table, number: Int) -> List<Reading>? {
+pub fn readings_without(table: Table, number: ReadingNumber) -> List<Reading>? {
   {
     match table.reaction {
       // The subtraction may turn around, so the amounts have to be worked out and checked again.
@@ -139,9 +139,9 @@ pub proof fn findings_ignore_set_aside(a: Table, b: Table, requested: Transforma
 // `readings_without` gives just what a run would analyze if it added the number to `--omit`.
 pub proof fn foresees_the_next_run(
   written: Table,
-  numbers: [Int],
-  more: [Int],
-  number: Int,
+  numbers: [ReadingNumber],
+  more: [ReadingNumber],
+  number: ReadingNumber,
   final: Final?,
 ) {
   require written.final() is none, more == numbers + [number]
@@ -161,14 +161,19 @@ pub proof fn foresees_the_next_run(
 }
 
 // So `readings_without` needn't check a reaction again unless it has a final value.
-pub proof fn kinetics_accepts_the_rest(table: Table, number: Int, next: Table) {
+pub proof fn kinetics_accepts_the_rest(table: Table, number: ReadingNumber, next: Table) {
   claim if amounts.of(table, none) returns accepted
       and readings_without(accepted, number) == next.readings {
     not (amounts.of(next, none) fails _)
   }
 }
 
-proof fn filters_add_up(readings: [Reading], numbers: [Int], more: [Int], number: Int) {
+proof fn filters_add_up(
+  readings: [Reading],
+  numbers: [ReadingNumber],
+  more: [ReadingNumber],
+  number: ReadingNumber,
+) {
   require more == numbers + [number]
   claim readings.filter(reading => not more.has(reading.number))
     == readings

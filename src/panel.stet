@@ -3,6 +3,7 @@ import markup
 import ./axis { Axis }
 import ./figure { Figure, Mark, Role }
 import ./fraction { Fraction }
+import ./readings { ReadingNumber }
 import ./svg { Font, Frame, Ink, Pen }
 
 // The space for the labels of the vertical axis.
@@ -132,7 +133,7 @@ pub fn Panel.footprints(self, radius: F64) -> List<Frame> {
 }
 
 // Returns the number of each reading that's named as conflicting, and its bar without the caps.
-pub fn Panel.conflicting_bars(self) -> List<(Int, Frame)> {
+pub fn Panel.conflicting_bars(self) -> List<(ReadingNumber, Frame)> {
   @figure.marks.filter_map(mark => (try mark.conflict_number, @bar_footprint(mark, 0.0)))
 }
 

@@ -3,13 +3,13 @@ import csv
 import unicode
 import ./fraction { Fraction }
 import ./quantity { BarUnit, Quantity }
-import ./readings { Reading, Table, has_two_x_values }
+import ./readings { Reading, ReadingNumber, Table, has_two_x_values }
 
 const separators = ascii_set(",;\t")
 const digits = ascii_set("0123456789")
 const before_digits = ascii_set("+-., ")
 
-pub type TableError = not_text | one_x_value | on_line(Size, Problem)
+pub type TableError = not_text | one_x_value | on_line(line: Size, Problem)
 
 pub type Problem =
   | bad_csv(Text)
@@ -191,7 +191,7 @@ fn first_line_with(rows: [Row], mark: u8) -> Size? {
 }
 
 fn parse_reading(
-  position: Size,
+  reading_number: ReadingNumber,
   cells: [Text],
   separator: csv.Separator,
   bar_unit: BarUnit,
@@ -209,7 +209,7 @@ fn parse_reading(
   }
 
   if amount.sign() < 0 { fail Problem.no_uncertainty }
-  Reading { number: position, x_text: cells[0], x, value, uncertainty }
+  Reading { number: reading_number, x_text: cells[0], x, value, uncertainty }
 }
 
 // A comma is a decimal mark only between semicolons. Elsewhere, 1,200 could as well mean 1200.

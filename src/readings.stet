@@ -3,10 +3,18 @@ import ./amounts { Final }
 import ./fraction { Fraction, Ratio }
 import ./quantity { Quantity }
 
-// `number` counts the readings from 1, in the order that they were written. Only one that's set
-// aside may have an uncertainty of zero.
-pub data Reading { number: Size, x_text: Text, x: Fraction, value: Fraction, uncertainty: Fraction }
-  where uncertainty.sign() >= 0
+// Readings are numbered from 1, in the order that they were written, and keep their numbers when
+// others are set aside. A position in a list of them is an `index`, and is a Size.
+pub type ReadingNumber = Int
+
+// Only a reading that's set aside may have an uncertainty of zero.
+pub data Reading {
+  number: ReadingNumber,
+  x_text: Text,
+  x: Fraction,
+  value: Fraction,
+  uncertainty: Fraction,
+} where uncertainty.sign() >= 0
 
 // Nothing is worked out from the readings that are `set_aside`, which are only named and marked.
 pub data Table {

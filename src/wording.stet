@@ -2,7 +2,7 @@
 import printf
 import ./analysis { Analysis, Conflicts, Graph, Skip, Trial }
 import ./kinetics { Order, Rate }
-import ./readings { Reading, Table }
+import ./readings { Reading, ReadingNumber, Table }
 import ./rounding
 import ./slope { Slope }
 import ./transform { Transformation }
@@ -119,7 +119,7 @@ fn conflict_sentences(table: Table, conflicts: Conflicts) -> List<Text> {
   sentences
 }
 
-fn advice(to_check: [Size]) -> Text? {
+fn advice(to_check: [ReadingNumber]) -> Text? {
   match to_check.map(number => "{number}") {
     [] => none
     [only] => "Check reading {only}: without it, a line fits the rest."
