@@ -28,7 +28,7 @@ fn suspects(readings: [Reading], trials: [Trial]) -> List<ReadingNumber> {
   var numbers = List<ReadingNumber>()
   for trial in trials {
     if trial.outcome is :graph(Graph { verdict: :conflicts(conflicts), .. }) {
-      numbers.append(conflicts.culprits.map(index => readings[index].number))
+      numbers.append(conflicts.spoilers.map(index => readings[index].number))
     }
   }
 

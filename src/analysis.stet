@@ -62,16 +62,16 @@ pub type Graph {
   }
 
   claim if @verdict is :conflicts(conflicts) {
-    conflicts.has_right_culprits(@plot.bars) and conflicts.tells_of_the_rest(@plot.bars)
+    conflicts.has_right_spoilers(@plot.bars) and conflicts.tells_of_the_rest(@plot.bars)
   }
 
-pub type Verdict = fits(Limits) | conflicts(Conflicts)
+pub type Verdict = fits(LimitingLines) | conflicts(Conflicts)
 
-pub data Limits { steepest: Line, shallowest: Line }
+pub data LimitingLines { steepest: Line, shallowest: Line }
 
-// These hold indexes of bars. `groups` have no reading in common, and leaving out any one of the
-// `culprits` lets a line through.
-pub data Conflicts { groups: List<List<Size>>, has_more: Bool, culprits: List<Size> }
+// These hold indexes of bars, and `groups` have none in common. Each of the `spoilers` is all that
+// keeps a line from fitting this graph. They rank the graphs, and are only suspects for the advice.
+pub data Conflicts { groups: List<List<Size>>, has_more: Bool, spoilers: List<Size> }
 
 // The transformation that was asked for can't be charted.
 pub data Unavailable { transformation: Transformation, reason: Skip }
@@ -224,7 +224,7 @@ spec fn Graph.beats(self, other: Graph) -> Bool {
 spec fn Graph.fits(self) -> Bool { @verdict is :fits(_) }
 
 spec fn Graph.nearly_fits(self) -> Bool {
-  @verdict is :conflicts(conflicts) and not conflicts.culprits.is_empty()
+  @verdict is :conflicts(conflicts) and not conflicts.spoilers.is_empty()
 }
 
 pub spec fn is_between(line: Line, a: Line, b: Line) -> Bool {
@@ -249,12 +249,17 @@ fn Graph.of(plot: Plot) -> Graph? {
   weighted = Weighted(plot.dots())
   (best, verdict) = match lines.limits(plot.bars) {
     :lines(least, greatest) =>
-      (weighted.best_line_within(plot.bars), Verdict.fits(Limits.of(least, greatest)))
+      (weighted.best_line_within(plot.bars), Verdict.fits(LimitingLines.of(least, greatest)))
     :conflict(group) => (weighted.best_line(), Verdict.conflicts(Conflicts.of(plot.bars, group)))
     :unlimited => return none
   }
 
-  Graph { plot, best, scatter: weighted.scatter(best).to_figures(scatter_figures), verdict }
+  Graph {
+    plot,
+    best,
+    scatter: weighted.scatter(best).to_figures_half_even(scatter_figures),
+    verdict,
+  }
 }
 
 fn Graph.is_straighter_than(self, other: Graph) -> Bool {
@@ -268,16 +273,16 @@ fn Graph.is_straighter_than(self, other: Graph) -> Bool {
 fn Verdict.rank(self) -> Int {
   match self {
     :fits(_) => 0
-    :conflicts(conflicts) => if conflicts.culprits.is_empty() { 2 } else { 1 }
+    :conflicts(conflicts) => if conflicts.spoilers.is_empty() { 2 } else { 1 }
   }
 }
 
 // Steepness ignores the sign, so the steepest line of a decay is the one with the least slope.
-fn Limits.of(least: Line, greatest: Line) -> Limits {
+fn LimitingLines.of(least: Line, greatest: Line) -> LimitingLines {
   if greatest.slope().abs().is_less(least.slope().abs()) {
-    Limits { steepest: least, shallowest: greatest }
+    LimitingLines { steepest: least, shallowest: greatest }
   } else {
-    Limits { steepest: greatest, shallowest: least }
+    LimitingLines { steepest: greatest, shallowest: least }
   }
 }
 
@@ -285,27 +290,28 @@ fn Limits.of(least: Line, greatest: Line) -> Limits {
 fn Conflicts.of(bars: [Bar], first: [Size]) -> Conflicts {
   proved require is_conflict(bars, first)
   claim not result.groups.is_empty() and every group in result.groups { is_conflict(bars, group) }
-  claim result.has_right_culprits(bars)
+  claim result.has_right_spoilers(bars)
   claim result.tells_of_the_rest(bars)
 
   // Leaving out a reading that isn't in the first group would leave that group's conflict.
-  culprits = first.filter(index => conflict_in_rest(bars, [index]) is none)
+  spoilers = first.filter(index => conflict_in_rest(bars, [index]) is none)
   var groups: List<List<Size>> = [copy first], named = copy first
   loop {
     invariant named == groups.flat_map(group => group)
 
     group = conflict_in_rest(bars, named)
-      else return Conflicts { groups, has_more: false, culprits }
-    if groups.size == max_groups { return Conflicts { groups, has_more: true, culprits } }
+      else return Conflicts { groups, has_more: false, spoilers }
+    if groups.size == max_groups { return Conflicts { groups, has_more: true, spoilers } }
+
     named.extend(group)
     groups.push(group)
   }
 }
 
-// A line fits the rest without any one culprit, and without no other reading.
-spec fn Conflicts.has_right_culprits(self, bars: [Bar]) -> Bool {
-  (every index in @culprits { index < bars.size and can_fit_without(bars, [index]) })
-    and every index: Size { @culprits.has(index) or conflict_without(bars, [index]) }
+// A line fits the rest without any one spoiler, and without no other reading.
+spec fn Conflicts.has_right_spoilers(self, bars: [Bar]) -> Bool {
+  (every index in @spoilers { index < bars.size and can_fit_without(bars, [index]) })
+    and every index: Size { @spoilers.has(index) or conflict_without(bars, [index]) }
 }
 
 // `has_more` says whether the readings that aren't named conflict too.

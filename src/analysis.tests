@@ -59,14 +59,14 @@ test "a line that only grazes the bars fits, after any transformation" {
 
 test "a single outlier is picked out, on the graph that it spoils" {
   expect analyzed(helpers.one_outlier).charted.plot.transformation == :ln
-  expect conflicts_of(helpers.one_outlier).culprits == [2]
+  expect conflicts_of(helpers.one_outlier).spoilers == [2]
 }
 
 test "separate conflicts are each named, up to a limit" {
   repeats = "0,1,1\n0,9,1\n1,1,1\n1,8,1\n2,1,1\n2,7,1\n"
   three = conflicts_of(repeats, :plain)
   expect three.groups.flat_map(group => group).sorted() == [0, 1, 2, 3, 4, 5]
-  expect three.groups.size == 3 and not three.has_more and three.culprits.is_empty()
+  expect three.groups.size == 3 and not three.has_more and three.spoilers.is_empty()
   expect conflicts_of("{repeats}3,1,1\n3,6,1", :plain).has_more
 }
 

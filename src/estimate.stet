@@ -112,21 +112,23 @@ pub fn Estimate.settled(self) -> Estimate {
   place = rounding.place_for(@uncertainty()) - trusted_figures
   Estimate {
     ..self,
-    best: @best.to_place(place),
-    least: @least.to_place(place),
-    greatest: @greatest.to_place(place),
+    best: @best.to_place_half_even(place),
+    least: @least.to_place_half_even(place),
+    greatest: @greatest.to_place_half_even(place),
   }
 }
 
 // Prints the value, its uncertainty, its unit and its range, as in 2.5 ± 0.3 s (2.16 to 2.81).
 pub fn Estimate.text(self, unit_suffix: Str) -> Text {
   if @is_one_value {
-    return "{rounding.to_figures(@best.to_figures(trusted_figures), lone_figures)}{unit_suffix}"
+    trusted = @best.to_figures_half_even(trusted_figures)
+    return "{rounding.print_to_figures(trusted, lone_figures)}{unit_suffix}"
   }
 
   place = rounding.place_for(@uncertainty())
-  range = "{rounding.to_place(@least, place - 1)} to {rounding.to_place(@greatest, place - 1)}"
-  "{rounding.with_uncertainty(@best, @uncertainty(), place)}{unit_suffix} ({range})"
+  from = rounding.print_to_place(@least, place - 1)
+  to = rounding.print_to_place(@greatest, place - 1)
+  "{rounding.with_uncertainty(@best, @uncertainty(), place)}{unit_suffix} ({from} to {to})"
 }
 
 fn Estimate.uncertainty(self) -> Fraction { @greatest.sub(@least).half() }

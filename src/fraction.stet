@@ -185,15 +185,16 @@ pub fn Fraction.leading_place(self) -> Int {
   if @abs().is_less(Fraction.power_of_ten(guess)) { guess - 1 } else { guess }
 }
 
-// Rounds to this many significant figures.
-pub fn Fraction.to_figures(self, figures: Int) -> Fraction {
+// Rounds to this many significant figures. A tie goes to the even digit, which is for working
+// values. What's printed is rounded by rounding.stet, where a tie goes away from zero.
+pub fn Fraction.to_figures_half_even(self, figures: Int) -> Fraction {
   if @sign() == 0 { return self }
 
-  @to_place(@leading_place() + 1 - figures)
+  @to_place_half_even(@leading_place() + 1 - figures)
 }
 
-// Rounds to a whole number of 10^place.
-pub fn Fraction.to_place(self, place: Int) -> Fraction {
+// Rounds to a whole number of 10^place, and a tie to an even one.
+pub fn Fraction.to_place_half_even(self, place: Int) -> Fraction {
   step = Fraction.power_of_ten(place)
   Fraction.whole(@div(step).round(:half_even)).mul(step)
 }

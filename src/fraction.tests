@@ -31,5 +31,11 @@ test "the leading place is that of the first significant digit" {
 
 test "a number is rounded to significant figures" {
   (text, rounded) = each(("0.012349", "0.0123"), ("-98765", "-98800"), ("0.99999", "1"), ("0", "0"))
-  expect is_same(exact(text).to_figures(3), exact(rounded))
+  expect is_same(exact(text).to_figures_half_even(3), exact(rounded))
+}
+
+test "a tie is rounded to the even digit" {
+  (text, rounded) = each(("2.345", "2.34"), ("2.355", "2.36"), ("-2.345", "-2.34"))
+  expect is_same(exact(text).to_figures_half_even(3), exact(rounded))
+  expect is_same(exact(text).to_place_half_even(-2), exact(rounded))
 }

@@ -1,7 +1,7 @@
 // What each transformation that fits says of a reaction's rate.
 part proofs/kinetics
 
-import ./analysis { Analysis, Graph, Limits }
+import ./analysis { Analysis, Graph, LimitingLines }
 import ./crossings { intercept_of, root_of }
 import ./estimate { Estimate }
 import ./fraction { Fraction, Ratio }
@@ -60,7 +60,7 @@ pub fn orders(analysis: Analysis) -> List<Order> {
   })
 }
 
-fn Finding.of(graph: Graph, limits: Limits, amounts: [Reading]) -> Finding {
+fn Finding.of(graph: Graph, limits: LimitingLines, amounts: [Reading]) -> Finding {
   proved require graph.verdict == :fits(limits)
   claim result.is_true_of(graph.plot)
 
@@ -90,7 +90,7 @@ fn is_falling(line: Line, plot: Plot) -> Bool {
   line.slope().sign() == if plot.transformation is :reciprocal { 1 } else { -1 }
 }
 
-fn rate_constant(graph: Graph, limits: Limits) -> Estimate {
+fn rate_constant(graph: Graph, limits: LimitingLines) -> Estimate {
   proved require graph.verdict == :fits(limits)
   proved require amount_falls(limits.steepest, graph.plot),
     amount_falls(limits.shallowest, graph.plot)
@@ -119,7 +119,7 @@ fn rate_constant(graph: Graph, limits: Limits) -> Estimate {
 }
 
 // Returns the lines' height at time zero, on the grid.
-fn height_at_start(graph: Graph, limits: Limits, k: Estimate) -> Estimate {
+fn height_at_start(graph: Graph, limits: LimitingLines, k: Estimate) -> Estimate {
   claim every line: Line {
     if touches_all(line, graph.plot.bars) { result.covers(intercept_of(line)) }
   }
@@ -172,7 +172,7 @@ fn untransformed(plot: Plot, height: Estimate) -> Estimate {
 }
 
 // That's half of the time that a line takes to reach zero.
-fn zero_order_half_life(graph: Graph, limits: Limits, k: Estimate) -> Estimate {
+fn zero_order_half_life(graph: Graph, limits: LimitingLines, k: Estimate) -> Estimate {
   claim every line: Line {
     if touches_all(line, graph.plot.bars) and line.rise.value() < 0 {
       result.covers(root_of(line).over(2 * graph.plot.x_scale.value()))

@@ -1,4 +1,5 @@
 // Rounds and prints numbers as a lab report does. A *place* is a power of ten, so -2 is hundredths.
+// A tie goes away from zero.
 part proofs/rounding
 
 import big { Integer }
@@ -25,16 +26,16 @@ pub fn with_uncertainty(value: Fraction, uncertainty: Fraction, place: Int) -> T
 }
 
 // Prints a number to a place, as in 1.23 or 1.23 × 10⁻⁵.
-pub fn to_place(value: Fraction, place: Int) -> Text {
+pub fn print_to_place(value: Fraction, place: Int) -> Text {
   exponent = exponent_for(value, place)
   "{digits(value, place, exponent)}{times_ten_to(exponent)}"
 }
 
 // Prints a number to this many significant figures, even where a carry makes 9.996 into 10.0.
-pub fn to_figures(value: Fraction, figures: Int) -> Text {
+pub fn print_to_figures(value: Fraction, figures: Int) -> Text {
   place = value.leading_place() + 1 - figures
   has_carry = steps(value, place).abs().decimal().size > figures
-  to_place(value, if has_carry { place + 1 } else { place })
+  print_to_place(value, if has_carry { place + 1 } else { place })
 }
 
 // Returns the power of ten to factor out of a number. That avoids a long run of leading zeros, and

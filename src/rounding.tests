@@ -26,7 +26,7 @@ test "large and small numbers share a power of ten" {
 
 test "three significant figures are three, after a carry too" {
   expect ["0.012345", "2.345", "9.996", "999.4", "999.5", "3e-7"].map(
-    text => to_figures(exact(text), 3)
+    text => print_to_figures(exact(text), 3)
   ) == ["0.0123", "2.35", "10.0", "999", "1.00 × 10³", "3.00 × 10⁻⁷"]
 }
 

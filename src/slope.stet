@@ -1,5 +1,5 @@
 // The slope of a graph that fits, in the readings' own units.
-import ./analysis { Graph, Limits }
+import ./analysis { Graph, LimitingLines }
 import ./fraction { Fraction, Ratio }
 import ./lines { Line }
 import ./rounding
@@ -14,7 +14,7 @@ pub data Slope {
   place: Int,
 }
 
-pub fn Slope.of(graph: Graph, limits: Limits) -> Slope {
+pub fn Slope.of(graph: Graph, limits: LimitingLines) -> Slope {
   claim result.best.ratio() == in_own_units(grid_slope(graph.best), graph.plot)
     and result.steepest.ratio() == in_own_units(grid_slope(limits.steepest), graph.plot)
     and result.shallowest.ratio() == in_own_units(grid_slope(limits.shallowest), graph.plot)
@@ -81,8 +81,8 @@ pub fn Slope.with_uncertainty(self) -> Text {
 }
 
 // The limits get one more digit, so that a student can work out the uncertainty from them.
-pub fn Slope.steepest_text(self) -> Text { rounding.to_place(@steepest, @place - 1) }
+pub fn Slope.steepest_text(self) -> Text { rounding.print_to_place(@steepest, @place - 1) }
 
-pub fn Slope.shallowest_text(self) -> Text { rounding.to_place(@shallowest, @place - 1) }
+pub fn Slope.shallowest_text(self) -> Text { rounding.print_to_place(@shallowest, @place - 1) }
 
 pub fn Slope.may_be_flat(self) -> Bool { @steepest.sign() * @shallowest.sign() <= 0 }

@@ -43,8 +43,8 @@ pub fn Triangle.new(figure: Figure, slope: Slope) -> Triangle {
     right,
     from,
     to,
-    run_text: rounding.to_place(run, if 0 < step.place < 6 { 0 } else { step.place }),
-    rise_text: rounding.to_place(to.sub(from), slope.place + run.leading_place() - 1),
+    run_text: rounding.print_to_place(run, if 0 < step.place < 6 { 0 } else { step.place }),
+    rise_text: rounding.print_to_place(to.sub(from), slope.place + run.leading_place() - 1),
   }
 }
 

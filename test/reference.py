@@ -107,13 +107,13 @@ class Trial:
 
         self.outcome, self.skip = "fit" if self.limits else "conflict", None
         suspects = [] if self.limits else range(1, len(bars) + 1)
-        self.culprits = [number for number in suspects if slope_range(without(bars, [number]))]
+        self.spoilers = [number for number in suspects if slope_range(without(bars, [number]))]
         dotted = [row for row in rows if name == "plain" or row[1] > 0 or not above_zero]
         self.lacks_dots = len(dotted) < len(rows)
         points = [point(name, *row) for row in dotted]
         scatter, self.slope, self.intercept = best_fit(points, bars if self.limits else [])
         rounded = Context(prec=12).divide(scatter.numerator, scatter.denominator)
-        self.rank = (not self.limits, not self.culprits, rounded)
+        self.rank = (not self.limits, not self.spoilers, rounded)
 
 
 def printed(report, pattern):
@@ -191,7 +191,7 @@ def check_conflicts(trial, trials, to_check, report):
     advice = re.findall(r"Check readings? ([^:]*): without .*, a line fits the rest", report)
     assert advice == ([listed(to_check)] if to_check else [])
     assert "slope" not in report
-    is_excused = fitting(trials) and trial.culprits
+    is_excused = fitting(trials) and trial.spoilers
     kind = "another fits" if is_excused else f"{min(len(to_check), 2)} to check"
     return kind, "more" if has_more else "conflict"
 
