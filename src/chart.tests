@@ -1,7 +1,10 @@
-// These tests read the finished SVG, as a viewer would.
-import ./fraction { Fraction }
-import ./helpers { analyzed, exact, omitting }
+// These tests look at the finished SVG.
+import ./helpers { analyzed, exact, omitting, printed }
 import ./transform { Transformation }
+import ./viewer {
+  after, attribute, drawn_markers, drawn_reading, inside, labels, main_graph, numbered_panels,
+  panels, pixel_of, previews, segments, strikes, strokes, text_frames,
+}
 
 type Time = Int where 0 <= it <= 9
 type Noise = Int where -12 <= it <= 12
@@ -11,57 +14,9 @@ type Exponent = Int where -9 <= it <= 9
 type Zeros = Int where 0 <= it <= 30
 type Width = Int where 1 <= it <= 999
 
-data Segment { x1: F64, y1: F64, x2: F64, y2: F64 }
-
-fn after(text: Str, marker: Str) -> Str { text.cut_text(marker).1 else panic("no {marker}") }
-
-fn attribute(element: Str, name: Str) -> F64 {
-  after(element, " {name}=\"").cut('"').0.to_float() else panic("{name} isn't a number")
-}
-
-fn segment(part: Str) -> Segment {
-  Segment {
-    x1: attribute(part, "x1"),
-    y1: attribute(part, "y1"),
-    x2: attribute(part, "x2"),
-    y2: attribute(part, "y2"),
-  }
-}
-
-// Returns the first line of each group that has this class.
-fn segments(drawing: Str, class: Str) -> List<Segment> {
-  drawing.split_text("<g class=\"{class}\">")[1..].map(part => segment(part))
-}
-
-// Returns what's in the first group that has this class, which mustn't hold other groups.
-fn inside(drawing: Str, class: Str) -> Text {
-  after(drawing, "<g class=\"{class}\">").cut_text("</g>").0
-}
-
-data Label { words: Text, x: F64, y: F64 }
-
-fn labels(part: Str) -> List<Label> {
-  part.split_text("<text").map(element => copy element)[1..].map(element => Label {
-    words: after(element, ">").cut('<').0,
-    x: attribute(element, "x"),
-    y: attribute(element, "y"),
-  })
-}
-
 // Reads a list such as "1, 3 and 5".
 fn whole_numbers(words: Str) -> List<Int> {
   words.replace(",", "").words().filter_map(word => word.to_int())
-}
-
-// Reads a number such as −1.20 × 10⁻⁵, or the first of a pair with ±. It also returns what its last
-// digit stands for.
-fn printed(words: Str) -> (Fraction, Fraction) {
-  var text = words.replace("−", "-").replace("⁻", "-").replace("(", "")
-  for digit, raised in "⁰¹²³⁴⁵⁶⁷⁸⁹".char_list() { text = text.replace("{raised}", "{digit}") }
-
-  digits = text.cut(' ').0
-  exponent = (text.cut_text(" × 10").1 else "0").to_int() else panic("no exponent in {text}")
-  (exact("{digits}e{exponent}"), exact("1e{exponent - (digits.cut('.').1 else "").size}"))
 }
 
 test "the drawn lines touch every drawn bar, or else the conflict is marked" (
@@ -80,8 +35,7 @@ test "the drawn lines touch every drawn bar, or else the conflict is marked" (
   is_conflict = drawing.contains("No line touches the bars of readings")
   expect drawing.contains("<g class=\"conflicts\"><text") == is_conflict
   expect drawing.contains("slope = ") != is_conflict
-  for panel_class in ["graph", "leftovers"] {
-    part = after(drawing, "<g class=\"{panel_class}\">")
+  for part in numbered_panels(drawing) {
     bars = segments(part, "reading")[..rows.size + finished.size + 2]
     if is_conflict { continue }
 
@@ -119,8 +73,7 @@ test "the readings that are red and numbered are just those that are named" (
 
   // A reading that two groups named would be here twice, and so fail the comparisons.
   named.sort()
-  for panel_class in ["graph", "leftovers"] {
-    part = after(drawing, "<g class=\"{panel_class}\">")
+  for part in numbered_panels(drawing) {
     marks = part.split_text("<g class=\"reading\">").map(mark => copy mark.cut_text("</g>").0)
     var red = List<Int>()
     for number in 1..=times.size {
@@ -163,18 +116,10 @@ test "the triangle's Δy over its Δx is the printed slope" (
   expect not last_digit.mul(exact("0.55")).is_less(rise.div(run).sub(slope).abs())
 
   // Δx is the width that's drawn, too.
-  best = segments(after(drawing, "<g class=\"graph\">"), "best")[0]
+  best = segments(main_graph(drawing), "best")[0]
   base = segments(drawing, "triangle")[0]
   share = run.div(exact("{width}e{x_power}")).to_float() else panic("it's less than 1")
   expect (base.x2 - base.x1).is_near(share * (best.x2 - best.x1), 0.03)
-}
-
-// Returns the pixel of a value, from the first and last of an axis's labels and their pixels.
-fn pixel_of(value: F64, ticks: [(Text, F64)]) -> F64 {
-  (first, last) = (ticks[0], ticks[ticks.size - 1])
-  (low, high) = (printed(first.0).0.to_float(), printed(last.0).0.to_float())
-  (some(from), some(to)) = (low, high) else panic("a label is small")
-  first.1 + (value - from) / (to - from) * (last.1 - first.1)
 }
 
 test "the drawn bars are where the axes say that the readings are" (
@@ -185,7 +130,7 @@ test "the drawn bars are where the axes say that the readings are" (
     ((time, noise, uncertainty)) => (Int(time), 100 - 5 * time + noise, Int(uncertainty))
   )
   drawing = draw(analyzed(table.map(((x, y, u)) => "{x},{y},{u}").join("\n"), transformation))
-  part = after(drawing, "<g class=\"graph\">")
+  part = main_graph(drawing)
   x_ticks = labels(inside(drawing, "x-labels")).map(label => (label.words, label.x))
   y_ticks = labels(inside(part, "grid")).map(label => (label.words, label.y - 4.0))
   for index, (x, y, u) in table {
@@ -200,24 +145,6 @@ test "the drawn bars are where the axes say that the readings are" (
     expect bar.y1.is_near(pixel_of(bottom, y_ticks), 0.03)
     expect bar.y2.is_near(pixel_of(top, y_ticks), 0.03)
   }
-}
-
-// Returns the main graph, the strip of leftovers and this transformation's preview.
-fn panels(drawing: Str, transformation: Transformation) -> List<Text> {
-  [
-    after(drawing, "<g class=\"graph\">"),
-    after(drawing, "<g class=\"leftovers\">"),
-    drawing.split_text("<g class=\"preview\">")[Int(transformation) + 1],
-  ]
-}
-
-fn drawn_reading(panel: Str, number: Size) -> Text {
-  panel.split_text("<g class=\"reading\">")[number].cut_text("</g>").0
-}
-
-// Returns a reading's bar, and then the lines of its caps and arrows.
-fn strokes(reading: Str) -> List<Segment> {
-  reading.split_text("<line")[1..].map(part => segment(part))
 }
 
 // Checks that a bar has a cap at one end, and at the other an arrow that points the right way.
@@ -325,44 +252,16 @@ test "a heading can't add markup" {
 
 test "the triangle's ends are on the best fit, and its sides are labeled" {
   drawing = draw(analyzed(helpers.second_order))
-  best = segments(after(drawing, "<g class=\"graph\">"), "best")[0]
+  best = segments(main_graph(drawing), "best")[0]
   base = segments(drawing, "triangle")[0]
   height = best.y1 + (best.y2 - best.y1) * (base.x1 - best.x1) / (best.x2 - best.x1)
   expect base.y1.is_near(height, 0.03)
   expect drawing.contains(">Δx = 24 s<") and drawing.contains(">Δy = 2.400 M⁻¹<")
 }
 
-// Returns the space that each text takes, at 0.6 of its size for a letter.
-fn text_frames(part: Str) -> List<Frame> {
-  part.split_text("<text")[1..].map(element => {
-    (x, y, size) =
-      (attribute(element, "x"), attribute(element, "y"), attribute(element, "font-size"))
-    width = 0.6 * size * F64(after(element, ">").cut('<').0.char_count())
-    left = match after(element, "text-anchor=\"").cut('"').0 {
-      "start" => x
-      "middle" => x - width / 2.0
-      else => x - width
-    }
-
-    Frame { left, top: y - size, right: left + width, bottom: y + size / 4.0 }
-  })
-}
-
-// Walks along the line, a pixel at a time.
-fn strikes(line: Segment, frame: Frame) -> Bool {
-  (dx, dy) = (line.x2 - line.x1, line.y2 - line.y1)
-  count = 1 + ((dx.abs() + dy.abs()).to_int() else panic("it's on the page"))
-  for step in 0..=count {
-    (x, y) = (line.x1 + dx * F64(step) / F64(count), line.y1 + dy * F64(step) / F64(count))
-    if frame.left <= x <= frame.right and frame.top <= y <= frame.bottom { return true }
-  }
-
-  false
-}
-
 // Returns how many of the triangle's labels are under the graph.
 fn expect_clear_labels(drawing: Str) -> Int {
-  graph = after(drawing, "<g class=\"graph\">").cut_text("<g class=\"leftovers\">").0
+  graph = main_graph(drawing)
   frames = text_frames(inside(graph, "triangle"))
   expect frames.size == 2
   for line in strokes(after(graph, "<g class=\"triangle\">")) {
@@ -418,19 +317,12 @@ test "the chart has the report's blocks, under all else and on the page" {
 }
 
 test "every transformation has a preview with its verdict" {
-  previews =
-    draw(analyzed("0,2,0.1\n1,0.5,0.1\n2,-1,0.1")).split_text("<g class=\"preview\">").list()
-  expect previews.size == 4
-  expect previews[1].contains(">plain values (charted)<")
-    and previews[1].contains(">a line touches every bar<")
-  expect previews[2].contains(">skipped, as reading 3 has no<")
-  expect previews[3].contains(">readings 1, 2 and 3 conflict<")
-}
-
-// Returns the lines and the number of each marker in the main graph.
-fn drawn_markers(drawing: Str) -> List<Text> {
-  graph = after(drawing, "<g class=\"graph\">").cut_text("<g class=\"leftovers\">").0
-  graph.split_text("<g class=\"set-aside\">")[1..].map(part => copy part.cut_text("</g>").0)
+  parts = draw(analyzed("0,2,0.1\n1,0.5,0.1\n2,-1,0.1")).split_text("<g class=\"preview\">").list()
+  expect parts.size == 4
+  expect parts[1].contains(">plain values (charted)<")
+    and parts[1].contains(">a line touches every bar<")
+  expect parts[2].contains(">skipped, as reading 3 has no<")
+  expect parts[3].contains(">readings 1, 2 and 3 conflict<")
 }
 
 // Returns "cross", or else the way that the arrow points. It checks that its tip is at that edge.
@@ -523,17 +415,13 @@ test "a marker never squashes the rest, and leaves the small graphs as they were
   text = "0,100,3\n9,55,3"
   rows = others.map(((x, y, power)) => "{x}e-1,{y}e{power},1").join("\n")
   drawing = draw(omitting("{text}\n{rows}", [3, 4], transformation))
-  [first, second, ..] =
-    segments(after(drawing, "<g class=\"graph\">"), "reading") else panic("two bars")
+  [first, second, ..] = segments(main_graph(drawing), "reading") else panic("two bars")
   expect second.x1 - first.x1 > 0.29 * graph_width
   expect max(first.y1, second.y1) - min(first.y2, second.y2) > 0.29 * graph_height
 
   // The sentence about them moves everything down by a row.
-  small = strokes(after(drawing, "<g class=\"preview\">").cut_text("<g class=\"graph\">").0)
-  for index, line in strokes(
-    after(draw(analyzed(text, transformation)), "<g class=\"preview\">")
-      .cut_text("<g class=\"graph\">").0
-  ) {
+  small = strokes(previews(drawing))
+  for index, line in strokes(previews(draw(analyzed(text, transformation)))) {
     expect small[index].x1 == line.x1 and small[index].y1.is_near(line.y1 + 21.0, 0.03)
   }
 }
@@ -547,7 +435,7 @@ test "each marker has its number close by, clear of the other labels" (
   rows = others.map(((x, y)) => "{x * spacing},{80 + y * spacing},1").join("\n")
   text = "{rows}\n0,100,3\n9,55,3\n9,{if has_conflict { 75 } else { 55 }},3"
   drawing = draw(omitting(text, [1, 2, 3], transformation))
-  texts = text_frames(after(drawing, "<g class=\"graph\">"))
+  texts = numbered_panels(drawing).flat_map(panel => text_frames(panel))
   expect drawn_markers(drawing).map(marker => labels(marker)[0].words) == ["1", "2", "3"]
   for marker in drawn_markers(drawing) {
     (number, line) = (text_frames(marker)[0], strokes(marker)[0])
@@ -565,15 +453,8 @@ test "no line strikes through a marker's number, not even the triangle's" (
 ) {
   drawing = draw(omitting("0,100,3\n9,55,3\n{tenths + 10}e-1,{110 - fall},1", [3], transformation))
   number = text_frames(drawn_markers(drawing)[0])[0]
-  graph = after(drawing, "<g class=\"triangle\">").cut_text("<g class=\"leftovers\">").0
+  graph = after(main_graph(drawing), "<g class=\"triangle\">")
   expect not strokes(graph).any(line => strikes(line, number))
-}
-
-// Returns the main graph and the strip.
-fn numbered_panels(drawing: Str) -> List<Text> {
-  (graph, some(strip)) =
-    after(drawing, "<g class=\"graph\">").cut_text("<g class=\"leftovers\">") else panic("no strip")
-  [graph, strip]
 }
 
 test "the red numbers of repeated readings can each be read" {

@@ -50,6 +50,17 @@ pub fn reaction(text: Str, final: Str? = none) -> Analysis {
   analysis.analyze(amounts.of(table_of(text), end), none)
 }
 
+// Reads a number such as −1.20 × 10⁻⁵, or the first of a pair with ±. It also returns what its last
+// digit stands for.
+pub fn printed(words: Str) -> (Fraction, Fraction) {
+  var text = words.replace("−", "-").replace("⁻", "-").replace("(", "")
+  for digit, raised in "⁰¹²³⁴⁵⁶⁷⁸⁹".char_list() { text = text.replace("{raised}", "{digit}") }
+
+  digits = text.cut(' ').0
+  exponent = (text.cut_text(" × 10").1 else "0").to_int() else panic("no exponent in {text}")
+  (exact("{digits}e{exponent}"), exact("1e{exponent - (digits.cut('.').1 else "").size}"))
+}
+
 // Returns true if e^(y / scale) is surely below the value, so that y / scale is below its
 // logarithm.
 pub fn is_below_ln(y: Integer, scale: Integer, value: Fraction) -> Bool {
