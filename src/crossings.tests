@@ -1,11 +1,7 @@
-import big { Integer }
+import ./helpers { bar }
 
 type Time = Int where 0 <= it <= 12
 type Arm = Int where 0 <= it <= 25
-
-fn bar(x: Int, bottom: Int, top: Int) -> Bar {
-  Bar { x: Integer.from_int(x), bottom: Integer.from_int(bottom), top: Integer.from_int(top) }
-}
 
 // Every extreme is at a line that grazes two ends, so this tries all such lines.
 fn corner_lines(bars: [Bar]) -> List<Line> {

@@ -2,11 +2,20 @@ import big { Integer }
 import ./amounts { Final }
 import ./analysis { Analysis }
 import ./fraction { Fraction }
+import ./lines { Bar }
 import ./omission { NoSuchReading }
 import ./readings { Table }
 import ./transform { Transformation }
 
 pub fn exact(text: Str) -> Fraction { Fraction.parse(text) else panic("{text} isn't a number") }
+
+pub fn bar(x: Int, bottom: Int?, top: Int?) -> Bar {
+  Bar {
+    x: Integer.from_int(x),
+    bottom: bottom.map(y => Integer.from_int(y)),
+    top: top.map(y => Integer.from_int(y)),
+  }
+}
 
 pub const zero_order = "0,1.00,0.01\n10,0.80,0.01\n20,0.60,0.01\n30,0.40,0.01"
 pub const first_order = "t (s),c (M),u\n0,0.80,0.01\n10,0.40,0.01\n20,0.20,0.01\n30,0.10,0.01"
@@ -53,7 +62,7 @@ pub fn reaction(text: Str, final: Str? = none) -> Analysis {
 // Reads a number such as −1.20 × 10⁻⁵, or the first of a pair with ±. It also returns what its last
 // digit stands for.
 pub fn printed(words: Str) -> (Fraction, Fraction) {
-  var text = words.replace("−", "-").replace("⁻", "-").replace("(", "")
+  var text = words.replace("−", "-").replace("⁻", "-").replace("(", "").replace(")", "")
   for digit, raised in "⁰¹²³⁴⁵⁶⁷⁸⁹".char_list() { text = text.replace("{raised}", "{digit}") }
 
   digits = text.cut(' ').0

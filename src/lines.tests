@@ -1,13 +1,9 @@
+import ./helpers { bar }
+
 // The model works on small numbers, where ties and repeated x values are common.
 type Coordinate = Int where 0 <= it <= 6
 type Length = Int where 0 <= it <= 9
 data Sample { x: Coordinate, bottom: Coordinate, length: Length }
-
-fn whole(n: Int) -> Integer { Integer.from_int(n) }
-
-fn bar(x: Int, bottom: Int?, top: Int?) -> Bar {
-  Bar { x: whole(x), bottom: bottom.map(y => whole(y)), top: top.map(y => whole(y)) }
-}
 
 fn slope(line: Line) -> F64 {
   line.rise.divide_to_float(line.run) else panic("a small slope")

@@ -1,4 +1,4 @@
-import ./helpers { exact }
+import ./helpers { exact, printed }
 
 type Positive = Int where 1 <= it <= 99_999
 type Exponent = Int where -12 <= it <= 8
@@ -40,17 +40,14 @@ test "the printed pair has one last place, and reads back to within half of it" 
 ) {
   value = "{value_digits}e{value_exponent}"
   uncertainty = "{uncertainty_digits}e{uncertainty_exponent}"
-  var text = quoted(value, uncertainty).replace("−", "-").replace("⁻", "-").replace("(", "")
-  for digit, raised in "⁰¹²³⁴⁵⁶⁷⁸⁹".char_list() { text = text.replace("{raised}", "{digit}") }
+  text = quoted(value, uncertainty)
+  (_, some(after_sign)) = text.cut_text(" ± ") else panic("no ± in {text}")
+  expect text.contains("×") == text.contains(") × 10")
 
-  (pair, power) = text.cut_text(") × 10")
-  (left, some(right)) = pair.cut_text(" ± ") else panic("no ± in {text}")
-  decimals = (left.cut('.').1 else "").size
-  expect (right.cut('.').1 else "").size == decimals
-
-  exponent = (power else "0").to_int() else panic("no exponent in {text}")
-  half_step = exact("5e{exponent - decimals - 1}")
-  expect not half_step.is_less(exact("{left}e{exponent}").sub(exact(value)).abs())
-  expect not half_step.is_less(exact("{right}e{exponent}").sub(exact(uncertainty)).abs())
-  expect right.replace(".", "").to_int() is some(figures) and 2 <= figures <= 20
+  (left, step) = printed(text)
+  (right, right_step) = printed(after_sign)
+  expect right_step == step
+  expect not step.half().is_less(left.sub(exact(value)).abs())
+  expect not step.half().is_less(right.sub(exact(uncertainty)).abs())
+  expect right.div(step).to_float() is some(figures) and 2.0 <= figures <= 20.0
 }
