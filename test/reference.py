@@ -5,6 +5,7 @@ import os
 import random
 import re
 import subprocess
+from contextlib import contextmanager
 from decimal import Context, Decimal, getcontext
 from fractions import Fraction
 from itertools import combinations
@@ -213,18 +214,31 @@ def check_slope(trial, report):
     return ["fit"]
 
 
-def check(trials, to_check, requested, run):
-    """Returns the kinds of case that this run was."""
-    report = run.stderr
-    if requested and requested.skip:
-        assert run.returncode == 1 and requested.skip in report
-        return [requested.outcome]
+def as_csv(rows):
+    return "".join(f"{x},{y},{u}\n" for x, y, u in rows)
 
-    assert run.returncode == 0
+
+def run_on(rows, options):
+    command = [os.environ["PROGRAM"]] + options
+    return subprocess.run(command, input=as_csv(rows), capture_output=True, encoding="utf-8")
+
+
+@contextmanager
+def checked_run(rows, options):
+    """Runs the program, and shows that run if a check of it fails."""
+    run = run_on(rows, options)
+    try:
+        yield run
+    except AssertionError as error:
+        raise AssertionError(f"{options}\n{as_csv(rows)}{run.stderr}") from error
+
+
+def check_findings(trials, to_check, requested, report, chart):
+    """Checks all but a reaction's blocks, and returns the kinds of case that this was."""
     charted = requested or min((t for t in trials if not t.skip), key=lambda trial: trial.rank)
-    assert f">{charted.title} (charted)<" in run.stdout
+    assert f">{charted.title} (charted)<" in chart
     assert report.startswith(f"{headline(trials, charted)}.\n")
-    assert f">{headline(trials, charted)}</text>" in html.unescape(run.stdout)
+    assert f">{headline(trials, charted)}</text>" in html.unescape(chart)
     for trial in trials:
         status = re.search(f"^  {trial.title} +(.*)", report, re.MULTILINE)[1]
         if trial.skip:
@@ -235,7 +249,7 @@ def check(trials, to_check, requested, run):
             assert slope_range([trial.bars[number - 1] for number in numbers(status)]) is None
 
     no_dots = "Readings at or below zero have a bar but no dot."
-    assert (no_dots in report) == (f">{no_dots}</text>" in run.stdout) == charted.lacks_dots
+    assert (no_dots in report) == (f">{no_dots}</text>" in chart) == charted.lacks_dots
     assert report.partition("\n\n")[0].endswith(no_dots) == charted.lacks_dots
 
     if charted.limits:
@@ -248,16 +262,17 @@ def check(trials, to_check, requested, run):
 
 
 def check_table(rows):
-    table = "".join(f"{x},{y},{u}\n" for x, y, u in rows)
+    """Asks for each transformation and for none, and yields the kinds of case that these were."""
     trials = [Trial(name, rows) for name in TITLES]
     to_check = readings_to_check(rows)
     for requested in trials + [None]:
-        command = [os.environ["PROGRAM"]] + (["-t", requested.name] if requested else [])
-        run = subprocess.run(command, input=table, capture_output=True, encoding="utf-8")
-        try:
-            yield from check(trials, to_check, requested, run)
-        except AssertionError as error:
-            raise AssertionError(f"{command[1:]}\n{table}{run.stderr}") from error
+        with checked_run(rows, ["-t", requested.name] if requested else []) as run:
+            if requested and requested.skip:
+                assert run.returncode == 1 and requested.skip in run.stderr
+                yield requested.outcome
+            else:
+                assert run.returncode == 0
+                yield from check_findings(trials, to_check, requested, run.stderr, run.stdout)
 
 
 def corner_lines(bars):
@@ -339,11 +354,12 @@ def check_reaction(rows, to_check, run):
             assert (run.returncode, run.stderr) == (1, f"labgraph: reading {number} is {fault}\n")
             return [fault]
 
+    assert run.returncode == 0
     trials = [Trial(name, rows) for name in TITLES]
     parts = run.stderr.rstrip("\n").split("\n\n")
     count = 3 if "slope = " in run.stderr else 2
-    run.stderr, blocks = "\n\n".join(parts[:count]), [part.split("\n") for part in parts[count:]]
-    check(trials, to_check, None, run)
+    findings, blocks = "\n\n".join(parts[:count]), [part.split("\n") for part in parts[count:]]
+    check_findings(trials, to_check, None, findings, run.stdout)
     for line in sum(blocks, []):
         assert f">{line.strip()}</text>" in run.stdout
 
@@ -360,21 +376,9 @@ def check_reaction(rows, to_check, run):
 
 
 def check_kinetics(rows, final=None):
-    table = "".join(f"{x},{y},{u}\n" for x, y, u in rows)
     options = ["--final", f"{final[0]}+-{final[1]}"] if final else ["--kinetics"]
-    command = [os.environ["PROGRAM"]] + options
-    run = subprocess.run(command, input=table, capture_output=True, encoding="utf-8")
-    report = run.stderr
-    try:
+    with checked_run(rows, options) as run:
         return check_reaction(amounts(rows, final), readings_to_check(rows, final), run)
-    except AssertionError as error:
-        raise AssertionError(f"{options}\n{table}{report}") from error
-
-
-def run_on(rows, options):
-    table = "".join(f"{x},{y},{u}\n" for x, y, u in rows)
-    command = [os.environ["PROGRAM"]] + options
-    return subprocess.run(command, input=table, capture_output=True, encoding="utf-8")
 
 
 def check_omitting(rows, strays, options):
