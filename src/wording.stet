@@ -42,7 +42,7 @@ pub fn remarks(analysis: Analysis) -> List<Text> {
 
   // Readings that are set aside are named first, or else just after the final value.
   claim if not analysis.table.set_aside.is_empty() {
-    result.get(if analysis.table.final() is none { 0 } else { 1 })
+    result.get(if analysis.table.reaction is some(:from_final(_, _)) { 1 } else { 0 })
       == set_aside_sentence(analysis.table)
   }
 
