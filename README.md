@@ -182,13 +182,13 @@ readings' unit.
 
 A test tries some tables, but a proof covers them all. Once your table has been read, these things
 are **proved** of the program's answers:
-- The best fit and both limiting lines touch every error bar, and no line that touches them all has
-  a slope outside the two limits.
+- When it gives a slope, the best fit and both limiting lines touch every error bar, and no line
+  that touches them all has a slope outside the two limits.
 - If no line touches every bar, the program finds readings that really do conflict.
 - The headline says that nothing fits, or that several transformations do, just when that's so.
 - The slope and its uncertainty are correctly rounded to the same decimal place.
 - No line through every bar gives a rate constant, starting value or half-life outside the range
-  that's found.
+  that's found, before rounding.
 - A reading that you set aside has no effect on any line, slope or order.
 
 These things are **only tested**:
@@ -321,3 +321,18 @@ These hold in exact arithmetic, for any readings, once the table has been read.
   `--final`, it checks the refusals and every block, by trying each line that grazes two bars. With
   `--omit`, it checks that the report is the one for the table without those rows, but for the
   readings' numbers and the sentence, and that the chart names and marks each.
+
+## Finding your way in the code
+
+A run goes through the modules of src/ in this order, and main.stet ties them together.
+1. parsing.stet reads the rows, and quantity.stet their headings, into the types of readings.stet.
+   omission.stet applies `--omit`, and amounts.stet applies `--kinetics` and `--final`.
+2. analysis.stet tries each transformation, using transform.stet for the bars, and lines.stet and
+   best_fit.stet for the lines. advice.stet finds the readings to check.
+3. wording.stet writes the report, with the numbers that slope.stet and kinetics.stet work out.
+4. chart.stet lays out the page. Its red numbers, grey markers and triangle all ask space.stet where
+   their labels can go.
+
+Each module's tests are beside it, and share the helpers in helpers.tests, main.tests and
+viewer.tests. In test/, reference.py compares the program with model.py, by running checks.py on
+random tables from tables.py. Keep that model, and every `spec fn`, apart from the code it checks.
