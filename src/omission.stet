@@ -28,7 +28,7 @@ pub data NoSuchReading { number: ReadingNumber }
 // Reads a table, and sets aside the readings that have these numbers.
 pub fn read_table(input: [u8], numbers: [ReadingNumber]) -> Table {
   claim if succeeds {
-    as_written(input, numbers) returns written
+    read_every_row(input, numbers) returns written
       and set_aside(written, numbers) returns rest
       and result == rest
   }
@@ -37,11 +37,11 @@ pub fn read_table(input: [u8], numbers: [ReadingNumber]) -> Table {
     every reading in result.readings { reading.uncertainty.sign() > 0 }
   }
 
-  set_aside(as_written(input, numbers), numbers)
+  set_aside(read_every_row(input, numbers), numbers)
 }
 
 // Only a reading that's going to be set aside may have an uncertainty of zero.
-fn as_written(input: [u8], numbers: [ReadingNumber]) -> Table {
+fn read_every_row(input: [u8], numbers: [ReadingNumber]) -> Table {
   claim if succeeds {
     every reading in result.readings {
       reading.uncertainty.sign() > 0 or numbers.has(reading.number)
